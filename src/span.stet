@@ -1,0 +1,41 @@
+// Stretches of time on the school's own clock, to the minute. There are no time zones.
+import time
+
+const minutes_per_day = 24 * 60
+
+// Minutes since the start of 1970. The range holds every date from year 0 to year 9999.
+pub type Minute = Int where -2_000_000_000 <= it <= 5_000_000_000
+
+// Minutes since midnight.
+pub type ClockTime = Int where 0 <= it < minutes_per_day
+
+// `end` is the first minute after the span, so 09:00-10:00 and 10:00-11:00 don't overlap.
+pub data Span { start: Minute, end: Minute } where start < end
+
+pub fn at(date: time.Date, clock: ClockTime) -> Minute {
+  date.day_number() * minutes_per_day + clock
+}
+
+pub fn whole_day(date: time.Date) -> Span {
+  Span { start: at(date, 0), end: at(date, 0) + minutes_per_day }
+}
+
+// Reads a 24-hour time, such as 9:05 or 14:30.
+pub fn parse_clock(text: Str) -> ClockTime? {
+  (hours, some(minutes)) = text.cut(':') else return none
+  if hours.size > 2 or minutes.size != 2 { return none }
+  hour = try hours.parse_digits(10)
+  minute = try minutes.parse_digits(10)
+  if hour < 24 and minute < 60 { Int(hour) * 60 + Int(minute) } else { none }
+}
+
+pub fn clock_text(minute: Int) -> Text {
+  clock = minute.floor_mod(minutes_per_day)
+  "{(clock / 60).zero_pad(2)}:{(clock % 60).zero_pad(2)}"
+}
+
+pub fn Span.clock_text(self) -> Text { "{clock_text(@start)}-{clock_text(@end)}" }
+
+pub fn Span.overlaps(self, other: Span) -> Bool { @start < other.end and other.start < @end }
+
+pub fn Span.contains(self, other: Span) -> Bool { @start <= other.start and other.end <= @end }
