@@ -1,0 +1,24 @@
+// What the registers say about a pupil.
+import ./cover { Cover }
+import ./span { Span }
+
+// One class in one period of one date. Each lesson has its own register.
+pub data Lesson { time: Span, period: Text, class: Text }
+
+pub type Attendance = present | late | absent
+
+pub data Mark { lesson: Lesson, attendance: Attendance }
+
+// All that's known about one pupil on one date.
+pub data PupilDay { marks: List<Mark>, covers: List<Cover> }
+
+pub fn Mark.is_sighting(self) -> Bool { @attendance is :present | :late }
+
+// Whether a teacher saw the pupil in a lesson that ends with this one or after it.
+pub fn PupilDay.is_seen_since(self, lesson: Lesson) -> Bool {
+  @marks.any(mark => mark.is_sighting() and mark.lesson.time.end >= lesson.time.end)
+}
+
+pub fn PupilDay.last_sighting(self) -> Mark? {
+  @marks.filter(mark => mark.is_sighting()).max_by(mark => mark.lesson.time.end)
+}

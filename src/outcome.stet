@@ -1,0 +1,97 @@
+// Decides what each mark means, and whether a pupil's day needs a call home.
+import ./attendance { Mark, PupilDay }
+import ./cover { Cover, allows, allows_all, is_covered }
+
+pub type Outcome = present | late | late_excused | excused | on_trip | unexplained
+
+// Why a pupil needs a call, with the most urgent first.
+pub type Concern =
+  | disappeared  // seen earlier, and not since an unexplained absence
+  | not_arrived  // not seen all day
+  | seen_since   // seen again after every unexplained absence
+
+pub data Finding { mark: Mark, outcome: Outcome }
+
+pub data Assessment { findings: List<Finding>, concern: Concern? }
+
+pub spec fn is_absence_outcome(outcome: Outcome) -> Bool {
+  outcome is :excused | :on_trip | :unexplained
+}
+
+// Every minute of the lesson is in some note's stated period or travel allowance.
+pub spec fn notes_allow(covers: [Cover], mark: Mark) -> Bool {
+  every minute in mark.lesson.time.start..mark.lesson.time.end {
+    any cover in covers { cover.source is :note and allows(cover, minute) }
+  }
+}
+
+// The pupil was in school, then missed a lesson that nothing covers, and hasn't been seen since.
+pub spec fn vanishes_at(day: PupilDay, missed: Mark) -> Bool {
+  missed.attendance is :absent
+    and not allows_all(day.covers, missed.lesson.time)
+    and (any mark in day.marks { mark.attendance is not :absent })
+    and every mark in day.marks {
+      mark.attendance is :absent or mark.lesson.time.end < missed.lesson.time.end
+    }
+}
+
+fn outcome_of(mark: Mark, day: PupilDay) -> Outcome {
+  claim (result is :present) == (mark.attendance is :present)
+  claim is_absence_outcome(result) == (mark.attendance is :absent)
+  claim (result is :excused) == (mark.attendance is :absent and notes_allow(day.covers, mark))
+  claim (result is :excused | :on_trip)
+    == (mark.attendance is :absent and allows_all(day.covers, mark.lesson.time))
+
+  time = mark.lesson.time
+  match mark.attendance {
+    :present => :present
+    :late if day.covers.any(cover => cover.includes(time.start)) => :late_excused
+    :late => :late
+    :absent if is_covered(time, day.covers.filter(cover => cover.source is :note)) => :excused
+    :absent if is_covered(time, day.covers) => :on_trip
+    :absent => :unexplained
+  }
+}
+
+fn concern_of(findings: [Finding], day: PupilDay) -> Concern? {
+  unexplained = findings.filter(finding => finding.outcome is :unexplained)
+  if unexplained.is_empty() { return none }
+  if not day.marks.any(mark => mark.is_sighting()) { return :not_arrived }
+  if unexplained.all(finding => day.is_seen_since(finding.mark.lesson)) { return :seen_since }
+  :disappeared
+}
+
+pub fn assess(day: PupilDay) -> Assessment {
+  // Each mark gets exactly one outcome, and is itself left as it was.
+  claim result.findings.size == day.marks.size
+  claim every at, finding in result.findings { finding.mark == day.marks[at] }
+  claim every finding in result.findings {
+    is_absence_outcome(finding.outcome) == (finding.mark.attendance is :absent)
+  }
+
+  // A present mark stays present, whatever the notes say.
+  claim every finding in result.findings {
+    (finding.outcome is :present) == (finding.mark.attendance is :present)
+  }
+
+  // Notes excuse just the absences that are wholly within their periods and travel allowances.
+  claim every finding in result.findings {
+    (finding.outcome is :excused)
+      == (finding.mark.attendance is :absent and notes_allow(day.covers, finding.mark))
+  }
+
+  // A pupil who disappears is always reported as that.
+  claim every mark in day.marks {
+    if vanishes_at(day, mark) { result.concern == :disappeared }
+  }
+
+  // Every unexplained absence gets a call, and an absence that's covered is never unexplained.
+  claim (result.concern is not none)
+    == any finding in result.findings { finding.outcome is :unexplained }
+  claim every finding in result.findings {
+    if finding.outcome is :unexplained { not allows_all(day.covers, finding.mark.lesson.time) }
+  }
+
+  findings = day.marks.map(mark => Finding { mark, outcome: outcome_of(mark, day) })
+  Assessment { concern: concern_of(findings, day), findings }
+}
