@@ -10,7 +10,7 @@ pub type Attendance = present | late | absent
 pub data Mark { lesson: Lesson, attendance: Attendance }
 
 // All that's known about one pupil on one date.
-pub data PupilDay { marks: List<Mark>, covers: List<Cover> }
+pub data PupilDay { timetable: List<Lesson>, marks: List<Mark>, covers: List<Cover> }
 
 pub fn Mark.is_sighting(self) -> Bool { @attendance is :present | :late }
 

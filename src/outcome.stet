@@ -1,8 +1,16 @@
 // Decides what each mark means, and whether a pupil's day needs a call home.
-import ./attendance { Mark, PupilDay }
+import ./attendance { Lesson, Mark, PupilDay }
+import ./mistakes { Mistake }
 import ./cover { Cover, allows, allows_all, is_covered }
 
-pub type Outcome = present | late | late_excused | excused | on_trip | unexplained
+pub type Outcome =
+  | present
+  | late
+  | late_excused
+  | excused
+  | on_trip
+  | mistake(Mistake)
+  | unexplained
 
 // Why a pupil needs a call, with the most urgent first.
 pub type Concern =
@@ -15,7 +23,7 @@ pub data Finding { mark: Mark, outcome: Outcome }
 pub data Assessment { findings: List<Finding>, concern: Concern? }
 
 pub spec fn is_absence_outcome(outcome: Outcome) -> Bool {
-  outcome is :excused | :on_trip | :unexplained
+  outcome is :excused | :on_trip | :mistake(_) | :unexplained
 }
 
 // Every minute of the lesson is in some note's stated period or travel allowance.
@@ -35,12 +43,13 @@ pub spec fn vanishes_at(day: PupilDay, missed: Mark) -> Bool {
     }
 }
 
-fn outcome_of(mark: Mark, day: PupilDay) -> Outcome {
+fn outcome_of(mark: Mark, day: PupilDay, doubted: Set<Lesson>) -> Outcome {
   claim (result is :present) == (mark.attendance is :present)
   claim is_absence_outcome(result) == (mark.attendance is :absent)
   claim (result is :excused) == (mark.attendance is :absent and notes_allow(day.covers, mark))
   claim (result is :excused | :on_trip)
     == (mark.attendance is :absent and allows_all(day.covers, mark.lesson.time))
+  claim if result is :mistake(_) { day.is_seen_since(mark.lesson) }
 
   time = mark.lesson.time
   match mark.attendance {
@@ -49,6 +58,7 @@ fn outcome_of(mark: Mark, day: PupilDay) -> Outcome {
     :late => :late
     :absent if is_covered(time, day.covers.filter(cover => cover.source is :note)) => :excused
     :absent if is_covered(time, day.covers) => :on_trip
+    :absent if mistakes.explain(mark.lesson, day, doubted) is some(mistake) => :mistake(mistake)
     :absent => :unexplained
   }
 }
@@ -61,7 +71,8 @@ fn concern_of(findings: [Finding], day: PupilDay) -> Concern? {
   :disappeared
 }
 
-pub fn assess(day: PupilDay) -> Assessment {
+// `doubted` has the lessons whose whole register looks wrong.
+pub fn assess(day: PupilDay, doubted: Set<Lesson>) -> Assessment {
   // Each mark gets exactly one outcome, and is itself left as it was.
   claim result.findings.size == day.marks.size
   claim every at, finding in result.findings { finding.mark == day.marks[at] }
@@ -80,7 +91,7 @@ pub fn assess(day: PupilDay) -> Assessment {
       == (finding.mark.attendance is :absent and notes_allow(day.covers, finding.mark))
   }
 
-  // A pupil who disappears is always reported as that.
+  // A pupil who disappears is always reported as that, however doubtful the register is.
   claim every mark in day.marks {
     if vanishes_at(day, mark) { result.concern == :disappeared }
   }
@@ -92,6 +103,6 @@ pub fn assess(day: PupilDay) -> Assessment {
     if finding.outcome is :unexplained { not allows_all(day.covers, finding.mark.lesson.time) }
   }
 
-  findings = day.marks.map(mark => Finding { mark, outcome: outcome_of(mark, day) })
+  findings = day.marks.map(mark => Finding { mark, outcome: outcome_of(mark, day, doubted) })
   Assessment { concern: concern_of(findings, day), findings }
 }

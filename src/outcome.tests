@@ -1,31 +1,16 @@
-import ./attendance { Attendance, Lesson }
-import ./span { Minute, Span }
+import ./attendance { Attendance }
+import ./days { away, day_of, lesson }
 
-// Period 1 is from 09:00 to 10:00, period 2 from 10:00 to 11:00, and so on.
-fn lesson(period: Int, class: Str = "Maths") -> Lesson {
-  start = (8 + period) * 60
-  Lesson { time: Span { start, end: start + 60 }, period: "{period}", class }
+fn assess_alone(day: PupilDay) -> Assessment { assess(day, Set()) }
+
+fn outcomes(day: PupilDay) -> List<Outcome> {
+  assess_alone(day).findings.map(finding => finding.outcome)
 }
-
-fn day_of(attendances: [Attendance], covers: [Cover] = []) -> PupilDay {
-  marks = List.filled_by(attendances.size, at => Mark {
-    lesson: lesson(at + 1),
-    attendance: attendances[at],
-  })
-
-  PupilDay { marks, covers }
-}
-
-fn away(source: cover.Source, start: Minute, end: Minute) -> Cover {
-  Cover { source, reason: "away", stated: Span { start, end } }
-}
-
-fn outcomes(day: PupilDay) -> List<Outcome> { assess(day).findings.map(finding => finding.outcome) }
 
 test "a dentist visit until eleven, marked absent, late and present" {
   day = day_of([:absent, :late, :present], [away(:note, 0, 11 * 60)])
   expect outcomes(day) == [:excused, :late_excused, :present]
-  expect assess(day).concern is none
+  expect assess_alone(day).concern is none
 }
 
 test "lateness is excused only if the pupil wasn't due at the start of the lesson" {
@@ -41,21 +26,32 @@ test "a lesson is put down to a trip unless notes alone cover it" {
 }
 
 test "the concern depends on when the pupil was seen" {
-  expect assess(day_of([:present, :absent, :absent])).concern == :disappeared
-  expect assess(day_of([:absent, :late, :absent])).concern == :disappeared
-  expect assess(day_of([:absent, :absent])).concern == :not_arrived
-  expect assess(day_of([:present, :absent, :late])).concern == :seen_since
-  expect assess(day_of([:late, :present])).concern is none
-  expect assess(day_of([])).concern is none
+  expect assess_alone(day_of([:present, :absent, :absent])).concern == :disappeared
+  expect assess_alone(day_of([:absent, :late, :absent])).concern == :disappeared
+  expect assess_alone(day_of([:absent, :absent])).concern == :not_arrived
+  expect assess_alone(day_of([:present, :absent, :late])).concern == :seen_since
+  expect assess_alone(day_of([:late, :present])).concern is none
+  expect assess_alone(day_of([])).concern is none
 }
 
 test "a pupil who doesn't come back from an appointment has disappeared" {
   day = day_of([:present, :absent, :absent], [away(:note, 600, 660)])
   expect outcomes(day) == [:present, :excused, :unexplained]
-  expect assess(day).concern == :disappeared
+  expect assess_alone(day).concern == :disappeared
 }
 
 test "the order of the marks doesn't matter" (attendances: [Attendance; 5]) {
   day = day_of(attendances)
-  expect assess(PupilDay { ..day, marks: day.marks.reversed() }).concern == assess(day).concern
+  expect assess_alone(PupilDay { ..day, marks: day.marks.reversed() }).concern
+    == assess_alone(day).concern
+}
+
+test "a likely mistake needs no call" {
+  assessment = assess(day_of([:present, :absent, :present]), Set.of([lesson(2)]))
+  expect assessment.findings[1].outcome == :mistake(:whole_class)
+  expect assessment.concern is none
+}
+
+test "a doubted register doesn't hide a pupil who isn't seen again" {
+  expect assess(day_of([:present, :absent, :absent]), Set.of([lesson(2)])).concern == :disappeared
 }

@@ -1,0 +1,23 @@
+// Builds pupils' days for other tests.
+import ./attendance { Attendance, Lesson, Mark, PupilDay }
+import ./cover { Cover, Source }
+import ./span { Minute, Span }
+
+// Period 1 is from 09:00 to 10:00, period 2 from 10:00 to 11:00, and so on.
+pub fn lesson(period: Int, class: Str = "Maths") -> Lesson {
+  start = (8 + period) * 60
+  Lesson { time: Span { start, end: start + 60 }, period: "{period}", class }
+}
+
+pub fn day_of(attendances: [Attendance], covers: [Cover] = []) -> PupilDay {
+  marks = List.filled_by(attendances.size, at => Mark {
+    lesson: lesson(at + 1),
+    attendance: attendances[at],
+  })
+
+  PupilDay { timetable: marks.map(mark => mark.lesson), marks, covers }
+}
+
+pub fn away(source: Source, start: Minute, end: Minute) -> Cover {
+  Cover { source, reason: "away", stated: Span { start, end } }
+}

@@ -1,0 +1,96 @@
+// Finds absence marks that are more likely a teacher's slip than a missing pupil.
+import ./attendance { Lesson, Mark, PupilDay }
+import ./cover { is_covered }
+
+pub table Mistake | explanation: Str {
+  elsewhere       | "marked in by another class at the same time"
+  whole_class     | "the whole class is marked absent, but attended either side"
+  free_period     | "has no lesson on the timetable at this time"
+  came_back       | "due back during this lesson and attended the next, so probably late"
+}
+
+// `doubted` has the lessons whose whole register looks wrong.
+pub fn explain(missed: Lesson, day: PupilDay, doubted: Set<Lesson>) -> Mistake? {
+  // A guess about a register is never the reason that nobody looks for a child.
+  claim if result is not none { day.is_seen_since(missed) }
+
+  if not day.is_seen_since(missed) { return none }
+  if day.marks.any(mark => mark.is_sighting() and mark.lesson.time == missed.time) {
+    return :elsewhere
+  }
+
+  if doubted.has(missed) { return :whole_class }
+  if is_free_period(missed, day) { return :free_period }
+  if is_due_back_during(missed, day) and attends_next(missed, day.marks) { return :came_back }
+  none
+}
+
+// A pupil with no timetable at all is more likely missing from the file than free all day.
+fn is_free_period(missed: Lesson, day: PupilDay) -> Bool {
+  not day.timetable.is_empty()
+    and not day.timetable.any(lesson => lesson.time.overlaps(missed.time))
+}
+
+// The register is taken at the start of a lesson, so it can miss a pupil who's due back later.
+fn is_due_back_during(missed: Lesson, day: PupilDay) -> Bool {
+  day.covers.any(cover => cover.includes(missed.time.start))
+}
+
+fn is_seen_at(start: Int, marks: [Mark]) -> Bool {
+  marks.any(mark => mark.lesson.time.start == start and mark.is_sighting())
+}
+
+fn attends_next(lesson: Lesson, marks: [Mark]) -> Bool {
+  later = marks.map(mark => mark.lesson.time.start).filter(start => start > lesson.time.start)
+  later.min() is some(next) and is_seen_at(next, marks)
+}
+
+// The first lesson of a day has no earlier one to miss, so that counts as true.
+fn attends_previous(lesson: Lesson, marks: [Mark]) -> Bool {
+  earlier = marks.map(mark => mark.lesson.time.start).filter(start => start < lesson.time.start)
+  previous = earlier.max() else return true
+  is_seen_at(previous, marks)
+}
+
+// The lessons in which two or more pupils are marked, and all of them absent.
+pub fn empty_registers(days: [PupilDay]) -> Set<Lesson> {
+  var absences = Map<Lesson, Int>(), attended = Set<Lesson>()
+  for day in days {
+    for mark in day.marks {
+      if mark.is_sighting() {
+        _ = attended.add(mark.lesson)
+      } else {
+        absences.increment(mark.lesson)
+      }
+    }
+  }
+
+  Set.of(absences.filter_map((lesson, count) => {
+    if count >= 2 and not attended.has(lesson) { lesson } else { none }
+  }))
+}
+
+data Tally { uncovered: Int = 0, either_side: Int = 0 }
+
+// The empty registers whose pupils attended the lessons on either side. It takes most of them and
+// not all, since a class nearly always has someone who really is away.
+pub fn doubted_registers(days: [PupilDay], empty: Set<Lesson>) -> Set<Lesson> {
+  var tallies = Map<Lesson, Tally>()
+  for day in days {
+    for mark in day.marks {
+      if not empty.has(mark.lesson) or is_covered(mark.lesson.time, day.covers) { continue }
+      edit tally = tallies.get_or_insert(mark.lesson, Tally {})
+      tally.uncovered += 1
+
+      // Other empty registers are passed over, so that both halves of a double lesson are doubted.
+      others = day.marks.filter(other => not empty.has(other.lesson))
+      if attends_previous(mark.lesson, others) and attends_next(mark.lesson, others) {
+        tally.either_side += 1
+      }
+    }
+  }
+
+  Set.of(tallies.filter_map((lesson, tally) => {
+    if tally.either_side >= 2 and tally.either_side * 2 > tally.uncovered { lesson } else { none }
+  }))
+}

@@ -1,0 +1,57 @@
+import ./days { away, day_of, lesson }
+
+fn doubted(class: [PupilDay]) -> List<Text> {
+  doubted_registers(class, empty_registers(class)).map(lesson => lesson.period)
+}
+
+fn missed_second() -> PupilDay { day_of([:present, :absent, :late]) }
+
+fn away_all_day() -> PupilDay { day_of([:absent, :absent, :absent]) }
+
+test "a class marked absent between two lessons that it attended is doubted" {
+  expect doubted([missed_second(), missed_second()]) == ["2"]
+}
+
+test "one pupil isn't a class, and one pupil marked in clears the register" {
+  expect doubted([missed_second()]).is_empty()
+  expect doubted([missed_second(), missed_second(), day_of([:present, :late, :present])]).is_empty()
+}
+
+test "most of the class has to attend either side, leaving out those with notes" {
+  expect doubted([missed_second(), missed_second(), away_all_day()]) == ["2"]
+  expect doubted([missed_second(), missed_second(), away_all_day(), away_all_day()]).is_empty()
+  ill = day_of([:absent, :absent, :absent], [away(:note, 0, 1440)])
+  expect doubted([missed_second(), missed_second(), ill, ill]) == ["2"]
+}
+
+test "a first lesson and a double lesson can be doubted, but a last lesson can't" {
+  first = day_of([:absent, :present])
+  expect doubted([first, first]) == ["1"]
+  double = day_of([:present, :absent, :absent, :present])
+  expect doubted([double, double]) == ["2", "3"]
+  last = day_of([:present, :absent])
+  expect doubted([last, last]).is_empty()
+}
+
+test "a pupil marked in by another class was elsewhere" {
+  var day = day_of([:present, :absent])
+  day.marks.push(Mark { lesson: lesson(2, "Violin"), attendance: :present })
+  expect explain(lesson(2), day, Set()) == :elsewhere
+}
+
+test "an absence in a free period is a mistake, unless there's no timetable at all" {
+  day = missed_second()
+  expect explain(lesson(2), day, Set()) is none
+  expect explain(lesson(2), PupilDay { ..day, timetable: [lesson(1)] }, Set()) == :free_period
+  expect explain(lesson(2), PupilDay { ..day, timetable: [] }, Set()) is none
+}
+
+test "a pupil due back during a lesson was probably late, if they attend the next" {
+  dentist = [away(:note, 0, 570)]
+  expect explain(lesson(1), day_of([:absent, :present], dentist), Set()) == :came_back
+  expect explain(lesson(1), day_of([:absent, :absent, :present], dentist), Set()) is none
+  expect explain(lesson(1), day_of([:absent], dentist), Set()) is none
+
+  // This pupil should have been there for the register.
+  expect explain(lesson(1), day_of([:absent, :present], [away(:note, 570, 600)]), Set()) is none
+}
