@@ -1,0 +1,78 @@
+// Reads the office's CSV files, and says which rows are wrong.
+import csv
+import time
+import unicode
+import ./span { ClockTime }
+
+// The failure of a function that reads one row.
+pub data BadRow { message: Text }
+
+pub data Problem { line: Int, message: Text }
+
+pub data BadSheet { file: Text, problems: List<Problem> }
+
+pub type Row { reader: read csv.Reader }
+
+// Calls `handle` for each row that isn't blank, and then fails with the problems of all of them.
+// The file has to have `columns`, in any order, and may have others.
+pub fn each_row(file: Str, text: Str, columns: [Str], handle: fn(Row) fails BadRow) {
+  var problems = List<Problem>()
+  {
+    var reader = csv.named_reader(text, csv.guess_separator(text))
+    reader.rename_columns(name => name.trim().lower_ascii())
+    for column in columns {
+      if not reader.names.any(name => name == column) {
+        problems.push(Problem { line: 1, message: "there's no column called \"{column}\"" })
+      }
+    }
+
+    has_columns = problems.is_empty()
+    while has_columns and reader.next() {
+      if reader.row.all(cell => cell.is_blank()) { continue }
+      handle(Row { reader }) catch e {
+        problems.push(Problem { line: reader.line, message: e.message })
+      }
+    }
+  } catch csv.ParseError(e) {
+    problems.push(Problem { line: e.line, message: "{e.kind.message()}" })
+  }
+
+  if not problems.is_empty() { fail BadSheet { file, problems } }
+}
+
+pub fn Row.line(self) -> Int { @reader.line }
+
+// Returns none if the cell is blank, or the file has no such column.
+pub fn Row.optional(self, column: Str) -> Str? {
+  cell = unicode.trim(try @reader.get(column))
+  if cell.is_empty() { none } else { cell }
+}
+
+pub fn Row.text(self, column: Str) -> Str {
+  @optional(column) else fail BadRow { message: "\"{column}\" is blank" }
+}
+
+// The items of a cell such as "Ada; Ben" or "Ada, Ben".
+pub fn Row.items(self, column: Str) -> List<Text> {
+  separators = ascii_set(";,")
+  var items = List<Text>()
+  for part in @text(column).split_in(separators) {
+    item = unicode.trim(part)
+    if not item.is_empty() { items.push(item) }
+  }
+
+  if items.is_empty() { fail @expected(column, "at least one name") }
+  items
+}
+
+pub fn Row.date(self, column: Str) -> time.Date {
+  time.Date.parse(@text(column)) else fail @expected(column, "a date like 2027-01-11")
+}
+
+pub fn Row.clock(self, column: Str) -> ClockTime {
+  span.parse_clock(@text(column)) else fail @expected(column, "a time like 14:30")
+}
+
+pub fn Row.expected(self, column: Str, wanted: Str) -> BadRow {
+  BadRow { message: "\"{column}\" should be {wanted}, not \"{@optional(column) else ""}\"" }
+}
