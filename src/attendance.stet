@@ -5,6 +5,8 @@ import ./span { Span }
 // One class in one period of one date. Each lesson has its own register.
 pub data Lesson { time: Span, period: Text, class: Text }
 
+pub Lesson is Ordered
+
 pub type Attendance = present | late | absent
 
 pub data Mark { lesson: Lesson, attendance: Attendance }

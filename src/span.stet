@@ -12,6 +12,8 @@ pub type ClockTime = Int where 0 <= it < minutes_per_day
 // `end` is the first minute after the span, so 09:00-10:00 and 10:00-11:00 don't overlap.
 pub data Span { start: Minute, end: Minute } where start < end
 
+pub Span is Ordered
+
 pub fn at(date: time.Date, clock: ClockTime) -> Minute {
   date.day_number() * minutes_per_day + clock
 }
