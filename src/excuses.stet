@@ -1,0 +1,101 @@
+// Parents' notes and school trips, from notes.csv and trips.csv.
+import time
+import ./cover { Cover, Source, Travel }
+import ./roll { Pupil, Roll }
+import ./sheet { Row }
+import ./span { ClockTime, Span }
+
+pub type Excuses { by_pupil: Map<Text, List<Cover>> = Map() }
+
+pub fn Excuses.new() -> Excuses { Excuses {} }
+
+// One end of a period. With no clock time, it takes in the whole date.
+data Bound { date: time.Date, clock: ClockTime? }
+
+// Reads "2027-01-11" or "2027-01-11 14:30".
+fn parse_bound(text: Str) -> Bound? {
+  (date_text, clock_text) = text.cut(' ')
+  date = try time.Date.parse(date_text)
+  clock = clock_text else return Bound { date, clock: none }
+  Bound { date, clock: try span.parse_clock(clock.trim()) }
+}
+
+// An end that has no date is on the day that the period starts.
+fn parse_until(text: Str?, first_date: time.Date) -> Bound? {
+  given = text else return Bound { date: first_date, clock: none }
+  if span.parse_clock(given) is some(clock) { return Bound { date: first_date, clock } }
+  parse_bound(given)
+}
+
+fn parse_travel(row: Row, usual: Travel) -> Travel {
+  text = row.optional("travel") else return usual
+  if text.to_int() is some(minutes) and Travel.of(minutes) is some(travel) { return travel }
+  fail row.expected("travel", "a number of minutes from 0 to 1440")
+}
+
+fn parse_cover(row: Row, source: Source, reason: Str, usual_travel: Travel) -> Cover {
+  from = parse_bound(row.text("from"))
+    else fail row.expected("from", "like 2027-01-11 or 2027-01-11 14:30")
+  until = parse_until(row.optional("until"), from.date)
+    else fail row.expected("until", "like 14:30, 2027-01-11 or 2027-01-11 14:30")
+  start = span.at(from.date, from.clock else 0)
+  end = if until.clock is some(clock) {
+    span.at(until.date, clock)
+  } else {
+    span.whole_day(until.date).end
+  }
+
+  if end <= start { fail row.expected("until", "after \"from\"") }
+
+  // Travel is added only to a time of day, so a note for Monday can't reach Tuesday.
+  travel = parse_travel(row, usual_travel)
+  Cover {
+    source,
+    reason,
+    stated: Span { start, end },
+    travel_before: if from.clock is none { 0 } else { travel },
+    travel_after: if until.clock is none { 0 } else { travel },
+  }
+}
+
+// The children whom a note is about. Siblings are never assumed.
+fn named_children(siblings: [Pupil], names: [Text]) -> List<Pupil> {
+  // A note can't reach outside its own family.
+  claim if succeeds {
+    every child in result { siblings.has(child) }
+  }
+
+  if names is [only] and only.equals_no_case_ascii("all") { return siblings }
+  var children = List<Pupil>()
+  for name in names { children.push(roll.find_child(siblings, name)) }
+  children
+}
+
+fn Excuses.add(edit self, pupil: Str, cover: Cover) {
+  @by_pupil.get_or_insert(pupil, []).push_unique(cover)
+}
+
+// Every column has to be there, since a misspelled "until" would turn each note into a whole day.
+pub fn Excuses.add_notes(edit self, text: Str, roll: Roll, usual_travel: Travel) {
+  columns = ["family", "children", "from", "until", "travel", "reason"]
+  sheet.each_row("notes.csv", text, columns, row => {
+    cover = parse_cover(row, :note, row.optional("reason") else "no reason given", usual_travel)
+    for child in named_children(roll.family(row.text("family")), row.items("children")) {
+      @add(child.id, cover)
+    }
+  })
+}
+
+// A trip's times are when it leaves and gets back, so it has no travel unless its row gives some.
+pub fn Excuses.add_trips(edit self, text: Str, roll: Roll) {
+  sheet.each_row("trips.csv", text, ["trip", "pupils", "from", "until"], row => {
+    cover = parse_cover(row, :trip, row.text("trip"), 0)
+    for id in row.items("pupils") { @add(roll.pupil(id).id, cover) }
+  })
+}
+
+// The pupil's notes and trips that reach into a date.
+pub fn Excuses.on(self, pupil: Str, date: time.Date) -> List<Cover> {
+  covers = @by_pupil.get(pupil) else return []
+  covers.filter(cover => cover.touches(span.whole_day(date)))
+}
