@@ -1,5 +1,6 @@
 // What the registers say about a pupil.
 import ./cover { Cover }
+import ./roll { Pupil }
 import ./span { Span }
 
 // One class in one period of one date. Each lesson has its own register.
@@ -12,7 +13,7 @@ pub type Attendance = present | late | absent
 pub data Mark { lesson: Lesson, attendance: Attendance }
 
 // All that's known about one pupil on one date.
-pub data PupilDay { timetable: List<Lesson>, marks: List<Mark>, covers: List<Cover> }
+pub data PupilDay { pupil: Pupil, timetable: List<Lesson>, marks: List<Mark>, covers: List<Cover> }
 
 pub fn Mark.is_sighting(self) -> Bool { @attendance is :present | :late }
 

@@ -1,6 +1,7 @@
 // Builds pupils' days for other tests.
 import ./attendance { Attendance, Lesson, Mark, PupilDay }
 import ./cover { Cover, Source }
+import ./roll { Pupil }
 import ./span { Minute, Span }
 
 // Period 1 is from 09:00 to 10:00, period 2 from 10:00 to 11:00, and so on.
@@ -15,7 +16,8 @@ pub fn day_of(attendances: [Attendance], covers: [Cover] = []) -> PupilDay {
     attendance: attendances[at],
   })
 
-  PupilDay { timetable: marks.map(mark => mark.lesson), marks, covers }
+  pupil = Pupil { id: "P1", name: "Ada", family: "Okafor", phone: none }
+  PupilDay { pupil, timetable: marks.map(mark => mark.lesson), marks, covers }
 }
 
 pub fn away(source: Source, start: Minute, end: Minute) -> Cover {
