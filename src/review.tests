@@ -1,0 +1,30 @@
+import ./attendance { Attendance }
+import ./days { day_of }
+import ./roll { Pupil }
+
+fn child(name: Str, family: Str, attendances: [Attendance]) -> PupilDay {
+  PupilDay { ..day_of(attendances), pupil: Pupil { id: name, name, family, phone: none } }
+}
+
+fn called(days: [PupilDay]) -> List<Text> {
+  review(days).calls.map(call => "{call.case.day.pupil.name} {call.concern.name}")
+}
+
+test "siblings are listed together, and the most urgent family is first" {
+  days = [
+    child("Ada", "Okafor", [:absent, :present]),
+    child("Cy", "Lee", [:absent, :absent]),
+    child("Di", "Park", [:present, :present]),
+    child("Ben", "Okafor", [:present, :absent]),
+  ]
+  expect called(days) == ["Ben disappeared", "Ada seen_since", "Cy not_arrived"]
+}
+
+test "a mistaken register spares the class a call, but not the pupil who left" {
+  days = [
+    child("Ada", "Okafor", [:present, :absent, :present]),
+    child("Cy", "Lee", [:present, :absent, :present]),
+    child("Di", "Park", [:present, :absent, :absent]),
+  ]
+  expect called(days) == ["Di disappeared"]
+}
