@@ -6,6 +6,7 @@ import time
 import ./calendar { SchoolDay }
 import ./cover { Travel }
 import ./export
+import ./report
 import ./review { review }
 import ./school { Files, School }
 import ./sheet { BadSheet }
@@ -18,7 +19,8 @@ data Options {
 }
 
 type Command =
-  | marks(folder: cli.File)  // every mark and its outcome, as CSV
+  | report(folder: cli.File)  // the calls to make, likely register mistakes and excused lessons
+  | marks(folder: cli.File)   // every mark and its outcome, as CSV
 
 Options is cli.Cli {
   command as "COMMAND", date as "--date DATE", travel as "--travel MINUTES"
@@ -48,14 +50,28 @@ fn chosen_days(school: School, date: time.Date?) -> List<SchoolDay> {
   [school.calendar.days.get(chosen) else fail NotSchoolDay { date: chosen }]
 }
 
+// Prints each day's text, with a blank line between days.
+fn print_days(days: [SchoolDay], day_text: fn(SchoolDay) -> Text) {
+  io.with_stdout(print => {
+    if days.is_empty() { print("No registers have been taken.\n") }
+    for at, day in days {
+      if at > 0 { print("\n") }
+      print(day_text(day))
+    }
+  })
+}
+
 fn run(options: Options) {
-  :marks(folder) = options.command
+  :report(folder) | :marks(folder) = options.command
   loaded = school.parse(read_files(folder.path()), options.travel)
   days = chosen_days(loaded, options.date)
-  io.with_stdout(print => {
-    print(export.header)
-    for day in days { print(export.rows(day.date, review(loaded.pupil_days(day)))) }
-  })
+  match options.command {
+    :report(_) => print_days(days, day => report.text(day, review(loaded.pupil_days(day))))
+    :marks(_) => io.with_stdout(print => {
+      print(export.header)
+      for day in days { print(export.rows(day.date, review(loaded.pupil_days(day)))) }
+    })
+  }
 }
 
 fn report_problems(sheet: BadSheet) -> u8 {

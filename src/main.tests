@@ -83,3 +83,63 @@ test "a wrong command line or a missing file exits with 2" with scenarios {
     expect run_command("marks s --travel 1441").exit_code == 2
   })
 }
+
+test "the report lists calls, mistakes, excused lessons and lateness" with scenarios {
+  registers = three_marks + """
+
+    2027-01-11,3,Drama,P1,absent
+    2027-01-11,1,Maths,P2,late
+    2027-01-11,2,Art,P2,absent
+    2027-01-11,3,PE,P2,absent
+    """
+  with_school(dentist, registers, () => {
+    expected = """
+      Monday 2027-01-11, timetable day A
+        4 absence marks: 2 unexplained, 1 likely mistake, 1 excused, 0 on a trip
+
+      Calls home
+        Family Okafor, 0123
+          Ben Okafor (P2): DISAPPEARED, last seen in period 1, 09:00-10:00, Maths
+            period 2, 10:00-11:00, Art
+            period 3, 11:20-12:20, PE
+            Sibling Ada Okafor has a note for this time: dentist
+
+      Likely register mistakes
+        period 3, 11:20-12:20, Drama: marked in by another class at the same time
+          Ada Okafor (P1)
+
+      Excused
+        Ada Okafor (P1)  period 1  note: dentist
+
+      Late
+        Ada Okafor (P1)  period 2  note: dentist, due back 10:45
+        Ben Okafor (P2)  period 1  not excused
+
+      """
+    expect run_command("report s") == CommandResult { stdout: expected }
+  })
+}
+
+test "a call says what casts doubt on the absence" with scenarios {
+  with_school(dentist, "2027-01-11,2,Art,P1,absent\n2027-01-11,2,Art,P3,absent", () => {
+    output = run_command("report s").stdout
+    expect output.contains("(only partly covered by note: dentist, due back 10:45; the whole class")
+    expect output.contains("Art (the whole class is marked absent; not on the pupil's timetable)")
+  })
+}
+
+test "a day without marks isn't reported as a day without absences" with scenarios {
+  with_school(dentist, "", () => {
+    expect run_command("report s") == CommandResult { stdout: "No registers have been taken.\n" }
+    expect run_command("report s --date 2027-01-11").stdout
+      .contains("No registers have been taken.")
+  })
+}
+
+test "a parent's words can't control the terminal or run in a spreadsheet" with scenarios {
+  with_school("Okafor,Ada,2027-01-11,,,\"ill\u{1b}[2J\n=1+1\"", three_marks, () => {
+    expect not run_command("report s").stdout.contains("\u{1b}")
+    expect not run_command("marks s").stdout.contains("\n=1+1")
+    expect not run_command("marks s").stdout.contains("\u{1b}")
+  })
+}

@@ -1,8 +1,28 @@
-// Puts notes, trips and outcomes into words.
-import ./attendance { PupilDay }
+// The words and layout that the outputs share.
+import printf
+import ./attendance { Lesson, PupilDay }
+import ./calendar { SchoolDay }
 import ./cover { Cover }
 import ./outcome { Finding, Outcome }
+import ./roll { Pupil }
 import ./span { Span }
+
+const weekdays = ["Monday", "Tuesday", "Wednesday", "Thursday", "Friday", "Saturday", "Sunday"]
+
+pub fn day_text(day: SchoolDay) -> Text {
+  "{weekdays[day.date.weekday() - 1]} {day.date}, timetable day {day.rotation_day}"
+}
+
+pub fn pupil_text(pupil: Pupil) -> Text { "{pupil.name} ({pupil.id})" }
+
+pub fn lesson_text(lesson: Lesson) -> Text {
+  "period {lesson.period}, {lesson.time.clock_text()}, {lesson.class}"
+}
+
+pub fn last_seen_text(day: PupilDay) -> Text {
+  mark = day.last_sighting() else return "not seen all day"
+  "last seen in {lesson_text(mark.lesson)}"
+}
 
 pub table outcome_name(outcome: Outcome) -> Str {
   :present      => "present"
@@ -36,4 +56,25 @@ pub fn detail(finding: Finding, day: PupilDay) -> Text {
     :mistake(mistake) => "{mistake.explanation}; {covers}"
     :late | :late_excused | :excused | :on_trip | :unexplained => covers
   }
+}
+
+// Lists each register and what's wrong with it, in order, with the pupils concerned below it.
+pub fn register_lines(pupils: Map<(Lesson, Text), List<Text>>) -> List<Text> {
+  var lines = List<Text>()
+  for entry in pupils.entry_list().sorted_by(entry => entry.key) {
+    (lesson, problem) = entry.key
+    lines.push("{lesson_text(lesson)}: {problem}")
+    for pupil in entry.value { lines.push("  {pupil}") }
+  }
+
+  lines
+}
+
+// A title with its lines indented below it, or nothing if there are no lines. Text from the files
+// can't start a line of its own or control the terminal.
+pub fn section(title: Str, lines: [Text]) -> Text {
+  if lines.is_empty() { return "" }
+  var text = "{printf.replace_control_chars(title)}\n"
+  for line in lines { text.add("  {printf.replace_control_chars(line)}\n") }
+  text
 }

@@ -1,0 +1,125 @@
+// Writes the office's report for one day.
+import unicode
+import ./attendance { Lesson, PupilDay }
+import ./calendar { SchoolDay }
+import ./outcome { Finding, Outcome }
+import ./review { Call, Case, Review }
+import ./wording { lesson_text, pupil_text }
+
+pub fn text(day: SchoolDay, review: Review) -> Text {
+  sections = [
+    wording.section(wording.day_text(day), [summary(review.cases)]),
+    wording.section("Calls home", call_lines(review)),
+    wording.section("Likely register mistakes", mistake_lines(review.cases)),
+    wording.section(
+      "Excused",
+      pupil_lines(review.cases, outcome => outcome is :excused | :on_trip),
+    ),
+    wording.section("Late", pupil_lines(review.cases, outcome => outcome is :late | :late_excused)),
+  ]
+  sections.filter(section => not section.is_empty()).join("\n")
+}
+
+fn count_outcomes(cases: [Case], is_wanted: fn(Outcome) -> Bool) -> Int {
+  cases.sum(case => case.assessment.findings.count(finding => is_wanted(finding.outcome)))
+}
+
+fn summary(cases: [Case]) -> Text {
+  if cases.all(case => case.day.marks.is_empty()) { return "No registers have been taken." }
+  absences = cases.sum(case => case.day.marks.count(mark => mark.attendance is :absent))
+  unexplained = count_outcomes(cases, outcome => outcome is :unexplained)
+  mistakes = count_outcomes(cases, outcome => outcome is :mistake(_))
+  excused = count_outcomes(cases, outcome => outcome is :excused)
+  on_trip = count_outcomes(cases, outcome => outcome is :on_trip)
+  "{absences.with_noun("absence mark", "absence marks")}: {unexplained} unexplained, "
+    + "{mistakes.with_noun("likely mistake", "likely mistakes")}, {excused} excused, {on_trip} on a trip"
+}
+
+fn call_lines(review: Review) -> List<Text> {
+  if review.calls.is_empty() { return ["None."] }
+  families = review.cases.map(case => case.day).group_by(day => day.pupil.family)
+  var lines = List<Text>()
+  for calls in review.calls.chunks_by(call => call.case.day.pupil.family) {
+    name = calls[0].case.day.pupil.family
+    family = families.get(name) else panic("a pupil is in their own family")
+    phones = Set.of(family.filter_map(day => day.pupil.phone)).keys()
+    lines.push((["Family {name}"] + phones).join(", "))
+    for call in calls {
+      lines.push("  {pupil_text(call.case.day.pupil)}: {concern_text(call)}")
+      missed = call.case.assessment.findings.filter(finding => finding.outcome is :unexplained)
+      for finding in missed {
+        lines.push("    {missed_text(finding, call.case.day, review)}")
+      }
+
+      for hint in sibling_hints(missed, call.case.day, family) { lines.push("    {hint}") }
+    }
+  }
+
+  lines
+}
+
+fn concern_text(call: Call) -> Text {
+  match call.concern {
+    :disappeared => "DISAPPEARED, {wording.last_seen_text(call.case.day)}"
+    :not_arrived => "not seen all day"
+    :seen_since => "missed lessons, but seen since"
+  }
+}
+
+// An unexplained absence, with anything that the office should know before it calls.
+fn missed_text(finding: Finding, day: PupilDay, review: Review) -> Text {
+  lesson = finding.mark.lesson
+  var remarks = List<Text>()
+  covers = wording.detail(finding, day)
+  if not covers.is_empty() { remarks.push("only partly covered by {covers}") }
+  if review.empty_registers.has(lesson) { remarks.push("the whole class is marked absent") }
+  if not day.timetable.has(lesson) { remarks.push("not on the pupil's timetable") }
+  if remarks.is_empty() {
+    lesson_text(lesson)
+  } else {
+    "{lesson_text(lesson)} ({remarks.join("; ")})"
+  }
+}
+
+// A parent often names one child and takes both, so the caller should know of a sibling's note.
+fn sibling_hints(missed: [Finding], day: PupilDay, family: [PupilDay]) -> List<Text> {
+  family.flat_map(sibling => {
+    sibling.covers
+      .filter(cover => cover.source is :note and not day.covers.has(cover))
+      .filter(cover => missed.any(finding => cover.touches(finding.mark.lesson.time)))
+      .map(cover => "Sibling {sibling.pupil.name} has a note for this time: {cover.reason}")
+  })
+}
+
+// Mistakes are listed by register, since one teacher can settle all of those at once.
+fn mistake_lines(cases: [Case]) -> List<Text> {
+  var pupils = Map<(Lesson, Text), List<Text>>()
+  for case in cases {
+    for finding in case.assessment.findings {
+      if finding.outcome is not :mistake(_) { continue }
+      key = (finding.mark.lesson, wording.detail(finding, case.day))
+      pupils.get_or_insert(key, []).push(pupil_text(case.day.pupil))
+    }
+  }
+
+  wording.register_lines(pupils)
+}
+
+// A table of the wanted outcomes, with one row for all of a pupil's periods that have one reason.
+fn pupil_lines(cases: [Case], is_wanted: fn(Outcome) -> Bool) -> List<Text> {
+  var rows = List<List<Text>>()
+  for case in cases {
+    wanted = case.assessment.findings.filter(finding => is_wanted(finding.outcome))
+    for reason, findings in wanted.group_by(finding => reason_text(finding, case.day)) {
+      periods = findings.map(finding => finding.mark.lesson.period)
+      noun = if periods.size == 1 { "period" } else { "periods" }
+      rows.push([pupil_text(case.day.pupil), "{noun} {periods.join(", ")}", reason])
+    }
+  }
+
+  unicode.format_table(rows, []).lines().map(line => copy line)
+}
+
+fn reason_text(finding: Finding, day: PupilDay) -> Text {
+  if finding.outcome is :late { "not excused" } else { wording.detail(finding, day) }
+}
