@@ -7,7 +7,7 @@ import ./calendar { SchoolDay }
 import ./cover { Travel }
 import ./export
 import ./report
-import ./review { review }
+import ./review { review_school }
 import ./school { Files, School }
 import ./sheet { BadSheet }
 
@@ -53,7 +53,7 @@ fn chosen_days(school: School, date: time.Date?) -> List<SchoolDay> {
 // Prints each day's text, with a blank line between days.
 fn print_days(days: [SchoolDay], day_text: fn(SchoolDay) -> Text) {
   io.with_stdout(print => {
-    if days.is_empty() { print("No registers have been taken.\n") }
+    if days.is_empty() { print("{report.no_registers}\n") }
     for at, day in days {
       if at > 0 { print("\n") }
       print(day_text(day))
@@ -66,10 +66,15 @@ fn run(options: Options) {
   loaded = school.parse(read_files(folder.path()), options.travel)
   days = chosen_days(loaded, options.date)
   match options.command {
-    :report(_) => print_days(days, day => report.text(day, review(loaded.pupil_days(day))))
+    :report(_) => print_days(
+      days,
+      day => report.text(day, loaded.pupil_days(day), loaded.registers.latest_start),
+    )
     :marks(_) => io.with_stdout(print => {
       print(export.header)
-      for day in days { print(export.rows(day.date, review(loaded.pupil_days(day)))) }
+      for day in days {
+        print(export.rows(day.date, review_school(loaded.pupil_days(day))))
+      }
     })
   }
 }

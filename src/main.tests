@@ -143,3 +143,31 @@ test "a parent's words can't control the terminal or run in a spreadsheet" with 
     expect not run_command("marks s").stdout.contains("\u{1b}")
   })
 }
+
+test "the report shows registers with gaps, and present marks that a note contradicts"
+    with scenarios {
+  registers = """
+    2027-01-11,1,Maths,P1,present
+    2027-01-11,1,Maths,P2,present
+    2027-01-11,3,PE,P1,present
+    2027-01-11,3,PE,P2,
+    """
+  with_school(dentist, registers, () => {
+    expected = """
+      Monday 2027-01-11, timetable day A
+        0 absence marks: 0 unexplained, 0 likely mistakes, 0 excused, 0 on a trip
+
+      Calls home
+        None.
+
+      Registers to check
+        period 1, 09:00-10:00, Maths: marked present, despite note: dentist
+          Ada Okafor (P1)
+        period 2, 10:00-11:00, Art: the register hasn't been taken
+        period 3, 11:20-12:20, PE: no mark was given
+          Ben Okafor (P2), last seen in period 1, 09:00-10:00, Maths
+
+      """
+    expect run_command("report s") == CommandResult { stdout: expected }
+  })
+}

@@ -4,9 +4,13 @@ import ./attendance { Attendance, Lesson, Mark }
 import ./calendar { Calendar }
 import ./roll { Roll }
 import ./sheet { BadRow, Row }
+import ./span { Minute }
 
 // The marks are kept by date, and then by pupil.
-pub type Registers { marks: Map<time.Date, Map<Text, List<Mark>>> }
+pub type Registers {
+  marks: Map<time.Date, Map<Text, List<Mark>>>,
+  pub readonly latest_start: Minute?,  // of any lesson that has a mark
+}
 
 table attendance_of(word: Str) -> Attendance? {
   "present" or "p" => :present
@@ -24,6 +28,7 @@ fn parse_lesson(row: Row, date: time.Date, calendar: Calendar) -> Lesson {
 
 pub fn parse(text: Str, roll: Roll, calendar: Calendar) -> Registers {
   var marks = Map<time.Date, Map<Text, List<Mark>>>()
+  var latest_start: Minute? = none
   sheet.each_row("registers.csv", text, ["date", "period", "class", "pupil", "mark"], row => {
     word = row.optional("mark") else return  // The teacher hasn't marked this pupil.
     attendance =
@@ -36,10 +41,11 @@ pub fn parse(text: Str, roll: Roll, calendar: Calendar) -> Registers {
       fail BadRow { message: "pupil {id} is already marked on this register" }
     }
 
+    latest_start = max(latest_start else lesson.time.start, lesson.time.start)
     own.push(Mark { lesson, attendance })
   })
 
-  Registers { marks }
+  Registers { marks, latest_start }
 }
 
 // The dates that have marks, in order.

@@ -1,3 +1,4 @@
+import ./span
 import ./small_school { january, refusal, small_calendar, small_roll }
 
 fn registers_of(rows: Str) -> Registers {
@@ -16,6 +17,7 @@ test "marks are put in order, and a blank one is no mark" {
   expect registers.dates() == [january(11), january(13)]
   expect registers.on("P1", january(11)).map(mark => "{mark.lesson.class} {mark.attendance.name}")
     == ["Maths present", "Violin absent", "Art absent"]
+  expect registers.latest_start == span.at(january(13), 9 * 60 + 30)
   expect registers.on("P2", january(11)).is_empty()
 }
 

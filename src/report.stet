@@ -2,15 +2,25 @@
 import unicode
 import ./attendance { Lesson, PupilDay }
 import ./calendar { SchoolDay }
+import ./checks
 import ./outcome { Finding, Outcome }
-import ./review { Call, Case, Review }
+import ./review { Call, Case, Review, review_school }
+import ./span { Minute }
 import ./wording { lesson_text, pupil_text }
 
-pub fn text(day: SchoolDay, review: Review) -> Text {
+pub const no_registers = "No registers have been taken."
+
+// `latest_start` is the start of the last lesson that has a mark, on any date.
+pub fn text(day: SchoolDay, days: [PupilDay], latest_start: Minute?) -> Text {
+  title = wording.day_text(day)
+  if days.all(own => own.marks.is_empty()) { return wording.section(title, [no_registers]) }
+  due = latest_start else panic("there are marks")
+  review = review_school(days)
   sections = [
-    wording.section(wording.day_text(day), [summary(review.cases)]),
-    wording.section("Calls home", call_lines(review)),
+    wording.section(title, [summary(review.cases)]),
+    wording.section("Calls home", call_lines(review, days)),
     wording.section("Likely register mistakes", mistake_lines(review.cases)),
+    wording.section("Registers to check", check_lines(days, due)),
     wording.section(
       "Excused",
       pupil_lines(review.cases, outcome => outcome is :excused | :on_trip),
@@ -25,7 +35,6 @@ fn count_outcomes(cases: [Case], is_wanted: fn(Outcome) -> Bool) -> Int {
 }
 
 fn summary(cases: [Case]) -> Text {
-  if cases.all(case => case.day.marks.is_empty()) { return "No registers have been taken." }
   absences = cases.sum(case => case.day.marks.count(mark => mark.attendance is :absent))
   unexplained = count_outcomes(cases, outcome => outcome is :unexplained)
   mistakes = count_outcomes(cases, outcome => outcome is :mistake(_))
@@ -35,9 +44,9 @@ fn summary(cases: [Case]) -> Text {
     + "{mistakes.with_noun("likely mistake", "likely mistakes")}, {excused} excused, {on_trip} on a trip"
 }
 
-fn call_lines(review: Review) -> List<Text> {
+fn call_lines(review: Review, days: [PupilDay]) -> List<Text> {
   if review.calls.is_empty() { return ["None."] }
-  families = review.cases.map(case => case.day).group_by(day => day.pupil.family)
+  families = days.group_by(day => day.pupil.family)
   var lines = List<Text>()
   for calls in review.calls.chunks_by(call => call.case.day.pupil.family) {
     name = calls[0].case.day.pupil.family
@@ -99,6 +108,29 @@ fn mistake_lines(cases: [Case]) -> List<Text> {
       if finding.outcome is not :mistake(_) { continue }
       key = (finding.mark.lesson, wording.detail(finding, case.day))
       pupils.get_or_insert(key, []).push(pupil_text(case.day.pupil))
+    }
+  }
+
+  wording.register_lines(pupils)
+}
+
+fn check_lines(days: [PupilDay], latest_start: Minute) -> List<Text> {
+  taken = checks.taken_registers(days)
+  var pupils = Map<(Lesson, Text), List<Text>>()
+  for day in days {
+    for (lesson, check) in checks.find(day, taken, latest_start) {
+      var pupil = pupil_text(day.pupil)
+      match check {
+        :not_taken => _ = pupils.get_or_insert((lesson, "the register hasn't been taken"), [])
+        :left_unmarked => {
+          if not day.is_seen_since(lesson) { pupil.add(", {wording.last_seen_text(day)}") }
+          pupils.get_or_insert((lesson, "no mark was given"), []).push(pupil)
+        }
+        :present_but_away(cover) => {
+          problem = "marked present, despite {cover.source.name}: {cover.reason}"
+          pupils.get_or_insert((lesson, problem), []).push(pupil)
+        }
+      }
     }
   }
 

@@ -21,7 +21,7 @@ fn sort_by_family(edit calls: List<Call>) {
   )
 }
 
-pub fn review(days: [PupilDay]) -> Review {
+pub fn review_school(days: [PupilDay]) -> Review {
   // A pupil who disappears is on the call list, whatever the rest of the school did.
   claim every day in days {
     if any mark in day.marks { vanishes_at(day, mark) } {

@@ -7,7 +7,7 @@ fn child(name: Str, family: Str, attendances: [Attendance]) -> PupilDay {
 }
 
 fn called(days: [PupilDay]) -> List<Text> {
-  review(days).calls.map(call => "{call.case.day.pupil.name} {call.concern.name}")
+  review_school(days).calls.map(call => "{call.case.day.pupil.name} {call.concern.name}")
 }
 
 test "siblings are listed together, and the most urgent family is first" {
