@@ -5,6 +5,7 @@ import system
 import time
 import ./calendar { SchoolDay }
 import ./cover { Travel }
+import ./covered
 import ./export
 import ./report
 import ./review { review_school }
@@ -19,8 +20,9 @@ data Options {
 }
 
 type Command =
-  | report(folder: cli.File)  // the calls to make, likely register mistakes and excused lessons
-  | marks(folder: cli.File)   // every mark and its outcome, as CSV
+  | report(folder: cli.File)   // the calls to make, likely register mistakes and excused lessons
+  | marks(folder: cli.File)    // every mark and its outcome, as CSV
+  | covered(folder: cli.File)  // the lessons that notes and trips cover
 
 Options is cli.Cli {
   command as "COMMAND", date as "--date DATE", travel as "--travel MINUTES"
@@ -45,15 +47,21 @@ fn read_if_there(path: Path) -> Text? {
   text
 }
 
-fn chosen_days(school: School, date: time.Date?) -> List<SchoolDay> {
-  chosen = date else return school.marked_days()
-  [school.calendar.days.get(chosen) else fail NotSchoolDay { date: chosen }]
+// `covered` needs no registers, so it also shows the days to come.
+fn chosen_days(school: School, options: Options) -> List<SchoolDay> {
+  if options.date is some(date) {
+    return [school.calendar.days.get(date) else fail NotSchoolDay { date }]
+  }
+
+  match options.command {
+    :report(_) | :marks(_) => school.marked_days()
+    :covered(_) => school.calendar.days.values().sorted_by(day => day.date)
+  }
 }
 
 // Prints each day's text, with a blank line between days.
 fn print_days(days: [SchoolDay], day_text: fn(SchoolDay) -> Text) {
   io.with_stdout(print => {
-    if days.is_empty() { print("{report.no_registers}\n") }
     for at, day in days {
       if at > 0 { print("\n") }
       print(day_text(day))
@@ -62,14 +70,14 @@ fn print_days(days: [SchoolDay], day_text: fn(SchoolDay) -> Text) {
 }
 
 fn run(options: Options) {
-  :report(folder) | :marks(folder) = options.command
+  :report(folder) | :marks(folder) | :covered(folder) = options.command
   loaded = school.parse(read_files(folder.path()), options.travel)
-  days = chosen_days(loaded, options.date)
+  days = chosen_days(loaded, options)
+  latest_start = loaded.registers.latest_start
   match options.command {
-    :report(_) => print_days(
-      days,
-      day => report.text(day, loaded.pupil_days(day), loaded.registers.latest_start),
-    )
+    :report(_) if days.is_empty() => Console.print(report.no_registers)
+    :report(_) => print_days(days, day => report.text(day, loaded.pupil_days(day), latest_start))
+    :covered(_) => print_days(days, day => covered.text(day, loaded.pupil_days(day)))
     :marks(_) => io.with_stdout(print => {
       print(export.header)
       for day in days {

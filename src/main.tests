@@ -171,3 +171,30 @@ test "the report shows registers with gaps, and present marks that a note contra
     expect run_command("report s") == CommandResult { stdout: expected }
   })
 }
+
+test "covered follows a note through the rotation and each day's bells" with scenarios {
+  with_school("Okafor,Ada,2027-01-11 12:00,2027-01-13 09:45,,funeral", "", () => {
+    expected = """
+      Monday 2027-01-11, timetable day A
+        period 3, 11:20-12:20, PE: away for part of it
+          Ada Okafor (P1), note: funeral, from 11:45
+
+      Tuesday 2027-01-12, timetable day B
+        period 1, 09:00-10:00, Art: away
+          Ada Okafor (P1), note: funeral
+
+      Wednesday 2027-01-13, timetable day A
+        period 1, 09:30-10:00, Maths: away
+          Ada Okafor (P1), note: funeral
+
+      """
+    expect run_command("covered s") == CommandResult { stdout: expected }
+  })
+}
+
+test "covered says so when nothing is" with scenarios {
+  with_school(dentist, "", () => {
+    expect run_command("covered s --date 2027-01-12").stdout
+      == "Tuesday 2027-01-12, timetable day B\n  No note or trip covers a lesson.\n"
+  })
+}

@@ -1,0 +1,22 @@
+// Lists the timetabled lessons that notes and trips cover, so that teachers know whom not to
+// expect.
+import ./attendance { Lesson, PupilDay }
+import ./calendar { SchoolDay }
+import ./cover { is_covered }
+import ./wording
+
+pub fn text(day: SchoolDay, days: [PupilDay]) -> Text {
+  var pupils = Map<(Lesson, Text), List<Text>>()
+  for own in days {
+    for lesson in own.timetable {
+      if not own.covers.any(cover => cover.touches(lesson.time)) { continue }
+      extent = if is_covered(lesson.time, own.covers) { "away" } else { "away for part of it" }
+      line = "{wording.pupil_text(own.pupil)}, {wording.covers_text(lesson.time, own.covers)}"
+      pupils.get_or_insert((lesson, extent), []).push(line)
+    }
+  }
+
+  var lines = wording.register_lines(pupils)
+  if lines.is_empty() { lines.push("No note or trip covers a lesson.") }
+  wording.section(wording.day_text(day), lines)
+}
