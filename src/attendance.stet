@@ -1,5 +1,5 @@
 // What the registers say about a pupil.
-import ./cover { Cover }
+import ./cover { Cover, is_covered }
 import ./roll { Pupil }
 import ./span { Span }
 
@@ -20,6 +20,11 @@ pub fn Mark.is_sighting(self) -> Bool { @attendance is :present | :late }
 // Whether a teacher saw the pupil in a lesson that ends with this one or after it.
 pub fn PupilDay.is_seen_since(self, lesson: Lesson) -> Bool {
   @marks.any(mark => mark.is_sighting() and mark.lesson.time.end >= lesson.time.end)
+}
+
+// Whether no register, note or trip accounts for the pupil during this lesson.
+pub fn PupilDay.lacks_mark(self, lesson: Lesson) -> Bool {
+  not @marks.any(mark => mark.lesson.time == lesson.time) and not is_covered(lesson.time, @covers)
 }
 
 pub fn PupilDay.last_sighting(self) -> Mark? {

@@ -1,6 +1,6 @@
 // Finds faults in the registers that have no absence mark to show for them.
 import ./attendance { Lesson, PupilDay }
-import ./cover { Cover, is_covered }
+import ./cover { Cover }
 
 pub type Check =
   | not_taken                // nobody in the class has a mark
@@ -22,8 +22,7 @@ pub fn taken_registers(days: [PupilDay]) -> Set<Lesson> {
 pub fn find(day: PupilDay, taken: Set<Lesson>, latest_start: Int) -> List<(Lesson, Check)> {
   var found = List<(Lesson, Check)>()
   for lesson in day.timetable {
-    if day.marks.any(mark => mark.lesson.time == lesson.time) { continue }
-    if is_covered(lesson.time, day.covers) { continue }
+    if not day.lacks_mark(lesson) { continue }
     if taken.has(lesson) {
       found.push((lesson, :left_unmarked))
     } else if lesson.time.start <= latest_start {

@@ -52,21 +52,29 @@ fn attends_previous(lesson: Lesson, marks: [Mark]) -> Bool {
   is_seen_at(previous, marks)
 }
 
-// The lessons in which two or more pupils are marked, and all of them absent.
+data Headcount { seen: Int = 0, absent: Int = 0, unmarked: Int = 0 }
+
+// The lessons in which nobody is marked in, and two or more pupils are marked absent. Those have to
+// outnumber the unmarked, or a teacher who marks only the truants would seem to have no class.
 pub fn empty_registers(days: [PupilDay]) -> Set<Lesson> {
-  var absences = Map<Lesson, Int>(), attended = Set<Lesson>()
+  var counts = Map<Lesson, Headcount>()
   for day in days {
     for mark in day.marks {
-      if mark.is_sighting() {
-        _ = attended.add(mark.lesson)
-      } else {
-        absences.increment(mark.lesson)
-      }
+      edit count = counts.get_or_insert(mark.lesson, Headcount {})
+      if mark.is_sighting() { count.seen += 1 } else { count.absent += 1 }
+    }
+
+    for lesson in day.timetable {
+      if day.lacks_mark(lesson) { counts.get_or_insert(lesson, Headcount {}).unmarked += 1 }
     }
   }
 
-  Set.of(absences.filter_map((lesson, count) => {
-    if count >= 2 and not attended.has(lesson) { lesson } else { none }
+  Set.of(counts.filter_map((lesson, count) => {
+    if count.seen == 0 and count.absent >= 2 and count.absent > count.unmarked {
+      lesson
+    } else {
+      none
+    }
   }))
 }
 

@@ -24,6 +24,13 @@ test "most of the class has to attend either side, leaving out those with notes"
   expect doubted([missed_second(), missed_second(), ill, ill]) == ["2"]
 }
 
+test "a teacher who marks only the truants hasn't marked the whole class absent" {
+  var unmarked = day_of([:present, :present, :present])
+  _ = unmarked.marks.remove(1)
+  expect doubted([missed_second(), missed_second(), unmarked, unmarked]).is_empty()
+  expect doubted([missed_second(), missed_second(), unmarked]) == ["2"]
+}
+
 test "a first lesson and a double lesson can be doubted, but a last lesson can't" {
   first = day_of([:absent, :present])
   expect doubted([first, first]) == ["1"]
