@@ -91,6 +91,19 @@ pub fn assess(day: PupilDay, doubted: Set<Lesson>) -> Assessment {
       == (finding.mark.attendance is :absent and notes_allow(day.covers, finding.mark))
   }
 
+  // Lateness is excused just when the pupil wasn't due at the start of the lesson.
+  claim every finding in result.findings {
+    (finding.outcome is :late_excused)
+      == (finding.mark.attendance is :late
+        and any cover in day.covers { allows(cover, finding.mark.lesson.time.start) })
+  }
+
+  // An absence is settled without a call or a query just when notes and trips cover all of it.
+  claim every finding in result.findings {
+    (finding.outcome is :excused | :on_trip)
+      == (finding.mark.attendance is :absent and allows_all(day.covers, finding.mark.lesson.time))
+  }
+
   // A pupil who disappears is always reported as that, however doubtful the register is.
   claim every mark in day.marks {
     if vanishes_at(day, mark) { result.concern == :disappeared }

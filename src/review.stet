@@ -40,9 +40,10 @@ pub fn review_school(days: [PupilDay]) -> Review {
     any finding in call.case.assessment.findings { finding.outcome is :unexplained }
   }
 
-  // No pupil is left out.
+  // No pupil is left out, and nor is any mark.
   claim result.cases.size == days.size
   claim every at, case in result.cases { case.day == days[at] }
+  claim every case in result.cases { case.assessment.findings.size == case.day.marks.size }
 
   empty_registers = mistakes.empty_registers(days)
   doubted = mistakes.doubted_registers(days, empty_registers)
