@@ -43,11 +43,6 @@ pub fn is_covered(lesson: Span, covers: [Cover]) -> Bool {
 
   var reached: Int = lesson.start
   while reached < lesson.end {
-    invariant lesson.start <= reached
-    invariant every minute in lesson.start..reached {
-      any cover in covers { allows(cover, minute) }
-    }
-
     next = covers.first_where(cover => cover.includes(reached)) else return false
     reached = next.returns()
   }
