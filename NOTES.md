@@ -5,8 +5,16 @@
   lesson has to be covered. A dentist visit that ends five minutes into a lesson doesn't explain
   missing all of it.
 - **What if a whole class is marked absent in its last lesson?** That looks like a register mistake,
-  but each pupil has also disappeared. The safer rule wins, so they're all listed for a call.
-- **Does one child's note cover their siblings?** Only if it names them, or says `all`.
+  but each pupil has also disappeared. The safer rule wins, so they're all listed for a call, with a
+  remark about the register.
+- **Does one child's note cover their siblings?** Only if it names them, or says `all`. Otherwise
+  the call mentions the sibling's note.
+- **Has a pupil on a trip's list disappeared?** Taken as no, so the list has to be of those who
+  really went. They're shown under Excused.
+- **Has a pupil with no mark disappeared?** Only an absence mark leads to a call. A pupil who's left
+  off a register is listed under Registers to check, with where they were last seen.
+- **Should one bad row stop the report?** Taken as yes, since a report made from part of the data
+  could leave a child out and still look complete.
 
 ## Rules that must always hold
 1. Every absence mark gets exactly one outcome.
@@ -16,3 +24,25 @@
 5. A pupil who disappears midway through the day without a note is always listed, even if the
    register looks mistaken.
 6. Nobody is called about a lesson that a note or a school trip covers.
+
+## Other rules
+- A late mark counts as seeing the pupil, and never leads to a call. Its outcome is `late` or
+  `late_excused`.
+- Calls are by family, most urgent first: disappeared, then not seen all day, then seen since.
+- "The whole class is marked absent" means that nobody is marked in, and that at least two pupils
+  are marked absent, who outnumber those left unmarked.
+- Such a register is a likely mistake if at least two of its pupils, and more than half of those
+  with no note or trip, attended either side. Other such registers are passed over in finding the
+  lessons on either side, and a first lesson needs only the one after it.
+- A pupil with no timetable for the day isn't taken to have free periods.
+- A register counts as not taken once any lesson that starts as late, or later, has a mark.
+- A present mark is queried only if the whole lesson is in a stated period, without its travel.
+- A note from one date to another is one unbroken period, and not the same hours of each day.
+- Travel is at most 1,440 minutes, and isn't added to a date that has no time.
+- A first name that fits two siblings is refused. Children's names, marks and headings may be in any
+  case, but ids, families, classes, periods, days and schedules have to match exactly.
+- A second mark for a pupil on the same register is refused.
+- A timetabled period that has no bell on a date isn't held. Periods may overlap.
+- Only the first file with bad rows is reported, since later files refer to it.
+- Without `--date`, `report` and `marks` show each date that has marks, and `covered` shows every
+  date in the calendar.
