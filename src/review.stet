@@ -45,6 +45,12 @@ pub fn review_school(days: [PupilDay]) -> Review {
   claim every at, case in result.cases { case.day == days[at] }
   claim every case in result.cases { case.assessment.findings.size == case.day.marks.size }
 
+  // Each pupil's assessment is of their own day, so all that `assess` claims holds of it.
+  claim every case in result.cases {
+    case.assessment
+      == outcome.assess(case.day, mistakes.doubted_registers(days, result.empty_registers))
+  }
+
   empty_registers = mistakes.empty_registers(days)
   doubted = mistakes.doubted_registers(days, empty_registers)
   cases = days.map(day => Case { day, assessment: outcome.assess(day, doubted) })
