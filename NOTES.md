@@ -28,6 +28,8 @@
 ## Other rules
 - A late mark counts as seeing the pupil, and never leads to a call. Its outcome is `late` or
   `late_excused`.
+- A pupil has been "seen since" a lesson if they're marked in for one that neither starts nor ends
+  before it. They were "last seen" in the one that starts latest.
 - Calls are by family, most urgent first: disappeared, then not seen all day, then seen since.
 - "The whole class is marked absent" means that nobody is marked in, and that at least two pupils
   are marked absent, who outnumber those left unmarked.

@@ -17,9 +17,23 @@ pub data PupilDay { pupil: Pupil, timetable: List<Lesson>, marks: List<Mark>, co
 
 pub fn Mark.is_sighting(self) -> Bool { @attendance is :present | :late }
 
-// Whether a teacher saw the pupil in a lesson that ends with this one or after it.
+// A teacher marked the pupil in for a lesson that neither starts nor ends before this one.
+pub spec fn seen_since(day: PupilDay, lesson: Lesson) -> Bool {
+  any mark in day.marks {
+    mark.attendance is not :absent
+      and mark.lesson.time.start >= lesson.time.start
+      and mark.lesson.time.end >= lesson.time.end
+  }
+}
+
+// A register is taken as its lesson starts, so a long lesson that began earlier doesn't count.
 pub fn PupilDay.is_seen_since(self, lesson: Lesson) -> Bool {
-  @marks.any(mark => mark.is_sighting() and mark.lesson.time.end >= lesson.time.end)
+  claim result == seen_since(self, lesson)
+
+  @marks.any(mark => {
+    seen = mark.lesson.time
+    mark.is_sighting() and seen.start >= lesson.time.start and seen.end >= lesson.time.end
+  })
 }
 
 // Whether no register, note or trip accounts for the pupil during this lesson.
@@ -28,5 +42,5 @@ pub fn PupilDay.lacks_mark(self, lesson: Lesson) -> Bool {
 }
 
 pub fn PupilDay.last_sighting(self) -> Mark? {
-  @marks.filter(mark => mark.is_sighting()).max_by(mark => mark.lesson.time.end)
+  @marks.filter(mark => mark.is_sighting()).max_by(mark => mark.lesson.time)
 }

@@ -198,3 +198,16 @@ test "covered says so when nothing is" with scenarios {
       == "Tuesday 2027-01-12, timetable day B\n  No note or trip covers a lesson.\n"
   })
 }
+
+test "a long period that began earlier doesn't hide a pupil who left during it" with scenarios {
+  registers = """
+    2027-01-11,am,Form,P1,present
+    2027-01-11,2,Art,P1,present
+    2027-01-11,3,PE,P1,absent
+    """
+  with_school("", registers, () => {
+    write_file("s/bells.csv", "{bells_csv}\nnormal,am,09:00,12:20")
+    expect run_command("report s").stdout
+      .contains("Ada Okafor (P1): DISAPPEARED, last seen in period 2, 10:00-11:00, Art")
+  })
+}

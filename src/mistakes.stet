@@ -1,5 +1,5 @@
 // Finds absence marks that are more likely a teacher's slip than a missing pupil.
-import ./attendance { Lesson, Mark, PupilDay }
+import ./attendance { Lesson, Mark, PupilDay, seen_since }
 import ./cover { is_covered }
 
 pub table Mistake | explanation: Str {
@@ -12,7 +12,7 @@ pub table Mistake | explanation: Str {
 // `doubted` has the lessons whose whole register looks wrong.
 pub fn explain(missed: Lesson, day: PupilDay, doubted: Set<Lesson>) -> Mistake? {
   // A guess about a register is never the reason that nobody looks for a child.
-  claim if result is not none { day.is_seen_since(missed) }
+  claim if result is not none { seen_since(day, missed) }
 
   if not day.is_seen_since(missed) { return none }
   if day.marks.any(mark => mark.is_sighting() and mark.lesson.time == missed.time) {

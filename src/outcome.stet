@@ -1,5 +1,5 @@
 // Decides what each mark means, and whether a pupil's day needs a call home.
-import ./attendance { Lesson, Mark, PupilDay }
+import ./attendance { Lesson, Mark, PupilDay, seen_since }
 import ./mistakes { Mistake }
 import ./cover { Cover, allows, allows_all, is_covered }
 
@@ -38,9 +38,7 @@ pub spec fn vanishes_at(day: PupilDay, missed: Mark) -> Bool {
   missed.attendance is :absent
     and not allows_all(day.covers, missed.lesson.time)
     and (any mark in day.marks { mark.attendance is not :absent })
-    and every mark in day.marks {
-      mark.attendance is :absent or mark.lesson.time.end < missed.lesson.time.end
-    }
+    and not seen_since(day, missed.lesson)
 }
 
 fn outcome_of(mark: Mark, day: PupilDay, doubted: Set<Lesson>) -> Outcome {
@@ -49,7 +47,7 @@ fn outcome_of(mark: Mark, day: PupilDay, doubted: Set<Lesson>) -> Outcome {
   claim (result is :excused) == (mark.attendance is :absent and notes_allow(day.covers, mark))
   claim (result is :excused | :on_trip)
     == (mark.attendance is :absent and allows_all(day.covers, mark.lesson.time))
-  claim if result is :mistake(_) { day.is_seen_since(mark.lesson) }
+  claim if result is :mistake(_) { seen_since(day, mark.lesson) }
 
   time = mark.lesson.time
   match mark.attendance {
