@@ -41,8 +41,9 @@
 - A present mark is queried only if the whole lesson is in a stated period, without its travel.
 - A note from one date to another is one unbroken period, and not the same hours of each day.
 - Travel is at most 1,440 minutes, and isn't added to a date that has no time.
-- A first name that fits two siblings is refused. Children's names, marks and headings may be in any
-  case, but ids, families, classes, periods, days and schedules have to match exactly.
+- A first name that fits two siblings is refused, and so is `all` if it's also one sibling's name.
+- Children's names, marks and headings may be in any case, but ids, families, classes, periods, days
+  and schedules have to match exactly.
 - A second mark for a pupil on the same register is refused.
 - A timetabled period that has no bell on a date isn't held. Periods may overlap.
 - Only the first file with bad rows is reported, since later files refer to it.

@@ -2,7 +2,7 @@
 import time
 import ./cover { Cover, Source, Travel }
 import ./roll { Pupil, Roll }
-import ./sheet { Row }
+import ./sheet { BadRow, Row }
 import ./span { ClockTime, Span }
 
 pub type Excuses { by_pupil: Map<Text, List<Cover>> = Map() }
@@ -65,7 +65,14 @@ fn named_children(siblings: [Pupil], names: [Text]) -> List<Pupil> {
     every child in result { siblings.has(child) }
   }
 
-  if names is [only] and only.equals_no_case_ascii("all") { return siblings }
+  if names is [only] and only.equals_no_case_ascii("all") {
+    if siblings.size > 1 and siblings.any(child => child.answers_to(only)) {
+      fail BadRow { message: "{only} could be one child or all of them, so give their full names" }
+    }
+
+    return siblings
+  }
+
   var children = List<Pupil>()
   for name in names { children.push(roll.find_child(siblings, name)) }
   children

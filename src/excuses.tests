@@ -29,6 +29,12 @@ test "a note covers just the children that it names" {
   expect covered_pupils(notes("Okafor,All,2027-01-11,,,")) == ["P1", "P2"]
 }
 
+test "a note for a child called All doesn't cover the siblings" {
+  loaded = roll.parse("pupil,name,family\nP1,All Day,Day\nP2,Bo Day,Day")
+  expect named_children(loaded.family("Day"), ["All"]) fails BadRow { .. }
+  expect named_children(loaded.family("Day"), ["All Day"]).map(child => child.id) == ["P1"]
+}
+
 test "travel is added to times of day, and not to whole dates" {
   expect reach(notes("Okafor,Ada,2027-01-11,11:00,,")) == (0, 675)
   expect reach(notes("Okafor,Ada,2027-01-11 10:00,11:00,30,")) == (570, 690)

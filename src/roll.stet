@@ -37,9 +37,11 @@ pub fn Roll.family(self, family: Str) -> [Pupil] {
 }
 
 // A parent may give a child's id, full name or first name.
-fn Pupil.answers_to(self, name: Str) -> Bool {
+pub fn Pupil.answers_to(self, name: Str) -> Bool {
   key = unicode.name_key(name)
-  @id == name or unicode.name_key(@name) == key or unicode.name_key(@name.cut(' ').0) == key
+  @id == name
+    or unicode.name_key(@name) == key
+    or (unicode.words(@name).first() is some(first_name) and unicode.name_key(first_name) == key)
 }
 
 // Finds the child that a parent means. It never guesses between two.

@@ -17,6 +17,12 @@ test "a name that fits two siblings, or another family's child, is refused" {
   expect child(each("Sam", "Ada", "P4", "Lee")) fails BadRow { .. }
 }
 
+test "a first name ends at any kind of space" {
+  space = each("\u{a0}", "\t", "\u{3000}")
+  loaded = parse("pupil,name,family\nP1,Sam{space}Lee,Lee\nP2,Sam Park,Lee")
+  expect find_child(loaded.family("Lee"), "Sam") fails BadRow { .. }
+}
+
 test "an unknown pupil or family is refused" {
   expect parse(pupils).pupil("P9") fails BadRow { message: "there's no pupil P9 in pupils.csv" }
   expect parse(pupils).family("Park") fails BadRow { .. }
