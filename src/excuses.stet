@@ -1,7 +1,7 @@
 // Parents' notes and school trips, from notes.csv and trips.csv.
 import time
 import ./cover { Cover, Source, Travel }
-import ./roll { Pupil, Roll }
+import ./roll { Pupil, Roll, is_called }
 import ./sheet { BadRow, Row }
 import ./span { ClockTime, Span }
 
@@ -58,11 +58,30 @@ fn parse_cover(row: Row, source: Source, reason: Str, usual_travel: Travel) -> C
   }
 }
 
+spec fn says_all(names: [Text]) -> Bool { names is [only] and only.equals_no_case_ascii("all") }
+
+spec fn is_named(child: Pupil, names: [Text]) -> Bool {
+  says_all(names) or any name in names { is_called(child, name) }
+}
+
 // The children whom a note is about. Siblings are never assumed.
 fn named_children(siblings: [Pupil], names: [Text]) -> List<Pupil> {
   // A note can't reach outside its own family.
   claim if succeeds {
     every child in result { siblings.has(child) }
+  }
+
+  // It covers just the siblings that it names, and no name stands for two of them.
+  claim if succeeds {
+    every child in siblings { result.has(child) == is_named(child, names) }
+  }
+
+  claim if not says_all(names) {
+    succeeds == every name in names { siblings.count(child => is_called(child, name)) == 1 }
+  }
+
+  claim if says_all(names) {
+    fails == (siblings.size > 1 and any child in siblings { is_called(child, names[0]) })
   }
 
   if names is [only] and only.equals_no_case_ascii("all") {

@@ -9,35 +9,65 @@ pub type Roll {
   pub readonly pupils: Map<Text, Pupil> = Map(),
   families: Map<Text, List<Pupil>> = Map(),
 }
+  claim every id, pupil in @pupils { pupil.id == id }
+  // A family has just the pupils who are listed as in it.
+  claim every family, children in @families {
+    every child in children { child.family == family and @pupils.get(child.id) == child }
+  }
+  claim every _, pupil in @pupils {
+    @families.get(pupil.family) is some(children) and children.has(pupil)
+  }
+
+fn Roll.add(edit self, pupil: Pupil) {
+  if @pupils.has(pupil.id) { fail BadRow { message: "pupil {pupil.id} is listed twice" } }
+  @families.get_or_insert(pupil.family, []).push(pupil)
+  @pupils[pupil.id] = pupil
+}
 
 pub fn parse(text: Str) -> Roll {
   var roll = Roll {}
   sheet.each_row("pupils.csv", text, ["pupil", "name", "family"], row => {
-    pupil = Pupil {
+    roll.add(Pupil {
       id: row.text("pupil"),
       name: row.text("name"),
       family: row.text("family"),
       phone: row.optional("phone"),
-    }
-
-    if roll.pupils.has(pupil.id) { fail BadRow { message: "pupil {pupil.id} is listed twice" } }
-    roll.families.get_or_insert(pupil.family, []).push(pupil)
-    roll.pupils[pupil.id] = pupil
+    })
   })
 
   roll
 }
 
 pub fn Roll.pupil(self, id: Str) -> read Pupil {
+  claim succeeds == @pupils.has(id)
+  claim if succeeds { result.id == id }
+
   @pupils.get(id) else fail BadRow { message: "there's no pupil {id} in pupils.csv" }
 }
 
 pub fn Roll.family(self, family: Str) -> [Pupil] {
+  claim if succeeds {
+    every child in result { child.family == family and @pupils.get(child.id) == child }
+  }
+
+  claim every _, pupil in @pupils {
+    if pupil.family == family { succeeds and result.has(pupil) }
+  }
+
   @families.get(family) else fail BadRow { message: "there's no family {family} in pupils.csv" }
 }
 
 // A parent may give a child's id, full name or first name.
+pub spec fn is_called(child: Pupil, name: Str) -> Bool {
+  name == child.id
+    or unicode.name_key(name) == unicode.name_key(child.name)
+    or (unicode.words(child.name) is [first_name, ..]
+      and unicode.name_key(name) == unicode.name_key(first_name))
+}
+
 pub fn Pupil.answers_to(self, name: Str) -> Bool {
+  claim result == is_called(self, name)
+
   key = unicode.name_key(name)
   @id == name
     or unicode.name_key(@name) == key
@@ -46,7 +76,11 @@ pub fn Pupil.answers_to(self, name: Str) -> Bool {
 
 // Finds the child that a parent means. It never guesses between two.
 pub fn find_child(siblings: [Pupil], name: Str) -> Pupil {
-  claim if succeeds { siblings.has(result) }
+  claim succeeds == (siblings.count(child => is_called(child, name)) == 1)
+  claim if succeeds { siblings.has(result) and is_called(result, name) }
+  claim if succeeds {
+    every child in siblings { child == result or not is_called(child, name) }
+  }
 
   match siblings.filter(pupil => pupil.answers_to(name)) {
     [child] => child
