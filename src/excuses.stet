@@ -1,9 +1,9 @@
 // Parents' notes and school trips, from notes.csv and trips.csv.
 import time
-import ./cover { Cover, Source, Travel }
+import ./cover { Cover, Source, Travel, allows }
 import ./roll { Pupil, Roll, is_called }
 import ./sheet { BadRow, Row }
-import ./span { ClockTime, Span }
+import ./span { ClockTime, Span, is_on, midnight }
 
 pub type Excuses { by_pupil: Map<Text, List<Cover>> = Map() }
 
@@ -33,7 +33,54 @@ fn parse_travel(row: Row, usual: Travel) -> Travel {
   fail row.expected("travel", "a number of minutes from 0 to 1440")
 }
 
+// The cover starts when the "from" cell says. Only a time of day has travel before it.
+spec fn starts_at(cover: Cover, from: Str, travel: Int) -> Bool {
+  (date_text, clock_text) = from.cut(' ')
+  date = time.Date.parse(date_text) else return false
+  given = clock_text else return cover.stated.start == midnight(date) and cover.travel_before == 0
+  clock = span.parse_clock(given.trim()) else return false
+  cover.stated.start == midnight(date) + clock and cover.travel_before == travel
+}
+
+spec fn ends_on(cover: Cover, date: time.Date, clock: ClockTime?, travel: Int) -> Bool {
+  match clock {
+    some(minutes) => cover.stated.end == midnight(date) + minutes and cover.travel_after == travel
+    none => cover.stated.end == midnight(date) + 1440 and cover.travel_after == 0
+  }
+}
+
+// The cover ends when the "until" cell says, which may be blank, a time, a date or both.
+spec fn ends_at(cover: Cover, until: Str?, first_date: time.Date, travel: Int) -> Bool {
+  text = until else return ends_on(cover, first_date, none, travel)
+  if span.parse_clock(text) is some(clock) { return ends_on(cover, first_date, clock, travel) }
+  (date_text, clock_text) = text.cut(' ')
+  date = time.Date.parse(date_text) else return false
+  given = clock_text else return ends_on(cover, date, none, travel)
+  span.parse_clock(given.trim()) is some(clock) and ends_on(cover, date, clock, travel)
+}
+
+// The cover's period and travel are exactly those that the row states.
+spec fn is_stated_in(cover: Cover, row: Row, usual_travel: Travel) -> Bool {
+  from = row.optional("from") else return false
+  first_date = time.Date.parse(from.cut(' ').0) else return false
+  given_travel = if row.optional("travel") is some(text) { text.to_int() } else { usual_travel }
+  travel = given_travel else return false
+  starts_at(cover, from, travel) and ends_at(cover, row.optional("until"), first_date, travel)
+}
+
 fn parse_cover(row: Row, source: Source, reason: Str, usual_travel: Travel) -> Cover {
+  claim if succeeds {
+    result.source == source and is_stated_in(result, row, usual_travel)
+  }
+
+  // A note that gives just a date covers all of it, and no other, whatever its travel is.
+  claim if succeeds
+      and row.optional("from") is some(from)
+      and time.Date.parse(from) is some(date)
+      and row.optional("until") is none {
+    every minute: Int { allows(result, minute) == is_on(date, minute) }
+  }
+
   from = parse_bound(row.text("from"))
     else fail row.expected("from", "like 2027-01-11 or 2027-01-11 14:30")
   until = parse_until(row.optional("until"), from.date)

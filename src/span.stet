@@ -14,7 +14,15 @@ pub data Span { start: Minute, end: Minute } where start < end
 
 pub Span is Ordered
 
+pub spec fn midnight(date: time.Date) -> Int { date.day_number() * 1440 }
+
+pub spec fn is_on(date: time.Date, minute: Int) -> Bool {
+  midnight(date) <= minute < midnight(date) + 1440
+}
+
 pub fn at(date: time.Date, clock: ClockTime) -> Minute {
+  claim result == midnight(date) + clock
+
   date.day_number() * minutes_per_day + clock
 }
 
@@ -24,6 +32,12 @@ pub fn whole_day(date: time.Date) -> Span {
 
 // Reads a 24-hour time, such as 9:05 or 14:30.
 pub fn parse_clock(text: Str) -> ClockTime? {
+  claim if result is some(clock) {
+    text.cut(':') is (hours, some(minutes))
+      and hours.parse_digits(10) == clock / 60
+      and minutes.parse_digits(10) == clock % 60
+  }
+
   (hours, some(minutes)) = text.cut(':') else return none
   if hours.size > 2 or minutes.size != 2 { return none }
   hour = try hours.parse_digits(10)
