@@ -144,31 +144,111 @@ fn named_children(siblings: [Pupil], names: [Text]) -> List<Pupil> {
   children
 }
 
-fn Excuses.add(edit self, pupil: Str, cover: Cover) {
-  @by_pupil.get_or_insert(pupil, []).push_unique(cover)
+// One row of notes.csv or trips.csv, with the ids of the pupils whom it's about.
+data Excuse { cover: Cover, pupils: List<Text> }
+
+fn parse_note(row: Row, roll: Roll, usual_travel: Travel) -> Excuse {
+  claim if succeeds {
+    result.cover.source is :note and is_stated_in(result.cover, row, usual_travel)
+  }
+
+  // It's about just the pupils of its own family whom it names.
+  claim if succeeds {
+    every id: Text {
+      result.pupils.has(id)
+        == (roll.pupils.get(id) is some(child)
+          and row.optional("family") == child.family
+          and is_named(child, row.items("children")))
+    }
+  }
+
+  cover = parse_cover(row, :note, row.optional("reason") else "no reason given", usual_travel)
+  children = named_children(roll.family(row.text("family")), row.items("children"))
+  Excuse { cover, pupils: children.map(child => child.id) }
+}
+
+// A trip's times are when it leaves and gets back, so it has no travel unless its row gives some.
+fn parse_trip(row: Row, roll: Roll) -> Excuse {
+  claim if succeeds {
+    result.cover.source is :trip and is_stated_in(result.cover, row, 0)
+  }
+
+  claim if succeeds { result.pupils == row.items("pupils") }
+
+  cover = parse_cover(row, :trip, row.text("trip"), 0)
+  Excuse { cover, pupils: row.items("pupils").map(id => roll.pupil(id).id) }
+}
+
+pub spec fn Excuses.holds(self, pupil: Str, cover: Cover) -> Bool {
+  @by_pupil.get(pupil) is some(covers) and covers.has(cover)
+}
+
+spec fn Excuse.gives(self, pupil: Text, cover: Cover) -> Bool {
+  @cover == cover and @pupils.has(pupil)
+}
+
+fn Excuses.add(edit self, excuse: Excuse) {
+  claim every id: Text {
+    every cover: Cover {
+      @holds(id, cover) == ((old self).holds(id, cover) or excuse.gives(id, cover))
+    }
+  }
+
+  for at, pupil in excuse.pupils {
+    invariant every id: Text {
+      every cover: Cover {
+        @holds(id, cover)
+          == ((old self).holds(id, cover)
+            or (cover == excuse.cover and excuse.pupils[..at].has(id)))
+      }
+    }
+
+    @by_pupil.get_or_insert(pupil, []).push_unique(excuse.cover)
+  }
 }
 
 // Every column has to be there, since a misspelled "until" would turn each note into a whole day.
 pub fn Excuses.add_notes(edit self, text: Str, roll: Roll, usual_travel: Travel) {
-  columns = ["family", "children", "from", "until", "travel", "reason"]
-  sheet.each_row("notes.csv", text, columns, row => {
-    cover = parse_cover(row, :note, row.optional("reason") else "no reason given", usual_travel)
-    for child in named_children(roll.family(row.text("family")), row.items("children")) {
-      @add(child.id, cover)
+  // A pupil gains just the notes that are about them, and loses nothing.
+  claim every id: Text {
+    every cover: Cover {
+      @holds(id, cover)
+        == ((old self).holds(id, cover)
+          or any parse_note(_, _, _) returned note { note.gives(id, cover) })
     }
-  })
+  }
+
+  claim before parse_note(_, _, travel) { travel == usual_travel }
+
+  columns = ["family", "children", "from", "until", "travel", "reason"]
+  sheet.each_row("notes.csv", text, columns, row => @add(parse_note(row, roll, usual_travel)))
 }
 
-// A trip's times are when it leaves and gets back, so it has no travel unless its row gives some.
 pub fn Excuses.add_trips(edit self, text: Str, roll: Roll) {
-  sheet.each_row("trips.csv", text, ["trip", "pupils", "from", "until"], row => {
-    cover = parse_cover(row, :trip, row.text("trip"), 0)
-    for id in row.items("pupils") { @add(roll.pupil(id).id, cover) }
-  })
+  claim every id: Text {
+    every cover: Cover {
+      @holds(id, cover)
+        == ((old self).holds(id, cover)
+          or any parse_trip(_, _) returned trip { trip.gives(id, cover) })
+    }
+  }
+
+  columns = ["trip", "pupils", "from", "until"]
+  sheet.each_row("trips.csv", text, columns, row => @add(parse_trip(row, roll)))
 }
 
 // The pupil's notes and trips that reach into a date.
 pub fn Excuses.on(self, pupil: Str, date: time.Date) -> List<Cover> {
+  // It has no other pupil's, and leaves out none that covers any minute of the date.
+  claim every cover in result { @holds(pupil, cover) }
+  claim every cover: Cover {
+    every minute: Int {
+      if @holds(pupil, cover) and is_on(date, minute) and allows(cover, minute) {
+        result.has(cover)
+      }
+    }
+  }
+
   covers = @by_pupil.get(pupil) else return []
   covers.filter(cover => cover.touches(span.whole_day(date)))
 }
