@@ -8,9 +8,20 @@ import ./span { Minute }
 
 // The marks are kept by date, and then by pupil.
 pub type Registers {
-  marks: Map<time.Date, Map<Text, List<Mark>>>,
-  pub readonly latest_start: Minute?,  // of any lesson that has a mark
+  marks: Map<time.Date, Map<Text, List<Mark>>> = Map(),
+  pub readonly latest_start: Minute? = none,  // of any lesson that has a mark
 }
+  // No mark is kept twice.
+  claim every _, day in @marks {
+    every _, own in day { own.all_distinct(mark => mark.lesson) }
+  }
+  claim every _, day in @marks {
+    every _, own in day {
+      every mark in own {
+        @latest_start is some(latest) and mark.lesson.time.start <= latest
+      }
+    }
+  }
 
 table attendance_of(word: Str) -> Attendance? {
   "present" or "p" => :present
@@ -26,33 +37,117 @@ fn parse_lesson(row: Row, date: time.Date, calendar: Calendar) -> Lesson {
   Lesson { time: bell, period, class: row.text("class") }
 }
 
-pub fn parse(text: Str, roll: Roll, calendar: Calendar) -> Registers {
-  var marks = Map<time.Date, Map<Text, List<Mark>>>()
-  var latest_start: Minute? = none
-  sheet.each_row("registers.csv", text, ["date", "period", "class", "pupil", "mark"], row => {
-    word = row.optional("mark") else return  // The teacher hasn't marked this pupil.
-    attendance =
-      attendance_of(word.lower_ascii()) else fail row.expected("mark", "present, late or absent")
-    date = row.date("date")
-    lesson = parse_lesson(row, date, calendar)
-    id = roll.pupil(row.text("pupil")).id
-    edit own = marks.get_or_insert(date, Map()).get_or_insert(id, [])
-    if own.any(mark => mark.lesson == lesson) {
-      fail BadRow { message: "pupil {id} is already marked on this register" }
-    }
+// One row of registers.csv.
+data Entry { date: time.Date, pupil: Str, mark: Mark }
 
-    latest_start = max(latest_start else lesson.time.start, lesson.time.start)
-    own.push(Mark { lesson, attendance })
+// Returns none if the teacher hasn't marked this pupil.
+fn parse_entry(row: Row, roll: Roll, calendar: Calendar) -> Entry? {
+  claim if succeeds { (result is none) == (row.optional("mark") is none) }
+  claim if succeeds and result is some(entry) {
+    row.optional("pupil") == entry.pupil
+      and roll.pupils.has(entry.pupil)
+      and row.optional("date") is some(date)
+      and time.Date.parse(date) == entry.date
+      and row.optional("class") == entry.mark.lesson.class
+      and row.optional("period") == entry.mark.lesson.period
+      and calendar.days.get(entry.date) is some(day)
+      and day.periods.get(entry.mark.lesson.period) == entry.mark.lesson.time
+      and row.optional("mark") is some(word)
+      and spells(word, entry.mark.attendance)
+  }
+
+  word = try row.optional("mark")
+  attendance =
+    attendance_of(word.lower_ascii()) else fail row.expected("mark", "present, late or absent")
+  date = row.date("date")
+  lesson = parse_lesson(row, date, calendar)
+  Entry { date, pupil: roll.pupil(row.text("pupil")).id, mark: Mark { lesson, attendance } }
+}
+
+spec fn spells(word: Str, attendance: Attendance) -> Bool {
+  match attendance {
+    :present => word.lower_ascii() is "present" | "p"
+    :late => word.lower_ascii() is "late" | "l"
+    :absent => word.lower_ascii() is "absent" | "a"
+  }
+}
+
+pub spec fn Registers.marks_of(self, pupil: Str, date: time.Date) -> [Mark] {
+  if @marks.get(date) is some(day) and day.get(pupil) is some(own) { own } else { [] }
+}
+
+fn Registers.add(edit self, take entry: Entry) {
+  claim fails
+    == any mark in (old self).marks_of(entry.pupil, entry.date) { mark.lesson == entry.mark.lesson }
+  claim every id: Text {
+    every date: time.Date {
+      @marks_of(id, date)
+        == if succeeds and id == entry.pupil and date == entry.date {
+          (old self).marks_of(id, date) + [entry.mark]
+        } else {
+          (old self).marks_of(id, date)
+        }
+    }
+  }
+
+  edit own = @marks.get_or_insert(entry.date, Map()).get_or_insert(entry.pupil, [])
+  if own.any(mark => mark.lesson == entry.mark.lesson) {
+    fail BadRow { message: "pupil {entry.pupil} is already marked on this register" }
+  }
+
+  start = entry.mark.lesson.time.start
+  @latest_start = max(@latest_start else start, start)
+  own.push(take entry.mark)
+}
+
+pub fn parse(text: Str, roll: Roll, calendar: Calendar) -> Registers {
+  // Each row's mark is kept for its own pupil and date, and no other mark is.
+  claim if succeeds and Registers.add never failed {
+    every parse_entry(_, _, _) returned parsed {
+      if parsed is some(entry) { result.marks_of(entry.pupil, entry.date).has(entry.mark) }
+    }
+  }
+
+  claim every id: Text {
+    every date: time.Date {
+      if succeeds {
+        every mark in result.marks_of(id, date) {
+          any parse_entry(_, _, _) returned some(entry) {
+            entry.pupil == id and entry.date == date and entry.mark == mark
+          }
+        }
+      }
+    }
+  }
+
+  var registers = Registers {}
+  sheet.each_row("registers.csv", text, ["date", "period", "class", "pupil", "mark"], row => {
+    // No row is skipped, and one that's refused is reported to `each_row`, which then fails.
+    claim parse_entry.calls.size == 1
+    claim if succeeds { parse_entry never failed and Registers.add never failed }
+
+    if parse_entry(row, roll, calendar) is some(entry) { registers.add(entry) }
   })
 
-  Registers { marks, latest_start }
+  registers
 }
 
 // The dates that have marks, in order.
-pub fn Registers.dates(self) -> List<time.Date> { @marks.keys().sorted() }
+pub fn Registers.dates(self) -> List<time.Date> {
+  claim result.all_distinct(date => date)
+  claim every id: Text {
+    every date: time.Date {
+      if not @marks_of(id, date).is_empty() { result.has(date) }
+    }
+  }
+
+  @marks.keys().sorted()
+}
 
 // The pupil's marks on a date, in order.
 pub fn Registers.on(self, pupil: Str, date: time.Date) -> List<Mark> {
+  claim is_permutation(result, @marks_of(pupil, date))
+
   day = @marks.get(date) else return []
   own = day.get(pupil) else return []
   own.sorted_by(mark => mark.lesson)

@@ -13,9 +13,31 @@ pub data BadSheet { file: Text, problems: List<Problem> }
 
 pub type Row { reader: read csv.Reader }
 
+// Moves to the next row that isn't blank, or returns false at the end of the file.
+fn next_row(edit reader: csv.Reader) -> Bool {
+  claim before csv.Reader.next(current) {
+    csv.Reader.next never called or current.row.all(cell => cell.is_blank())
+  }
+
+  claim if succeeds { last csv.Reader.next returned found and found == result }
+
+  while reader.next() {
+    if not reader.row.all(cell => cell.is_blank()) { return true }
+  }
+
+  false
+}
+
+// Claims can't name a parameter's calls, so they name this function's.
+fn handle_row(row: Row, handle: fn(Row) fails BadRow) { handle(row) }
+
 // Calls `handle` for each row that isn't blank, and then fails with the problems of all of them.
 // The file has to have `columns`, in any order, and may have others.
 pub fn each_row(file: Str, text: Str, columns: [Str], handle: fn(Row) fails BadRow) {
+  // It succeeds only if it reached the end of the file, and every row was handled and accepted.
+  claim if succeeds { last next_row returned false and handle_row never failed }
+  claim if succeeds { handle_row.calls.size == next_row.calls.size - 1 }
+
   var problems = List<Problem>()
   {
     var reader = csv.named_reader(text, csv.guess_separator(text))
@@ -27,9 +49,11 @@ pub fn each_row(file: Str, text: Str, columns: [Str], handle: fn(Row) fails BadR
     }
 
     has_columns = problems.is_empty()
-    while has_columns and reader.next() {
-      if reader.row.all(cell => cell.is_blank()) { continue }
-      handle(Row { reader }) catch e {
+    while has_columns and next_row(edit reader) {
+      invariant handle_row.calls.size == next_row.calls.size
+      invariant if problems.is_empty() { has_columns and handle_row never failed }
+
+      handle_row(Row { reader }, handle) catch e {
         problems.push(Problem { line: reader.line, message: e.message })
       }
     }
