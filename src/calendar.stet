@@ -1,7 +1,7 @@
 // Says which day of the rotation each date is, and when its bells ring.
 import time
 import ./sheet { BadRow }
-import ./span { ClockTime, Span }
+import ./span { ClockTime, Span, is_on }
 
 data Bell { start: ClockTime, end: ClockTime } where start < end
 
@@ -11,6 +11,14 @@ pub data SchoolDay { date: time.Date, rotation_day: Text, periods: Map<Text, Spa
 pub type Calendar {
   pub readonly days: Map<time.Date, SchoolDay>,
   pub readonly period_names: Set<Text>,  // of every bell schedule
+}
+  claim are_on_their_dates(@days)
+
+spec fn are_on_their_dates(days: Map<time.Date, SchoolDay>) -> Bool {
+  every date, day in days {
+    day.date == date
+      and every _, bell in day.periods { is_on(date, bell.start) and is_on(date, bell.end - 1) }
+  }
 }
 
 // Returns the periods of each schedule. They may overlap, as they do around a staggered lunch.
@@ -32,6 +40,8 @@ pub fn parse(calendar_text: Str, bells_text: Str) -> Calendar {
   schedules = parse_bells(bells_text)
   var days = Map<time.Date, SchoolDay>()
   sheet.each_row("calendar.csv", calendar_text, ["date", "day", "bells"], row => {
+    invariant are_on_their_dates(days)
+
     date = row.date("date")
     if days.has(date) { fail BadRow { message: "{date} is listed twice" } }
     schedule =

@@ -100,7 +100,22 @@ fn Registers.add(edit self, take entry: Entry) {
   own.push(take entry.mark)
 }
 
+// Every mark is for a pupil on the roll, at one of its date's bells.
+pub spec fn Registers.fits(self, roll: Roll, calendar: Calendar) -> Bool {
+  every id: Text {
+    every date: time.Date {
+      every mark in @marks_of(id, date) {
+        roll.pupils.has(id)
+          and calendar.days.get(date) is some(day)
+          and day.periods.get(mark.lesson.period) == mark.lesson.time
+      }
+    }
+  }
+}
+
 pub fn parse(text: Str, roll: Roll, calendar: Calendar) -> Registers {
+  claim if succeeds { result.fits(roll, calendar) }
+
   // Each row's mark is kept for its own pupil and date, and no other mark is.
   claim if succeeds and Registers.add never failed {
     every parse_entry(_, _, _) returned parsed {
@@ -147,6 +162,10 @@ pub fn Registers.dates(self) -> List<time.Date> {
 // The pupil's marks on a date, in order.
 pub fn Registers.on(self, pupil: Str, date: time.Date) -> List<Mark> {
   claim is_permutation(result, @marks_of(pupil, date))
+  claim result.all_distinct(mark => mark.lesson)
+  claim every mark in result {
+    @latest_start is some(latest) and mark.lesson.time.start <= latest
+  }
 
   day = @marks.get(date) else return []
   own = day.get(pupil) else return []

@@ -44,6 +44,9 @@ pub fn review_school(days: [PupilDay]) -> Review {
   claim result.cases.size == days.size
   claim every at, case in result.cases { case.day == days[at] }
   claim every case in result.cases { case.assessment.findings.size == case.day.marks.size }
+  claim every case in result.cases {
+    every at, finding in case.assessment.findings { finding.mark == case.day.marks[at] }
+  }
 
   // Each pupil's assessment is of their own day, so all that `assess` claims holds of it.
   claim every case in result.cases {

@@ -1,10 +1,13 @@
 // Brings the office's files together.
-import ./attendance { PupilDay }
+import time
+import ./attendance { Mark, PupilDay }
 import ./calendar { Calendar, SchoolDay }
-import ./cover { Travel }
+import ./cover { Cover, Travel, allows }
 import ./excuses { Excuses }
 import ./registers { Registers }
+import ./review { review_school }
 import ./roll { Roll }
+import ./span { is_on }
 import ./timetable { Timetable }
 
 // The text of each CSV file.
@@ -18,13 +21,14 @@ pub data Files {
   registers: Text,
 }
 
-pub data School {
-  roll: Roll,
-  calendar: Calendar,
+pub type School {
+  pub readonly roll: Roll,
+  pub readonly calendar: Calendar,
   timetable: Timetable,
-  excuses: Excuses,
-  registers: Registers,
+  pub readonly excuses: Excuses,
+  pub readonly registers: Registers,
 }
+  claim @registers.fits(@roll, @calendar)
 
 // Stops at the first file with problems, since later files refer to it.
 pub fn parse(files: Files, usual_travel: Travel) -> School {
@@ -40,16 +44,77 @@ pub fn parse(files: Files, usual_travel: Travel) -> School {
 
 // The days that have marks, in order.
 pub fn School.marked_days(self) -> List<SchoolDay> {
+  claim result.all_distinct(day => day.date)
+  claim every id: Text {
+    every date: time.Date {
+      @registers.marks_of(id, date).is_empty() or any day in result { day.date == date }
+    }
+  }
+
   @registers.dates()
     .map(date => @calendar.days.get(date) else panic("a mark's date is in the calendar"))
 }
 
 // Every pupil's day, in the order of pupils.csv.
 pub fn School.pupil_days(self, day: SchoolDay) -> List<PupilDay> {
+  // Each pupil is there once, with all of their own marks for the date and no others.
+  claim result.map(own => own.pupil) == @roll.pupils.values()
+  claim every id, _ in @roll.pupils {
+    any own in result { own.pupil.id == id }
+  }
+
+  claim result.all_distinct(own => own.pupil.id)
+  claim every own in result {
+    is_permutation(own.marks, @registers.marks_of(own.pupil.id, day.date))
+  }
+
+  claim every own in result { own.marks.all_distinct(mark => mark.lesson) }
+
+  // At each minute of the date, they're covered by just their own notes and trips.
+  claim every own in result {
+    every cover in own.covers { @excuses.holds(own.pupil.id, cover) }
+  }
+
+  claim every own in result {
+    every cover: Cover {
+      every minute: Int {
+        if @excuses.holds(own.pupil.id, cover)
+            and is_on(day.date, minute)
+            and allows(cover, minute) {
+          own.covers.has(cover)
+        }
+      }
+    }
+  }
+
   @roll.pupils.map((id, pupil) => PupilDay {
     pupil,
     timetable: @timetable.lessons(id, day),
     marks: @registers.on(id, day.date),
     covers: @excuses.on(id, day.date),
   })
+}
+
+// Each mark that was read gets exactly one outcome, in its own pupil's case.
+pub proof fn each_mark_has_one_finding(school: School, day: SchoolDay, id: Text, mark: Mark) {
+  require school.registers.marks_of(id, day.date).has(mark)
+
+  claim if school.pupil_days(day) returns days and review_school(days) returns review {
+    review.cases.all_distinct(case => case.day.pupil.id) and any case in review.cases {
+      case.day.pupil.id == id
+        and case.assessment.findings.all_distinct(finding => finding.mark)
+        and any finding in case.assessment.findings { finding.mark == mark }
+    }
+  }
+
+  if school.pupil_days(day) returns days and review_school(days) returns review {
+    prove school.roll.pupils.has(id)
+    prove any own in days { own.pupil.id == id }
+    if days.find_where(own => own.pupil.id == id) is some(at) {
+      prove days[at].marks.has(mark)
+      prove review.cases[at].day == days[at]
+      prove review.cases[at].assessment.findings.all_distinct(finding => finding.mark)
+      prove any finding in review.cases[at].assessment.findings { finding.mark == mark }
+    }
+  }
 }

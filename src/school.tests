@@ -3,7 +3,6 @@
 import csv
 import ./export
 import ./report
-import ./review { review_school }
 import ./small_school { bells_csv, calendar_csv, pupils_csv }
 
 // Quarter hours from 08:30 to 12:30, which often fall on a bell.
