@@ -107,6 +107,18 @@ pub fn assess(day: PupilDay, doubted: Set<Lesson>) -> Assessment {
     if vanishes_at(day, mark) { result.concern == :disappeared }
   }
 
+  // A call's label is true of the pupil, so the urgent ones stand out.
+  claim (result.concern == :disappeared) == any mark in day.marks { vanishes_at(day, mark) }
+  claim if result.concern is some(concern) {
+    (concern is :not_arrived) == every mark in day.marks { mark.attendance is :absent }
+  }
+
+  claim if result.concern == :seen_since {
+    every finding in result.findings {
+      if finding.outcome is :unexplained { seen_since(day, finding.mark.lesson) }
+    }
+  }
+
   // Every unexplained absence gets a call, and an absence that's covered is never unexplained.
   claim (result.concern is not none)
     == any finding in result.findings { finding.outcome is :unexplained }

@@ -10,15 +10,74 @@ pub data Call { concern: Concern, case: Case }
 // `calls` has siblings side by side, and the family with the most urgent concern first.
 pub data Review { cases: List<Case>, calls: List<Call>, empty_registers: Set<Lesson> }
 
+spec fn family_of(call: Call) -> Text { call.case.day.pupil.family }
+
+spec fn urgency(call: Call) -> Int {
+  match call.concern {
+    :disappeared => 3
+    :not_arrived => 2
+    :seen_since => 1
+  }
+}
+
+spec fn are_siblings_together(calls: [Call]) -> Bool {
+  every last in 0..calls.size {
+    every between in 0..last {
+      every first in 0..between {
+        if family_of(calls[first]) == family_of(calls[last]) {
+          family_of(calls[between]) == family_of(calls[last])
+        }
+      }
+    }
+  }
+}
+
+// A call comes ahead of a more urgent one only if they're for different families, and its own has
+// one that's at least as urgent.
+spec fn is_most_urgent_first(calls: [Call]) -> Bool {
+  every later in 0..calls.size {
+    every earlier in 0..later {
+      if urgency(calls[earlier]) < urgency(calls[later]) {
+        family_of(calls[earlier]) != family_of(calls[later]) and any sibling in calls {
+          family_of(sibling) == family_of(calls[earlier])
+            and urgency(sibling) >= urgency(calls[later])
+        }
+      }
+    }
+  }
+}
+
 fn sort_by_family(edit calls: List<Call>) {
   claim is_permutation(calls, old calls)
+  claim are_siblings_together(calls)
+  claim is_most_urgent_first(calls)
 
   calls.sort_by_int(call => Int(call.concern))
   var ranks = Map<Text, Int>()
-  for at, call in calls { _ = ranks.get_or_insert(call.case.day.pupil.family, at) }
+  for at, call in calls {
+    invariant every family, rank in ranks { 0 <= rank < at and family_of(calls[rank]) == family }
+    invariant every done in 0..at {
+      ranks.get(family_of(calls[done])) is some(rank) and rank <= done
+    }
+
+    _ = ranks.get_or_insert(call.case.day.pupil.family, at)
+  }
+
+  // A family's rank is the place of its most urgent call.
+  spec by_urgency = calls
+  prove every call in calls {
+    ranks.get(family_of(call)) is some(rank) and urgency(by_urgency[rank]) >= urgency(call)
+  }
+
   calls.sort_by_int(
     call => ranks.get(call.case.day.pupil.family) else panic("each family is ranked")
   )
+
+  prove every call in calls {
+    ranks.get(family_of(call)) is some(rank)
+      and urgency(by_urgency[rank]) >= urgency(call)
+      and calls.has(by_urgency[rank])
+  }
 }
 
 pub fn review_school(days: [PupilDay]) -> Review {
@@ -39,6 +98,14 @@ pub fn review_school(days: [PupilDay]) -> Review {
   claim every call in result.calls {
     any finding in call.case.assessment.findings { finding.outcome is :unexplained }
   }
+
+  // Each call has its pupil's own label, and nobody is listed twice.
+  claim every call in result.calls {
+    result.cases.has(call.case) and call.case.assessment.concern == call.concern
+  }
+
+  claim result.calls.size == result.cases.count(case => case.assessment.concern is not none)
+  claim are_siblings_together(result.calls) and is_most_urgent_first(result.calls)
 
   // No pupil is left out, and nor is any mark.
   claim result.cases.size == days.size
