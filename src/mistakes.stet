@@ -1,6 +1,6 @@
 // Finds absence marks that are more likely a teacher's slip than a missing pupil.
 import ./attendance { Lesson, Mark, PupilDay, seen_since }
-import ./cover { is_covered }
+import ./cover { allows, is_covered }
 
 pub table Mistake | explanation: Str {
   elsewhere       | "marked in by another class at the same time"
@@ -9,10 +9,49 @@ pub table Mistake | explanation: Str {
   came_back       | "due back during this lesson and attended the next, so probably late"
 }
 
+// The pupil is marked in for one of their lessons that start soonest after this one.
+spec fn is_seen_next(lesson: Lesson, marks: [Mark]) -> Bool {
+  any next in marks {
+    next.attendance is not :absent
+      and next.lesson.time.start > lesson.time.start
+      and not any mark in marks {
+        lesson.time.start < mark.lesson.time.start < next.lesson.time.start
+      }
+  }
+}
+
+// What has to be true of a pupil's day before the mistake is suggested.
+pub spec fn has_grounds(
+  mistake: Mistake,
+  missed: Lesson,
+  day: PupilDay,
+  doubted: Set<Lesson>,
+) -> Bool {
+  seen_since(day, missed) and match mistake {
+    :elsewhere => any mark in day.marks {
+      mark.attendance is not :absent and mark.lesson.time == missed.time
+    }
+    :whole_class => doubted.has(missed)
+    :free_period => day.timetable.size > 0 and every lesson in day.timetable {
+      lesson.time.end <= missed.time.start or lesson.time.start >= missed.time.end
+    }
+    :came_back => is_seen_next(missed, day.marks)
+      and any cover in day.covers { allows(cover, missed.time.start) }
+  }
+}
+
 // `doubted` has the lessons whose whole register looks wrong.
 pub fn explain(missed: Lesson, day: PupilDay, doubted: Set<Lesson>) -> Mistake? {
   // A guess about a register is never the reason that nobody looks for a child.
   claim if result is not none { seen_since(day, missed) }
+
+  // It gives the first mistake that there are grounds for, if there is one.
+  claim if result is some(mistake) { has_grounds(mistake, missed, day, doubted) }
+  claim every other: Mistake {
+    if has_grounds(other, missed, day, doubted) {
+      result is some(mistake) and Int(mistake) <= Int(other)
+    }
+  }
 
   if not day.is_seen_since(missed) { return none }
   if day.marks.any(mark => mark.is_sighting() and mark.lesson.time == missed.time) {
@@ -41,6 +80,8 @@ fn is_seen_at(start: Int, marks: [Mark]) -> Bool {
 }
 
 fn attends_next(lesson: Lesson, marks: [Mark]) -> Bool {
+  claim result == is_seen_next(lesson, marks)
+
   later = marks.map(mark => mark.lesson.time.start).filter(start => start > lesson.time.start)
   later.min() is some(next) and is_seen_at(next, marks)
 }

@@ -1,6 +1,6 @@
 // Decides what each mark means, and whether a pupil's day needs a call home.
 import ./attendance { Lesson, Mark, PupilDay, seen_since }
-import ./mistakes { Mistake }
+import ./mistakes { Mistake, has_grounds }
 import ./cover { Cover, allows, allows_all, is_covered }
 
 pub type Outcome =
@@ -100,6 +100,21 @@ pub fn assess(day: PupilDay, doubted: Set<Lesson>) -> Assessment {
   claim every finding in result.findings {
     (finding.outcome is :excused | :on_trip)
       == (finding.mark.attendance is :absent and allows_all(day.covers, finding.mark.lesson.time))
+  }
+
+  // An absence is put down to a mistake just when there are grounds for one.
+  claim every finding in result.findings {
+    if finding.outcome is :mistake(mistake) {
+      has_grounds(mistake, finding.mark.lesson, day, doubted)
+    }
+  }
+
+  claim every finding in result.findings {
+    every mistake: Mistake {
+      if finding.outcome is :unexplained {
+        not has_grounds(mistake, finding.mark.lesson, day, doubted)
+      }
+    }
   }
 
   // A pupil who disappears is always reported as that, however doubtful the register is.
