@@ -1,5 +1,5 @@
 // What the registers say about a pupil.
-import ./cover { Cover, is_covered }
+import ./cover { Cover, allows_all, is_covered }
 import ./roll { Pupil }
 import ./span { Span }
 
@@ -36,8 +36,15 @@ pub fn PupilDay.is_seen_since(self, lesson: Lesson) -> Bool {
   })
 }
 
-// Whether no register, note or trip accounts for the pupil during this lesson.
+// No register, note or trip accounts for the pupil during this lesson.
+pub spec fn is_unmarked(day: PupilDay, lesson: Lesson) -> Bool {
+  (every mark in day.marks { mark.lesson.time != lesson.time })
+    and not allows_all(day.covers, lesson.time)
+}
+
 pub fn PupilDay.lacks_mark(self, lesson: Lesson) -> Bool {
+  claim result == is_unmarked(self, lesson)
+
   not @marks.any(mark => mark.lesson.time == lesson.time) and not is_covered(lesson.time, @covers)
 }
 

@@ -1,6 +1,6 @@
 // Finds absence marks that are more likely a teacher's slip than a missing pupil.
-import ./attendance { Lesson, Mark, PupilDay, seen_since }
-import ./cover { allows, is_covered }
+import ./attendance { Lesson, Mark, PupilDay, is_unmarked, seen_since }
+import ./cover { allows, allows_all, is_covered }
 
 pub table Mistake | explanation: Str {
   elsewhere       | "marked in by another class at the same time"
@@ -87,7 +87,19 @@ fn attends_next(lesson: Lesson, marks: [Mark]) -> Bool {
 }
 
 // The first lesson of a day has no earlier one to miss, so that counts as true.
+spec fn is_seen_before(lesson: Lesson, marks: [Mark]) -> Bool {
+  (every mark in marks { mark.lesson.time.start >= lesson.time.start }) or any previous in marks {
+    previous.attendance is not :absent
+      and previous.lesson.time.start < lesson.time.start
+      and not any mark in marks {
+        previous.lesson.time.start < mark.lesson.time.start < lesson.time.start
+      }
+  }
+}
+
 fn attends_previous(lesson: Lesson, marks: [Mark]) -> Bool {
+  claim result == is_seen_before(lesson, marks)
+
   earlier = marks.map(mark => mark.lesson.time.start).filter(start => start < lesson.time.start)
   previous = earlier.max() else return true
   is_seen_at(previous, marks)
@@ -95,19 +107,83 @@ fn attends_previous(lesson: Lesson, marks: [Mark]) -> Bool {
 
 data Headcount { seen: Int = 0, absent: Int = 0, unmarked: Int = 0 }
 
+spec fn seen_in(lesson: Lesson, marks: [Mark]) -> Int {
+  marks.count(mark => mark.lesson == lesson and mark.attendance is not :absent)
+}
+
+spec fn absent_from(lesson: Lesson, marks: [Mark]) -> Int {
+  marks.count(mark => mark.lesson == lesson and mark.attendance is :absent)
+}
+
+spec fn unmarked_in(lesson: Lesson, day: PupilDay, timetable: [Lesson]) -> Int {
+  timetable.count(own => own == lesson and is_unmarked(day, own))
+}
+
+pub spec fn is_all_absent(lesson: Lesson, days: [PupilDay]) -> Bool {
+  absent = days.sum(day => absent_from(lesson, day.marks))
+  days.sum(day => seen_in(lesson, day.marks)) == 0
+    and absent >= 2
+    and absent > days.sum(day => unmarked_in(lesson, day, day.timetable))
+}
+
+spec fn are_counted(counts: Map<Lesson, Headcount>, done: [PupilDay]) -> Bool {
+  every lesson: Lesson {
+    count = counts.get(lesson) else Headcount {}
+    count.seen == done.sum(day => seen_in(lesson, day.marks))
+      and count.absent == done.sum(day => absent_from(lesson, day.marks))
+      and count.unmarked == done.sum(day => unmarked_in(lesson, day, day.timetable))
+  }
+}
+
+fn count_heads(edit counts: Map<Lesson, Headcount>, day: PupilDay) {
+  claim every lesson: Lesson {
+    was = (old counts).get(lesson) else Headcount {}
+    now = counts.get(lesson) else Headcount {}
+    now.seen == was.seen + seen_in(lesson, day.marks)
+      and now.absent == was.absent + absent_from(lesson, day.marks)
+      and now.unmarked == was.unmarked + unmarked_in(lesson, day, day.timetable)
+  }
+
+  for at, mark in day.marks {
+    invariant every lesson: Lesson {
+      was = (old counts).get(lesson) else Headcount {}
+      now = counts.get(lesson) else Headcount {}
+      now.seen == was.seen + seen_in(lesson, day.marks[..at])
+        and now.absent == was.absent + absent_from(lesson, day.marks[..at])
+        and now.unmarked == was.unmarked
+    }
+
+    edit count = counts.get_or_insert(mark.lesson, Headcount {})
+    if mark.is_sighting() { count.seen += 1 } else { count.absent += 1 }
+  }
+
+  spec marked = counts
+  for at, own in day.timetable {
+    invariant every lesson: Lesson {
+      was = marked.get(lesson) else Headcount {}
+      now = counts.get(lesson) else Headcount {}
+      now.seen == was.seen
+        and now.absent == was.absent
+        and now.unmarked == was.unmarked + unmarked_in(lesson, day, day.timetable[..at])
+    }
+
+    if day.lacks_mark(own) { counts.get_or_insert(own, Headcount {}).unmarked += 1 }
+  }
+}
+
 // The lessons in which nobody is marked in, and two or more pupils are marked absent. Those have to
 // outnumber the unmarked, or a teacher who marks only the truants would seem to have no class.
 pub fn empty_registers(days: [PupilDay]) -> Set<Lesson> {
-  var counts = Map<Lesson, Headcount>()
-  for day in days {
-    for mark in day.marks {
-      edit count = counts.get_or_insert(mark.lesson, Headcount {})
-      if mark.is_sighting() { count.seen += 1 } else { count.absent += 1 }
-    }
+  claim every lesson: Lesson { result.has(lesson) == is_all_absent(lesson, days) }
+  claim every day in days {
+    every mark in day.marks { mark.attendance is :absent or not result.has(mark.lesson) }
+  }
 
-    for lesson in day.timetable {
-      if day.lacks_mark(lesson) { counts.get_or_insert(lesson, Headcount {}).unmarked += 1 }
-    }
+  var counts = Map<Lesson, Headcount>()
+  for at, day in days {
+    invariant are_counted(counts, days[..at])
+
+    count_heads(edit counts, day)
   }
 
   Set.of(counts.filter_map((lesson, count) => {
@@ -121,22 +197,78 @@ pub fn empty_registers(days: [PupilDay]) -> Set<Lesson> {
 
 data Tally { uncovered: Int = 0, either_side: Int = 0 }
 
+spec fn is_seen_either_side(lesson: Lesson, day: PupilDay, empty: Set<Lesson>) -> Bool {
+  others = day.marks.filter(other => not empty.has(other.lesson))
+  is_seen_before(lesson, others) and is_seen_next(lesson, others)
+}
+
+spec fn uncovered_in(lesson: Lesson, day: PupilDay, marks: [Mark], empty: Set<Lesson>) -> Int {
+  marks.count(
+    mark => mark.lesson == lesson
+      and empty.has(mark.lesson)
+      and not allows_all(day.covers, mark.lesson.time)
+  )
+}
+
+spec fn either_side_of(lesson: Lesson, day: PupilDay, marks: [Mark], empty: Set<Lesson>) -> Int {
+  if is_seen_either_side(lesson, day, empty) { uncovered_in(lesson, day, marks, empty) } else { 0 }
+}
+
+// At least two of its pupils with no note or trip, and more than half of them, attended either
+// side.
+spec fn is_doubtful(lesson: Lesson, days: [PupilDay], empty: Set<Lesson>) -> Bool {
+  either_side = days.sum(day => either_side_of(lesson, day, day.marks, empty))
+  either_side >= 2
+    and either_side * 2 > days.sum(day => uncovered_in(lesson, day, day.marks, empty))
+}
+
+fn add_to_tallies(edit tallies: Map<Lesson, Tally>, day: PupilDay, empty: Set<Lesson>) {
+  claim every lesson: Lesson {
+    was = (old tallies).get(lesson) else Tally {}
+    now = tallies.get(lesson) else Tally {}
+    now.uncovered == was.uncovered + uncovered_in(lesson, day, day.marks, empty)
+      and now.either_side == was.either_side + either_side_of(lesson, day, day.marks, empty)
+  }
+
+  for at, mark in day.marks {
+    invariant every lesson: Lesson {
+      was = (old tallies).get(lesson) else Tally {}
+      now = tallies.get(lesson) else Tally {}
+      now.uncovered == was.uncovered + uncovered_in(lesson, day, day.marks[..at], empty)
+        and now.either_side == was.either_side + either_side_of(lesson, day, day.marks[..at], empty)
+    }
+
+    if not empty.has(mark.lesson) or is_covered(mark.lesson.time, day.covers) { continue }
+    edit tally = tallies.get_or_insert(mark.lesson, Tally {})
+    tally.uncovered += 1
+    if attends_either_side(mark.lesson, day, empty) { tally.either_side += 1 }
+  }
+}
+
+// Other empty registers are passed over, so that both halves of a double lesson are doubted.
+fn attends_either_side(lesson: Lesson, day: PupilDay, empty: Set<Lesson>) -> Bool {
+  claim result == is_seen_either_side(lesson, day, empty)
+
+  others = day.marks.filter(other => not empty.has(other.lesson))
+  attends_previous(lesson, others) and attends_next(lesson, others)
+}
+
 // The empty registers whose pupils attended the lessons on either side. It takes most of them and
 // not all, since a class nearly always has someone who really is away.
 pub fn doubted_registers(days: [PupilDay], empty: Set<Lesson>) -> Set<Lesson> {
-  var tallies = Map<Lesson, Tally>()
-  for day in days {
-    for mark in day.marks {
-      if not empty.has(mark.lesson) or is_covered(mark.lesson.time, day.covers) { continue }
-      edit tally = tallies.get_or_insert(mark.lesson, Tally {})
-      tally.uncovered += 1
+  claim every lesson: Lesson { result.has(lesson) == is_doubtful(lesson, days, empty) }
+  claim every lesson in result { empty.has(lesson) }
 
-      // Other empty registers are passed over, so that both halves of a double lesson are doubted.
-      others = day.marks.filter(other => not empty.has(other.lesson))
-      if attends_previous(mark.lesson, others) and attends_next(mark.lesson, others) {
-        tally.either_side += 1
-      }
+  var tallies = Map<Lesson, Tally>()
+  for at, day in days {
+    invariant every lesson: Lesson {
+      tally = tallies.get(lesson) else Tally {}
+      tally.uncovered == days[..at].sum(own => uncovered_in(lesson, own, own.marks, empty))
+        and tally.either_side
+          == days[..at].sum(own => either_side_of(lesson, own, own.marks, empty))
     }
+
+    add_to_tallies(edit tallies, day, empty)
   }
 
   Set.of(tallies.filter_map((lesson, tally) => {

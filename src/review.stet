@@ -1,5 +1,6 @@
 // Assesses a whole school's day, and lists the calls to make.
-import ./attendance { Lesson, PupilDay }
+import ./attendance { Lesson, Mark, PupilDay }
+import ./cover { allows }
 import ./mistakes
 import ./outcome { Assessment, Concern, vanishes_at }
 
@@ -80,11 +81,34 @@ fn sort_by_family(edit calls: List<Call>) {
   }
 }
 
+// The pupil is marked absent from a lesson on their timetable, though a classmate is marked in. No
+// note or trip covers its start, and no other class has the pupil at that time.
+spec fn skips(day: PupilDay, missed: Mark, school: [PupilDay]) -> Bool {
+  missed.attendance is :absent
+    and day.timetable.has(missed.lesson)
+    and (not any cover in day.covers { allows(cover, missed.lesson.time.start) })
+    and (every mark in day.marks {
+      mark.attendance is :absent or mark.lesson.time != missed.lesson.time
+    })
+    and any classmate in school {
+      any mark in classmate.marks {
+        mark.lesson == missed.lesson and mark.attendance is not :absent
+      }
+    }
+}
+
 pub fn review_school(days: [PupilDay]) -> Review {
   // A pupil who disappears is on the call list, whatever the rest of the school did.
   claim every day in days {
     if any mark in day.marks { vanishes_at(day, mark) } {
       any call in result.calls { call.case.day == day and call.concern is :disappeared }
+    }
+  }
+
+  // So is one who skips a lesson, even if they come back.
+  claim every day in days {
+    if any mark in day.marks { skips(day, mark, days) } {
+      any call in result.calls { call.case.day == day }
     }
   }
 
@@ -115,6 +139,10 @@ pub fn review_school(days: [PupilDay]) -> Review {
     every at, finding in case.assessment.findings { finding.mark == case.day.marks[at] }
   }
 
+  claim every lesson: Lesson {
+    result.empty_registers.has(lesson) == mistakes.is_all_absent(lesson, days)
+  }
+
   // Each pupil's assessment is of their own day, so all that `assess` claims holds of it.
   claim every case in result.cases {
     case.assessment
@@ -124,6 +152,12 @@ pub fn review_school(days: [PupilDay]) -> Review {
   empty_registers = mistakes.empty_registers(days)
   doubted = mistakes.doubted_registers(days, empty_registers)
   cases = days.map(day => Case { day, assessment: outcome.assess(day, doubted) })
+  prove every case in cases {
+    every at, mark in case.day.marks {
+      if skips(case.day, mark, days) { case.assessment.findings[at].outcome is :unexplained }
+    }
+  }
+
   var calls = cases.filter_map(case => Call { concern: try case.assessment.concern, case })
   sort_by_family(edit calls)
   Review { cases, calls, empty_registers }
