@@ -49,5 +49,11 @@ pub fn PupilDay.lacks_mark(self, lesson: Lesson) -> Bool {
 }
 
 pub fn PupilDay.last_sighting(self) -> Mark? {
+  claim if result is some(last) { @marks.has(last) and last.attendance is not :absent }
+  claim every mark in @marks {
+    mark.attendance is :absent
+      or (result is some(last) and last.lesson.time.start >= mark.lesson.time.start)
+  }
+
   @marks.filter(mark => mark.is_sighting()).max_by(mark => mark.lesson.time)
 }

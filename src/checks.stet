@@ -1,5 +1,5 @@
 // Finds faults in the registers that have no absence mark to show for them.
-import ./attendance { Lesson, PupilDay }
+import ./attendance { Lesson, Mark, PupilDay, is_unmarked }
 import ./cover { Cover }
 
 pub type Check =
@@ -9,6 +9,12 @@ pub type Check =
 
 // The lessons that have at least one mark.
 pub fn taken_registers(days: [PupilDay]) -> Set<Lesson> {
+  claim every lesson: Lesson {
+    result.has(lesson) == any day in days {
+      any mark in day.marks { mark.lesson == lesson }
+    }
+  }
+
   var taken = Set<Lesson>()
   for day in days {
     for mark in day.marks { _ = taken.add(mark.lesson) }
@@ -17,9 +23,44 @@ pub fn taken_registers(days: [PupilDay]) -> Set<Lesson> {
   taken
 }
 
+spec fn contradicts(cover: Cover, mark: Mark) -> Bool {
+  mark.attendance is :present
+    and cover.stated.start <= mark.lesson.time.start
+    and mark.lesson.time.end <= cover.stated.end
+}
+
 // The office may run this at any hour. A register is due once the school has taken one for a lesson
 // that starts as late, and `latest_start` is the start of the last such lesson.
 pub fn find(day: PupilDay, taken: Set<Lesson>, latest_start: Int) -> List<(Lesson, Check)> {
+  // A pupil is reported just when they're left off a register that was taken.
+  claim every lesson: Lesson {
+    result.has((lesson, :left_unmarked))
+      == (day.timetable.has(lesson) and is_unmarked(day, lesson) and taken.has(lesson))
+  }
+
+  // A register is reported just when it's due, and the pupil's mark is missing for want of it.
+  claim every lesson: Lesson {
+    result.has((lesson, :not_taken))
+      == (day.timetable.has(lesson)
+        and is_unmarked(day, lesson)
+        and not taken.has(lesson)
+        and lesson.time.start <= latest_start)
+  }
+
+  // A present mark is queried just when its whole lesson is in a stated period.
+  claim every (lesson, check) in result {
+    if check is :present_but_away(cover) {
+      day.covers.has(cover)
+        and any mark in day.marks { mark.lesson == lesson and contradicts(cover, mark) }
+    }
+  }
+
+  claim every mark in day.marks {
+    if any cover in day.covers { contradicts(cover, mark) } {
+      any (lesson, check) in result { lesson == mark.lesson and check is :present_but_away(_) }
+    }
+  }
+
   var found = List<(Lesson, Check)>()
   for lesson in day.timetable {
     if not day.lacks_mark(lesson) { continue }

@@ -70,6 +70,8 @@ pub fn School.pupil_days(self, day: SchoolDay) -> List<PupilDay> {
 
   claim every own in result { own.marks.all_distinct(mark => mark.lesson) }
 
+  claim every own in result { own.timetable == @timetable.lessons(own.pupil.id, day) }
+
   // At each minute of the date, they're covered by just their own notes and trips.
   claim every own in result {
     every cover in own.covers { @excuses.holds(own.pupil.id, cover) }

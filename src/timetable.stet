@@ -56,8 +56,21 @@ fn check_rotation(calendar: Calendar, rotation: Set<Text>) {
   if not problems.is_empty() { fail BadSheet { file: "calendar.csv", problems } }
 }
 
+spec fn is_held(slot: Slot, day: SchoolDay, lesson: Lesson) -> Bool {
+  slot.first <= day.date <= slot.last
+    and lesson.period == slot.period
+    and lesson.class == slot.class
+    and day.periods.get(slot.period) == lesson.time
+}
+
 // The pupil's lessons on a date, in order. A period with no bell that day isn't held.
 pub fn Timetable.lessons(self, pupil: Str, day: SchoolDay) -> List<Lesson> {
+  claim every lesson: Lesson {
+    result.has(lesson)
+      == (@slots.get((pupil, day.rotation_day)) is some(slots)
+        and any slot in slots { is_held(slot, day, lesson) })
+  }
+
   slots = @slots.get((pupil, day.rotation_day)) else return []
   var lessons = List<Lesson>()
   for slot in slots {
