@@ -1,6 +1,9 @@
 // These tests run the real main on a simulated machine, with the small school in the folder "s".
+import csv
 import server/scenarios { CommandResult, run_command, write_file }
+import ./model { Model }
 import ./small_school { bells_csv, calendar_csv, pupils_csv }
+import ./story { Story }
 
 const timetable_csv = """
   pupil,day,period,class
@@ -209,5 +212,32 @@ test "a long period that began earlier doesn't hide a pupil who left during it" 
     write_file("s/bells.csv", "{bells_csv}\nnormal,am,09:00,12:20")
     expect run_command("report s").stdout
       .contains("Ada Okafor (P1): DISAPPEARED, last seen in period 2, 10:00-11:00, Art")
+  })
+}
+
+fn with_story(told: Story, scene: fn()) {
+  scenarios.run(main, autostart: false, files: [], () => {
+    for (path, text) in told.files() { write_file(path, text) }
+    scene()
+  })
+}
+
+fn output_of(command: Str, told: Story) -> Text {
+  travel = if told.usual_travel.minutes is some(minutes) { " --travel {minutes}" } else { "" }
+  ran = run_command("{command} s{travel}")
+  expect ran.exit_code == 0 and ran.stderr == ""
+  ran.stdout
+}
+
+fn mark_lines(output: Str) -> List<Text> {
+  csv.rows(output, ',')[1..].map(row => {
+    mistake = if row[6] == "likely_mistake" { ": {row[7].cut(';').0}" } else { "" }
+    "{row[..4].join(" ")} {row[5]} {row[6]}{mistake}"
+  })
+}
+
+test "each mark gets the model's outcome, on generated days" (told: Story) with scenarios {
+  with_story(told, () => {
+    expect mark_lines(output_of("marks", told)) == Model(told).mark_lines()
   })
 }

@@ -1,0 +1,140 @@
+// What README.md and NOTES.md say should become of a story, worked out minute by minute. It's slow
+// and plain on purpose, and calls nothing of the program's.
+import ./story { Away, Child, Day, Entry, Register, Story, date_text, registers_on }
+
+pub type Model { marks: List<Entry>, aways: List<Away>, usual_travel: Int }
+
+pub fn Model.new(told: Story) -> Model {
+  marks = told.entries().filter(entry => entry.cell is not :blank)
+  Model { marks, aways: told.valid_aways(), usual_travel: told.usual_minutes() }
+}
+
+fn Model.marks_of(self, child: Child, day: Day) -> List<Entry> {
+  @marks.filter(mark => mark.child == child and mark.register.day == day)
+}
+
+fn Model.sightings(self, child: Child, day: Day) -> List<Register> {
+  @marks_of(child, day).filter(mark => mark.cell is not :absent).map(mark => mark.register)
+}
+
+fn Model.allows(self, away: Away, minute: Int) -> Bool {
+  travel = away.travel.minutes else if away.naming is :trip { 0 } else { @usual_travel }
+  before = if away.from is none { 0 } else { travel }
+  after = if away.until is :blank | :date(_) { 0 } else { travel }
+  away.start() - before <= minute < away.end() + after
+}
+
+fn Model.aways_of(self, child: Child) -> List<Away> {
+  @aways.filter(away => away.children().has(child))
+}
+
+fn Model.minutes_away(self, aways: [Away], register: Register) -> Int {
+  var count = 0
+  for minute in register.start()..register.end() {
+    if aways.any(away => @allows(away, minute)) { count += 1 }
+  }
+
+  count
+}
+
+fn Model.covers(self, aways: [Away], register: Register) -> Bool {
+  @minutes_away(aways, register) == register.end() - register.start()
+}
+
+fn Model.is_away_at_start(self, child: Child, register: Register) -> Bool {
+  @aways_of(child).any(away => @allows(away, register.start()))
+}
+
+fn Model.is_seen_since(self, child: Child, missed: Register) -> Bool {
+  @sightings(child, missed.day)
+    .any(seen => seen.start() >= missed.start() and seen.end() >= missed.end())
+}
+
+fn Model.is_unmarked(self, child: Child, register: Register) -> Bool {
+  register.expects(child)
+    and not @marks_of(child, register.day).any(mark => mark.register.period == register.period)
+    and not @covers(@aways_of(child), register)
+}
+
+fn Model.is_all_absent(self, register: Register) -> Bool {
+  marks = @marks.filter(mark => mark.register == register)
+  marks.all(mark => mark.cell is :absent)
+    and marks.size >= 2
+    and marks.size > Child.all.count(child => @is_unmarked(child, register))
+}
+
+// Whether the child is marked in for the period of the first of these marks, if there is one.
+fn attends_first(marks: [Entry]) -> Bool? {
+  first = try marks.first()
+  marks.any(mark => mark.register.period == first.register.period and mark.cell is not :absent)
+}
+
+fn attends_next(marks: [Entry], register: Register) -> Bool {
+  attends_first(marks.filter(mark => mark.register.start() > register.start())) else false
+}
+
+fn Model.attends_either_side(self, child: Child, register: Register) -> Bool {
+  marks = @marks_of(child, register.day).filter(mark => not @is_all_absent(mark.register))
+  earlier = marks.filter(mark => mark.register.start() < register.start())
+  (attends_first(earlier.reversed()) else true) and attends_next(marks, register)
+}
+
+fn Model.is_doubted(self, register: Register) -> Bool {
+  if not @is_all_absent(register) { return false }
+  uncovered = @marks.filter(
+    mark => mark.register == register and not @covers(@aways_of(mark.child), register)
+  )
+  either_side = uncovered.count(mark => @attends_either_side(mark.child, register))
+  either_side >= 2 and either_side * 2 > uncovered.size
+}
+
+fn is_free(child: Child, missed: Register) -> Bool {
+  lessons = registers_on(missed.day).filter(register => register.expects(child))
+  lessons.size > 0
+    and lessons.all(own => own.end() <= missed.start() or own.start() >= missed.end())
+}
+
+fn Model.mistake(self, child: Child, missed: Register) -> Str? {
+  if not @is_seen_since(child, missed) { return none }
+  if @sightings(child, missed.day).any(seen => seen.period == missed.period) {
+    return "marked in by another class at the same time"
+  }
+
+  if @is_doubted(missed) {
+    return "the whole class is marked absent, but attended either side"
+  }
+
+  if is_free(child, missed) { return "has no lesson on the timetable at this time" }
+  if @is_away_at_start(child, missed) and attends_next(@marks_of(child, missed.day), missed) {
+    return "due back during this lesson and attended the next, so probably late"
+  }
+
+  none
+}
+
+// The outcome's name, and after it any mistake.
+fn Model.outcome(self, mark: Entry) -> Text {
+  Entry { child, register, cell } = mark
+  aways = @aways_of(child)
+  if cell is :present { return "present" }
+  if cell is :late {
+    return if @is_away_at_start(child, register) { "late_excused" } else { "late" }
+  }
+
+  if @covers(aways.filter(away => away.naming is not :trip), register) { return "excused" }
+  if @covers(aways, register) { return "on_trip" }
+  if @mistake(child, register) is some(mistake) {
+    "likely_mistake: {mistake}"
+  } else {
+    "unexplained"
+  }
+}
+
+// A line for each row that the marks command should print.
+pub fn Model.mark_lines(self) -> List<Text> {
+  @marks.sorted_by(mark => (Int(mark.register.day), Int(mark.child))).map(mark => {
+    Register { period, class, .. } = mark.register
+    date = date_text(mark.register.start())
+    "{date} {period.name} {class.name} {mark.child.id} {mark.cell.name} {@outcome(mark)}"
+  })
+}
