@@ -3,7 +3,7 @@ import csv
 import server/scenarios { CommandResult, run_command, write_file }
 import ./model { Model }
 import ./small_school { bells_csv, calendar_csv, pupils_csv }
-import ./story { Story }
+import ./story { Day, Story }
 
 const timetable_csv = """
   pupil,day,period,class
@@ -239,5 +239,44 @@ fn mark_lines(output: Str) -> List<Text> {
 test "each mark gets the model's outcome, on generated days" (told: Story) with scenarios {
   with_story(told, () => {
     expect mark_lines(output_of("marks", told)) == Model(told).mark_lines()
+  })
+}
+
+// The lines under a title, without their indent.
+fn section(output: Str, title: Str) -> List<Text> {
+  found = output.split_text("\n\n").first_where(part => part.starts_with(title)) else return []
+  found.lines()[1..].map(line => copy line.trim_prefix("  "))
+}
+
+fn without_remarks(call_lines: [Text]) -> List<Text> {
+  call_lines
+    .filter(line => not line.starts_with("    Sibling"))
+    .map(line => if line.starts_with("    ") { copy line.cut('(').0.trim_end() } else { line })
+}
+
+test "the calls and the registers to check are the model's, on generated days" (told: Story)
+    with scenarios {
+  with_story(told, () => {
+    expected = Model(told)
+    var reports = List<Text>()
+    for day in Day.all.filter(day => expected.has_marks(day)) {
+      printed = output_of("report --date 2027-01-{11 + Int(day)}", told)
+      expect without_remarks(section(printed, "Calls home")) == expected.call_lines(day)
+      expect section(printed, "Registers to check") == expected.check_lines(day)
+      reports.push(printed)
+    }
+
+    if reports.size > 0 { expect output_of("report", told) == reports.join("\n") }
+  })
+}
+
+test "the covered lessons are the model's, on generated days" (told: Story) with scenarios {
+  with_story(told, () => {
+    printed = output_of("covered", told)
+    for (day, title) in [(Day.monday, "Monday"), (:tuesday, "Tuesday")] {
+      lines = section(printed, title)
+        .map(line => if line.starts_with("  ") { copy line.cut(',').0 } else { line })
+      expect lines == Model(told).covered_lines(day)
+    }
   })
 }

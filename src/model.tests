@@ -1,6 +1,6 @@
 // What README.md and NOTES.md say should become of a story, worked out minute by minute. It's slow
 // and plain on purpose, and calls nothing of the program's.
-import ./story { Away, Child, Day, Entry, Register, Story, date_text, registers_on }
+import ./story { Away, Child, Day, Entry, Register, Story, clock_text, date_text, registers_on }
 
 pub type Model { marks: List<Entry>, aways: List<Away>, usual_travel: Int }
 
@@ -137,4 +137,113 @@ pub fn Model.mark_lines(self) -> List<Text> {
     date = date_text(mark.register.start())
     "{date} {period.name} {class.name} {mark.child.id} {mark.cell.name} {@outcome(mark)}"
   })
+}
+
+fn pupil_text(child: Child) -> Text { "{child.first_name} {child.family} ({child.id})" }
+
+fn register_text(register: Register) -> Text {
+  times = "{clock_text(register.start())}-{clock_text(register.end())}"
+  "period {register.period.name}, {times}, {register.class.name}"
+}
+
+fn Model.last_seen(self, child: Child, day: Day) -> Text {
+  last = @sightings(child, day).max_by(seen => seen.start()) else return "not seen all day"
+  "last seen in {register_text(last)}"
+}
+
+fn Model.unexplained(self, child: Child, day: Day) -> List<Register> {
+  @marks_of(child, day).filter(mark => @outcome(mark) == "unexplained").map(mark => mark.register)
+}
+
+// The most urgent label has rank 0.
+fn Model.rank(self, child: Child, day: Day) -> Int? {
+  missed = @unexplained(child, day)
+  if missed.is_empty() { return none }
+  if @sightings(child, day).is_empty() { return 1 }
+  if missed.all(register => @is_seen_since(child, register)) { 2 } else { 0 }
+}
+
+// The lines under "Calls home", without the remarks about lessons and siblings.
+pub fn Model.call_lines(self, day: Day) -> List<Text> {
+  var waiting = List<Child>()
+  for rank in 0..3 {
+    waiting.append(Child.all.filter(child => @rank(child, day) == rank))
+  }
+
+  if waiting.is_empty() { return ["None."] }
+
+  var lines = List<Text>()
+  for family in Set.of(waiting.map(child => child.family)) {
+    lines.push("Family {family}")
+    for child in waiting.filter(child => child.family == family) {
+      label = match @rank(child, day) {
+        some(0) => "DISAPPEARED, {@last_seen(child, day)}"
+        some(1) => "not seen all day"
+        else => "missed lessons, but seen since"
+      }
+
+      lines.push("  {pupil_text(child)}: {label}")
+      for missed in @unexplained(child, day) { lines.push("    {register_text(missed)}") }
+    }
+  }
+
+  lines
+}
+
+fn listed(register: Register, problem: Str, pupils: [Text]) -> List<Text> {
+  if pupils.is_empty() { return [] }
+  ["{register_text(register)}: {problem}"] + pupils.map(pupil => "  {pupil}")
+}
+
+// Whether a note or a trip states all of the lesson. A note comes first.
+fn Model.contradiction(self, mark: Entry) -> Str? {
+  stating = @aways_of(mark.child)
+    .filter(away => away.start() <= mark.register.start() and mark.register.end() <= away.end())
+  if mark.cell is not :present or stating.is_empty() { return none }
+  if stating.all(away => away.naming is :trip) { "trip" } else { "note" }
+}
+
+// The lines under "Registers to check".
+pub fn Model.check_lines(self, day: Day) -> List<Text> {
+  var lines = List<Text>()
+  for register in registers_on(day) {
+    marks = @marks.filter(mark => mark.register == register)
+    for source in ["note", "trip"] {
+      queried = marks.filter(mark => @contradiction(mark) == source)
+      problem = "marked present, despite {source}: away"
+      lines.append(listed(register, problem, queried.map(mark => pupil_text(mark.child))))
+    }
+
+    unmarked = Child.all.filter(child => @is_unmarked(child, register))
+    if marks.size > 0 {
+      lines.append(listed(register, "no mark was given", unmarked.map(child => {
+        if @is_seen_since(child, register) {
+          pupil_text(child)
+        } else {
+          "{pupil_text(child)}, {@last_seen(child, day)}"
+        }
+      })))
+    } else if unmarked.size > 0 and @marks.any(mark => mark.register.start() >= register.start()) {
+      lines.push("{register_text(register)}: the register hasn't been taken")
+    }
+  }
+
+  lines
+}
+
+pub fn Model.has_marks(self, day: Day) -> Bool { @marks.any(mark => mark.register.day == day) }
+
+// The lines that the covered command should print for a day, without the reasons.
+pub fn Model.covered_lines(self, day: Day) -> List<Text> {
+  lines = registers_on(day).flat_map(register => {
+    away = Child.all.filter(
+      child => register.expects(child) and @minutes_away(@aways_of(child), register) > 0
+    )
+    wholly = away.filter(child => @covers(@aways_of(child), register))
+    partly = away.filter(child => not wholly.has(child))
+    listed(register, "away", wholly.map(pupil_text))
+      + listed(register, "away for part of it", partly.map(pupil_text))
+  })
+
+  if lines.is_empty() { ["No note or trip covers a lesson."] } else { lines }
 }
