@@ -3,7 +3,7 @@ import csv
 import server/scenarios { CommandResult, run_command, write_file }
 import ./model { Model }
 import ./small_school { bells_csv, calendar_csv, pupils_csv }
-import ./story { Day, Story }
+import ./story { Cell, Child, Day, Entry, Event, Period, Register, Story }
 
 const timetable_csv = """
   pupil,day,period,class
@@ -254,20 +254,33 @@ fn without_remarks(call_lines: [Text]) -> List<Text> {
     .map(line => if line.starts_with("    ") { copy line.cut('(').0.trim_end() } else { line })
 }
 
+fn check_report(told: Story) {
+  expected = Model(told)
+  var reports = List<Text>()
+  for day in Day.all.filter(day => expected.has_marks(day)) {
+    printed = output_of("report --date 2027-01-{11 + Int(day)}", told)
+    expect without_remarks(section(printed, "Calls home")) == expected.call_lines(day)
+    expect section(printed, "Registers to check") == expected.check_lines(day)
+    reports.push(printed)
+  }
+
+  if reports.size > 0 { expect output_of("report", told) == reports.join("\n") }
+}
+
 test "the calls and the registers to check are the model's, on generated days" (told: Story)
     with scenarios {
-  with_story(told, () => {
-    expected = Model(told)
-    var reports = List<Text>()
-    for day in Day.all.filter(day => expected.has_marks(day)) {
-      printed = output_of("report --date 2027-01-{11 + Int(day)}", told)
-      expect without_remarks(section(printed, "Calls home")) == expected.call_lines(day)
-      expect section(printed, "Registers to check") == expected.check_lines(day)
-      reports.push(printed)
-    }
+  with_story(told, () => check_report(told))
+}
 
-    if reports.size > 0 { expect output_of("report", told) == reports.join("\n") }
-  })
+// Generated days seldom have three siblings on the list at once.
+test "everyone is listed on a day when the whole school leaves" with scenarios {
+  (period, cell) = (each(Period.all), each(Cell.absent, Cell.blank))
+  var events: [Event?; 10] = [none; 10]
+  for at, child in Child.all { events[at] = :leaves(child, :monday, period, cell) }
+  register = Register { day: :monday, period: :four, class: :maths }
+  events[9] = :mark(Entry { register, child: :eve, cell: :absent })
+  told = Story { events, aways: [none; 4], usual_travel: :blank, is_reversed: false }
+  with_story(told, () => check_report(told))
 }
 
 test "the covered lessons are the model's, on generated days" (told: Story) with scenarios {
