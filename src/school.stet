@@ -116,7 +116,6 @@ pub proof fn each_mark_has_one_finding(school: School, day: SchoolDay, id: Text,
       prove days[at].marks.has(mark)
       prove review.cases[at].day == days[at]
       prove review.cases[at].assessment.findings.all_distinct(finding => finding.mark)
-      prove any finding in review.cases[at].assessment.findings { finding.mark == mark }
     }
   }
 }
