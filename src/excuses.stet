@@ -221,7 +221,11 @@ pub fn Excuses.add_notes(edit self, text: Str, roll: Roll, usual_travel: Travel)
   claim before parse_note(_, _, travel) { travel == usual_travel }
 
   columns = ["family", "children", "from", "until", "travel", "reason"]
-  sheet.each_row("notes.csv", text, columns, row => @add(parse_note(row, roll, usual_travel)))
+  sheet.each_row("notes.csv", text, columns, row => {
+    claim parse_note.calls.size == 1 and (fails or parse_note never failed)
+
+    @add(parse_note(row, roll, usual_travel))
+  })
 }
 
 pub fn Excuses.add_trips(edit self, text: Str, roll: Roll) {
@@ -234,7 +238,11 @@ pub fn Excuses.add_trips(edit self, text: Str, roll: Roll) {
   }
 
   columns = ["trip", "pupils", "from", "until"]
-  sheet.each_row("trips.csv", text, columns, row => @add(parse_trip(row, roll)))
+  sheet.each_row("trips.csv", text, columns, row => {
+    claim parse_trip.calls.size == 1 and (fails or parse_trip never failed)
+
+    @add(parse_trip(row, roll))
+  })
 }
 
 // The pupil's notes and trips that reach into a date.
