@@ -13,6 +13,11 @@
   really went. They're shown under Excused.
 - **Has a pupil with no mark disappeared?** Only an absence mark leads to a call. A pupil who's left
   off a register is listed under Registers to check, with where they were last seen.
+- **Should a register that nobody is marked on name its pupils?** Taken as no, so it's listed
+  without them, once it's due. A pupil who leaves before a one-to-one lesson that's left blank isn't
+  named.
+- **Does a blank mark say that the pupil was expected?** Taken as no: only the timetable does. A
+  blank for a pupil who isn't timetabled for that lesson isn't reported.
 - **Should one bad row stop the report?** Taken as yes, since a report made from part of the data
   could leave a child out and still look complete.
 

@@ -51,7 +51,7 @@ The first that fits is its outcome.
 
 1. **excused:** notes and their travel cover the whole lesson.
 2. **on_trip:** a trip covers it, alone or along with notes.
-3. **likely_mistake:** the pupil was seen in that period or later, and
+3. **likely_mistake:** the pupil has been seen since, in that period or a later one, and
    - another class marked them in at the same time, or
    - the whole class is marked absent, but most of it attended either side, or
    - they have a free period then, or
@@ -62,19 +62,45 @@ The report also lists registers that weren't taken, pupils left without a mark, 
 that a note or a trip contradicts. NOTES.md has the finer rules.
 
 ## What's proved, and what's tested
-Given each pupil's marks, notes and trips for a day, it's proved that:
-- Every absence mark gets exactly one of the four outcomes.
+The proofs start at the cells of a CSV row, and stop at the findings and lists that get printed.
+
+**Notes and trips.** It's proved that:
+- A note covers just the children of its own family whom it names, or all of them if it says `all`.
+  A name that fits no sibling, or two, is refused. A trip covers just those on its list.
+- Its period and travel are those in its row. A note that gives only a date covers just that date.
+- On each date, a pupil has only their own notes and trips, and all of those that reach into it.
 - An absence is excused exactly when every minute of its lesson is in a note's stated period or
   travel allowance. Lateness is excused exactly when a note or a trip covers the lesson's start.
-- A present mark stays present.
-- A pupil who was seen, is then marked absent from a lesson that isn't covered, and isn't seen in
-  that period or later, is on the call list as having disappeared.
+
+**Marks.** It's proved that:
+- If registers.csv is accepted, each row's mark reaches its own pupil, date and lesson, once, and
+  no mark comes from anywhere else.
+- Every absence mark gets exactly one of the four outcomes, and a present mark stays present.
+- An absence that isn't covered is a likely mistake exactly when there are the grounds listed above,
+  with the head counts in NOTES.md for a whole class.
+
+**Calls.** It's proved that:
 - The call list has just the pupils with an unexplained absence, and an absence that notes and
   trips cover is never unexplained.
+- A pupil is listed as having disappeared exactly when they were seen that day, are marked absent
+  from a lesson that isn't covered, and haven't been seen since. The other two labels are true too.
+- A pupil who's marked absent from a timetabled lesson while a classmate is marked in gets a call,
+  unless a note or a trip covers its start, or another class marked them in at that time.
+- Siblings are listed together, and the most urgent family comes first.
 
-It's also proved that the children picked for a note are among the siblings that were looked up.
+**Pupils with no mark.** Given the latest lesson that has a mark, and a timetabled lesson in which a
+pupil has no mark from any class and isn't covered, it's proved that the pupil is found if its
+register was taken. If it wasn't, the register is found once it's due. That doesn't name the pupil
+(see NOTES.md).
 
-The rest is only tested: reading the files, matching names, giving each pupil the right marks and
-notes, the timetable, which mistake is suggested, the checks on registers, and printing. One test
-compares the output with a minute-by-minute model on generated days. Another runs a year of a
-2,000-pupil school (2.3 million marks), which takes about 5 seconds and 500 MB for a command.
+**Only tested:**
+- Splitting a file into cells and a cell into names, comparing names in any case, which spellings
+  of a date or a time are accepted, and that a valid file is accepted.
+- Reading the rows of pupils.csv, bells.csv, calendar.csv and timetable.csv.
+- Handing each step its inputs, such as the files, `--date` and `--travel`.
+- Printing, including the summary, the remarks on calls, and all of `covered`.
+
+Tests run all three commands on generated days, and compare them with a minute-by-minute model.
+Those days have two dates, two classes, an overlapping period, and notes in every form. A script
+runs a year of a 2,000-pupil school (2.3 million marks), which takes about 5 seconds and 500 MB for
+a command.
