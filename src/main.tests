@@ -215,6 +215,35 @@ test "a long period that began earlier doesn't hide a pupil who left during it" 
   })
 }
 
+// Ada and Ben attend periods 1 and 3, and `second` has the marks for period 2, which is Art.
+fn around_art(second: Str) -> Text {
+  """
+    2027-01-11,1,Maths,P1,present
+    2027-01-11,1,Maths,P2,present
+    {second}
+    2027-01-11,3,PE,P1,present
+    2027-01-11,3,PE,P2,present
+    """
+}
+
+test "two truants aren't the whole class when the rest are on another register" with scenarios {
+  (truants, rest) = each(("Art", "Library"), ("art", "Art"))
+  second = """
+    2027-01-11,2,{truants},P1,absent
+    2027-01-11,2,{truants},P2,absent
+    2027-01-11,2,{rest},P3,present
+    2027-01-11,2,{rest},P4,present
+    """
+  with_school("", around_art(second), () => {
+    write_file("s/pupils.csv", "{pupils_csv}\nP4,Di Park,Park,")
+    write_file("s/timetable.csv", "{timetable_csv}\nP3,A,2,Art\nP4,A,2,Art")
+    printed = run_command("report s").stdout
+    expect printed.contains("Ada Okafor (P1): missed lessons, but seen since")
+    expect printed.contains("Ben Okafor (P2): missed lessons, but seen since")
+    expect not printed.contains("the whole class")
+  })
+}
+
 fn with_story(told: Story, scene: fn()) {
   scenarios.run(main, autostart: false, files: [], () => {
     for (path, text) in told.files() { write_file(path, text) }
