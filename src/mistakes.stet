@@ -1,5 +1,5 @@
 // Finds absence marks that are more likely a teacher's slip than a missing pupil.
-import ./attendance { Lesson, Mark, PupilDay, is_unmarked, seen_since }
+import ./attendance { Lesson, Mark, PupilDay, seen_since }
 import ./cover { allows, allows_all, is_covered }
 
 pub table Mistake | explanation: Str {
@@ -111,16 +111,23 @@ spec fn seen_in(lesson: Lesson, marks: [Mark]) -> Int {
   marks.count(mark => mark.lesson == lesson and mark.attendance is not :absent)
 }
 
-spec fn absent_from(lesson: Lesson, marks: [Mark]) -> Int {
-  marks.count(mark => mark.lesson == lesson and mark.attendance is :absent)
+// A class is the pupils who are timetabled for it, whichever register their marks are on.
+spec fn absent_from(lesson: Lesson, day: PupilDay, marks: [Mark]) -> Int {
+  marks.count(
+    mark => mark.lesson == lesson and mark.attendance is :absent and day.timetable.has(mark.lesson)
+  )
 }
 
 spec fn unmarked_in(lesson: Lesson, day: PupilDay, timetable: [Lesson]) -> Int {
-  timetable.count(own => own == lesson and is_unmarked(day, own))
+  timetable.count(
+    own => own == lesson
+      and (every mark in day.marks { mark.lesson != own })
+      and not allows_all(day.covers, own.time)
+  )
 }
 
 pub spec fn is_all_absent(lesson: Lesson, days: [PupilDay]) -> Bool {
-  absent = days.sum(day => absent_from(lesson, day.marks))
+  absent = days.sum(day => absent_from(lesson, day, day.marks))
   days.sum(day => seen_in(lesson, day.marks)) == 0
     and absent >= 2
     and absent > days.sum(day => unmarked_in(lesson, day, day.timetable))
@@ -130,7 +137,7 @@ spec fn are_counted(counts: Map<Lesson, Headcount>, done: [PupilDay]) -> Bool {
   every lesson: Lesson {
     count = counts.get(lesson) else Headcount {}
     count.seen == done.sum(day => seen_in(lesson, day.marks))
-      and count.absent == done.sum(day => absent_from(lesson, day.marks))
+      and count.absent == done.sum(day => absent_from(lesson, day, day.marks))
       and count.unmarked == done.sum(day => unmarked_in(lesson, day, day.timetable))
   }
 }
@@ -140,7 +147,7 @@ fn count_heads(edit counts: Map<Lesson, Headcount>, day: PupilDay) {
     was = (old counts).get(lesson) else Headcount {}
     now = counts.get(lesson) else Headcount {}
     now.seen == was.seen + seen_in(lesson, day.marks)
-      and now.absent == was.absent + absent_from(lesson, day.marks)
+      and now.absent == was.absent + absent_from(lesson, day, day.marks)
       and now.unmarked == was.unmarked + unmarked_in(lesson, day, day.timetable)
   }
 
@@ -149,7 +156,7 @@ fn count_heads(edit counts: Map<Lesson, Headcount>, day: PupilDay) {
       was = (old counts).get(lesson) else Headcount {}
       now = counts.get(lesson) else Headcount {}
       now.seen == was.seen + seen_in(lesson, day.marks[..at])
-        and now.absent == was.absent + absent_from(lesson, day.marks[..at])
+        and now.absent == was.absent + absent_from(lesson, day, day.marks[..at])
         and now.unmarked == was.unmarked
     }
 

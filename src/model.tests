@@ -58,9 +58,10 @@ fn Model.is_unmarked(self, child: Child, register: Register) -> Bool {
 
 fn Model.is_all_absent(self, register: Register) -> Bool {
   marks = @marks.filter(mark => mark.register == register)
-  marks.all(mark => mark.cell is :absent)
-    and marks.size >= 2
-    and marks.size > Child.all.count(child => @is_unmarked(child, register))
+  class = Child.all.filter(child => register.expects(child))
+  absent = class.filter(child => marks.any(mark => mark.child == child))
+  rest = class.filter(child => not absent.has(child) and not @covers(@aways_of(child), register))
+  marks.all(mark => mark.cell is :absent) and absent.size >= 2 and absent.size > rest.size
 }
 
 // Whether the child is marked in for the period of the first of these marks, if there is one.
