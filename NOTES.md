@@ -36,8 +36,9 @@
 - A pupil has been "seen since" a lesson if they're marked in for one that neither starts nor ends
   before it. They were "last seen" in the one that starts latest.
 - Calls are by family, most urgent first: disappeared, then not seen all day, then seen since.
-- "The whole class is marked absent" means that nobody is marked in, and that at least two pupils
-  are marked absent, who outnumber those left unmarked.
+- "The whole class is marked absent" means that nobody is marked in, and that at least two of the
+  pupils timetabled for it are marked absent. They have to outnumber those of it who have no note or
+  trip and no mark on that register, even if they have one on another.
 - Such a register is a likely mistake if at least two of its pupils, and more than half of those
   with no note or trip, attended either side. Other such registers are passed over in finding the
   lessons on either side, and a first lesson needs only the one after it.

@@ -124,7 +124,8 @@ test "the report lists calls, mistakes, excused lessons and lateness" with scena
 }
 
 test "a call says what casts doubt on the absence" with scenarios {
-  with_school(dentist, "2027-01-11,2,Art,P1,absent\n2027-01-11,2,Art,P3,absent", () => {
+  registers = ["P1", "P2", "P3"].map(id => "2027-01-11,2,Art,{id},absent").join("\n")
+  with_school(dentist, registers, () => {
     output = run_command("report s").stdout
     expect output.contains("(only partly covered by note: dentist, due back 10:45; the whole class")
     expect output.contains("Art (the whole class is marked absent; not on the pupil's timetable)")

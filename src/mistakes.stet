@@ -161,7 +161,11 @@ fn count_heads(edit counts: Map<Lesson, Headcount>, day: PupilDay) {
     }
 
     edit count = counts.get_or_insert(mark.lesson, Headcount {})
-    if mark.is_sighting() { count.seen += 1 } else { count.absent += 1 }
+    if mark.is_sighting() {
+      count.seen += 1
+    } else if day.timetable.has(mark.lesson) {
+      count.absent += 1
+    }
   }
 
   spec marked = counts
@@ -174,12 +178,13 @@ fn count_heads(edit counts: Map<Lesson, Headcount>, day: PupilDay) {
         and now.unmarked == was.unmarked + unmarked_in(lesson, day, day.timetable[..at])
     }
 
-    if day.lacks_mark(own) { counts.get_or_insert(own, Headcount {}).unmarked += 1 }
+    if day.marks.any(mark => mark.lesson == own) or is_covered(own.time, day.covers) { continue }
+    counts.get_or_insert(own, Headcount {}).unmarked += 1
   }
 }
 
-// The lessons in which nobody is marked in, and two or more pupils are marked absent. Those have to
-// outnumber the unmarked, or a teacher who marks only the truants would seem to have no class.
+// The lessons in which nobody is marked in, and two or more of the class are marked absent. Those
+// have to outnumber the rest of it, or a register with only the truants would seem to be the class.
 pub fn empty_registers(days: [PupilDay]) -> Set<Lesson> {
   claim every lesson: Lesson { result.has(lesson) == is_all_absent(lesson, days) }
   claim every day in days {
