@@ -245,6 +245,21 @@ test "two truants aren't the whole class when the rest are on another register" 
   })
 }
 
+test "a pupil who's left blank is listed, even if the timetable doesn't have them" with scenarios {
+  registers = around_art("""
+    2027-01-11,1,Maths,P3,present
+    2027-01-11,2,Art,P1,present
+    2027-01-11,2,Art,P2,present
+    2027-01-11,2,Art,P3,
+    """)
+  with_school("", registers, () => {
+    expect section(run_command("report s").stdout, "Registers to check") == [
+      "period 2, 10:00-11:00, Art: no mark was given",
+      "  Cy Lee (P3), last seen in period 1, 09:00-10:00, Maths",
+    ]
+  })
+}
+
 fn with_story(told: Story, scene: fn()) {
   scenarios.run(main, autostart: false, files: [], () => {
     for (path, text) in told.files() { write_file(path, text) }
