@@ -2,11 +2,12 @@
 // and plain on purpose, and calls nothing of the program's.
 import ./story { Away, Child, Day, Entry, Register, Story, clock_text, date_text, registers_on }
 
-pub type Model { marks: List<Entry>, aways: List<Away>, usual_travel: Int }
+pub type Model { marks: List<Entry>, blanks: List<Entry>, aways: List<Away>, usual_travel: Int }
 
 pub fn Model.new(told: Story) -> Model {
   marks = told.entries().filter(entry => entry.cell is not :blank)
-  Model { marks, aways: told.valid_aways(), usual_travel: told.usual_minutes() }
+  blanks = told.entries().filter(entry => entry.cell is :blank)
+  Model { marks, blanks, aways: told.valid_aways(), usual_travel: told.usual_minutes() }
 }
 
 fn Model.marks_of(self, child: Child, day: Day) -> List<Entry> {
@@ -50,8 +51,13 @@ fn Model.is_seen_since(self, child: Child, missed: Register) -> Bool {
     .any(seen => seen.start() >= missed.start() and seen.end() >= missed.end())
 }
 
+// The timetable puts the child on the register, or the register itself has a blank for them.
+fn Model.is_expected(self, child: Child, register: Register) -> Bool {
+  register.expects(child) or @blanks.has(Entry { register, child, cell: :blank })
+}
+
 fn Model.is_unmarked(self, child: Child, register: Register) -> Bool {
-  register.expects(child)
+  @is_expected(child, register)
     and not @marks_of(child, register.day).any(mark => mark.register.period == register.period)
     and not @covers(@aways_of(child), register)
 }
