@@ -16,8 +16,6 @@
 - **Should a register that nobody is marked on name its pupils?** Taken as no, so it's listed
   without them, once it's due. A pupil who leaves before a one-to-one lesson that's left blank isn't
   named.
-- **Does a blank mark say that the pupil was expected?** Taken as no: only the timetable does. A
-  blank for a pupil who isn't timetabled for that lesson isn't reported.
 - **Should one bad row stop the report?** Taken as yes, since a report made from part of the data
   could leave a child out and still look complete.
 
@@ -43,6 +41,8 @@
   with no note or trip, attended either side. Other such registers are passed over in finding the
   lessons on either side, and a first lesson needs only the one after it.
 - A pupil with no timetable for the day isn't taken to have free periods.
+- A register expects the pupils who are timetabled for it, and any that it has a blank mark for. A
+  blank whose date, period, class or pupil can't be placed is passed over, and isn't refused.
 - A register counts as not taken once any lesson that starts as late, or later, has a mark.
 - A present mark is queried only if the whole lesson is in a stated period, without its travel.
 - A note from one date to another is one unbroken period, and not the same hours of each day.

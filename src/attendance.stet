@@ -13,7 +13,24 @@ pub type Attendance = present | late | absent
 pub data Mark { lesson: Lesson, attendance: Attendance }
 
 // All that's known about one pupil on one date.
-pub data PupilDay { pupil: Pupil, timetable: List<Lesson>, marks: List<Mark>, covers: List<Cover> }
+pub data PupilDay {
+  pupil: Pupil,
+  timetable: List<Lesson>,
+  marks: List<Mark>,
+  covers: List<Cover>,
+  blanks: List<Lesson> = [],  // whose registers have a row for the pupil, with no mark in it
+}
+
+pub spec fn is_expected(day: PupilDay, lesson: Lesson) -> Bool {
+  day.timetable.has(lesson) or day.blanks.has(lesson)
+}
+
+// The lessons that should have a mark for the pupil. A register may be ahead of the timetable.
+pub fn PupilDay.expected_lessons(self) -> List<Lesson> {
+  claim every lesson: Lesson { result.has(lesson) == is_expected(self, lesson) }
+
+  @timetable + @blanks.filter(lesson => not @timetable.has(lesson))
+}
 
 pub fn Mark.is_sighting(self) -> Bool { @attendance is :present | :late }
 

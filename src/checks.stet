@@ -1,5 +1,5 @@
 // Finds faults in the registers that have no absence mark to show for them.
-import ./attendance { Lesson, Mark, PupilDay, is_unmarked }
+import ./attendance { Lesson, Mark, PupilDay, is_expected, is_unmarked }
 import ./cover { Cover }
 
 pub type Check =
@@ -35,13 +35,13 @@ pub fn find(day: PupilDay, taken: Set<Lesson>, latest_start: Int) -> List<(Lesso
   // A pupil is reported just when they're left off a register that was taken.
   claim every lesson: Lesson {
     result.has((lesson, :left_unmarked))
-      == (day.timetable.has(lesson) and is_unmarked(day, lesson) and taken.has(lesson))
+      == (is_expected(day, lesson) and is_unmarked(day, lesson) and taken.has(lesson))
   }
 
   // A register is reported just when it's due, and the pupil's mark is missing for want of it.
   claim every lesson: Lesson {
     result.has((lesson, :not_taken))
-      == (day.timetable.has(lesson)
+      == (is_expected(day, lesson)
         and is_unmarked(day, lesson)
         and not taken.has(lesson)
         and lesson.time.start <= latest_start)
@@ -62,7 +62,7 @@ pub fn find(day: PupilDay, taken: Set<Lesson>, latest_start: Int) -> List<(Lesso
   }
 
   var found = List<(Lesson, Check)>()
-  for lesson in day.timetable {
+  for lesson in day.expected_lessons() {
     if not day.lacks_mark(lesson) { continue }
     if taken.has(lesson) {
       found.push((lesson, :left_unmarked))

@@ -6,9 +6,10 @@ import ./roll { Roll }
 import ./sheet { BadRow, Row }
 import ./span { Minute }
 
-// The marks are kept by date, and then by pupil.
+// The marks and the blanks are kept by date, and then by pupil.
 pub type Registers {
   marks: Map<time.Date, Map<Text, List<Mark>>> = Map(),
+  blanks: Map<time.Date, Map<Text, List<Lesson>>> = Map(),
   pub readonly latest_start: Minute? = none,  // of any lesson that has a mark
 }
   // No mark is kept twice.
@@ -100,6 +101,16 @@ fn Registers.add(edit self, take entry: Entry) {
   own.push(take entry.mark)
 }
 
+// An export may have blanks for days off, or for pupils who've left, so those aren't refused.
+fn Registers.add_blank(edit self, row: Row, roll: Roll, calendar: Calendar) {
+  claim identical(@marks, old @marks)
+
+  date = row.date("date") catch _ { return }
+  lesson = parse_lesson(row, date, calendar) catch _ { return }
+  pupil = roll.pupil(row.text("pupil")) catch _ { return }
+  @blanks.get_or_insert(date, Map()).get_or_insert(pupil.id, []).push_unique(lesson)
+}
+
 // Every mark is for a pupil on the roll, at one of its date's bells.
 pub spec fn Registers.fits(self, roll: Roll, calendar: Calendar) -> Bool {
   every id: Text {
@@ -141,7 +152,10 @@ pub fn parse(text: Str, roll: Roll, calendar: Calendar) -> Registers {
     claim parse_entry.calls.size == 1
     claim if succeeds { parse_entry never failed and Registers.add never failed }
 
-    if parse_entry(row, roll, calendar) is some(entry) { registers.add(entry) }
+    match parse_entry(row, roll, calendar) {
+      some(entry) => registers.add(entry)
+      none => registers.add_blank(row, roll, calendar)
+    }
   })
 
   registers
@@ -170,4 +184,10 @@ pub fn Registers.on(self, pupil: Str, date: time.Date) -> List<Mark> {
   day = @marks.get(date) else return []
   own = day.get(pupil) else return []
   own.sorted_by(mark => mark.lesson)
+}
+
+// The lessons on a date whose registers have a blank for the pupil.
+pub fn Registers.blanks_on(self, pupil: Str, date: time.Date) -> List<Lesson> {
+  day = @blanks.get(date) else return []
+  day.get(pupil) else []
 }

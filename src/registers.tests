@@ -21,6 +21,20 @@ test "marks are put in order, and a blank one is no mark" {
   expect registers.on("P2", january(11)).is_empty()
 }
 
+test "a blank is kept once, and is passed over if it can't be placed" {
+  rows = """
+    2027-01-11,2,PE,P1,
+    2027-01-11,2,PE,P1,
+    2027-01-14,2,PE,P1,
+    2027-01-13,3,PE,P1,
+    2027-01-11,2,PE,P9,
+    """
+  registers = registers_of(rows)
+  expect registers.blanks_on("P1", january(11)).map(lesson => lesson.class) == ["PE"]
+  expect registers.blanks_on("P1", january(13)).is_empty()
+  expect registers.dates().is_empty() and registers.latest_start is none
+}
+
 test "a mark that can't be placed is refused, and never dropped" {
   rows = """
     2027-01-14,1,Maths,P1,absent

@@ -94,6 +94,7 @@ pub fn School.pupil_days(self, day: SchoolDay) -> List<PupilDay> {
     timetable: @timetable.lessons(id, day),
     marks: @registers.on(id, day.date),
     covers: @excuses.on(id, day.date),
+    blanks: @registers.blanks_on(id, day.date),
   })
 }
 
