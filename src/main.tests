@@ -260,6 +260,15 @@ test "a pupil who's left blank is listed, even if the timetable doesn't have the
   })
 }
 
+test "a pupil who comes in late while their trip is away is queried" with scenarios {
+  registers = "2027-01-11,1,Maths,P1,late\n2027-01-11,2,Art,P1,absent\n2027-01-11,3,PE,P1,absent"
+  with_school("", registers, () => {
+    write_file("s/trips.csv", "trip,pupils,from,until\nZoo,P1;P2,2027-01-11 08:30,15:00")
+    expect section(run_command("report s").stdout, "Registers to check")
+      == ["period 1, 09:00-10:00, Maths: marked late, despite trip: Zoo", "  Ada Okafor (P1)"]
+  })
+}
+
 fn with_story(told: Story, scene: fn()) {
   scenarios.run(main, autostart: false, files: [], () => {
     for (path, text) in told.files() { write_file(path, text) }
