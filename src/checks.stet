@@ -23,8 +23,9 @@ pub fn taken_registers(days: [PupilDay]) -> Set<Lesson> {
   taken
 }
 
+// A pupil with a note is often back early and marked late, but one on a trip can't be in school.
 spec fn contradicts(cover: Cover, mark: Mark) -> Bool {
-  mark.attendance is :present
+  (mark.attendance is :present or (mark.attendance is :late and cover.source is :trip))
     and cover.stated.start <= mark.lesson.time.start
     and mark.lesson.time.end <= cover.stated.end
 }
@@ -47,7 +48,7 @@ pub fn find(day: PupilDay, taken: Set<Lesson>, latest_start: Int) -> List<(Lesso
         and lesson.time.start <= latest_start)
   }
 
-  // A present mark is queried just when its whole lesson is in a stated period.
+  // A mark is queried just when a note or a trip contradicts it.
   claim every (lesson, check) in result {
     if check is :present_but_away(cover) {
       day.covers.has(cover)

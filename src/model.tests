@@ -202,12 +202,16 @@ fn listed(register: Register, problem: Str, pupils: [Text]) -> List<Text> {
   ["{register_text(register)}: {problem}"] + pupils.map(pupil => "  {pupil}")
 }
 
-// Whether a note or a trip states all of the lesson. A note comes first.
+// Whether a note or a trip states all of the lesson. A note comes first, but allows lateness.
 fn Model.contradiction(self, mark: Entry) -> Str? {
   stating = @aways_of(mark.child)
     .filter(away => away.start() <= mark.register.start() and mark.register.end() <= away.end())
-  if mark.cell is not :present or stating.is_empty() { return none }
-  if stating.all(away => away.naming is :trip) { "trip" } else { "note" }
+  match mark.cell {
+    :late if stating.any(away => away.naming is :trip) => "late, despite trip"
+    :present if stating.any(away => away.naming is not :trip) => "present, despite note"
+    :present if stating.size > 0 => "present, despite trip"
+    else => none
+  }
 }
 
 // The lines under "Registers to check".
@@ -215,9 +219,9 @@ pub fn Model.check_lines(self, day: Day) -> List<Text> {
   var lines = List<Text>()
   for register in registers_on(day) {
     marks = @marks.filter(mark => mark.register == register)
-    for source in ["note", "trip"] {
-      queried = marks.filter(mark => @contradiction(mark) == source)
-      problem = "marked present, despite {source}: away"
+    for kind in ["late, despite trip", "present, despite note", "present, despite trip"] {
+      queried = marks.filter(mark => @contradiction(mark) == kind)
+      problem = "marked {kind}: away"
       lines.append(listed(register, problem, queried.map(mark => pupil_text(mark.child))))
     }
 
