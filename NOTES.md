@@ -44,7 +44,8 @@
 - A register expects the pupils who are timetabled for it, and any that it has a blank mark for. A
   blank whose date, period, class or pupil can't be placed is passed over, and isn't refused.
 - A register counts as not taken once any lesson that starts as late, or later, has a mark.
-- A present mark is queried only if the whole lesson is in a stated period, without its travel.
+- A present mark is queried only if the whole lesson is in a stated period, without its travel. So
+  is a late mark, but only against a trip.
 - A note from one date to another is one unbroken period, and not the same hours of each day.
 - Travel is at most 1,440 minutes, and isn't added to a date that has no time.
 - A first name that fits two siblings is refused, and so is `all` if it's also one sibling's name.

@@ -58,8 +58,8 @@ The first that fits is its outcome.
    - they were due back during the lesson, and attended the next.
 4. **unexplained:** the pupil is listed for a call.
 
-The report also lists registers that weren't taken, pupils left without a mark, and present marks
-that a note or a trip contradicts. NOTES.md has the finer rules.
+The report also lists registers that weren't taken, pupils left without a mark, and pupils who
+are marked in when a note or a trip has them away. NOTES.md has the finer rules.
 
 ## What's proved, and what's tested
 The proofs start at the cells of a CSV row, and stop at the findings and lists that get printed.

@@ -1,11 +1,11 @@
 // Finds faults in the registers that have no absence mark to show for them.
-import ./attendance { Lesson, Mark, PupilDay, is_expected, is_unmarked }
+import ./attendance { Attendance, Lesson, Mark, PupilDay, is_expected, is_unmarked }
 import ./cover { Cover }
 
 pub type Check =
-  | not_taken                // nobody in the class has a mark
-  | left_unmarked            // others in the class have marks
-  | present_but_away(Cover)  // marked present, though a note or a trip says otherwise
+  | not_taken                         // nobody in the class has a mark
+  | left_unmarked                     // others in the class have marks
+  | seen_but_away(Attendance, Cover)  // marked in, though a note or a trip says otherwise
 
 // The lessons that have at least one mark.
 pub fn taken_registers(days: [PupilDay]) -> Set<Lesson> {
@@ -50,15 +50,15 @@ pub fn find(day: PupilDay, taken: Set<Lesson>, latest_start: Int) -> List<(Lesso
 
   // A mark is queried just when a note or a trip contradicts it.
   claim every (lesson, check) in result {
-    if check is :present_but_away(cover) {
-      day.covers.has(cover)
-        and any mark in day.marks { mark.lesson == lesson and contradicts(cover, mark) }
+    if check is :seen_but_away(attendance, cover) {
+      mark = Mark { lesson, attendance }
+      day.covers.has(cover) and day.marks.has(mark) and contradicts(cover, mark)
     }
   }
 
   claim every mark in day.marks {
     if any cover in day.covers { contradicts(cover, mark) } {
-      any (lesson, check) in result { lesson == mark.lesson and check is :present_but_away(_) }
+      any (lesson, check) in result { lesson == mark.lesson and check is :seen_but_away(_, _) }
     }
   }
 
@@ -74,10 +74,14 @@ pub fn find(day: PupilDay, taken: Set<Lesson>, latest_start: Int) -> List<(Lesso
 
   // Travel is left out here, since a pupil may well need less than the allowance.
   for mark in day.marks {
-    if mark.attendance is :present
-        and day.covers.first_where(cover => cover.stated.contains(mark.lesson.time))
-          is some(cover) {
-      found.push((mark.lesson, :present_but_away(cover)))
+    if not mark.is_sighting() { continue }
+    contradicting = day.covers.first_where(cover => {
+      cover.stated.contains(mark.lesson.time)
+        and (mark.attendance is :present or cover.source is :trip)
+    })
+
+    if contradicting is some(cover) {
+      found.push((mark.lesson, :seen_but_away(mark.attendance, cover)))
     }
   }
 

@@ -26,5 +26,5 @@ test "no mark is needed for a pupil who's on a trip, or marked by another class"
 test "a present mark within a note's stated period is queried" {
   ill = away(:note, 540, 630)
   day = day_of([:present, :present], [Cover { ..ill, travel_after: 60 }])
-  expect find(day, Set(), 1440) is [(queried, :present_but_away(_))] and queried == lesson(1)
+  expect find(day, Set(), 1440) is [(queried, :seen_but_away(:present, _))] and queried == lesson(1)
 }

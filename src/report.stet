@@ -126,8 +126,8 @@ fn check_lines(days: [PupilDay], latest_start: Minute) -> List<Text> {
           if not day.is_seen_since(lesson) { pupil.add(", {wording.last_seen_text(day)}") }
           pupils.get_or_insert((lesson, "no mark was given"), []).push(pupil)
         }
-        :present_but_away(cover) => {
-          problem = "marked present, despite {cover.source.name}: {cover.reason}"
+        :seen_but_away(attendance, cover) => {
+          problem = "marked {attendance.name}, despite {cover.source.name}: {cover.reason}"
           pupils.get_or_insert((lesson, problem), []).push(pupil)
         }
       }
