@@ -269,6 +269,16 @@ test "a pupil who comes in late while their trip is away is queried" with scenar
   })
 }
 
+test "a pupil who's left off the next register didn't attend the next lesson" with scenarios {
+  registers =
+    around_art("2027-01-11,2,Art,P2,present").replace("Maths,P1,present", "Maths,P1,absent")
+  with_school("Okafor,Ada,2027-01-11,09:00,,dentist", registers, () => {
+    printed = run_command("report s").stdout
+    expect printed.contains("Ada Okafor (P1): missed lessons, but seen since")
+    expect not printed.contains("attended the next")
+  })
+}
+
 fn with_story(told: Story, scene: fn()) {
   scenarios.run(main, autostart: false, files: [], () => {
     for (path, text) in told.files() { write_file(path, text) }
