@@ -1,5 +1,5 @@
 // Finds absence marks that are more likely a teacher's slip than a missing pupil.
-import ./attendance { Lesson, Mark, PupilDay, seen_since }
+import ./attendance { Lesson, Mark, PupilDay, is_expected, seen_since }
 import ./cover { allows, allows_all, is_covered }
 
 pub table Mistake | explanation: Str {
@@ -20,6 +20,17 @@ spec fn is_seen_next(lesson: Lesson, marks: [Mark]) -> Bool {
   }
 }
 
+// The pupil's next mark isn't for a later lesson than the next one that expects them.
+spec fn is_marked_next(lesson: Lesson, day: PupilDay) -> Bool {
+  every later: Lesson {
+    if is_expected(day, later) and later.time.start > lesson.time.start {
+      any mark in day.marks {
+        lesson.time.start < mark.lesson.time.start <= later.time.start
+      }
+    }
+  }
+}
+
 // What has to be true of a pupil's day before the mistake is suggested.
 pub spec fn has_grounds(
   mistake: Mistake,
@@ -36,6 +47,7 @@ pub spec fn has_grounds(
       lesson.time.end <= missed.time.start or lesson.time.start >= missed.time.end
     }
     :came_back => is_seen_next(missed, day.marks)
+      and is_marked_next(missed, day)
       and any cover in day.covers { allows(cover, missed.time.start) }
   }
 }

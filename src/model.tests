@@ -80,6 +80,16 @@ fn attends_next(marks: [Entry], register: Register) -> Bool {
   attends_first(marks.filter(mark => mark.register.start() > register.start())) else false
 }
 
+// The next lesson is the first after this one that expects the child, or has a mark for them.
+fn Model.attends_next_lesson(self, child: Child, missed: Register) -> Bool {
+  marked = @marks_of(child, missed.day).map(mark => mark.register)
+  next = registers_on(missed.day).first_where(later => {
+    later.start() > missed.start() and (@is_expected(child, later) or marked.has(later))
+  }) else return false
+
+  @sightings(child, missed.day).any(seen => seen.period == next.period)
+}
+
 fn Model.attends_either_side(self, child: Child, register: Register) -> Bool {
   marks = @marks_of(child, register.day).filter(mark => not @is_all_absent(mark.register))
   earlier = marks.filter(mark => mark.register.start() < register.start())
@@ -112,7 +122,7 @@ fn Model.mistake(self, child: Child, missed: Register) -> Str? {
   }
 
   if is_free(child, missed) { return "has no lesson on the timetable at this time" }
-  if @is_away_at_start(child, missed) and attends_next(@marks_of(child, missed.day), missed) {
+  if @is_away_at_start(child, missed) and @attends_next_lesson(child, missed) {
     return "due back during this lesson and attended the next, so probably late"
   }
 
