@@ -39,7 +39,9 @@
   trip and no mark on that register, even if they have one on another.
 - Such a register is a likely mistake if at least two of its pupils, and more than half of those
   with no note or trip, attended either side. Other such registers are passed over in finding the
-  lessons on either side, and a first lesson needs only the one after it.
+  lessons on either side, as are lessons in which the pupil has no mark. A first lesson needs only
+  the one after it.
+- A pupil who was due back during a lesson "attended the next" only if they're marked in for it.
 - A pupil with no timetable for the day isn't taken to have free periods.
 - A register expects the pupils who are timetabled for it, and any that it has a blank mark for. A
   blank whose date, period, class or pupil can't be placed is passed over, and isn't refused.

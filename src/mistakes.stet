@@ -72,7 +72,7 @@ pub fn explain(missed: Lesson, day: PupilDay, doubted: Set<Lesson>) -> Mistake? 
 
   if doubted.has(missed) { return :whole_class }
   if is_free_period(missed, day) { return :free_period }
-  if is_due_back_during(missed, day) and attends_next(missed, day.marks) { return :came_back }
+  if is_due_back_during(missed, day) and attends_next_lesson(missed, day) { return :came_back }
   none
 }
 
@@ -96,6 +96,16 @@ fn attends_next(lesson: Lesson, marks: [Mark]) -> Bool {
 
   later = marks.map(mark => mark.lesson.time.start).filter(start => start > lesson.time.start)
   later.min() is some(next) and is_seen_at(next, marks)
+}
+
+// A pupil with no mark for their next lesson isn't known to have attended it.
+fn attends_next_lesson(lesson: Lesson, day: PupilDay) -> Bool {
+  claim result == (is_seen_next(lesson, day.marks) and is_marked_next(lesson, day))
+
+  later = day.expected_lessons().filter(own => own.time.start > lesson.time.start)
+  next = later.min_by(own => own.time.start) else return attends_next(lesson, day.marks)
+  attends_next(lesson, day.marks)
+    and day.marks.any(mark => lesson.time.start < mark.lesson.time.start <= next.time.start)
 }
 
 // The first lesson of a day has no earlier one to miss, so that counts as true.
