@@ -279,6 +279,23 @@ test "a pupil who's left off the next register didn't attend the next lesson" wi
   })
 }
 
+test "a pupil is named when their one-to-one lesson is left blank" with scenarios {
+  registers = """
+    2027-01-11,2,Art,P3,present
+    2027-01-11,3,Violin,P3,
+    2027-01-11,2,Art,P1,present
+    2027-01-11,3,PE,P1,present
+    """
+  with_school("", registers, () => {
+    rows = "P1,A,2,Art\nP1,A,3,PE\nP1,B,1,Art\nP3,A,2,Art\nP3,A,3,Violin"
+    write_file("s/timetable.csv", "pupil,day,period,class\n{rows}")
+    expect section(run_command("report s").stdout, "Registers to check") == [
+      "period 3, 11:20-12:20, Violin: the register hasn't been taken",
+      "  Cy Lee (P3), last seen in period 2, 10:00-11:00, Art",
+    ]
+  })
+}
+
 fn with_story(told: Story, scene: fn()) {
   scenarios.run(main, autostart: false, files: [], () => {
     for (path, text) in told.files() { write_file(path, text) }
