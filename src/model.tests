@@ -236,16 +236,19 @@ pub fn Model.check_lines(self, day: Day) -> List<Text> {
     }
 
     unmarked = Child.all.filter(child => @is_unmarked(child, register))
+    names = unmarked.map(child => {
+      if @is_seen_since(child, register) {
+        pupil_text(child)
+      } else {
+        "{pupil_text(child)}, {@last_seen(child, day)}"
+      }
+    })
+
     if marks.size > 0 {
-      lines.append(listed(register, "no mark was given", unmarked.map(child => {
-        if @is_seen_since(child, register) {
-          pupil_text(child)
-        } else {
-          "{pupil_text(child)}, {@last_seen(child, day)}"
-        }
-      })))
+      lines.append(listed(register, "no mark was given", names))
     } else if unmarked.size > 0 and @marks.any(mark => mark.register.start() >= register.start()) {
       lines.push("{register_text(register)}: the register hasn't been taken")
+      if names is [only] { lines.push("  {only}") }
     }
   }
 
