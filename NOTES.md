@@ -13,9 +13,9 @@
   really went. They're shown under Excused.
 - **Has a pupil with no mark disappeared?** Only an absence mark leads to a call. A pupil who's left
   off a register is listed under Registers to check, with where they were last seen.
-- **Should a register that nobody is marked on name its pupils?** Taken as no, so it's listed
-  without them, once it's due. A pupil who leaves before a one-to-one lesson that's left blank isn't
-  named.
+- **Should a register that nobody is marked on name its pupils?** Taken as only if it's waiting for
+  just one, as in a one-to-one lesson. Naming them all would print whole classes after every bell.
+  So two pupils who both leave before a lesson for two, which is left blank, aren't named.
 - **Should one bad row stop the report?** Taken as yes, since a report made from part of the data
   could leave a child out and still look complete.
 

@@ -114,23 +114,35 @@ fn mistake_lines(cases: [Case]) -> List<Text> {
   wording.register_lines(pupils)
 }
 
+fn unmarked_text(day: PupilDay, lesson: Lesson) -> Text {
+  pupil = pupil_text(day.pupil)
+  if day.is_seen_since(lesson) { pupil } else { "{pupil}, {wording.last_seen_text(day)}" }
+}
+
 fn check_lines(days: [PupilDay], latest_start: Minute) -> List<Text> {
   taken = checks.taken_registers(days)
-  var pupils = Map<(Lesson, Text), List<Text>>()
+  var pupils = Map<(Lesson, Text), List<Text>>(), untaken = Map<Lesson, List<Text>>()
   for day in days {
     for (lesson, check) in checks.find(day, taken, latest_start) {
-      var pupil = pupil_text(day.pupil)
       match check {
-        :not_taken => _ = pupils.get_or_insert((lesson, "the register hasn't been taken"), [])
+        :not_taken => untaken.get_or_insert(lesson, []).push(unmarked_text(day, lesson))
         :left_unmarked => {
-          if not day.is_seen_since(lesson) { pupil.add(", {wording.last_seen_text(day)}") }
-          pupils.get_or_insert((lesson, "no mark was given"), []).push(pupil)
+          pupils.get_or_insert((lesson, "no mark was given"), []).push(unmarked_text(day, lesson))
         }
         :seen_but_away(attendance, cover) => {
           problem = "marked {attendance.name}, despite {cover.source.name}: {cover.reason}"
-          pupils.get_or_insert((lesson, problem), []).push(pupil)
+          pupils.get_or_insert((lesson, problem), []).push(pupil_text(day.pupil))
         }
       }
+    }
+  }
+
+  // A class with no marks points to its teacher, but a lone pupil may never have come.
+  for lesson, waiting in untaken {
+    pupils[(lesson, "the register hasn't been taken")] = if waiting.size == 1 {
+      waiting
+    } else {
+      []
     }
   }
 
