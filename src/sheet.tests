@@ -37,3 +37,8 @@ test "a missing column is reported once, and not for each row" {
 test "broken CSV is reported" {
   expect problems("date,who\n2027-01-11,\"Ada\n") == ["2: a quote isn't closed"]
 }
+
+test "a letter pasted into a cell doesn't change the file's separator" {
+  letter = "fever; cough\nseen by the GP; resting\nback soon; we hope"
+  expect dates("date,who,reason\n2027-01-11,Ada,\"{letter}\"\n") == ["2027-01-11 Ada"]
+}
