@@ -42,3 +42,22 @@ test "a letter pasted into a cell doesn't change the file's separator" {
   letter = "fever; cough\nseen by the GP; resting\nback soon; we hope"
   expect dates("date,who,reason\n2027-01-11,Ada,\"{letter}\"\n") == ["2027-01-11 Ada"]
 }
+
+table Symbol | text: Str {
+  word       | "ill"
+  comma      | ","
+  semicolon  | ";"
+  tab        | "\t"
+  bar        | "|"
+  quote      | "\""
+}
+
+test "whatever a cell holds, the file is split as it was written" (lines: [[Symbol; 3]; 5]) {
+  cell = "x" + lines.map(line => line.map(symbol => symbol.text).join("")).join("\n") + "x"
+  var writer = csv.Writer.for_programs(each(',', ';', '\t', '|'))
+  writer.write_row(["who", "reason"])
+  writer.write_row(["Ada", cell])
+  var found = List<Text>()
+  each_row("a.csv", writer.take_text(), ["who", "reason"], row => found.push(row.text("reason")))
+  expect found == [cell]
+}
