@@ -28,6 +28,24 @@ fn next_row(edit reader: csv.Reader) -> Bool {
   false
 }
 
+fn open_sheet(text: Str, separator: csv.Separator) -> csv.Reader {
+  var reader = csv.named_reader(text, separator)
+  reader.rename_columns(name => name.trim().lower_ascii())
+  reader
+}
+
+// The separator is the one that splits the header into the columns, since a guess from the rows can
+// be misled by a parent's words. If none does, a guess will do for saying what's wrong.
+fn separator_of(text: Str, columns: [Str]) -> csv.Separator {
+  separators: [csv.Separator; 4] = [',', ';', '\t', '|']
+  for separator in separators {
+    reader = open_sheet(text, separator) catch _ { continue }
+    if columns.all(column => reader.names.any(name => name == column)) { return separator }
+  }
+
+  csv.guess_separator(text)
+}
+
 // Claims can't name a parameter's calls, so they name this function's.
 fn handle_row(row: Row, handle: fn(Row) fails BadRow) { handle(row) }
 
@@ -40,8 +58,7 @@ pub fn each_row(file: Str, text: Str, columns: [Str], handle: fn(Row) fails BadR
 
   var problems = List<Problem>()
   {
-    var reader = csv.named_reader(text, csv.guess_separator(text))
-    reader.rename_columns(name => name.trim().lower_ascii())
+    var reader = open_sheet(text, separator_of(text, columns))
     for column in columns {
       if not reader.names.any(name => name == column) {
         problems.push(Problem { line: 1, message: "there's no column called \"{column}\"" })
