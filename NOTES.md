@@ -10,12 +10,28 @@
 - **Does one child's note cover their siblings?** Only if it names them, or says `all`. Otherwise
   the call mentions the sibling's note.
 - **Has a pupil on a trip's list disappeared?** Taken as no, so the list has to be of those who
-  really went. They're shown under Excused.
+  really went. They're shown under Excused. One who's marked in at school during the trip, and then
+  absent, is also under Registers to check, but gets no call. Should they?
+- **Should a late mark be queried against a note?** Taken as no, since pupils often come back early.
+  So a pupil with a note for the day, who's marked late and then absent, is just excused.
 - **Has a pupil with no mark disappeared?** Only an absence mark leads to a call. A pupil who's left
   off a register is listed under Registers to check, with where they were last seen.
-- **Should a register that nobody is marked on name its pupils?** Taken as only if it's waiting for
-  just one, as in a one-to-one lesson. Naming them all would print whole classes after every bell.
+- **Should a register that nobody is marked on name its pupils?** Only if it's waiting for just
+  one, as in a one-to-one lesson, since naming them all would print whole classes after every bell.
   So two pupils who both leave before a lesson for two, which is left blank, aren't named.
+- **When is a register due?** The program has no clock, so it's once any lesson that starts as late,
+  or later, has a mark. A blank lesson after everyone else's last isn't reported until the next day
+  has marks, and a mark that's entered for a later date makes all of today's registers due.
+- **Should a school day with no marks at all be reported?** Only with `--date`, since registers.csv
+  may hold just some dates. Otherwise a day that was left out of it is skipped without a word.
+- **How small can a whole class be?** Taken as two. So a class of two who both skip the morning, and
+  come to the next lesson, are listed as likely mistakes and get no call.
+- **Is a register that's on nobody's timetable a class?** Taken as no, since it may hold only the
+  truants of one. If an exam's register is all marked absent by mistake, its pupils get calls.
+- **Can a gap in a pupil's timetable be trusted?** Taken as yes. If a row is missing, or its `day`
+  is misspelled, skipping that lesson is listed as a likely mistake and gets no call.
+- **Should `2:00` be refused?** Times are read on the 24-hour clock, so a note from `2:00` with no
+  `until` excuses the whole school day, though the parent may have meant the afternoon.
 - **Should one bad row stop the report?** Taken as yes, since a report made from part of the data
   could leave a child out and still look complete.
 
@@ -45,7 +61,6 @@
 - A pupil with no timetable for the day isn't taken to have free periods.
 - A register expects the pupils who are timetabled for it, and any that it has a blank mark for. A
   blank whose date, period, class or pupil can't be placed is passed over, and isn't refused.
-- A register counts as not taken once any lesson that starts as late, or later, has a mark.
 - A present mark is queried only if the whole lesson is in a stated period, without its travel. So
   is a late mark, but only against a trip.
 - A note from one date to another is one unbroken period, and not the same hours of each day.
@@ -53,6 +68,7 @@
 - A first name that fits two siblings is refused, and so is `all` if it's also one sibling's name.
 - Children's names, marks and headings may be in any case, but ids, families, classes, periods, days
   and schedules have to match exactly.
+- Each file's cells may be separated by commas, semicolons, tabs or bars, as its header shows.
 - A second mark for a pupil on the same register is refused.
 - A timetabled period that has no bell on a date isn't held. Periods may overlap.
 - Only the first file with bad rows is reported, since later files refer to it.
