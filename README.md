@@ -84,21 +84,25 @@ The proofs start at the cells of a CSV row, and stop at the findings and lists t
   trips cover is never unexplained.
 - A pupil is listed as having disappeared exactly when they were seen that day, are marked absent
   from a lesson that isn't covered, and haven't been seen since. The other two labels are true too.
-- A pupil who's marked absent from a timetabled lesson while a classmate is marked in gets a call,
-  unless a note or a trip covers its start, or another class marked them in at that time.
+- A pupil who's marked absent from a timetabled lesson gets a call if anyone is marked in on that
+  register, unless a note or a trip covers its start, or another class marked them in at that time.
 - Siblings are listed together, and the most urgent family comes first.
 
-**Pupils with no mark.** Given the latest lesson that has a mark, and a timetabled lesson in which a
-pupil has no mark from any class and isn't covered, it's proved that the pupil is found if its
-register was taken. If it wasn't, the register is found once it's due. That doesn't name the pupil
-(see NOTES.md).
+**Registers to check.** These lead to no call. On each date that's reported, it's proved that:
+- A pupil who's expected in a lesson, and has no mark, note or trip for that time, is found if its
+  register was taken. If it wasn't, the register is found once it's due (see NOTES.md).
+- A present mark is queried exactly when a note or a trip states its whole lesson, and a late mark
+  exactly when a trip does.
 
 **Only tested:**
 - Splitting a file into cells and a cell into names, comparing names in any case, which spellings
   of a date or a time are accepted, and that a valid file is accepted.
-- Reading the rows of pupils.csv, bells.csv, calendar.csv and timetable.csv.
+- Reading the rows of pupils.csv, bells.csv, calendar.csv and timetable.csv, and the blank marks in
+  registers.csv.
+- Finding the latest lesson that has a mark, which decides when a register is due.
 - Handing each step its inputs, such as the files, `--date` and `--travel`.
-- Printing, including the summary, the remarks on calls, and all of `covered`.
+- Printing, including the summary, the remarks on calls, the name below an untaken register, and all
+  of `covered`.
 
 Tests run all three commands on generated days, and compare them with a minute-by-minute model.
 Those days have two dates, two classes, an overlapping period, and notes in every form. A script
