@@ -1,39 +1,11 @@
 # Notes
 
 ## Open questions
-- **Does a note excuse a lesson that it only partly covers?** Taken as no: every minute of the
-  lesson has to be covered. A dentist visit that ends five minutes into a lesson doesn't explain
-  missing all of it.
-- **What if a whole class is marked absent in its last lesson?** That looks like a register mistake,
-  but each pupil has also disappeared. The safer rule wins, so they're all listed for a call, with a
-  remark about the register.
-- **Does one child's note cover their siblings?** Only if it names them, or says `all`. Otherwise
-  the call mentions the sibling's note.
 - **Has a pupil on a trip's list disappeared?** Taken as no, so the list has to be of those who
   really went. They're shown under Excused. One who's marked in at school during the trip, and then
   absent, is also under Registers to check, but gets no call. Should they?
-- **Should a late mark be queried against a note?** Taken as no, since pupils often come back early.
-  So a pupil with a note for the day, who's marked late and then absent, is just excused.
-- **Has a pupil with no mark disappeared?** Only an absence mark leads to a call. A pupil who's left
-  off a register is listed under Registers to check, with where they were last seen.
-- **Should a register that nobody is marked on name its pupils?** Only if it's waiting for just
-  one, as in a one-to-one lesson, since naming them all would print whole classes after every bell.
-  So two pupils who both leave before a lesson for two, which is left blank, aren't named.
-- **When is a register due?** The program has no clock, so it's once any lesson that starts as late,
-  or later, has a mark. A blank lesson after everyone else's last isn't reported until the next day
-  has marks, and a mark that's entered for a later date makes all of today's registers due.
-- **Should a school day with no marks at all be reported?** Only with `--date`, since registers.csv
-  may hold just some dates. Otherwise a day that was left out of it is skipped without a word.
-- **How small can a whole class be?** Taken as two. So a class of two who both skip the morning, and
-  come to the next lesson, are listed as likely mistakes and get no call.
-- **Is a register that's on nobody's timetable a class?** Taken as no, since it may hold only the
-  truants of one. If an exam's register is all marked absent by mistake, its pupils get calls.
-- **Can a gap in a pupil's timetable be trusted?** Taken as yes. If a row is missing, or its `day`
-  is misspelled, skipping that lesson is listed as a likely mistake and gets no call.
 - **Should `2:00` be refused?** Times are read on the 24-hour clock, so a note from `2:00` with no
   `until` excuses the whole school day, though the parent may have meant the afternoon.
-- **Should one bad row stop the report?** Taken as yes, since a report made from part of the data
-  could leave a child out and still look complete.
 
 ## Rules that must always hold
 1. Every absence mark gets exactly one outcome.
@@ -45,6 +17,11 @@
 6. Nobody is called about a lesson that a note or a school trip covers.
 
 ## Other rules
+- A note doesn't excuse a lesson that it only partly covers.
+- A child's note covers a sibling only if it names them, or says `all`. Otherwise the sibling's call
+  mentions the note.
+- Only an absence mark leads to a call. A pupil who's left off a register is listed under Registers
+  to check, with where they were last seen.
 - A late mark counts as seeing the pupil, and never leads to a call. Its outcome is `late` or
   `late_excused`.
 - A pupil has been "seen since" a lesson if they're marked in for one that neither starts nor ends
@@ -57,12 +34,25 @@
   with no note or trip, attended either side. Other such registers are passed over in finding the
   lessons on either side, as are lessons in which the pupil has no mark. A first lesson needs only
   the one after it.
+- If a whole class is marked absent in its last lesson, its pupils are all listed for a call, with a
+  remark about the register.
+- A class can be as small as two. So a class of two who both skip the morning, and come to the next
+  lesson, are listed as likely mistakes and get no call.
+- A register that's on nobody's timetable isn't a class. If an exam's register is all marked absent
+  by mistake, its pupils get calls.
 - A pupil who was due back during a lesson "attended the next" only if they're marked in for it.
 - A pupil with no timetable for the day isn't taken to have free periods.
+- A gap in a pupil's timetable is trusted. If a row is missing, or its `day` is misspelled, skipping
+  that lesson is listed as a likely mistake and gets no call.
 - A register expects the pupils who are timetabled for it, and any that it has a blank mark for. A
   blank whose date, period, class or pupil can't be placed is passed over, and isn't refused.
+- A register is due once any lesson that starts as late, or later, has a mark. So a blank lesson
+  after everyone else's last isn't reported until the next day has marks, and a mark that's entered
+  for a later date makes all of today's registers due.
+- A register that nobody is marked on names a pupil only if it's waiting for just one.
 - A present mark is queried only if the whole lesson is in a stated period, without its travel. So
-  is a late mark, but only against a trip.
+  is a late mark, but only against a trip. A pupil with a note for the day, who's marked late and
+  then absent, is just excused.
 - A note from one date to another is one unbroken period, and not the same hours of each day.
 - Travel is at most 1,440 minutes, and isn't added to a date that has no time.
 - A first name that fits two siblings is refused, and so is `all` if it's also one sibling's name.
@@ -71,6 +61,7 @@
 - Each file's cells may be separated by commas, semicolons, tabs or bars, as its header shows.
 - A second mark for a pupil on the same register is refused.
 - A timetabled period that has no bell on a date isn't held. Periods may overlap.
-- Only the first file with bad rows is reported, since later files refer to it.
+- One bad row stops the report. Only the first file with bad rows is reported, since later files
+  refer to it.
 - Without `--date`, `report` and `marks` show each date that has marks, and `covered` shows every
-  date in the calendar.
+  date in the calendar. A school day with no marks at all is reported only with `--date`.
