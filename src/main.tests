@@ -296,6 +296,137 @@ test "a pupil is named when their one-to-one lesson is left blank" with scenario
   })
 }
 
+// Ada, Cy and Di share three lessons. Each item of `marks` is a date in January, a pupil and their
+// marks in order, such as "11 P1 L-A", where a dash is a lesson with no row.
+fn with_class_of_three(notes: Str, trips: Str, marks: [Str], scene: fn()) {
+  classes = ["Maths", "Art", "PE"]
+  var timetable = "pupil,day,period,class\n", registers = ""
+  for id in ["P1", "P2", "P3"] {
+    for at, class in classes { timetable.add("{id},A,{at + 1},{class}\n") }
+  }
+
+  for item in marks {
+    [day, id, letters] = item.words().list() else panic("a day, a pupil and marks")
+    for at, letter in letters.char_list() {
+      if letter != '-' {
+        registers.add("2027-01-{day},{at + 1},{classes[at]},{id},{letter}\n")
+      }
+    }
+  }
+
+  with_school(notes, registers, () => {
+    write_file(
+      "s/pupils.csv",
+      """
+        pupil,name,family,phone
+        P1,Ada Okafor,Okafor,07700 900101
+        P2,Cy Lee,Lee,07700 900102
+        P3,Di Park,Park,07700 900103
+        """,
+    )
+    write_file("s/bells.csv", "{morning_bells}normal,3,13:30,14:30\n")
+    write_file("s/calendar.csv", "date,day,bells\n2027-01-11,A,normal\n2027-01-12,A,normal\n")
+    write_file("s/timetable.csv", timetable)
+    write_file("s/trips.csv", "trip,pupils,from,until,travel\n{trips}")
+    scene()
+  })
+}
+
+const morning_bells = "bells,period,start,end\nnormal,1,9:00,10:00\nnormal,2,10:00,11:00\n"
+const zoo = "Zoo,P1;P3,2027-01-11 08:30,15:00,"
+
+test "a pupil who misses the coach, and then leaves, has disappeared" with scenarios {
+  with_class_of_three("", zoo, ["11 P1 LAA", "11 P2 PPP", "11 P3 AAA"], () => {
+    expected = """
+      Monday 2027-01-11, timetable day A
+        5 absence marks: 2 unexplained, 0 likely mistakes, 0 excused, 3 on a trip
+
+      Calls home
+        Family Okafor, 07700 900101
+          Ada Okafor (P1): DISAPPEARED, last seen in period 1, 09:00-10:00, Maths
+            period 2, 10:00-11:00, Art
+            period 3, 13:30-14:30, PE
+            On the list for Zoo, but marked in at school during it
+
+      Registers to check
+        period 1, 09:00-10:00, Maths: marked late, despite trip: Zoo
+          Ada Okafor (P1)
+
+      Excused
+        Di Park (P3)  periods 1, 2, 3  trip: Zoo
+
+      Late
+        Ada Okafor (P1)  period 1  not excused
+
+      """
+    expect run_command("report s") == CommandResult { stdout: expected }
+  })
+}
+
+test "a trip still covers a pupil before they're seen, and on its other dates" with scenarios {
+  marks = ["11 P1 APA", "11 P2 PPP", "11 P3 PAA", "12 P1 A", "12 P2 P", "12 P3 A"]
+  note = "Park,Di,2027-01-11 13:30,14:30,,dentist"
+  with_class_of_three(note, "Camp,P1;P3,2027-01-11,2027-01-12,", marks, () => {
+    expected = """
+      date,period,class,pupil,name,mark,outcome,detail
+      2027-01-11,1,Maths,P1,Ada Okafor,absent,on_trip,trip: Camp
+      2027-01-11,2,Art,P1,Ada Okafor,present,present,
+      2027-01-11,3,PE,P1,Ada Okafor,absent,unexplained,
+      2027-01-11,1,Maths,P2,Cy Lee,present,present,
+      2027-01-11,2,Art,P2,Cy Lee,present,present,
+      2027-01-11,3,PE,P2,Cy Lee,present,present,
+      2027-01-11,1,Maths,P3,Di Park,present,present,
+      2027-01-11,2,Art,P3,Di Park,absent,unexplained,
+      2027-01-11,3,PE,P3,Di Park,absent,excused,note: dentist
+      2027-01-12,1,Maths,P1,Ada Okafor,absent,on_trip,trip: Camp
+      2027-01-12,1,Maths,P2,Cy Lee,present,present,
+      2027-01-12,1,Maths,P3,Di Park,absent,on_trip,trip: Camp
+
+      """
+    expect run_command("marks s") == CommandResult { stdout: expected }
+  })
+}
+
+test "a pupil who's seen during their trip needs marks, and each is queried" with scenarios {
+  with_class_of_three("", zoo, ["11 P1 P-P", "11 P2 PPP"], () => {
+    expected = """
+      Monday 2027-01-11, timetable day A
+        0 absence marks: 0 unexplained, 0 likely mistakes, 0 excused, 0 on a trip
+
+      Calls home
+        None.
+
+      Registers to check
+        period 1, 09:00-10:00, Maths: marked present, despite trip: Zoo
+          Ada Okafor (P1)
+        period 2, 10:00-11:00, Art: no mark was given
+          Ada Okafor (P1)
+        period 3, 13:30-14:30, PE: marked present, despite trip: Zoo
+          Ada Okafor (P1)
+
+      """
+    expect run_command("report s") == CommandResult { stdout: expected }
+  })
+}
+
+test "a trip covers a pupil who's registered before it leaves" with scenarios {
+  marks = ["11 P1 PAA", "11 P2 PPP", "11 P3 PPP"]
+  with_class_of_three("", "Zoo,P1,2027-01-11 09:01,15:00,30", marks, () => {
+    expected = """
+      Monday 2027-01-11, timetable day A
+        2 absence marks: 0 unexplained, 0 likely mistakes, 0 excused, 2 on a trip
+
+      Calls home
+        None.
+
+      Excused
+        Ada Okafor (P1)  periods 2, 3  trip: Zoo
+
+      """
+    expect run_command("report s") == CommandResult { stdout: expected }
+  })
+}
+
 fn with_story(told: Story, scene: fn()) {
   scenarios.run(main, autostart: false, files: [], () => {
     for (path, text) in told.files() { write_file(path, text) }
