@@ -53,6 +53,16 @@ pub fn PupilDay.is_seen_since(self, lesson: Lesson) -> Bool {
   })
 }
 
+// The pupil is marked in for a lesson that's wholly within the trip's stated period, and that has
+// started by this minute.
+pub spec fn has_missed_trip(cover: Cover, marks: [Mark], minute: Int) -> Bool {
+  cover.source is :trip and any mark in marks {
+    mark.attendance is not :absent
+      and cover.stated.start <= mark.lesson.time.start <= minute
+      and mark.lesson.time.end <= cover.stated.end
+  }
+}
+
 // No register, note or trip accounts for the pupil during this lesson.
 pub spec fn is_unmarked(day: PupilDay, lesson: Lesson) -> Bool {
   (every mark in day.marks { mark.lesson.time != lesson.time })

@@ -3,7 +3,7 @@ import csv
 import server/scenarios { CommandResult, run_command, write_file }
 import ./model { Model }
 import ./small_school { bells_csv, calendar_csv, pupils_csv }
-import ./story { Cell, Child, Day, Entry, Event, Period, Register, Story }
+import ./story { Away, Cell, Child, Day, Entry, Event, Period, Register, Story }
 
 const timetable_csv = """
   pupil,day,period,class
@@ -482,6 +482,35 @@ fn check_report(told: Story) {
 test "the calls and the registers to check are the model's, on generated days" (told: Story)
     with scenarios {
   with_story(told, () => check_report(told))
+}
+
+// Generated days seldom have a pupil who's both seen and missed during a trip. Here the child has
+// two trips, and a drawn mark for each of Monday's periods.
+test "a trip covers a pupil until they're seen, on generated days" (
+  child: Child,
+  cells: [Cell; 5],
+  trips: [Away; 2],
+  rest: Story,
+) with scenarios {
+  var told = rest
+  for at, period in Period.all {
+    register = Register {
+      day: :monday,
+      period,
+      class: story.class_of(child, :monday, period) else :art,
+    }
+
+    told.events[at] = :mark(Entry { register, child, cell: cells[at] })
+  }
+
+  for at, trip in trips {
+    told.aways[at] = Away { ..trip, child, naming: :trip, day: min(trip.day, 0) }
+  }
+
+  with_story(told, () => {
+    expect mark_lines(output_of("marks", told)) == Model(told).mark_lines()
+    check_report(told)
+  })
 }
 
 // Generated days seldom have three siblings on the list at once.

@@ -29,7 +29,29 @@ fn Model.aways_of(self, child: Child) -> List<Away> {
   @aways.filter(away => away.children().has(child))
 }
 
-fn Model.minutes_away(self, aways: [Away], register: Register) -> Int {
+// The start of the child's earliest lesson that day that's within a trip, and has them marked in.
+fn Model.seen_during(self, child: Child, away: Away, day: Day) -> Int? {
+  if away.naming is not :trip { return none }
+  @sightings(child, day)
+    .filter(seen => away.start() <= seen.start() and seen.end() <= away.end())
+    .map(seen => seen.start())
+    .min()
+}
+
+fn Model.is_away(self, child: Child, away: Away, day: Day, minute: Int) -> Bool {
+  @allows(away, minute) and not (@seen_during(child, away, day) is some(seen) and seen <= minute)
+}
+
+fn Model.covers(self, child: Child, aways: [Away], register: Register) -> Bool {
+  for minute in register.start()..register.end() {
+    if not aways.any(away => @is_away(child, away, register.day, minute)) { return false }
+  }
+
+  true
+}
+
+// The minutes of the lesson that notes and trips would cover, if there were no marks.
+fn Model.minutes_planned(self, aways: [Away], register: Register) -> Int {
   var count = 0
   for minute in register.start()..register.end() {
     if aways.any(away => @allows(away, minute)) { count += 1 }
@@ -38,12 +60,8 @@ fn Model.minutes_away(self, aways: [Away], register: Register) -> Int {
   count
 }
 
-fn Model.covers(self, aways: [Away], register: Register) -> Bool {
-  @minutes_away(aways, register) == register.end() - register.start()
-}
-
 fn Model.is_away_at_start(self, child: Child, register: Register) -> Bool {
-  @aways_of(child).any(away => @allows(away, register.start()))
+  @aways_of(child).any(away => @is_away(child, away, register.day, register.start()))
 }
 
 fn Model.is_seen_since(self, child: Child, missed: Register) -> Bool {
@@ -59,14 +77,15 @@ fn Model.is_expected(self, child: Child, register: Register) -> Bool {
 fn Model.is_unmarked(self, child: Child, register: Register) -> Bool {
   @is_expected(child, register)
     and not @marks_of(child, register.day).any(mark => mark.register.period == register.period)
-    and not @covers(@aways_of(child), register)
+    and not @covers(child, @aways_of(child), register)
 }
 
 fn Model.is_all_absent(self, register: Register) -> Bool {
   marks = @marks.filter(mark => mark.register == register)
   class = Child.all.filter(child => register.expects(child))
   absent = class.filter(child => marks.any(mark => mark.child == child))
-  rest = class.filter(child => not absent.has(child) and not @covers(@aways_of(child), register))
+  rest =
+    class.filter(child => not absent.has(child) and not @covers(child, @aways_of(child), register))
   marks.all(mark => mark.cell is :absent) and absent.size >= 2 and absent.size > rest.size
 }
 
@@ -99,7 +118,7 @@ fn Model.attends_either_side(self, child: Child, register: Register) -> Bool {
 fn Model.is_doubted(self, register: Register) -> Bool {
   if not @is_all_absent(register) { return false }
   uncovered = @marks.filter(
-    mark => mark.register == register and not @covers(@aways_of(mark.child), register)
+    mark => mark.register == register and not @covers(mark.child, @aways_of(mark.child), register)
   )
   either_side = uncovered.count(mark => @attends_either_side(mark.child, register))
   either_side >= 2 and either_side * 2 > uncovered.size
@@ -138,8 +157,8 @@ fn Model.outcome(self, mark: Entry) -> Text {
     return if @is_away_at_start(child, register) { "late_excused" } else { "late" }
   }
 
-  if @covers(aways.filter(away => away.naming is not :trip), register) { return "excused" }
-  if @covers(aways, register) { return "on_trip" }
+  if @covers(child, aways.filter(away => away.naming is not :trip), register) { return "excused" }
+  if @covers(child, aways, register) { return "on_trip" }
   if @mistake(child, register) is some(mistake) {
     "likely_mistake: {mistake}"
   } else {
@@ -180,6 +199,20 @@ fn Model.rank(self, child: Child, day: Day) -> Int? {
   if missed.all(register => @is_seen_since(child, register)) { 2 } else { 0 }
 }
 
+// The trips that the child was seen during, and that would have reached a lesson in their call.
+// Rows that say the same are one trip.
+fn Model.missed_trip_count(self, child: Child, day: Day) -> Int {
+  trips = @aways_of(child).filter(away => {
+    @seen_during(child, away, day) is not none
+      and @unexplained(child, day).any(missed => @minutes_planned([away], missed) > 0)
+  })
+
+  Set.of(trips.map(trip => {
+    has_times = trip.from is not none or trip.until is :time(_) | :both(_, _)
+    (trip.start(), trip.end(), if has_times { trip.travel.minutes else 0 } else { 0 })
+  })).size
+}
+
 // The lines under "Calls home", without the remarks about lessons and siblings.
 pub fn Model.call_lines(self, day: Day) -> List<Text> {
   var waiting = List<Child>()
@@ -201,6 +234,9 @@ pub fn Model.call_lines(self, day: Day) -> List<Text> {
 
       lines.push("  {pupil_text(child)}: {label}")
       for missed in @unexplained(child, day) { lines.push("    {register_text(missed)}") }
+      for _ in 0..@missed_trip_count(child, day) {
+        lines.push("    On the list for away, but marked in at school during it")
+      }
     }
   }
 
@@ -261,9 +297,11 @@ pub fn Model.has_marks(self, day: Day) -> Bool { @marks.any(mark => mark.registe
 pub fn Model.covered_lines(self, day: Day) -> List<Text> {
   lines = registers_on(day).flat_map(register => {
     away = Child.all.filter(
-      child => register.expects(child) and @minutes_away(@aways_of(child), register) > 0
+      child => register.expects(child) and @minutes_planned(@aways_of(child), register) > 0
     )
-    wholly = away.filter(child => @covers(@aways_of(child), register))
+    wholly = away.filter(
+      child => @minutes_planned(@aways_of(child), register) == register.end() - register.start()
+    )
     partly = away.filter(child => not wholly.has(child))
     listed(register, "away", wholly.map(pupil_text))
       + listed(register, "away for part of it", partly.map(pupil_text))

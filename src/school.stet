@@ -1,6 +1,6 @@
 // Brings the office's files together.
 import time
-import ./attendance { Mark, PupilDay }
+import ./attendance { Mark, PupilDay, has_missed_trip }
 import ./calendar { Calendar, SchoolDay }
 import ./cover { Cover, Travel, allows }
 import ./excuses { Excuses }
@@ -89,6 +89,19 @@ pub fn School.pupil_days(self, day: SchoolDay) -> List<PupilDay> {
     }
   }
 
+  // A note or a trip covers all of its period and travel, until the pupil has missed the trip.
+  claim every own in result {
+    every cover in own.covers {
+      every minute: Int {
+        allows(cover, minute)
+          == (cover.stated.start - cover.travel_before
+              <= minute
+              < cover.stated.end + cover.travel_after
+            and not has_missed_trip(cover, own.marks, minute))
+      }
+    }
+  }
+
   @roll.pupils.map((id, pupil) => PupilDay {
     pupil,
     timetable: @timetable.lessons(id, day),
@@ -117,6 +130,27 @@ pub proof fn each_mark_has_one_finding(school: School, day: SchoolDay, id: Text,
       prove days[at].marks.has(mark)
       prove review.cases[at].day == days[at]
       prove review.cases[at].assessment.findings.all_distinct(finding => finding.mark)
+    }
+  }
+}
+
+// Being on a trip's list never hides a pupil who was seen in school during it, and then vanished.
+pub proof fn no_trip_hides_a_missing_pupil(school: School, day: SchoolDay, id: Text, missed: Mark) {
+  spec marks = school.registers.marks_of(id, day.date)
+  spec start = missed.lesson.time.start
+
+  require marks.has(missed) and missed.attendance is :absent
+  require any mark in marks { mark.attendance is not :absent }
+  require every mark in marks { mark.attendance is :absent or mark.lesson.time.start < start }
+  require every cover: Cover {
+    if school.excuses.holds(id, cover) and allows(cover, start) {
+      has_missed_trip(cover, marks, start)
+    }
+  }
+
+  claim if school.pupil_days(day) returns days and review_school(days) returns review {
+    any call in review.calls {
+      call.case.day.pupil.id == id and call.concern is :disappeared
     }
   }
 }

@@ -68,11 +68,19 @@ fn files_of(grid: [[Cell; 3]; 3], aways: [Away]) -> Files {
   }
 }
 
-fn model_covers(aways: [Away], pupil: Int, period: Int) -> Bool {
+fn has_missed(away: Away, cells: [Cell; 3], minute: Int) -> Bool {
+  away.is_trip and [0, 1, 2].any(period => {
+    (start, end) = periods[period]
+    cells[period] is :present | :late and away.start() <= start <= minute and end <= away.end()
+  })
+}
+
+fn model_covers(aways: [Away], pupil: Int, cells: [Cell; 3], period: Int) -> Bool {
   own = aways.filter(away => not away.is_next_day and away.who.ids.contains("P{pupil + 1}"))
   for minute in periods[period].0..periods[period].1 {
     if not own.any(
       away => away.start() - away.travel.minutes <= minute < away.end() + away.travel.minutes
+        and not has_missed(away, cells, minute)
     ) {
       return false
     }
@@ -104,9 +112,9 @@ fn check_rules(grid: [[Cell; 3]; 3], aways: [Away]) {
         expect outcome == "present"
       } else if cell is :late {
         expect outcome is "late" | "late_excused"
-      } else if model_covers(aways.filter(away => not away.is_trip), pupil, period) {
+      } else if model_covers(aways.filter(away => not away.is_trip), pupil, cells, period) {
         expect outcome == "excused"
-      } else if model_covers(aways, pupil, period) {
+      } else if model_covers(aways, pupil, cells, period) {
         expect outcome == "on_trip"
       } else if cells[period..].any(later => later is :present | :late) {
         expect outcome is "unexplained" | "likely_mistake"
