@@ -1,9 +1,6 @@
 # Notes
 
 ## Open questions
-- **Has a pupil on a trip's list disappeared?** Taken as no, so the list has to be of those who
-  really went. They're shown under Excused. One who's marked in at school during the trip, and then
-  absent, is also under Registers to check, but gets no call. Should they?
 - **Should `2:00` be refused?** Times are read on the 24-hour clock, so a note from `2:00` with no
   `until` excuses the whole school day, though the parent may have meant the afternoon.
 
@@ -15,11 +12,20 @@
 5. A pupil who disappears midway through the day without a note is always listed, even if the
    register looks mistaken.
 6. Nobody is called about a lesson that a note or a school trip covers.
+7. A trip never excuses an absence that comes after a teacher saw the pupil in school during it that
+   day, which means in a lesson that's wholly within its stated period.
 
 ## Other rules
 - A note doesn't excuse a lesson that it only partly covers.
 - A child's note covers a sibling only if it names them, or says `all`. Otherwise the sibling's call
   mentions the note.
+- A pupil on a trip's list is taken to be on it until they're seen during it, so the list has to be
+  of those who really went. Each row of trips.csv is a trip of its own.
+- A call has a line for each trip that the pupil was seen during, if that trip or its travel would
+  have reached into one of the call's lessons, even an earlier one. These lines come below the
+  lessons and above any sibling's note.
+- If periods overlap, a trip may stop covering a pupil partway through a lesson. They then count as
+  due back at that time.
 - Only an absence mark leads to a call. A pupil who's left off a register is listed under Registers
   to check, with where they were last seen.
 - A late mark counts as seeing the pupil, and never leads to a call. Its outcome is `late` or

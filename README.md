@@ -46,6 +46,12 @@ In a note or a trip, `from` is `2027-01-11` or `2027-01-11 14:00`. `until` is th
 time, or blank for the rest of that day. A date alone takes in the whole day. `travel` is the minutes
 allowed before and after a stated time. If it's blank, a note gets `--travel` (15) and a trip none.
 
+A pupil who's marked present or late for a lesson that's wholly within a trip's stated period isn't
+on that trip. From the start of the earliest such lesson to the end of that date, the trip and its
+travel cover nothing for them, and a call about a lesson that it would have reached says so. So **a
+trip whose pupils are registered before they leave needs a `from` that's after that lesson's start**,
+such as 09:01 for a lesson at 09:00. `covered` shows what was planned, whatever the registers say.
+
 ## What an absence mark can become
 The first that fits is its outcome.
 
@@ -69,6 +75,8 @@ The proofs start at the cells of a CSV row, and stop at the findings and lists t
   A name that fits no sibling, or two, is refused. A trip covers just those on its list.
 - Its period and travel are those in its row. A note that gives only a date covers just that date.
 - On each date, a pupil has only their own notes and trips, and all of those that reach into it.
+- A trip covers a pupil for all of its period and travel on a date, up to the start of the earliest
+  lesson within its stated period that they're marked in for, and for none of it from then on.
 - An absence is excused exactly when every minute of its lesson is in a note's stated period or
   travel allowance. Lateness is excused exactly when a note or a trip covers the lesson's start.
 
@@ -84,6 +92,9 @@ The proofs start at the cells of a CSV row, and stop at the findings and lists t
   trips cover is never unexplained.
 - A pupil is listed as having disappeared exactly when they were seen that day, are marked absent
   from a lesson that isn't covered, and haven't been seen since. The other two labels are true too.
+- A pupil who's marked in for a lesson within a trip's stated period, and absent from one that starts
+  after they were last seen, is listed as having disappeared, unless a note or another trip covers
+  its start.
 - A pupil who's marked absent from a timetabled lesson gets a call if anyone is marked in on that
   register, unless a note or a trip covers its start, or another class marked them in at that time.
 - Siblings are listed together, and the most urgent family comes first.

@@ -17,7 +17,7 @@ pub data PupilDay {
   pupil: Pupil,
   timetable: List<Lesson>,
   marks: List<Mark>,
-  covers: List<Cover>,
+  covers: List<Cover>,        // with each trip cut off where the marks say so
   blanks: List<Lesson> = [],  // whose registers have a row for the pupil, with no mark in it
 }
 
@@ -61,6 +61,13 @@ pub spec fn has_missed_trip(cover: Cover, marks: [Mark], minute: Int) -> Bool {
       and cover.stated.start <= mark.lesson.time.start <= minute
       and mark.lesson.time.end <= cover.stated.end
   }
+}
+
+// A pupil who's in school during a trip isn't on it. `marks` are theirs for one date.
+pub fn cut_off_if_seen(cover: Cover, marks: [Mark]) -> Cover {
+  if cover.source is not :trip { return cover }
+  seen = marks.filter(mark => mark.is_sighting() and cover.stated.contains(mark.lesson.time))
+  Cover { ..cover, cut_off: seen.min_by(mark => mark.lesson.time.start)?.lesson.time.start }
 }
 
 // No register, note or trip accounts for the pupil during this lesson.

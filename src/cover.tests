@@ -23,6 +23,14 @@ test "notes join up in any order, but not across a gap" {
   expect not is_covered(lesson, [note(631, 700), note(500, 630)])
 }
 
+test "a trip and its travel cover nothing from its cut-off" {
+  trip = Cover { ..note(630, 700, 30), source: :trip, cut_off: 630 }
+  expect trip.includes(629) and not trip.includes(each(630, 699, 700))
+  expect trip.touches(lesson) and not is_covered(lesson, [trip])
+  expect is_covered(lesson, [trip.as_planned()])
+  expect not Cover { ..trip, travel_before: 0 }.touches(lesson)
+}
+
 test "a note that ends as a lesson starts doesn't touch it" {
   expect not note(500, 600).touches(lesson)
   expect note(500, 600, 1).touches(lesson)

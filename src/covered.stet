@@ -1,5 +1,5 @@
 // Lists the timetabled lessons that notes and trips cover, so that teachers know whom not to
-// expect.
+// expect. It shows what was planned, whatever the registers say.
 import ./attendance { Lesson, PupilDay }
 import ./calendar { SchoolDay }
 import ./cover { is_covered }
@@ -8,10 +8,11 @@ import ./wording
 pub fn text(day: SchoolDay, days: [PupilDay]) -> Text {
   var pupils = Map<(Lesson, Text), List<Text>>()
   for own in days {
+    covers = own.covers.map(cover => cover.as_planned())
     for lesson in own.timetable {
-      if not own.covers.any(cover => cover.touches(lesson.time)) { continue }
-      extent = if is_covered(lesson.time, own.covers) { "away" } else { "away for part of it" }
-      line = "{wording.pupil_text(own.pupil)}, {wording.covers_text(lesson.time, own.covers)}"
+      if not covers.any(cover => cover.touches(lesson.time)) { continue }
+      extent = if is_covered(lesson.time, covers) { "away" } else { "away for part of it" }
+      line = "{wording.pupil_text(own.pupil)}, {wording.covers_text(lesson.time, covers)}"
       pupils.get_or_insert((lesson, extent), []).push(line)
     }
   }

@@ -427,6 +427,36 @@ test "a trip covers a pupil who's registered before it leaves" with scenarios {
   })
 }
 
+test "a call names each missed trip that would have reached it, above a sibling's note"
+    with scenarios {
+  trips = """
+    Zoo,P1,2027-01-11,,
+    Swim,P1,2027-01-11 09:00,10:00,
+    Choir,P1,2027-01-11 09:00,10:00,1
+    Chess,P1,2027-01-11 10:30,12:20,
+    """
+  registers = "2027-01-11,1,Maths,P1,present\n2027-01-11,2,Art,P1,absent\n2027-01-11,3,PE,P1,absent"
+  with_school("Okafor,Ben,2027-01-11,,,ill", registers, () => {
+    write_file("s/trips.csv", "trip,pupils,from,until,travel\n{trips}")
+    printed = run_command("report s").stdout
+    expect section(printed, "Calls home") == [
+      "Family Okafor, 0123",
+      "  Ada Okafor (P1): DISAPPEARED, last seen in period 1, 09:00-10:00, Maths",
+      "    period 2, 10:00-11:00, Art (only partly covered by trip: Chess, from 10:30)",
+      "    On the list for Zoo, but marked in at school during it",
+      "    On the list for Choir, but marked in at school during it",
+      "    Sibling Ben Okafor has a note for this time: ill",
+    ]
+    expect section(printed, "Excused") == ["Ada Okafor (P1)  period 3  trip: Chess"]
+  })
+}
+
+test "pupils who missed their trip count in the head count for a whole class" with scenarios {
+  with_class_of_three("", zoo, ["11 P1 PAP", "11 P2 PAP", "11 P3 PAP"], () => {
+    expect run_command("report s").stdout.contains("0 unexplained, 3 likely mistakes")
+  })
+}
+
 fn with_story(told: Story, scene: fn()) {
   scenarios.run(main, autostart: false, files: [], () => {
     for (path, text) in told.files() { write_file(path, text) }

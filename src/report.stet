@@ -60,6 +60,7 @@ fn call_lines(review: Review, days: [PupilDay]) -> List<Text> {
         lines.push("    {missed_text(finding, call.case.day, review)}")
       }
 
+      for hint in trip_hints(missed, call.case.day) { lines.push("    {hint}") }
       for hint in sibling_hints(missed, call.case.day, family) { lines.push("    {hint}") }
     }
   }
@@ -88,6 +89,14 @@ fn missed_text(finding: Finding, day: PupilDay, review: Review) -> Text {
   } else {
     "{lesson_text(lesson)} ({remarks.join("; ")})"
   }
+}
+
+// The family may think that the pupil is on a trip, so the caller should know why it doesn't count.
+fn trip_hints(missed: [Finding], day: PupilDay) -> List<Text> {
+  day.covers
+    .filter(cover => cover.cut_off is not none)
+    .filter(trip => missed.any(finding => trip.as_planned().touches(finding.mark.lesson.time)))
+    .map(trip => "On the list for {trip.reason}, but marked in at school during it")
 }
 
 // A parent often names one child and takes both, so the caller should know of a sibling's note.

@@ -1,9 +1,10 @@
 // Brings the office's files together.
 import time
-import ./attendance { Mark, PupilDay, has_missed_trip }
+import ./attendance { Mark, PupilDay, cut_off_if_seen, has_missed_trip }
 import ./calendar { Calendar, SchoolDay }
 import ./cover { Cover, Travel, allows }
 import ./excuses { Excuses }
+import ./outcome { vanishes_at }
 import ./registers { Registers }
 import ./review { review_school }
 import ./roll { Roll }
@@ -74,7 +75,7 @@ pub fn School.pupil_days(self, day: SchoolDay) -> List<PupilDay> {
 
   // At each minute of the date, they're covered by just their own notes and trips.
   claim every own in result {
-    every cover in own.covers { @excuses.holds(own.pupil.id, cover) }
+    every cover in own.covers { @excuses.holds(own.pupil.id, cover.as_planned()) }
   }
 
   claim every own in result {
@@ -83,7 +84,7 @@ pub fn School.pupil_days(self, day: SchoolDay) -> List<PupilDay> {
         if @excuses.holds(own.pupil.id, cover)
             and is_on(day.date, minute)
             and allows(cover, minute) {
-          own.covers.has(cover)
+          any kept in own.covers { kept.as_planned() == cover }
         }
       }
     }
@@ -102,12 +103,16 @@ pub fn School.pupil_days(self, day: SchoolDay) -> List<PupilDay> {
     }
   }
 
-  @roll.pupils.map((id, pupil) => PupilDay {
-    pupil,
-    timetable: @timetable.lessons(id, day),
-    marks: @registers.on(id, day.date),
-    covers: @excuses.on(id, day.date),
-    blanks: @registers.blanks_on(id, day.date),
+  @roll.pupils.map((id, pupil) => {
+    marks = @registers.on(id, day.date)
+    covers = @excuses.on(id, day.date).map(cover => cut_off_if_seen(cover, marks))
+    PupilDay {
+      pupil,
+      timetable: @timetable.lessons(id, day),
+      marks,
+      covers,
+      blanks: @registers.blanks_on(id, day.date),
+    }
   })
 }
 
@@ -151,6 +156,24 @@ pub proof fn no_trip_hides_a_missing_pupil(school: School, day: SchoolDay, id: T
   claim if school.pupil_days(day) returns days and review_school(days) returns review {
     any call in review.calls {
       call.case.day.pupil.id == id and call.concern is :disappeared
+    }
+  }
+
+  if school.pupil_days(day) returns days {
+    prove school.roll.pupils.has(id)
+    prove any own in days { own.pupil.id == id }
+    if days.first_where(own => own.pupil.id == id) is some(own) {
+      prove every mark: Mark { own.marks.has(mark) == marks.has(mark) }
+      prove every cover in own.covers {
+        if allows(cover, start) { allows(cover.as_planned(), start) }
+      }
+
+      prove every cover in own.covers {
+        if allows(cover, start) { has_missed_trip(cover, marks, start) }
+      }
+
+      prove every cover in own.covers { not allows(cover, start) }
+      prove vanishes_at(own, missed)
     }
   }
 }
