@@ -457,6 +457,57 @@ test "pupils who missed their trip count in the head count for a whole class" wi
   })
 }
 
+// What a command says of the one bad row, which offers both readings of a time.
+fn unclear(place: Str, column: Str, readings: Str, cell: Str) -> CommandResult {
+  message = "\"{column}\" should be on the 24-hour clock, as {readings}, not \"{cell}\""
+  CommandResult { exit_code: 1, stderr: "absences: {place}: {message}\n" }
+}
+
+test "a note from 1:30 doesn't excuse the morning" with scenarios {
+  note = "Okafor,Ada,2027-01-11 1:30,,,dentist"
+  with_class_of_three(note, "", ["11 P1 AAA", "11 P2 PPP", "11 P3 PPP"], () => {
+    expect run_command("report s")
+      == unclear("notes.csv, line 2", "from", "01:30 or 13:30", "2027-01-11 1:30")
+  })
+}
+
+test "a bell at 1:30 doesn't put the afternoon first" with scenarios {
+  with_class_of_three("", "", ["11 P1 PPA", "11 P2 PPP", "11 P3 PPP"], () => {
+    write_file("s/bells.csv", "{morning_bells}normal,3,1:30,2:30\n")
+    expect run_command("report s")
+      == unclear("bells.csv, line 4", "start", "01:30 or 13:30", "1:30")
+  })
+}
+
+test "a trip until 6:59 is refused" with scenarios {
+  trip = "Zoo,P1,2027-01-11 08:30,2027-01-12 6:59,"
+  with_class_of_three("", trip, ["11 P1 AAA", "11 P2 PPP", "11 P3 PPP"], () => {
+    expect run_command("covered s")
+      == unclear("trips.csv, line 2", "until", "06:59 or 18:59", "2027-01-12 6:59")
+  })
+}
+
+test "06:45, 7:30 and 0:30 are read as they're written" with scenarios {
+  notes = "Lee,Cy,2027-01-11 7:30,9:45,,dentist\nPark,Di,2027-01-11 0:30,10:00,,flight home"
+  trip = "Zoo,P1,2027-01-11 06:45,15:00,"
+  with_class_of_three(notes, trip, ["11 P1 AAA", "11 P2 APP", "11 P3 APP"], () => {
+    expected = """
+      Monday 2027-01-11, timetable day A
+        5 absence marks: 0 unexplained, 0 likely mistakes, 2 excused, 3 on a trip
+
+      Calls home
+        None.
+
+      Excused
+        Ada Okafor (P1)  periods 1, 2, 3  trip: Zoo
+        Cy Lee (P2)      period 1         note: dentist
+        Di Park (P3)     period 1         note: flight home
+
+      """
+    expect run_command("report s") == CommandResult { stdout: expected }
+  })
+}
+
 fn with_story(told: Story, scene: fn()) {
   scenarios.run(main, autostart: false, files: [], () => {
     for (path, text) in told.files() { write_file(path, text) }
