@@ -3,7 +3,7 @@
 import csv
 import ./export
 import ./report
-import ./small_school { bells_csv, calendar_csv, pupils_csv }
+import ./small_school { bells_csv, calendar_csv, pupils_csv, refusal }
 
 // Quarter hours from 08:30 to 12:30, which often fall on a bell.
 type Quarter = Int where 34 <= it <= 50
@@ -148,4 +148,32 @@ test "the rules hold for every way to mark one pupil of a class that's absent in
   }
 
   check_rules([[each(Cell.all), each(Cell.all), each(Cell.all)], others, others], [note])
+}
+
+// Each cell that can hold a time, in a row that's valid for any time from 00:01 to 23:58.
+fn files_with_time(time: Str) -> List<Files> {
+  files = files_of([[:present; 3]; 3], [])
+  var all = ["early,1,{time},23:59", "early,1,00:00,{time}"].map(row => Files {
+    ..files,
+    bells: "{bells_csv}\n{row}",
+  })
+
+  for period in ["2027-01-11 {time},", "2027-01-11,{time}", "2027-01-11,2027-01-12  {time}"] {
+    all.push(Files { ..files, notes: "{files.notes}Lee,Cy,{period},,ill" })
+    all.push(Files { ..files, trips: "trip,pupils,from,until\nZoo,P3,{period}" })
+  }
+
+  all
+}
+
+test "a time is refused, with both readings, just if it could be the afternoon or the night" {
+  (hour, digits, minutes) = (each(0..24), each(1, 2), each("01", "58"))
+  for files in files_with_time("{hour.zero_pad(digits)}:{minutes}") {
+    message = refusal(() => { _ = parse(files, 15) })
+    if digits == 1 and 1 <= hour <= 6 {
+      expect message.contains("0{hour}:{minutes}") and message.contains("{hour + 12}:{minutes}")
+    } else {
+      expect message == ""
+    }
+  }
 }

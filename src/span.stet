@@ -38,6 +38,9 @@ pub fn parse_clock(text: Str) -> ClockTime? {
       and minutes.parse_digits(10) == clock % 60
   }
 
+  // A time is taken for the night, from 01:00 to 06:59, only if its hour has two digits.
+  claim if result is some(clock) and 1 * 60 <= clock < 7 * 60 { text.cut(':').0.size == 2 }
+
   (hours, some(minutes)) = text.cut(':') else return none
   if hours.size > 2 or minutes.size != 2 { return none }
   hour = try hours.parse_digits(10)
