@@ -1,8 +1,7 @@
 # Notes
 
 ## Open questions
-- **Should `2:00` be refused?** Times are read on the 24-hour clock, so a note from `2:00` with no
-  `until` excuses the whole school day, though the parent may have meant the afternoon.
+None.
 
 ## Rules that must always hold
 1. Every absence mark gets exactly one outcome.
@@ -14,6 +13,7 @@
 6. Nobody is called about a lesson that a note or a school trip covers.
 7. A trip never excuses an absence that comes after a teacher saw the pupil in school during it that
    day, which means in a lesson that's wholly within its stated period.
+8. A time such as `1:30` is never taken for the night.
 
 ## Other rules
 - A note doesn't excuse a lesson that it only partly covers.

@@ -46,6 +46,10 @@ In a note or a trip, `from` is `2027-01-11` or `2027-01-11 14:00`. `until` is th
 time, or blank for the rest of that day. A date alone takes in the whole day. `travel` is the minutes
 allowed before and after a stated time. If it's blank, a note gets `--travel` (15) and a trip none.
 
+Times are on the 24-hour clock. In bells.csv, notes.csv and trips.csv, a time whose hour is a single
+digit from 1 to 6 makes a bad row, since `1:30` could be the night or the afternoon. Write `01:30` or
+`13:30`. Others, such as `7:30` and `0:30`, are read as they're written.
+
 A pupil who's marked present or late for a lesson that's wholly within a trip's stated period isn't
 on that trip. From the start of the earliest such lesson to the end of that date, the trip and its
 travel cover nothing for them, and a call about a lesson that it would have reached says so. So **a
@@ -74,6 +78,7 @@ The proofs start at the cells of a CSV row, and stop at the findings and lists t
 - A note covers just the children of its own family whom it names, or all of them if it says `all`.
   A name that fits no sibling, or two, is refused. A trip covers just those on its list.
 - Its period and travel are those in its row. A note that gives only a date covers just that date.
+- A time in a note or a trip is read as 01:00 to 06:59 only if its hour has two digits.
 - On each date, a pupil has only their own notes and trips, and all of those that reach into it.
 - A trip covers a pupil for all of its period and travel on a date, up to the start of the earliest
   lesson within its stated period that they're marked in for, and for none of it from then on.
@@ -106,8 +111,8 @@ The proofs start at the cells of a CSV row, and stop at the findings and lists t
   exactly when a trip does.
 
 **Only tested:**
-- Splitting a file into cells and a cell into names, comparing names in any case, which spellings
-  of a date or a time are accepted, and that a valid file is accepted.
+- Splitting a file into cells and a cell into names, comparing names in any case, which other
+  spellings of a date or a time are accepted, what a refusal says, and that a valid file is accepted.
 - Reading the rows of pupils.csv, bells.csv, calendar.csv and timetable.csv, and the blank marks in
   registers.csv.
 - Finding the latest lesson that has a mark, which decides when a register is due.

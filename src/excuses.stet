@@ -88,9 +88,9 @@ fn parse_cover(row: Row, source: Source, reason: Str, usual_travel: Travel) -> C
   }
 
   from = parse_bound(row.text("from"))
-    else fail row.expected("from", "like 2027-01-11 or 2027-01-11 14:30")
+    else fail row.expected_time("from", "like 2027-01-11 or 2027-01-11 14:30")
   until = parse_until(row.optional("until"), from.date)
-    else fail row.expected("until", "like 14:30, 2027-01-11 or 2027-01-11 14:30")
+    else fail row.expected_time("until", "like 14:30, 2027-01-11 or 2027-01-11 14:30")
   start = span.at(from.date, from.clock else 0)
   end = if until.clock is some(clock) {
     span.at(until.date, clock)

@@ -111,7 +111,19 @@ pub fn Row.date(self, column: Str) -> time.Date {
 }
 
 pub fn Row.clock(self, column: Str) -> ClockTime {
-  span.parse_clock(@text(column)) else fail @expected(column, "a time like 14:30")
+  span.parse_clock(@text(column)) else fail @expected_time(column, "a time like 14:30")
+}
+
+// The problem with a cell that may end in a time. If that could mean two times, it offers both.
+pub fn Row.expected_time(self, column: Str, wanted: Str) -> BadRow {
+  if @optional(column) is some(cell)
+      and cell.words().last() is some(word)
+      and span.both_readings(word) is some((night, afternoon)) {
+    readings = "{span.clock_text(night)} or {span.clock_text(afternoon)}"
+    return @expected(column, "on the 24-hour clock, as {readings}")
+  }
+
+  @expected(column, wanted)
 }
 
 pub fn Row.expected(self, column: Str, wanted: Str) -> BadRow {

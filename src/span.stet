@@ -30,7 +30,7 @@ pub fn whole_day(date: time.Date) -> Span {
   Span { start: at(date, 0), end: at(date, 0) + minutes_per_day }
 }
 
-// Reads a 24-hour time, such as 9:05 or 14:30.
+// Reads a 24-hour time, such as 9:05 or 14:30. It refuses 1:30, which may mean the afternoon.
 pub fn parse_clock(text: Str) -> ClockTime? {
   claim if result is some(clock) {
     text.cut(':') is (hours, some(minutes))
@@ -41,6 +41,21 @@ pub fn parse_clock(text: Str) -> ClockTime? {
   // A time is taken for the night, from 01:00 to 06:59, only if its hour has two digits.
   claim if result is some(clock) and 1 * 60 <= clock < 7 * 60 { text.cut(':').0.size == 2 }
 
+  clock = try clock_as_written(text)
+  if may_be_afternoon(text, clock) { none } else { clock }
+}
+
+// The two times that one such as 1:30 could mean, the earlier first.
+pub fn both_readings(text: Str) -> (ClockTime, ClockTime)? {
+  clock = try clock_as_written(text)
+  if may_be_afternoon(text, clock) { (clock, clock + 12 * 60) } else { none }
+}
+
+fn may_be_afternoon(text: Str, clock: ClockTime) -> Bool {
+  text.cut(':').0.size == 1 and 1 <= clock / 60 <= 6
+}
+
+fn clock_as_written(text: Str) -> ClockTime? {
   (hours, some(minutes)) = text.cut(':') else return none
   if hours.size > 2 or minutes.size != 2 { return none }
   hour = try hours.parse_digits(10)
