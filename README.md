@@ -47,14 +47,15 @@ time, or blank for the rest of that day. A date alone takes in the whole day. `t
 allowed before and after a stated time. If it's blank, a note gets `--travel` (15) and a trip none.
 
 Times are on the 24-hour clock. In bells.csv, notes.csv and trips.csv, a time whose hour is a single
-digit from 1 to 6 makes a bad row, since `1:30` could be the night or the afternoon. Write `01:30` or
-`13:30`. Others, such as `7:30` and `0:30`, are read as they're written.
+digit from 1 to 6 makes a bad row, since `1:30` could be the night or the afternoon. Write `01:30`
+or `13:30`. Others, such as `7:30` and `0:30`, are read as they're written.
 
-A pupil who's marked present or late for a lesson that's wholly within a trip's stated period isn't
-on that trip. From the start of the earliest such lesson to the end of that date, the trip and its
-travel cover nothing for them, and a call about a lesson that it would have reached says so. So **a
-trip whose pupils are registered before they leave needs a `from` that's after that lesson's start**,
-such as 09:01 for a lesson at 09:00. `covered` shows what was planned, whatever the registers say.
+A pupil who's marked present or late for a lesson that's wholly within a trip's stated period is
+taken to have missed that trip. From the start of the earliest such lesson to the end of that date,
+the trip and its travel cover nothing for them, and a call about a lesson that it would have reached
+says so. So a trip whose pupils are registered before they leave needs a `from` that's after that
+lesson's start, such as 09:01 for a lesson at 09:00. `covered` shows what was planned, whatever the
+registers say.
 
 ## What an absence mark can become
 The first that fits is its outcome.
@@ -97,9 +98,9 @@ The proofs start at the cells of a CSV row, and stop at the findings and lists t
   trips cover is never unexplained.
 - A pupil is listed as having disappeared exactly when they were seen that day, are marked absent
   from a lesson that isn't covered, and haven't been seen since. The other two labels are true too.
-- A pupil who's marked in for a lesson within a trip's stated period, and absent from one that starts
-  after they were last seen, is listed as having disappeared, unless a note or another trip covers
-  its start.
+- A pupil who's marked in for a lesson within a trip's stated period, and absent from one that
+  starts after they were last seen, is listed as having disappeared, unless a note or another trip
+  covers its start.
 - A pupil who's marked absent from a timetabled lesson gets a call if anyone is marked in on that
   register, unless a note or a trip covers its start, or another class marked them in at that time.
 - Siblings are listed together, and the most urgent family comes first.
@@ -121,6 +122,7 @@ The proofs start at the cells of a CSV row, and stop at the findings and lists t
   of `covered`.
 
 Tests run all three commands on generated days, and compare them with a minute-by-minute model.
-Those days have two dates, two classes, an overlapping period, and notes in every form. A script
-runs a year of a 2,000-pupil school (2.3 million marks), which takes about 5 seconds and 500 MB for
-a command.
+Those days have two dates, two classes, an overlapping period, and notes in every form. Another test
+writes each hour, with one digit and with two, in each cell that can hold a time. A script runs a
+year of a 2,000-pupil school (2.3 million marks), which takes about 5 seconds and 500 MB for a
+command.
