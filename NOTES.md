@@ -1,29 +1,43 @@
 # Notes
 
 ## Open questions
-None.
+- Should a pupil who's signed `out`, is due back during a lesson and attends the next one, be a
+  likely mistake, as they would be with a note? For now they get a call, unless they signed back in
+  during that lesson.
+- Should a pupil who's signed `out`, and never signs back in, be listed even if no later lesson has
+  them absent? For now they aren't. So `out` from 13:35 to 13:50, in the last lesson, gets no call.
 
 ## Rules that must always hold
 1. Every absence mark gets exactly one outcome.
 2. A note never excuses a lesson outside its stated period and travel allowance.
 3. A note never excuses a child that it isn't about.
 4. A present mark is never changed.
-5. A pupil who disappears midway through the day without a note is always listed, even if the
-   register looks mistaken.
-6. Nobody is called about a lesson that a note or a school trip covers.
+5. A pupil who disappears midway through the day is always listed, even if the register looks
+   mistaken, unless a note, a trip or the office's log accounts for it.
+6. Nobody is called about a lesson that a note or a school trip covers, unless the log had ended
+   that note or trip before the lesson began.
 7. A trip never excuses an absence that comes after a teacher saw the pupil in school during it that
    day, which means in a lesson that's wholly within its stated period.
 8. A time such as `1:30` is never taken for the night.
+9. A pupil who was last seen signing in, and is absent from a lesson that starts later, is always
+   listed as DISAPPEARED, unless notes or trips that begin after the sign-in cover it.
+10. An absence is `logged` only by that pupil's own entry for that date, and never by one that a
+    sighting overtook before the lesson began.
 
 ## Other rules
 - A note doesn't excuse a lesson that it only partly covers.
 - A child's note covers a sibling only if it names them, or says `all`. Otherwise the sibling's call
-  mentions the note.
+  mentions the note, unless the log had ended it for the child whom it names.
 - A pupil on a trip's list is taken to be on it until they're seen during it, so the list has to be
   of those who really went. Each row of trips.csv is a trip of its own.
 - A call has a line for each trip that the pupil was seen during, if that trip or its travel would
   have reached into one of the call's lessons, even an earlier one. These lines come below the
   lessons and above any sibling's note.
+- A call says "Back in school" only for a note or a trip that the log ended before one of the call's
+  lessons began, and that would have reached into that lesson. So if the marks had cut a trip off by
+  then anyway, it has just its "On the list" line.
+- An entry doesn't join up with a note, a trip or another entry to cover a lesson. Nor is a present
+  mark queried because the pupil is signed out.
 - If periods overlap, a trip may stop covering a pupil partway through a lesson. They then count as
   due back at that time.
 - Only an absence mark leads to a call. A pupil who's left off a register is listed under Registers
@@ -31,15 +45,16 @@ None.
 - A late mark counts as seeing the pupil, and never leads to a call. Its outcome is `late` or
   `late_excused`.
 - A pupil has been "seen since" a lesson if they're marked in for one that neither starts nor ends
-  before it. They were "last seen" in the one that starts latest.
+  before it, or if the office saw them at or after its start. They were "last seen" in the lesson
+  that starts latest, or by the office if that was at least as late.
 - Calls are by family, most urgent first: disappeared, then not seen all day, then seen since.
 - "The whole class is marked absent" means that nobody is marked in, and that at least two of the
-  pupils timetabled for it are marked absent. They have to outnumber those of it who have no note or
-  trip and no mark on that register, even if they have one on another.
+  pupils timetabled for it are marked absent. They have to outnumber those of it whom no note, trip
+  or entry accounts for, and who have no mark on that register, even if they have one on another.
 - Such a register is a likely mistake if at least two of its pupils, and more than half of those
-  with no note or trip, attended either side. Other such registers are passed over in finding the
-  lessons on either side, as are lessons in which the pupil has no mark. A first lesson needs only
-  the one after it.
+  whom no note, trip or entry accounts for, attended either side. Other such registers are passed
+  over in finding the lessons on either side, as are lessons in which the pupil has no mark. A first
+  lesson needs only the one after it.
 - If a whole class is marked absent in its last lesson, its pupils are all listed for a call, with a
   remark about the register.
 - A class can be as small as two. So a class of two who both skip the morning, and come to the next
@@ -58,16 +73,17 @@ None.
 - A register that nobody is marked on names a pupil only if it's waiting for just one.
 - A present mark is queried only if the whole lesson is in a stated period, without its travel. So
   is a late mark, but only against a trip. A pupil with a note for the day, who's marked late and
-  then absent, is just excused.
+  then absent, is just excused, unless the log has ended the note.
 - A note from one date to another is one unbroken period, and not the same hours of each day.
 - Travel is at most 1,440 minutes, and isn't added to a date that has no time.
 - A first name that fits two siblings is refused, and so is `all` if it's also one sibling's name.
-- Children's names, marks and headings may be in any case, but ids, families, classes, periods, days
-  and schedules have to match exactly.
+- Children's names, marks, events and headings may be in any case, but ids, families, classes,
+  periods, days and schedules have to match exactly.
 - Each file's cells may be separated by commas, semicolons, tabs or bars, as its header shows.
 - A second mark for a pupil on the same register is refused.
 - A timetabled period that has no bell on a date isn't held. Periods may overlap.
 - One bad row stops the report. Only the first file with bad rows is reported, since later files
-  refer to it.
+  refer to it. A bad row in office.csv stops `covered` too.
 - Without `--date`, `report` and `marks` show each date that has marks, and `covered` shows every
-  date in the calendar. A school day with no marks at all is reported only with `--date`.
+  date in the calendar. A school day with no marks at all is reported only with `--date`, even if
+  the log has entries for it.
