@@ -1,5 +1,6 @@
-// What the registers say about a pupil.
+// What the registers and the office's log say about a pupil.
 import ./cover { Cover, allows_all, is_covered }
+import ./entry { Entry }
 import ./roll { Pupil }
 import ./span { Span }
 
@@ -19,6 +20,7 @@ pub data PupilDay {
   marks: List<Mark>,
   covers: List<Cover>,        // with each trip cut off where the marks say so
   blanks: List<Lesson> = [],  // whose registers have a row for the pupil, with no mark in it
+  log: List<Entry> = [],      // the office's entries, in order
 }
 
 pub spec fn is_expected(day: PupilDay, lesson: Lesson) -> Bool {

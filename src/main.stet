@@ -39,6 +39,7 @@ fn read_files(folder: Path) -> Files {
     notes: io.read_text("{folder}/notes.csv"),
     trips: read_if_there("{folder}/trips.csv"),
     registers: io.read_text("{folder}/registers.csv"),
+    office: read_if_there("{folder}/office.csv"),
   }
 }
 

@@ -1,6 +1,6 @@
 // These tests run the real main on a simulated machine, with the small school in the folder "s".
 import csv
-import server/scenarios { CommandResult, run_command, write_file }
+import server/scenarios { CommandResult, read_file, run_command, write_file }
 import ./model { Model }
 import ./small_school { bells_csv, calendar_csv, pupils_csv }
 import ./story { Away, Cell, Child, Day, Entry, Event, Period, Register, Story }
@@ -508,6 +508,72 @@ test "06:45, 7:30 and 0:30 are read as they're written" with scenarios {
   })
 }
 
+// Eli joins the class of three, and `log` has the rows of office.csv.
+fn with_log(notes: Str, trips: Str, marks: [Str], log: Str, scene: fn()) {
+  with_class_of_three(notes, trips, marks, () => {
+    add_rows("s/pupils.csv", "\nP4,Eli Novak,Novak,07700 900104")
+    add_rows("s/timetable.csv", "P4,A,1,Maths\nP4,A,2,Art\nP4,A,3,PE")
+    write_file("s/office.csv", "date,time,pupil,event,until,reason\n{log}")
+    scene()
+  })
+}
+
+fn add_rows(path: Str, rows: Str) {
+  text = read_file(path) else panic("the file is there")
+  write_file(path, "{text}{rows}")
+}
+
+test "a bad row in office.csv stops the report, once the other files are sound" with scenarios {
+  log = "2027-01-11,09:05,P1,in,,\n2027-01-11,09:50,P2,out,,dentist"
+  with_log("", "", ["11 P1 PPP", "11 P2 PAA", "11 P3 PPP", "11 P4 PPP"], log, () => {
+    expect run_command("report s") == CommandResult {
+      exit_code: 1,
+      stderr: "absences: office.csv, line 3: \"until\" is blank\n",
+    }
+
+    add_rows("s/registers.csv", "2027-01-11,1,Maths,P9,P")
+    expect run_command("report s").stderr
+      == "absences: registers.csv, line 14: there's no pupil P9 in pupils.csv\n"
+  })
+}
+
+test "a call ends with the pupil's entries, and ringing the family does nothing else"
+    with scenarios {
+  log = """
+    2027-01-11,13:45,P1,called,,"left a\nmessage"
+    2027-01-11,09:30,P1,called,,
+    2027-01-12,09:30,P1,called,,
+    2027-01-11,09:30,P2,called,,
+    """
+  with_log("", "", ["11 P1 AAA", "11 P2 PPP", "11 P3 PPP", "11 P4 PPP"], log, () => {
+    expect section(run_command("report s").stdout, "Calls home") == [
+      "Family Okafor, 07700 900101",
+      "  Ada Okafor (P1): not seen all day",
+      "    period 1, 09:00-10:00, Maths",
+      "    period 2, 10:00-11:00, Art",
+      "    period 3, 13:30-14:30, PE",
+      "    office: called 09:30",
+      "    office: called 13:45, left a\u{fffd}message",  // A reason can't start a line.
+    ]
+  })
+}
+
+test "covered ignores the log" with scenarios {
+  note = "Okafor,Ada,2027-01-11 09:00,11:00,,dentist"
+  log = "2027-01-11,09:20,P1,in,,\n2027-01-11,11:30,P2,home,,sick"
+  with_log(note, "", ["11 P1 APP", "11 P2 PPA", "11 P3 PPP", "11 P4 PPP"], log, () => {
+    expected = """
+      Monday 2027-01-11, timetable day A
+        period 1, 09:00-10:00, Maths: away
+          Ada Okafor (P1), note: dentist
+        period 2, 10:00-11:00, Art: away
+          Ada Okafor (P1), note: dentist
+
+      """
+    expect run_command("covered s --date 2027-01-11") == CommandResult { stdout: expected }
+  })
+}
+
 fn with_story(told: Story, scene: fn()) {
   scenarios.run(main, autostart: false, files: [], () => {
     for (path, text) in told.files() { write_file(path, text) }
@@ -601,7 +667,14 @@ test "everyone is listed on a day when the whole school leaves" with scenarios {
   for at, child in Child.all { events[at] = :leaves(child, :monday, period, cell) }
   register = Register { day: :monday, period: :four, class: :maths }
   events[9] = :mark(Entry { register, child: :eve, cell: :absent })
-  told = Story { events, aways: [none; 4], usual_travel: :blank, is_reversed: false }
+  told = Story {
+    events,
+    aways: [none; 4],
+    log: [none; 5],
+    usual_travel: :blank,
+    is_reversed: false,
+  }
+
   with_story(told, () => check_report(told))
 }
 

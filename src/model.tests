@@ -1,13 +1,22 @@
 // What README.md and NOTES.md say should become of a story, worked out minute by minute. It's slow
 // and plain on purpose, and calls nothing of the program's.
-import ./story { Away, Child, Day, Entry, Register, Story, clock_text, date_text, registers_on }
+import ./story {
+  Away, Child, Day, Entry, LogRow, Register, Story, clock_text, date_text, registers_on,
+}
 
-pub type Model { marks: List<Entry>, blanks: List<Entry>, aways: List<Away>, usual_travel: Int }
+pub type Model {
+  marks: List<Entry>,
+  blanks: List<Entry>,
+  aways: List<Away>,
+  log: List<LogRow>,
+  usual_travel: Int,
+}
 
 pub fn Model.new(told: Story) -> Model {
   marks = told.entries().filter(entry => entry.cell is not :blank)
   blanks = told.entries().filter(entry => entry.cell is :blank)
-  Model { marks, blanks, aways: told.valid_aways(), usual_travel: told.usual_minutes() }
+  log = told.log.filter_map(logged => logged)
+  Model { marks, blanks, aways: told.valid_aways(), log, usual_travel: told.usual_minutes() }
 }
 
 fn Model.marks_of(self, child: Child, day: Day) -> List<Entry> {
@@ -16,6 +25,17 @@ fn Model.marks_of(self, child: Child, day: Day) -> List<Entry> {
 
 fn Model.sightings(self, child: Child, day: Day) -> List<Register> {
   @marks_of(child, day).filter(mark => mark.cell is not :absent).map(mark => mark.register)
+}
+
+fn Model.log_of(self, child: Child, day: Day) -> List<LogRow> {
+  @log
+    .filter(logged => logged.child == child and logged.day == day)
+    .sorted_by(logged => logged.time())
+}
+
+fn log_text(logged: LogRow) -> Text {
+  until = if logged.until() is some(minute) { "-{clock_text(minute)}" } else { "" }
+  "office: {logged.happening.word} {clock_text(logged.time())}{until}"
 }
 
 fn Model.allows(self, away: Away, minute: Int) -> Bool {
@@ -237,6 +257,8 @@ pub fn Model.call_lines(self, day: Day) -> List<Text> {
       for _ in 0..@missed_trip_count(child, day) {
         lines.push("    On the list for away, but marked in at school during it")
       }
+
+      for logged in @log_of(child, day) { lines.push("    {log_text(logged)}") }
     }
   }
 

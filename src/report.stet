@@ -62,6 +62,7 @@ fn call_lines(review: Review, days: [PupilDay]) -> List<Text> {
 
       for hint in trip_hints(missed, call.case.day) { lines.push("    {hint}") }
       for hint in sibling_hints(missed, call.case.day, family) { lines.push("    {hint}") }
+      for entry in call.case.day.log { lines.push("    {wording.entry_text(entry)}") }
     }
   }
 

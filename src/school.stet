@@ -3,7 +3,9 @@ import time
 import ./attendance { Mark, PupilDay, cut_off_if_seen, has_missed_trip }
 import ./calendar { Calendar, SchoolDay }
 import ./cover { Cover, Travel, allows }
+import ./entry { Entry }
 import ./excuses { Excuses }
+import ./office { OfficeLog }
 import ./outcome { vanishes_at }
 import ./registers { Registers }
 import ./review { review_school }
@@ -20,6 +22,7 @@ pub data Files {
   notes: Text,
   trips: Text?,
   registers: Text,
+  office: Text? = none,
 }
 
 pub type School {
@@ -28,6 +31,7 @@ pub type School {
   timetable: Timetable,
   pub readonly excuses: Excuses,
   pub readonly registers: Registers,
+  pub readonly log: OfficeLog,
 }
   claim @registers.fits(@roll, @calendar)
 
@@ -40,7 +44,8 @@ pub fn parse(files: Files, usual_travel: Travel) -> School {
   excuses.add_notes(files.notes, pupils, usual_travel)
   if files.trips is some(trips) { excuses.add_trips(trips, pupils) }
   marks = registers.parse(files.registers, pupils, days)
-  School { roll: pupils, calendar: days, timetable: lessons, excuses, registers: marks }
+  log = if files.office is some(text) { office.parse(text, pupils, days) } else { OfficeLog.new() }
+  School { roll: pupils, calendar: days, timetable: lessons, excuses, registers: marks, log }
 }
 
 // The days that have marks, in order.
@@ -72,6 +77,13 @@ pub fn School.pupil_days(self, day: SchoolDay) -> List<PupilDay> {
   claim every own in result { own.marks.all_distinct(mark => mark.lesson) }
 
   claim every own in result { own.timetable == @timetable.lessons(own.pupil.id, day) }
+
+  // They have all of their own entries for the date, and no others.
+  claim every own in result {
+    every entry: Entry {
+      own.log.has(entry) == @log.holds(own.pupil.id, day.date, entry)
+    }
+  }
 
   // At each minute of the date, they're covered by just their own notes and trips.
   claim every own in result {
@@ -112,6 +124,7 @@ pub fn School.pupil_days(self, day: SchoolDay) -> List<PupilDay> {
       marks,
       covers,
       blanks: @registers.blanks_on(id, day.date),
+      log: @log.on(id, day.date),
     }
   })
 }

@@ -163,6 +163,10 @@ fn files_with_time(time: Str) -> List<Files> {
     all.push(Files { ..files, trips: "trip,pupils,from,until\nZoo,P3,{period}" })
   }
 
+  for entry in ["{time},in,", "00:00,out,{time}"] {
+    all.push(Files { ..files, office: "date,pupil,time,event,until\n2027-01-11,P3,{entry}" })
+  }
+
   all
 }
 

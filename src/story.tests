@@ -138,6 +138,30 @@ fn Away.row(self) -> Text {
   "{who},{from},{until},{travel},away\n"
 }
 
+pub table Happening | word: Str {
+  signs_in          | "in"
+  out               | "out"
+  home              | "home"
+  elsewhere         | "elsewhere"
+  called            | "called"
+}
+
+pub type Quarters = Int where 1 <= it <= 16
+
+// A row of office.csv. Only `out` and `elsewhere` use `lasts`.
+pub data LogRow { child: Child, day: Day, at: Quarter, happening: Happening, lasts: Quarters }
+
+pub fn LogRow.time(self) -> Int { Int(@day) * 1440 + @at * 15 }
+
+pub fn LogRow.until(self) -> Int? {
+  if @happening is :out | :elsewhere { @time() + @lasts * 15 } else { none }
+}
+
+fn LogRow.row(self) -> Text {
+  until = if @until() is some(minute) { clock_text(minute) } else { "" }
+  "{date_text(@time())},{clock_text(@time())},{@child.id},{@happening.word},{until}\n"
+}
+
 pub type Event =
   | mark(Entry)  // on any register, whether or not it's the child's
   | own_mark(Child, Day, Period, Cell)
@@ -165,6 +189,7 @@ fn Event.cell_for(self, register: Register, child: Child) -> Cell? {
 pub data Story {
   events: [Event?; 10],
   aways: [Away?; 4],
+  log: [LogRow?; 5],
   usual_travel: Allowance,
   is_reversed: Bool,
 }
@@ -236,6 +261,7 @@ pub fn Story.files(self) -> List<(Str, Text)> {
     if away.naming is :trip { trips.add(away.row()) } else { notes.add(away.row()) }
   }
 
+  office = @log.filter_map(logged => logged?.row()).join("")
   [
     ("s/pupils.csv", pupils),
     ("s/bells.csv", bells),
@@ -244,5 +270,6 @@ pub fn Story.files(self) -> List<(Str, Text)> {
     ("s/registers.csv", registers),
     ("s/notes.csv", notes),
     ("s/trips.csv", trips),
+    ("s/office.csv", "date,time,pupil,event,until\n{office}"),
   ]
 }

@@ -3,6 +3,7 @@ import printf
 import ./attendance { Lesson, PupilDay }
 import ./calendar { SchoolDay }
 import ./cover { Cover }
+import ./entry { Entry, event_word }
 import ./outcome { Finding, Outcome }
 import ./roll { Pupil }
 import ./span { Span }
@@ -17,6 +18,13 @@ pub fn pupil_text(pupil: Pupil) -> Text { "{pupil.name} ({pupil.id})" }
 
 pub fn lesson_text(lesson: Lesson) -> Text {
   "period {lesson.period}, {lesson.time.clock_text()}, {lesson.class}"
+}
+
+pub fn entry_text(entry: Entry) -> Text {
+  var text = "office: {event_word(entry.event)} {span.clock_text(entry.time)}"
+  if entry.event.until() is some(until) { text.add("-{span.clock_text(until)}") }
+  if entry.reason is some(reason) { text.add(", {reason}") }
+  text
 }
 
 pub fn last_seen_text(day: PupilDay) -> Text {
