@@ -2,7 +2,7 @@
 import ./cover { Cover, allows_all, is_covered }
 import ./entry { Entry }
 import ./roll { Pupil }
-import ./span { Span }
+import ./span { Minute, Span }
 
 // One class in one period of one date. Each lesson has its own register.
 pub data Lesson { time: Span, period: Text, class: Text }
@@ -36,13 +36,23 @@ pub fn PupilDay.expected_lessons(self) -> List<Lesson> {
 
 pub fn Mark.is_sighting(self) -> Bool { @attendance is :present | :late }
 
-// A teacher marked the pupil in for a lesson that neither starts nor ends before this one.
+// A teacher or the office saw the pupil on this date.
+pub spec fn seen_that_day(day: PupilDay) -> Bool {
+  (any mark in day.marks { mark.attendance is not :absent })
+    or any entry in day.log { entry.event is not :called }
+}
+
+// A teacher marked the pupil in for a lesson that neither starts nor ends before this one, or the
+// office saw them once it had started.
 pub spec fn seen_since(day: PupilDay, lesson: Lesson) -> Bool {
-  any mark in day.marks {
+  (any mark in day.marks {
     mark.attendance is not :absent
       and mark.lesson.time.start >= lesson.time.start
       and mark.lesson.time.end >= lesson.time.end
-  }
+  })
+    or any entry in day.log {
+      entry.event is not :called and entry.time >= lesson.time.start
+    }
 }
 
 // A register is taken as its lesson starts, so a long lesson that began earlier doesn't count.
@@ -52,7 +62,7 @@ pub fn PupilDay.is_seen_since(self, lesson: Lesson) -> Bool {
   @marks.any(mark => {
     seen = mark.lesson.time
     mark.is_sighting() and seen.start >= lesson.time.start and seen.end >= lesson.time.end
-  })
+  }) or @log.any(entry => entry.is_sighting() and entry.time >= lesson.time.start)
 }
 
 // The pupil is marked in for a lesson that's wholly within the trip's stated period, and that has
@@ -84,12 +94,36 @@ pub fn PupilDay.lacks_mark(self, lesson: Lesson) -> Bool {
   not @marks.any(mark => mark.lesson.time == lesson.time) and not is_covered(lesson.time, @covers)
 }
 
-pub fn PupilDay.last_sighting(self) -> Mark? {
-  claim if result is some(last) { @marks.has(last) and last.attendance is not :absent }
-  claim every mark in @marks {
-    mark.attendance is :absent
-      or (result is some(last) and last.lesson.time.start >= mark.lesson.time.start)
+pub type Sighting = by_teacher(Mark) | by_office(Entry)
+
+// A register is taken as its lesson starts.
+pub fn Sighting.time(self) -> Minute {
+  match self {
+    :by_teacher(mark) => mark.lesson.time.start
+    :by_office(entry) => entry.time
+  }
+}
+
+// An entry comes after a mark that has the same time.
+pub fn PupilDay.last_sighting(self) -> Sighting? {
+  claim if result is some(:by_teacher(last)) {
+    @marks.has(last) and last.attendance is not :absent and every entry in @log {
+      entry.event is :called or entry.time < last.lesson.time.start
+    }
   }
 
-  @marks.filter(mark => mark.is_sighting()).max_by(mark => mark.lesson.time)
+  claim if result is some(:by_office(last)) { @log.has(last) and last.event is not :called }
+  claim every mark in @marks {
+    mark.attendance is :absent or (result is some(last) and last.time() >= mark.lesson.time.start)
+  }
+
+  claim every entry in @log {
+    entry.event is :called or (result is some(last) and last.time() >= entry.time)
+  }
+
+  marked = @marks.filter(mark => mark.is_sighting()).max_by(mark => mark.lesson.time)
+  logged = @log.filter(entry => entry.is_sighting()).max_by(entry => entry.time)
+    else return :by_teacher(try marked)
+  if marked is some(mark) and mark.lesson.time.start > logged.time { return :by_teacher(mark) }
+  :by_office(logged)
 }

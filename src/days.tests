@@ -1,6 +1,7 @@
 // Builds pupils' days for other tests.
 import ./attendance { Attendance, Lesson, Mark, PupilDay }
 import ./cover { Cover, Source }
+import ./entry { Entry, Event }
 import ./roll { Pupil }
 import ./span { Minute, Span }
 
@@ -22,4 +23,10 @@ pub fn day_of(attendances: [Attendance], covers: [Cover] = []) -> PupilDay {
 
 pub fn away(source: Source, start: Minute, end: Minute) -> Cover {
   Cover { source, reason: "away", stated: Span { start, end } }
+}
+
+// The day with these times and events as its rows of office.csv.
+pub fn with_entries(day: PupilDay, rows: [(Minute, Event)]) -> PupilDay {
+  log = List.filled_by(rows.size, at => Entry { time: rows[at].0, event: rows[at].1, line: at + 2 })
+  PupilDay { ..day, log }
 }

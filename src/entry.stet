@@ -23,3 +23,5 @@ pub table event_word(event: Event) -> Str {
 pub fn Event.until(self) -> Minute? {
   if self is :out(until) | :elsewhere(until) { until } else { none }
 }
+
+pub fn Entry.is_sighting(self) -> Bool { @event is not :called }

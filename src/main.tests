@@ -558,6 +558,15 @@ test "a call ends with the pupil's entries, and ringing the family does nothing 
   })
 }
 
+test "a pupil was last seen by the office, unless a lesson started later" with scenarios {
+  log = "2027-01-11,10:00,P1,in,,\n2027-01-11,09:59,P2,in,,\n2027-01-11,12:00,P2,called,,"
+  with_log("", "", ["11 P1 PPA", "11 P2 PPA", "11 P3 PPP", "11 P4 PPP"], log, () => {
+    printed = run_command("report s").stdout
+    expect printed.contains("(P1): DISAPPEARED, last seen by the office at 10:00\n")
+    expect printed.contains("(P2): DISAPPEARED, last seen in period 2, 10:00-11:00, Art\n")
+  })
+}
+
 test "covered ignores the log" with scenarios {
   note = "Okafor,Ada,2027-01-11 09:00,11:00,,dentist"
   log = "2027-01-11,09:20,P1,in,,\n2027-01-11,11:30,P2,home,,sick"

@@ -1,4 +1,4 @@
-import ./days { away, day_of, lesson }
+import ./days { away, day_of, lesson, with_entries }
 
 fn doubted(class: [PupilDay]) -> List<Text> {
   doubted_registers(class, empty_registers(class)).map(lesson => lesson.period)
@@ -61,4 +61,12 @@ test "a pupil due back during a lesson was probably late, if they attend the nex
 
   // This pupil should have been there for the register.
   expect explain(lesson(1), day_of([:absent, :present], [away(:note, 570, 600)]), Set()) is none
+}
+
+test "a pupil whom the office saw has been seen since, but didn't attend a lesson" {
+  day = with_entries(day_of([:absent, :absent], [away(:note, 0, 570)]), [(600, :signed_in)])
+  expect explain(lesson(1), day, Set.of([lesson(1)])) == :whole_class
+  expect explain(lesson(1), day, Set()) is none
+  left = with_entries(day_of([:present, :absent]), [(660, :home)])
+  expect doubted([left, left]).is_empty()
 }

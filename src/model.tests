@@ -33,6 +33,19 @@ fn Model.log_of(self, child: Child, day: Day) -> List<LogRow> {
     .sorted_by(logged => logged.time())
 }
 
+fn Model.office_sightings(self, child: Child, day: Day) -> List<LogRow> {
+  @log_of(child, day).filter(logged => logged.happening is not :called)
+}
+
+type Seen = in_class(Register) | at_office(LogRow)
+
+// Every sighting with its time, in order. The sort leaves marks ahead of entries on a tie.
+fn Model.timeline(self, child: Child, day: Day) -> List<(Int, Seen)> {
+  marked = @sightings(child, day).map(seen => (seen.start(), Seen.in_class(seen)))
+  logged = @office_sightings(child, day).map(seen => (seen.time(), Seen.at_office(seen)))
+  (marked + logged).sorted_by(sighting => sighting.0)
+}
+
 fn log_text(logged: LogRow) -> Text {
   until = if logged.until() is some(minute) { "-{clock_text(minute)}" } else { "" }
   "office: {logged.happening.word} {clock_text(logged.time())}{until}"
@@ -85,8 +98,10 @@ fn Model.is_away_at_start(self, child: Child, register: Register) -> Bool {
 }
 
 fn Model.is_seen_since(self, child: Child, missed: Register) -> Bool {
-  @sightings(child, missed.day)
-    .any(seen => seen.start() >= missed.start() and seen.end() >= missed.end())
+  @timeline(child, missed.day).any(((time, seen)) => match seen {
+    :in_class(register) => time >= missed.start() and register.end() >= missed.end()
+    :at_office(_) => time >= missed.start()
+  })
 }
 
 // The timetable puts the child on the register, or the register itself has a blank for them.
@@ -203,7 +218,9 @@ fn register_text(register: Register) -> Text {
 }
 
 fn Model.last_seen(self, child: Child, day: Day) -> Text {
-  last = @sightings(child, day).max_by(seen => seen.start()) else return "not seen all day"
+  (time, seen) = @timeline(child, day).last() else return "not seen all day"
+  if seen is :at_office(_) { return "last seen by the office at {clock_text(time)}" }
+  last = @sightings(child, day).max_by(marked => marked.start()) else panic("a teacher saw them")
   "last seen in {register_text(last)}"
 }
 
@@ -215,7 +232,7 @@ fn Model.unexplained(self, child: Child, day: Day) -> List<Register> {
 fn Model.rank(self, child: Child, day: Day) -> Int? {
   missed = @unexplained(child, day)
   if missed.is_empty() { return none }
-  if @sightings(child, day).is_empty() { return 1 }
+  if @timeline(child, day).is_empty() { return 1 }
   if missed.all(register => @is_seen_since(child, register)) { 2 } else { 0 }
 }
 

@@ -1,5 +1,5 @@
 // Decides what each mark means, and whether a pupil's day needs a call home.
-import ./attendance { Lesson, Mark, PupilDay, seen_since }
+import ./attendance { Lesson, Mark, PupilDay, seen_since, seen_that_day }
 import ./mistakes { Mistake, has_grounds }
 import ./cover { Cover, allows, allows_all, is_covered }
 
@@ -37,7 +37,7 @@ pub spec fn notes_allow(covers: [Cover], mark: Mark) -> Bool {
 pub spec fn vanishes_at(day: PupilDay, missed: Mark) -> Bool {
   missed.attendance is :absent
     and not allows_all(day.covers, missed.lesson.time)
-    and (any mark in day.marks { mark.attendance is not :absent })
+    and seen_that_day(day)
     and not seen_since(day, missed.lesson)
 }
 
@@ -64,7 +64,7 @@ fn outcome_of(mark: Mark, day: PupilDay, doubted: Set<Lesson>) -> Outcome {
 fn concern_of(findings: [Finding], day: PupilDay) -> Concern? {
   unexplained = findings.filter(finding => finding.outcome is :unexplained)
   if unexplained.is_empty() { return none }
-  if not day.marks.any(mark => mark.is_sighting()) { return :not_arrived }
+  if day.last_sighting() is none { return :not_arrived }
   if unexplained.all(finding => day.is_seen_since(finding.mark.lesson)) { return :seen_since }
   :disappeared
 }
@@ -124,9 +124,7 @@ pub fn assess(day: PupilDay, doubted: Set<Lesson>) -> Assessment {
 
   // A call's label is true of the pupil, so the urgent ones stand out.
   claim (result.concern == :disappeared) == any mark in day.marks { vanishes_at(day, mark) }
-  claim if result.concern is some(concern) {
-    (concern is :not_arrived) == every mark in day.marks { mark.attendance is :absent }
-  }
+  claim if result.concern is some(concern) { (concern is :not_arrived) == not seen_that_day(day) }
 
   claim if result.concern == :seen_since {
     every finding in result.findings {

@@ -1,5 +1,5 @@
 import ./attendance { Attendance }
-import ./days { away, day_of, lesson }
+import ./days { away, day_of, lesson, with_entries }
 
 fn assess_alone(day: PupilDay) -> Assessment { assess(day, Set()) }
 
@@ -54,4 +54,11 @@ test "a likely mistake needs no call" {
 
 test "a doubted register doesn't hide a pupil who isn't seen again" {
   expect assess(day_of([:present, :absent, :absent]), Set.of([lesson(2)])).concern == :disappeared
+}
+
+test "the office's sightings count for the concern" {
+  missed = day_of([:absent])
+  expect assess_alone(with_entries(missed, [(539, :signed_in)])).concern == :disappeared
+  expect assess_alone(with_entries(missed, [(600, :home)])).concern == :seen_since
+  expect assess_alone(with_entries(missed, [(each(539, 600), :called)])).concern == :not_arrived
 }

@@ -160,6 +160,10 @@ pub proof fn no_trip_hides_a_missing_pupil(school: School, day: SchoolDay, id: T
   require marks.has(missed) and missed.attendance is :absent
   require any mark in marks { mark.attendance is not :absent }
   require every mark in marks { mark.attendance is :absent or mark.lesson.time.start < start }
+  require every entry: Entry {
+    if school.log.holds(id, day.date, entry) { entry.event is :called or entry.time < start }
+  }
+
   require every cover: Cover {
     if school.excuses.holds(id, cover) and allows(cover, start) {
       has_missed_trip(cover, marks, start)

@@ -28,8 +28,11 @@ pub fn entry_text(entry: Entry) -> Text {
 }
 
 pub fn last_seen_text(day: PupilDay) -> Text {
-  mark = day.last_sighting() else return "not seen all day"
-  "last seen in {lesson_text(mark.lesson)}"
+  match day.last_sighting() {
+    some(:by_teacher(mark)) => "last seen in {lesson_text(mark.lesson)}"
+    some(:by_office(entry)) => "last seen by the office at {span.clock_text(entry.time)}"
+    none => "not seen all day"
+  }
 }
 
 pub table outcome_name(outcome: Outcome) -> Str {
