@@ -1,5 +1,5 @@
 // What the registers and the office's log say about a pupil.
-import ./cover { Cover, allows_all, is_covered }
+import ./cover { Cover, allows, allows_all, is_covered }
 import ./entry { Entry }
 import ./roll { Pupil }
 import ./span { Minute, Span }
@@ -82,16 +82,50 @@ pub fn cut_off_if_seen(cover: Cover, marks: [Mark]) -> Cover {
   Cover { ..cover, cut_off: seen.min_by(mark => mark.lesson.time.start)?.lesson.time.start }
 }
 
+// The office had the pupil in school once the note or trip had begun, and before the lesson did.
+pub spec fn is_ended_for(day: PupilDay, cover: Cover, lesson: Lesson) -> Bool {
+  any entry in day.log {
+    entry.event is :signed_in | :elsewhere(_)
+      and cover.stated.start <= entry.time < lesson.time.start
+  }
+}
+
+pub fn PupilDay.has_ended(self, cover: Cover, lesson: Lesson) -> Bool {
+  claim result == is_ended_for(self, cover, lesson)
+
+  @log.any(entry => entry.is_in_school() and cover.stated.start <= entry.time < lesson.time.start)
+}
+
+pub spec fn covers_in_force(day: PupilDay, lesson: Lesson) -> [Cover] {
+  day.covers.filter(cover => not is_ended_for(day, cover, lesson))
+}
+
+// The notes and trips that count for a lesson. One that ends during it still counts for all of it.
+pub fn PupilDay.covers_for(self, lesson: Lesson) -> List<Cover> {
+  claim result == covers_in_force(self, lesson)
+
+  @covers.filter(cover => not @has_ended(cover, lesson))
+}
+
+// Notes and trips cover every minute of the lesson.
+pub spec fn is_away(day: PupilDay, lesson: Lesson) -> Bool {
+  allows_all(covers_in_force(day, lesson), lesson.time)
+}
+
+pub spec fn is_away_at_start(day: PupilDay, lesson: Lesson) -> Bool {
+  any cover in covers_in_force(day, lesson) { allows(cover, lesson.time.start) }
+}
+
 // No register, note or trip accounts for the pupil during this lesson.
 pub spec fn is_unmarked(day: PupilDay, lesson: Lesson) -> Bool {
-  (every mark in day.marks { mark.lesson.time != lesson.time })
-    and not allows_all(day.covers, lesson.time)
+  (every mark in day.marks { mark.lesson.time != lesson.time }) and not is_away(day, lesson)
 }
 
 pub fn PupilDay.lacks_mark(self, lesson: Lesson) -> Bool {
   claim result == is_unmarked(self, lesson)
 
-  not @marks.any(mark => mark.lesson.time == lesson.time) and not is_covered(lesson.time, @covers)
+  not @marks.any(mark => mark.lesson.time == lesson.time)
+    and not is_covered(lesson.time, @covers_for(lesson))
 }
 
 pub type Sighting = by_teacher(Mark) | by_office(Entry)

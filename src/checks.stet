@@ -1,5 +1,7 @@
 // Finds faults in the registers that have no absence mark to show for them.
-import ./attendance { Attendance, Lesson, Mark, PupilDay, is_expected, is_unmarked }
+import ./attendance {
+  Attendance, Lesson, Mark, PupilDay, covers_in_force, is_expected, is_unmarked,
+}
 import ./cover { Cover }
 
 pub type Check =
@@ -52,12 +54,12 @@ pub fn find(day: PupilDay, taken: Set<Lesson>, latest_start: Int) -> List<(Lesso
   claim every (lesson, check) in result {
     if check is :seen_but_away(attendance, cover) {
       mark = Mark { lesson, attendance }
-      day.covers.has(cover) and day.marks.has(mark) and contradicts(cover, mark)
+      covers_in_force(day, lesson).has(cover) and day.marks.has(mark) and contradicts(cover, mark)
     }
   }
 
   claim every mark in day.marks {
-    if any cover in day.covers { contradicts(cover, mark) } {
+    if any cover in covers_in_force(day, mark.lesson) { contradicts(cover, mark) } {
       any (lesson, check) in result { lesson == mark.lesson and check is :seen_but_away(_, _) }
     }
   }
@@ -78,6 +80,7 @@ pub fn find(day: PupilDay, taken: Set<Lesson>, latest_start: Int) -> List<(Lesso
     contradicting = day.covers.first_where(cover => {
       cover.stated.contains(mark.lesson.time)
         and (mark.attendance is :present or cover.source is :trip)
+        and not day.has_ended(cover, mark.lesson)
     })
 
     if contradicting is some(cover) {

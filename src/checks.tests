@@ -1,4 +1,4 @@
-import ./days { away, day_of, lesson }
+import ./days { away, day_of, lesson, with_entries }
 
 fn expected_in_three(day: PupilDay) -> PupilDay {
   PupilDay { ..day, timetable: [lesson(1), lesson(2), lesson(3)] }
@@ -27,4 +27,11 @@ test "a present mark within a note's stated period is queried" {
   ill = away(:note, 540, 630)
   day = day_of([:present, :present], [Cover { ..ill, travel_after: 60 }])
   expect find(day, Set(), 1440) is [(queried, :seen_but_away(:present, _))] and queried == lesson(1)
+}
+
+test "a trip that has ended raises no query, and doesn't stand in for a mark" {
+  day = expected_in_three(day_of([:present, :present], [away(:trip, 0, 1440)]))
+  expect find(with_entries(day, [(540, :signed_in)]), Set(), 1440)
+      is [(untaken, :not_taken), (queried, :seen_but_away(:present, _))]
+    and (queried, untaken) == (lesson(1), lesson(3))
 }

@@ -25,3 +25,5 @@ pub fn Event.until(self) -> Minute? {
 }
 
 pub fn Entry.is_sighting(self) -> Bool { @event is not :called }
+
+pub fn Entry.is_in_school(self) -> Bool { @event is :signed_in | :elsewhere(_) }

@@ -3,7 +3,7 @@ import csv
 import server/scenarios { CommandResult, read_file, run_command, write_file }
 import ./model { Model }
 import ./small_school { bells_csv, calendar_csv, pupils_csv }
-import ./story { Away, Cell, Child, Day, Entry, Event, Period, Register, Story }
+import ./story { Away, Cell, Child, Day, Entry, Event, LogRow, Period, Register, Story }
 
 const timetable_csv = """
   pupil,day,period,class
@@ -567,6 +567,49 @@ test "a pupil was last seen by the office, unless a lesson started later" with s
   })
 }
 
+test "a note for two siblings ends just for the one who signs in, and just that day"
+    with scenarios {
+  notes = "Okafor,all,2027-01-11,2027-01-12,,flu\nOkafor,Ben,2027-01-11 09:00,13:00,,dentist"
+  registers = "2027-01-11,3,PE,P1,A\n2027-01-11,3,PE,P2,A\n2027-01-12,1,Art,P1,A"
+  with_school(notes, registers, () => {
+    write_file("s/office.csv", "date,time,pupil,event\n2027-01-11,10:30,P1,in")
+    expect section(run_command("report s").stdout, "Calls home") == [
+      "Family Okafor, 0123",
+      "  Ada Okafor (P1): DISAPPEARED, last seen by the office at 10:30",
+      "    period 3, 11:20-12:20, PE (the whole class is marked absent)",
+      "    Sibling Ben Okafor has a note for this time: dentist",
+      "    Back in school, despite note: flu",
+      "    office: in 10:30",
+    ]
+    printed = run_command("marks s").stdout
+    expect printed.contains("2027-01-11,3,PE,P2,Ben Okafor,absent,excused,")
+    expect printed.contains("2027-01-12,1,Art,P1,Ada Okafor,absent,excused,")
+
+    // Once Ben is back too, his note says nothing of where Ada may be.
+    add_rows("s/office.csv", "\n2027-01-11,10:30,P2,in")
+    expect not run_command("report s").stdout.contains("Sibling")
+  })
+}
+
+test "a call says why a trip doesn't count, once for each trip" with scenarios {
+  log = "2027-01-11,09:10,P1,in,,\n2027-01-11,09:10,P3,in,,"
+  with_log("", zoo, ["11 P1 AAA", "11 P2 PPP", "11 P3 APA", "11 P4 PPP"], log, () => {
+    expect section(run_command("report s").stdout, "Calls home") == [
+      "Family Okafor, 07700 900101",
+      "  Ada Okafor (P1): DISAPPEARED, last seen by the office at 09:10",
+      "    period 2, 10:00-11:00, Art",
+      "    period 3, 13:30-14:30, PE",
+      "    Back in school, despite trip: Zoo",
+      "    office: in 09:10",
+      "Family Park, 07700 900103",
+      "  Di Park (P3): DISAPPEARED, last seen in period 2, 10:00-11:00, Art",
+      "    period 3, 13:30-14:30, PE",
+      "    On the list for Zoo, but marked in at school during it",
+      "    office: in 09:10",
+    ]
+  })
+}
+
 test "covered ignores the log" with scenarios {
   note = "Okafor,Ada,2027-01-11 09:00,11:00,,dentist"
   log = "2027-01-11,09:20,P1,in,,\n2027-01-11,11:30,P2,home,,sick"
@@ -640,14 +683,7 @@ test "the calls and the registers to check are the model's, on generated days" (
   with_story(told, () => check_report(told))
 }
 
-// Generated days seldom have a pupil who's both seen and missed during a trip. Here the child has
-// two trips, and a drawn mark for each of Monday's periods.
-test "a trip covers a pupil until they're seen, on generated days" (
-  child: Child,
-  cells: [Cell; 5],
-  trips: [Away; 2],
-  rest: Story,
-) with scenarios {
+fn with_monday_marks(rest: Story, child: Child, cells: [Cell; 5]) -> Story {
   var told = rest
   for at, period in Period.all {
     register = Register {
@@ -659,8 +695,45 @@ test "a trip covers a pupil until they're seen, on generated days" (
     told.events[at] = :mark(Entry { register, child, cell: cells[at] })
   }
 
+  told
+}
+
+// Generated days seldom have a pupil who's both seen and missed during a trip. Here the child has
+// two trips, and a drawn mark for each of Monday's periods.
+test "a trip covers a pupil until they're seen, on generated days" (
+  child: Child,
+  cells: [Cell; 5],
+  trips: [Away; 2],
+  rest: Story,
+) with scenarios {
+  var told = with_monday_marks(rest, child, cells)
   for at, trip in trips {
     told.aways[at] = Away { ..trip, child, naming: :trip, day: min(trip.day, 0) }
+  }
+
+  with_story(told, () => {
+    expect mark_lines(output_of("marks", told)) == Model(told).mark_lines()
+    check_report(told)
+  })
+}
+
+// Generated days seldom give one pupil entries, notes and absences together. Here the child has all
+// of the log, two notes or trips, and a drawn mark for each of Monday's periods.
+test "the log is followed as the model says, on generated days" (
+  child: Child,
+  cells: [Cell; 5],
+  aways: [Away?; 2],
+  rest: Story,
+) with scenarios {
+  var told = with_monday_marks(rest, child, cells)
+  for at, drawn in aways {
+    if drawn is some(away) {
+      told.aways[at] = Away { ..away, child, day: min(away.day, 0) }
+    }
+  }
+
+  for at, drawn in rest.log {
+    if drawn is some(logged) { told.log[at] = LogRow { ..logged, child, day: :monday } }
   }
 
   with_story(told, () => {

@@ -1,6 +1,6 @@
 // Finds absence marks that are more likely a teacher's slip than a missing pupil.
-import ./attendance { Lesson, Mark, PupilDay, is_expected, seen_since }
-import ./cover { allows, allows_all, is_covered }
+import ./attendance { Lesson, Mark, PupilDay, is_away, is_away_at_start, is_expected, seen_since }
+import ./cover { is_covered }
 
 pub table Mistake | explanation: Str {
   elsewhere       | "marked in by another class at the same time"
@@ -48,7 +48,7 @@ pub spec fn has_grounds(
     }
     :came_back => is_seen_next(missed, day.marks)
       and is_marked_next(missed, day)
-      and any cover in day.covers { allows(cover, missed.time.start) }
+      and is_away_at_start(day, missed)
   }
 }
 
@@ -84,7 +84,7 @@ fn is_free_period(missed: Lesson, day: PupilDay) -> Bool {
 
 // The register is taken at the start of a lesson, so it can miss a pupil who's due back later.
 fn is_due_back_during(missed: Lesson, day: PupilDay) -> Bool {
-  day.covers.any(cover => cover.includes(missed.time.start))
+  day.covers_for(missed).any(cover => cover.includes(missed.time.start))
 }
 
 fn is_seen_at(start: Int, marks: [Mark]) -> Bool {
@@ -144,7 +144,7 @@ spec fn unmarked_in(lesson: Lesson, day: PupilDay, timetable: [Lesson]) -> Int {
   timetable.count(
     own => own == lesson
       and (every mark in day.marks { mark.lesson != own })
-      and not allows_all(day.covers, own.time)
+      and not is_away(day, own)
   )
 }
 
@@ -200,7 +200,10 @@ fn count_heads(edit counts: Map<Lesson, Headcount>, day: PupilDay) {
         and now.unmarked == was.unmarked + unmarked_in(lesson, day, day.timetable[..at])
     }
 
-    if day.marks.any(mark => mark.lesson == own) or is_covered(own.time, day.covers) { continue }
+    if day.marks.any(mark => mark.lesson == own) or is_covered(own.time, day.covers_for(own)) {
+      continue
+    }
+
     counts.get_or_insert(own, Headcount {}).unmarked += 1
   }
 }
@@ -238,9 +241,7 @@ spec fn is_seen_either_side(lesson: Lesson, day: PupilDay, empty: Set<Lesson>) -
 
 spec fn uncovered_in(lesson: Lesson, day: PupilDay, marks: [Mark], empty: Set<Lesson>) -> Int {
   marks.count(
-    mark => mark.lesson == lesson
-      and empty.has(mark.lesson)
-      and not allows_all(day.covers, mark.lesson.time)
+    mark => mark.lesson == lesson and empty.has(mark.lesson) and not is_away(day, mark.lesson)
   )
 }
 
@@ -272,7 +273,10 @@ fn add_to_tallies(edit tallies: Map<Lesson, Tally>, day: PupilDay, empty: Set<Le
         and now.either_side == was.either_side + either_side_of(lesson, day, day.marks[..at], empty)
     }
 
-    if not empty.has(mark.lesson) or is_covered(mark.lesson.time, day.covers) { continue }
+    if not empty.has(mark.lesson) or is_covered(mark.lesson.time, day.covers_for(mark.lesson)) {
+      continue
+    }
+
     edit tally = tallies.get_or_insert(mark.lesson, Tally {})
     tally.uncovered += 1
     if attends_either_side(mark.lesson, day, empty) { tally.either_side += 1 }

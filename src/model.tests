@@ -51,10 +51,16 @@ fn log_text(logged: LogRow) -> Text {
   "office: {logged.happening.word} {clock_text(logged.time())}{until}"
 }
 
-fn Model.allows(self, away: Away, minute: Int) -> Bool {
+// The minutes of travel before and after.
+fn Model.travel(self, away: Away) -> (Int, Int) {
   travel = away.travel.minutes else if away.naming is :trip { 0 } else { @usual_travel }
   before = if away.from is none { 0 } else { travel }
   after = if away.until is :blank | :date(_) { 0 } else { travel }
+  (before, after)
+}
+
+fn Model.allows(self, away: Away, minute: Int) -> Bool {
+  (before, after) = @travel(away)
   away.start() - before <= minute < away.end() + after
 }
 
@@ -73,6 +79,17 @@ fn Model.seen_during(self, child: Child, away: Away, day: Day) -> Int? {
 
 fn Model.is_away(self, child: Child, away: Away, day: Day, minute: Int) -> Bool {
   @allows(away, minute) and not (@seen_during(child, away, day) is some(seen) and seen <= minute)
+}
+
+// The office had the child in school, after the note or trip began and before the lesson did.
+fn Model.is_ended(self, child: Child, away: Away, register: Register) -> Bool {
+  @log_of(child, register.day)
+    .filter(logged => logged.happening is :signs_in | :elsewhere)
+    .any(logged => logged.time() >= away.start() and register.start() > logged.time())
+}
+
+fn Model.aways_for(self, child: Child, register: Register) -> List<Away> {
+  @aways_of(child).filter(away => not @is_ended(child, away, register))
 }
 
 fn Model.covers(self, child: Child, aways: [Away], register: Register) -> Bool {
@@ -94,7 +111,7 @@ fn Model.minutes_planned(self, aways: [Away], register: Register) -> Int {
 }
 
 fn Model.is_away_at_start(self, child: Child, register: Register) -> Bool {
-  @aways_of(child).any(away => @is_away(child, away, register.day, register.start()))
+  @aways_for(child, register).any(away => @is_away(child, away, register.day, register.start()))
 }
 
 fn Model.is_seen_since(self, child: Child, missed: Register) -> Bool {
@@ -112,15 +129,16 @@ fn Model.is_expected(self, child: Child, register: Register) -> Bool {
 fn Model.is_unmarked(self, child: Child, register: Register) -> Bool {
   @is_expected(child, register)
     and not @marks_of(child, register.day).any(mark => mark.register.period == register.period)
-    and not @covers(child, @aways_of(child), register)
+    and not @covers(child, @aways_for(child, register), register)
 }
 
 fn Model.is_all_absent(self, register: Register) -> Bool {
   marks = @marks.filter(mark => mark.register == register)
   class = Child.all.filter(child => register.expects(child))
   absent = class.filter(child => marks.any(mark => mark.child == child))
-  rest =
-    class.filter(child => not absent.has(child) and not @covers(child, @aways_of(child), register))
+  rest = class.filter(
+    child => not absent.has(child) and not @covers(child, @aways_for(child, register), register)
+  )
   marks.all(mark => mark.cell is :absent) and absent.size >= 2 and absent.size > rest.size
 }
 
@@ -153,7 +171,8 @@ fn Model.attends_either_side(self, child: Child, register: Register) -> Bool {
 fn Model.is_doubted(self, register: Register) -> Bool {
   if not @is_all_absent(register) { return false }
   uncovered = @marks.filter(
-    mark => mark.register == register and not @covers(mark.child, @aways_of(mark.child), register)
+    mark => mark.register == register
+      and not @covers(mark.child, @aways_for(mark.child, register), register)
   )
   either_side = uncovered.count(mark => @attends_either_side(mark.child, register))
   either_side >= 2 and either_side * 2 > uncovered.size
@@ -186,7 +205,7 @@ fn Model.mistake(self, child: Child, missed: Register) -> Str? {
 // The outcome's name, and after it any mistake.
 fn Model.outcome(self, mark: Entry) -> Text {
   Entry { child, register, cell } = mark
-  aways = @aways_of(child)
+  aways = @aways_for(child, register)
   if cell is :present { return "present" }
   if cell is :late {
     return if @is_away_at_start(child, register) { "late_excused" } else { "late" }
@@ -250,6 +269,26 @@ fn Model.missed_trip_count(self, child: Child, day: Day) -> Int {
   })).size
 }
 
+// A line for each note, and then each trip, that only its ending keeps from a lesson in the call.
+// Rows that say the same are one.
+fn Model.ended_lines(self, child: Child, day: Day) -> List<Text> {
+  ended = @aways_of(child).filter(away => @unexplained(child, day).any(missed => {
+    @is_ended(child, away, missed) and @reaches(child, away, missed)
+  }))
+
+  Set.of(ended.map(away => (away.naming is :trip, away.start(), away.end(), @travel(away))))
+    .map(away => "    Back in school, despite {if away.0 { "trip" } else { "note" }}: away")
+    .sorted()
+}
+
+fn Model.reaches(self, child: Child, away: Away, register: Register) -> Bool {
+  for minute in register.start()..register.end() {
+    if @is_away(child, away, register.day, minute) { return true }
+  }
+
+  false
+}
+
 // The lines under "Calls home", without the remarks about lessons and siblings.
 pub fn Model.call_lines(self, day: Day) -> List<Text> {
   var waiting = List<Child>()
@@ -275,6 +314,7 @@ pub fn Model.call_lines(self, day: Day) -> List<Text> {
         lines.push("    On the list for away, but marked in at school during it")
       }
 
+      lines.append(@ended_lines(child, day))
       for logged in @log_of(child, day) { lines.push("    {log_text(logged)}") }
     }
   }
@@ -289,7 +329,7 @@ fn listed(register: Register, problem: Str, pupils: [Text]) -> List<Text> {
 
 // Whether a note or a trip states all of the lesson. A note comes first, but allows lateness.
 fn Model.contradiction(self, mark: Entry) -> Str? {
-  stating = @aways_of(mark.child)
+  stating = @aways_for(mark.child, mark.register)
     .filter(away => away.start() <= mark.register.start() and mark.register.end() <= away.end())
   match mark.cell {
     :late if stating.any(away => away.naming is :trip) => "late, despite trip"

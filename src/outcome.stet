@@ -1,7 +1,9 @@
 // Decides what each mark means, and whether a pupil's day needs a call home.
-import ./attendance { Lesson, Mark, PupilDay, seen_since, seen_that_day }
+import ./attendance {
+  Lesson, Mark, PupilDay, covers_in_force, is_away, is_away_at_start, seen_since, seen_that_day,
+}
 import ./mistakes { Mistake, has_grounds }
-import ./cover { Cover, allows, allows_all, is_covered }
+import ./cover { allows, is_covered }
 
 pub type Outcome =
   | present
@@ -26,17 +28,19 @@ pub spec fn is_absence_outcome(outcome: Outcome) -> Bool {
   outcome is :excused | :on_trip | :mistake(_) | :unexplained
 }
 
-// Every minute of the lesson is in some note's stated period or travel allowance.
-pub spec fn notes_allow(covers: [Cover], mark: Mark) -> Bool {
+// Every minute of the lesson is in the stated period or travel allowance of a note that's in force.
+pub spec fn notes_allow(day: PupilDay, mark: Mark) -> Bool {
   every minute in mark.lesson.time.start..mark.lesson.time.end {
-    any cover in covers { cover.source is :note and allows(cover, minute) }
+    any cover in covers_in_force(day, mark.lesson) {
+      cover.source is :note and allows(cover, minute)
+    }
   }
 }
 
 // The pupil was in school, then missed a lesson that nothing covers, and hasn't been seen since.
 pub spec fn vanishes_at(day: PupilDay, missed: Mark) -> Bool {
   missed.attendance is :absent
-    and not allows_all(day.covers, missed.lesson.time)
+    and not is_away(day, missed.lesson)
     and seen_that_day(day)
     and not seen_since(day, missed.lesson)
 }
@@ -44,18 +48,19 @@ pub spec fn vanishes_at(day: PupilDay, missed: Mark) -> Bool {
 fn outcome_of(mark: Mark, day: PupilDay, doubted: Set<Lesson>) -> Outcome {
   claim (result is :present) == (mark.attendance is :present)
   claim is_absence_outcome(result) == (mark.attendance is :absent)
-  claim (result is :excused) == (mark.attendance is :absent and notes_allow(day.covers, mark))
+  claim (result is :excused) == (mark.attendance is :absent and notes_allow(day, mark))
   claim (result is :excused | :on_trip)
-    == (mark.attendance is :absent and allows_all(day.covers, mark.lesson.time))
+    == (mark.attendance is :absent and is_away(day, mark.lesson))
   claim if result is :mistake(_) { seen_since(day, mark.lesson) }
 
   time = mark.lesson.time
+  covers = day.covers_for(mark.lesson)
   match mark.attendance {
     :present => :present
-    :late if day.covers.any(cover => cover.includes(time.start)) => :late_excused
+    :late if covers.any(cover => cover.includes(time.start)) => :late_excused
     :late => :late
-    :absent if is_covered(time, day.covers.filter(cover => cover.source is :note)) => :excused
-    :absent if is_covered(time, day.covers) => :on_trip
+    :absent if is_covered(time, covers.filter(cover => cover.source is :note)) => :excused
+    :absent if is_covered(time, covers) => :on_trip
     :absent if mistakes.explain(mark.lesson, day, doubted) is some(mistake) => :mistake(mistake)
     :absent => :unexplained
   }
@@ -86,20 +91,19 @@ pub fn assess(day: PupilDay, doubted: Set<Lesson>) -> Assessment {
   // Notes excuse just the absences that are wholly within their periods and travel allowances.
   claim every finding in result.findings {
     (finding.outcome is :excused)
-      == (finding.mark.attendance is :absent and notes_allow(day.covers, finding.mark))
+      == (finding.mark.attendance is :absent and notes_allow(day, finding.mark))
   }
 
   // Lateness is excused just when the pupil wasn't due at the start of the lesson.
   claim every finding in result.findings {
     (finding.outcome is :late_excused)
-      == (finding.mark.attendance is :late
-        and any cover in day.covers { allows(cover, finding.mark.lesson.time.start) })
+      == (finding.mark.attendance is :late and is_away_at_start(day, finding.mark.lesson))
   }
 
   // An absence is settled without a call or a query just when notes and trips cover all of it.
   claim every finding in result.findings {
     (finding.outcome is :excused | :on_trip)
-      == (finding.mark.attendance is :absent and allows_all(day.covers, finding.mark.lesson.time))
+      == (finding.mark.attendance is :absent and is_away(day, finding.mark.lesson))
   }
 
   // An absence is put down to a mistake just when there are grounds for one.
@@ -136,7 +140,7 @@ pub fn assess(day: PupilDay, doubted: Set<Lesson>) -> Assessment {
   claim (result.concern is not none)
     == any finding in result.findings { finding.outcome is :unexplained }
   claim every finding in result.findings {
-    if finding.outcome is :unexplained { not allows_all(day.covers, finding.mark.lesson.time) }
+    if finding.outcome is :unexplained { not is_away(day, finding.mark.lesson) }
   }
 
   findings = day.marks.map(mark => Finding { mark, outcome: outcome_of(mark, day, doubted) })

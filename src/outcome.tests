@@ -1,5 +1,8 @@
 import ./attendance { Attendance }
+import ./cover { Cover }
 import ./days { away, day_of, lesson, with_entries }
+import ./entry { Event }
+import ./span { Minute }
 
 fn assess_alone(day: PupilDay) -> Assessment { assess(day, Set()) }
 
@@ -61,4 +64,21 @@ test "the office's sightings count for the concern" {
   expect assess_alone(with_entries(missed, [(539, :signed_in)])).concern == :disappeared
   expect assess_alone(with_entries(missed, [(600, :home)])).concern == :seen_since
   expect assess_alone(with_entries(missed, [(each(539, 600), :called)])).concern == :not_arrived
+}
+
+fn ill_until_seen(time: Minute, event: Event, note_start: Minute = 0) -> List<Outcome> {
+  note = Cover { ..away(:note, note_start, 1440), travel_before: 60 }
+  outcomes(with_entries(day_of([:late, :absent], [note]), [(time, event)]))
+}
+
+test "signing in ends a note, for the lessons that start later" {
+  expect ill_until_seen(600, each(Event.signed_in, :elsewhere(601))) == [:late_excused, :excused]
+  expect ill_until_seen(599, :signed_in) == [:late_excused, :unexplained]
+  expect ill_until_seen(500, each(Event.signed_in, :elsewhere(501))) == [:late, :unexplained]
+}
+
+test "only a pupil in school ends a note, and only once its stated period has begun" {
+  expect ill_until_seen(500, each(Event.called, :out(501))) == [:late_excused, :excused]
+  expect ill_until_seen(500, :signed_in, note_start: 501) == [:late_excused, :excused]
+  expect ill_until_seen(500, :signed_in, note_start: 500) == [:late, :unexplained]
 }

@@ -62,6 +62,7 @@ fn call_lines(review: Review, days: [PupilDay]) -> List<Text> {
 
       for hint in trip_hints(missed, call.case.day) { lines.push("    {hint}") }
       for hint in sibling_hints(missed, call.case.day, family) { lines.push("    {hint}") }
+      for hint in ended_hints(missed, call.case.day) { lines.push("    {hint}") }
       for entry in call.case.day.log { lines.push("    {wording.entry_text(entry)}") }
     }
   }
@@ -105,9 +106,21 @@ fn sibling_hints(missed: [Finding], day: PupilDay, family: [PupilDay]) -> List<T
   family.flat_map(sibling => {
     sibling.covers
       .filter(cover => cover.source is :note and not day.covers.has(cover))
-      .filter(cover => missed.any(finding => cover.touches(finding.mark.lesson.time)))
+      .filter(cover => missed.any(finding => {
+        cover.touches(finding.mark.lesson.time)
+          and not sibling.has_ended(cover, finding.mark.lesson)
+      }))
       .map(cover => "Sibling {sibling.pupil.name} has a note for this time: {cover.reason}")
   })
+}
+
+// The family may think that a note or a trip still holds, so the caller should know otherwise.
+fn ended_hints(missed: [Finding], day: PupilDay) -> List<Text> {
+  day.covers
+    .filter(cover => missed.any(finding => {
+      cover.touches(finding.mark.lesson.time) and day.has_ended(cover, finding.mark.lesson)
+    }))
+    .map(cover => "Back in school, despite {cover.source.name}: {cover.reason}")
 }
 
 // Mistakes are listed by register, since one teacher can settle all of those at once.

@@ -1,6 +1,5 @@
 // Assesses a whole school's day, and lists the calls to make.
-import ./attendance { Lesson, Mark, PupilDay }
-import ./cover { allows }
+import ./attendance { Lesson, Mark, PupilDay, is_away_at_start }
 import ./mistakes
 import ./outcome { Assessment, Concern, vanishes_at }
 
@@ -86,7 +85,7 @@ fn sort_by_family(edit calls: List<Call>) {
 spec fn skips(day: PupilDay, missed: Mark, school: [PupilDay]) -> Bool {
   missed.attendance is :absent
     and day.timetable.has(missed.lesson)
-    and (not any cover in day.covers { allows(cover, missed.lesson.time.start) })
+    and not is_away_at_start(day, missed.lesson)
     and (every mark in day.marks {
       mark.attendance is :absent or mark.lesson.time != missed.lesson.time
     })

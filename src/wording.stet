@@ -60,7 +60,7 @@ pub fn covers_text(lesson: Span, covers: [Cover]) -> Text {
 }
 
 pub fn detail(finding: Finding, day: PupilDay) -> Text {
-  covers = covers_text(finding.mark.lesson.time, day.covers)
+  covers = covers_text(finding.mark.lesson.time, day.covers_for(finding.mark.lesson))
   match finding.outcome {
     :present => ""
     :mistake(mistake) if covers.is_empty() => mistake.explanation
