@@ -116,16 +116,92 @@ pub spec fn is_away_at_start(day: PupilDay, lesson: Lesson) -> Bool {
   any cover in covers_in_force(day, lesson) { allows(cover, lesson.time.start) }
 }
 
-// No register, note or trip accounts for the pupil during this lesson.
+pub spec fn comes_before(entry: Entry, other: Entry) -> Bool {
+  entry.time < other.time or (entry.time == other.time and entry.line < other.line)
+}
+
+// The pupil was seen again after the entry, and before the lesson began.
+pub spec fn is_overtaken(day: PupilDay, entry: Entry, lesson: Lesson) -> Bool {
+  (any mark in day.marks {
+    mark.attendance is not :absent and entry.time < mark.lesson.time.start < lesson.time.start
+  })
+    or any other in day.log {
+      other.event is not :called and comes_before(entry, other) and other.time < lesson.time.start
+    }
+}
+
+pub spec fn stands_at_start(day: PupilDay, entry: Entry, lesson: Lesson) -> Bool {
+  not is_overtaken(day, entry, lesson) and match entry.event {
+    :out(until) | :elsewhere(until) => entry.time <= lesson.time.start < until
+    :home => entry.time <= lesson.time.start
+    :signed_in | :called => false
+  }
+}
+
+fn PupilDay.is_standing(self, entry: Entry, lesson: Lesson) -> Bool {
+  claim result == stands_at_start(self, entry, lesson)
+
+  start = lesson.time.start
+  entry.includes(start)
+    and not @marks.any(mark => mark.is_sighting() and entry.time < mark.lesson.time.start < start)
+    and not @log.any(
+      other => other.is_sighting() and other.order() > entry.order() and other.time < start
+    )
+}
+
+// The entry is a sighting during the lesson, an `elsewhere` that stands as it starts, or an `out`
+// or a `home` that stands for all of it.
+pub spec fn logs(day: PupilDay, entry: Entry, lesson: Lesson) -> Bool {
+  (entry.event is not :called and lesson.time.start <= entry.time < lesson.time.end)
+    or (stands_at_start(day, entry, lesson)
+      and not (entry.event is :out(until) and until < lesson.time.end))
+}
+
+pub spec fn is_logged(day: PupilDay, lesson: Lesson) -> Bool {
+  any entry in day.log { logs(day, entry, lesson) }
+}
+
+pub spec fn is_latest_to_log(day: PupilDay, entry: Entry, lesson: Lesson) -> Bool {
+  day.log.has(entry)
+    and logs(day, entry, lesson)
+    and not any other in day.log { logs(day, other, lesson) and comes_before(entry, other) }
+}
+
+// The latest entry that accounts for an absence from the lesson.
+pub fn PupilDay.entry_for_absence(self, lesson: Lesson) -> Entry? {
+  claim (result is not none) == is_logged(self, lesson)
+  claim if result is some(entry) { is_latest_to_log(self, entry, lesson) }
+
+  Span { start, end } = lesson.time
+  fitting = @log.filter(entry => {
+    if entry.is_sighting() and start <= entry.time < end { return true }
+    @is_standing(entry, lesson) and (entry.event is :elsewhere(_) or entry.includes(end - 1))
+  })
+
+  fitting.max_by(entry => entry.order())
+}
+
+pub spec fn is_accounted_for(day: PupilDay, lesson: Lesson) -> Bool {
+  is_away(day, lesson) or is_logged(day, lesson)
+}
+
+// Whether notes and trips, or else the log, would account for an absence from the lesson.
+pub fn PupilDay.has_reason_to_miss(self, lesson: Lesson) -> Bool {
+  claim result == is_accounted_for(self, lesson)
+
+  is_covered(lesson.time, @covers_for(lesson)) or @entry_for_absence(lesson) is not none
+}
+
+// No register, note, trip or entry accounts for the pupil during this lesson.
 pub spec fn is_unmarked(day: PupilDay, lesson: Lesson) -> Bool {
-  (every mark in day.marks { mark.lesson.time != lesson.time }) and not is_away(day, lesson)
+  (every mark in day.marks { mark.lesson.time != lesson.time })
+    and not is_accounted_for(day, lesson)
 }
 
 pub fn PupilDay.lacks_mark(self, lesson: Lesson) -> Bool {
   claim result == is_unmarked(self, lesson)
 
-  not @marks.any(mark => mark.lesson.time == lesson.time)
-    and not is_covered(lesson.time, @covers_for(lesson))
+  not @marks.any(mark => mark.lesson.time == lesson.time) and not @has_reason_to_miss(lesson)
 }
 
 pub type Sighting = by_teacher(Mark) | by_office(Entry)

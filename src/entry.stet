@@ -24,6 +24,13 @@ pub fn Event.until(self) -> Minute? {
   if self is :out(until) | :elsewhere(until) { until } else { none }
 }
 
+pub fn Entry.order(self) -> (Minute, Int) { (@time, @line) }
+
 pub fn Entry.is_sighting(self) -> Bool { @event is not :called }
 
 pub fn Entry.is_in_school(self) -> Bool { @event is :signed_in | :elsewhere(_) }
+
+// The minute is in the period of an `out`, a `home` or an `elsewhere`. It has to be on their date.
+pub fn Entry.includes(self, minute: Int) -> Bool {
+  @time <= minute and (@event is :home or (@event.until() is some(until) and minute < until))
+}

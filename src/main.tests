@@ -610,6 +610,171 @@ test "a call says why a trip doesn't count, once for each trip" with scenarios {
   })
 }
 
+test "pupils whom the office has logged get no call" with scenarios {
+  log = """
+    2027-01-11,09:20,P1,in,,
+    2027-01-11,11:30,P2,Home,,sick
+    2027-01-11,10:00,P3,elsewhere,10:30,violin
+    """
+  with_log("", "", ["11 P1 APP", "11 P2 PPA", "11 P3 PAP", "11 P4 PPP"], log, () => {
+    expected = """
+      Monday 2027-01-11, timetable day A
+        3 absence marks: 0 unexplained, 0 likely mistakes, 0 excused, 0 on a trip, 3 logged
+
+      Calls home
+        None.
+
+      Logged by the office
+        Ada Okafor (P1)  period 1  office: in 09:20
+        Cy Lee (P2)      period 3  office: home 11:30, sick
+        Di Park (P3)     period 2  office: elsewhere 10:00-10:30, violin
+
+      """
+    expect run_command("report s") == CommandResult { stdout: expected }
+  })
+}
+
+test "a pupil who vanishes after the office saw them has disappeared" with scenarios {
+  log = """
+    2027-01-11,13:45,P1,called,,left a message
+    2027-01-11,9:20,P1,in,,
+    2027-01-11,10:15,P1,called,,no answer
+    2027-01-11,09:50,P2,out,12:00,dentist
+    2027-01-11,09:30,P3,called,,
+    """
+  with_log("", "", ["11 P1 AAA", "11 P2 PAA", "11 P3 AAA", "11 P4 PPP"], log, () => {
+    expected = """
+      Monday 2027-01-11, timetable day A
+        8 absence marks: 6 unexplained, 0 likely mistakes, 0 excused, 0 on a trip, 2 logged
+
+      Calls home
+        Family Okafor, 07700 900101
+          Ada Okafor (P1): DISAPPEARED, last seen by the office at 09:20
+            period 2, 10:00-11:00, Art
+            period 3, 13:30-14:30, PE
+            office: in 09:20
+            office: called 10:15, no answer
+            office: called 13:45, left a message
+        Family Lee, 07700 900102
+          Cy Lee (P2): DISAPPEARED, last seen by the office at 09:50
+            period 3, 13:30-14:30, PE
+            office: out 09:50-12:00, dentist
+        Family Park, 07700 900103
+          Di Park (P3): not seen all day
+            period 1, 09:00-10:00, Maths
+            period 2, 10:00-11:00, Art
+            period 3, 13:30-14:30, PE
+            office: called 09:30
+
+      Logged by the office
+        Ada Okafor (P1)  period 1  office: in 09:20
+        Cy Lee (P2)      period 2  office: out 09:50-12:00, dentist
+
+      """
+    expect run_command("report s") == CommandResult { stdout: expected }
+  })
+}
+
+test "signing in ends the notes and trips that have begun, and no others" with scenarios {
+  notes = "Okafor,Ada,2027-01-11,,,flu\nPark,Di,2027-01-11 13:30,14:30,,dentist"
+  trips = "Zoo,P2,2027-01-11 08:30,15:00,"
+  log = """
+    2027-01-11,10:30,P1,in,,
+    2027-01-11,09:10,P2,elsewhere,09:40,missed the coach
+    2027-01-11,09:20,P3,in,,
+    """
+  with_log(notes, trips, ["11 P1 AAA", "11 P2 APP", "11 P3 APA", "11 P4 PPP"], log, () => {
+    expected = """
+      Monday 2027-01-11, timetable day A
+        6 absence marks: 1 unexplained, 0 likely mistakes, 3 excused, 1 on a trip, 1 logged
+
+      Calls home
+        Family Okafor, 07700 900101
+          Ada Okafor (P1): DISAPPEARED, last seen by the office at 10:30
+            period 3, 13:30-14:30, PE
+            Back in school, despite note: flu
+            office: in 10:30
+
+      Excused
+        Ada Okafor (P1)  periods 1, 2  note: flu
+        Cy Lee (P2)      period 1      trip: Zoo
+        Di Park (P3)     period 3      note: dentist
+
+      Logged by the office
+        Di Park (P3)  period 1  office: in 09:20
+
+      """
+    expect run_command("report s") == CommandResult { stdout: expected }
+  })
+}
+
+test "marks gives a logged absence its entry, and then any note" with scenarios {
+  notes = "Novak,Eli,2027-01-11 09:00,10:00,,dentist"
+  log = """
+    2027-01-11,09:30,P1,home,,sick
+    2027-01-11,10:00,P2,in,,
+    2027-01-11,09:55,P3,out,14:00,hospital
+    2027-01-11,10:30,P4,in,,
+    """
+  with_log(notes, "", ["11 P1 PPA", "11 P2 AAP", "11 P3 PAA", "11 P4 AAP"], log, () => {
+    expected = """
+      date,period,class,pupil,name,mark,outcome,detail
+      2027-01-11,1,Maths,P1,Ada Okafor,present,present,
+      2027-01-11,2,Art,P1,Ada Okafor,present,present,
+      2027-01-11,3,PE,P1,Ada Okafor,absent,unexplained,
+      2027-01-11,1,Maths,P2,Cy Lee,absent,unexplained,
+      2027-01-11,2,Art,P2,Cy Lee,absent,logged,office: in 10:00
+      2027-01-11,3,PE,P2,Cy Lee,present,present,
+      2027-01-11,1,Maths,P3,Di Park,present,present,
+      2027-01-11,2,Art,P3,Di Park,absent,logged,"office: out 09:55-14:00, hospital"
+      2027-01-11,3,PE,P3,Di Park,absent,unexplained,
+      2027-01-11,1,Maths,P4,Eli Novak,absent,excused,note: dentist
+      2027-01-11,2,Art,P4,Eli Novak,absent,logged,"office: in 10:30; note: dentist, due back 10:15"
+      2027-01-11,3,PE,P4,Eli Novak,present,present,
+
+      """
+    expect run_command("marks s") == CommandResult { stdout: expected }
+  })
+}
+
+test "an entry stands until the next sighting, and only on its date" with scenarios {
+  log = """
+    pupil,date,time,event,until
+    P1,2027-01-11,10:00,home,
+    P2,2027-01-11,11:30,out,15:00
+    P2,2027-01-11,11:30,in,
+    P3,2027-01-11,09:30,elsewhere,15:00
+    P3,2027-01-11,09:50,in,
+    """
+  marks = [
+    "11 P1 PPA", "11 P2 PPA", "11 P3 PAP", "11 P4 PPP", "12 P1 A", "12 P2 P", "12 P3 P", "12 P4 P",
+  ]
+  with_log("", "", marks, "", () => {
+    write_file("s/office.csv", log)
+    expected = """
+      date,period,class,pupil,name,mark,outcome,detail
+      2027-01-11,1,Maths,P1,Ada Okafor,present,present,
+      2027-01-11,2,Art,P1,Ada Okafor,present,present,
+      2027-01-11,3,PE,P1,Ada Okafor,absent,logged,office: home 10:00
+      2027-01-11,1,Maths,P2,Cy Lee,present,present,
+      2027-01-11,2,Art,P2,Cy Lee,present,present,
+      2027-01-11,3,PE,P2,Cy Lee,absent,unexplained,
+      2027-01-11,1,Maths,P3,Di Park,present,present,
+      2027-01-11,2,Art,P3,Di Park,absent,unexplained,
+      2027-01-11,3,PE,P3,Di Park,present,present,
+      2027-01-11,1,Maths,P4,Eli Novak,present,present,
+      2027-01-11,2,Art,P4,Eli Novak,present,present,
+      2027-01-11,3,PE,P4,Eli Novak,present,present,
+      2027-01-12,1,Maths,P1,Ada Okafor,absent,unexplained,
+      2027-01-12,1,Maths,P2,Cy Lee,present,present,
+      2027-01-12,1,Maths,P3,Di Park,present,present,
+      2027-01-12,1,Maths,P4,Eli Novak,present,present,
+
+      """
+    expect run_command("marks s") == CommandResult { stdout: expected }
+  })
+}
+
 test "covered ignores the log" with scenarios {
   note = "Okafor,Ada,2027-01-11 09:00,11:00,,dentist"
   log = "2027-01-11,09:20,P1,in,,\n2027-01-11,11:30,P2,home,,sick"
@@ -642,8 +807,9 @@ fn output_of(command: Str, told: Story) -> Text {
 
 fn mark_lines(output: Str) -> List<Text> {
   csv.rows(output, ',')[1..].map(row => {
-    mistake = if row[6] == "likely_mistake" { ": {row[7].cut(';').0}" } else { "" }
-    "{row[..4].join(" ")} {row[5]} {row[6]}{mistake}"
+    has_reason = row[6] == "likely_mistake" or row[7].starts_with("office")
+    reason = if has_reason { ": {row[7].cut(';').0}" } else { "" }
+    "{row[..4].join(" ")} {row[5]} {row[6]}{reason}"
   })
 }
 

@@ -1,6 +1,7 @@
 // Finds absence marks that are more likely a teacher's slip than a missing pupil.
-import ./attendance { Lesson, Mark, PupilDay, is_away, is_away_at_start, is_expected, seen_since }
-import ./cover { is_covered }
+import ./attendance {
+  Lesson, Mark, PupilDay, is_accounted_for, is_away_at_start, is_expected, seen_since,
+}
 
 pub table Mistake | explanation: Str {
   elsewhere       | "marked in by another class at the same time"
@@ -144,7 +145,7 @@ spec fn unmarked_in(lesson: Lesson, day: PupilDay, timetable: [Lesson]) -> Int {
   timetable.count(
     own => own == lesson
       and (every mark in day.marks { mark.lesson != own })
-      and not is_away(day, own)
+      and not is_accounted_for(day, own)
   )
 }
 
@@ -200,9 +201,7 @@ fn count_heads(edit counts: Map<Lesson, Headcount>, day: PupilDay) {
         and now.unmarked == was.unmarked + unmarked_in(lesson, day, day.timetable[..at])
     }
 
-    if day.marks.any(mark => mark.lesson == own) or is_covered(own.time, day.covers_for(own)) {
-      continue
-    }
+    if day.marks.any(mark => mark.lesson == own) or day.has_reason_to_miss(own) { continue }
 
     counts.get_or_insert(own, Headcount {}).unmarked += 1
   }
@@ -241,7 +240,9 @@ spec fn is_seen_either_side(lesson: Lesson, day: PupilDay, empty: Set<Lesson>) -
 
 spec fn uncovered_in(lesson: Lesson, day: PupilDay, marks: [Mark], empty: Set<Lesson>) -> Int {
   marks.count(
-    mark => mark.lesson == lesson and empty.has(mark.lesson) and not is_away(day, mark.lesson)
+    mark => mark.lesson == lesson
+      and empty.has(mark.lesson)
+      and not is_accounted_for(day, mark.lesson)
   )
 }
 
@@ -249,7 +250,7 @@ spec fn either_side_of(lesson: Lesson, day: PupilDay, marks: [Mark], empty: Set<
   if is_seen_either_side(lesson, day, empty) { uncovered_in(lesson, day, marks, empty) } else { 0 }
 }
 
-// At least two of its pupils with no note or trip, and more than half of them, attended either
+// At least two of its pupils who aren't accounted for, and more than half of them, attended either
 // side.
 spec fn is_doubtful(lesson: Lesson, days: [PupilDay], empty: Set<Lesson>) -> Bool {
   either_side = days.sum(day => either_side_of(lesson, day, day.marks, empty))
@@ -273,9 +274,7 @@ fn add_to_tallies(edit tallies: Map<Lesson, Tally>, day: PupilDay, empty: Set<Le
         and now.either_side == was.either_side + either_side_of(lesson, day, day.marks[..at], empty)
     }
 
-    if not empty.has(mark.lesson) or is_covered(mark.lesson.time, day.covers_for(mark.lesson)) {
-      continue
-    }
+    if not empty.has(mark.lesson) or day.has_reason_to_miss(mark.lesson) { continue }
 
     edit tally = tallies.get_or_insert(mark.lesson, Tally {})
     tally.uncovered += 1

@@ -24,6 +24,13 @@ test "most of the class has to attend either side, leaving out those with notes"
   expect doubted([missed_second(), missed_second(), ill, ill]) == ["2"]
 }
 
+test "pupils whom the office has logged are left out of the head counts" {
+  gone = with_entries(away_all_day(), [(500, :home)])
+  expect doubted([missed_second(), missed_second(), gone, gone]) == ["2"]
+  unmarked = PupilDay { ..gone, marks: [] }
+  expect doubted([missed_second(), missed_second(), unmarked, unmarked]) == ["2"]
+}
+
 test "a teacher who marks only the truants hasn't marked the whole class absent" {
   var unmarked = day_of([:present, :present, :present])
   _ = unmarked.marks.remove(1)

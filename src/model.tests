@@ -114,6 +114,46 @@ fn Model.is_away_at_start(self, child: Child, register: Register) -> Bool {
   @aways_for(child, register).any(away => @is_away(child, away, register.day, register.start()))
 }
 
+// The time of the sighting that follows each of the office's own.
+fn Model.with_next_sightings(self, child: Child, day: Day) -> List<(LogRow, Int?)> {
+  timeline = @timeline(child, day)
+  var found = List<(LogRow, Int?)>()
+  for at, sighting in timeline {
+    if sighting.1 is :at_office(logged) { found.push((logged, timeline.get(at + 1)?.0)) }
+  }
+
+  found
+}
+
+fn stands(logged: LogRow, next_seen: Int?, register: Register, minute: Int) -> Bool {
+  if logged.happening is not :out | :home | :elsewhere { return false }
+  if next_seen is some(time) and register.start() > time { return false }
+  logged.time() <= minute < (logged.until() else (Int(logged.day) + 1) * 1440)
+}
+
+fn stands_throughout(logged: LogRow, next_seen: Int?, register: Register) -> Bool {
+  for minute in register.start()..register.end() {
+    if not stands(logged, next_seen, register, minute) { return false }
+  }
+
+  true
+}
+
+// The latest entry that logs an absence from the lesson.
+fn Model.logged_by(self, child: Child, register: Register) -> LogRow? {
+  @with_next_sightings(child, register.day)
+    .last_where(((logged, next_seen)) => {
+      register.start() <= logged.time() < register.end()
+        or (logged.happening is :elsewhere
+          and stands(logged, next_seen, register, register.start()))
+        or (logged.happening is :out | :home and stands_throughout(logged, next_seen, register))
+    })?.0
+}
+
+fn Model.counts_as_covered(self, child: Child, register: Register) -> Bool {
+  @covers(child, @aways_for(child, register), register) or @logged_by(child, register) is not none
+}
+
 fn Model.is_seen_since(self, child: Child, missed: Register) -> Bool {
   @timeline(child, missed.day).any(((time, seen)) => match seen {
     :in_class(register) => time >= missed.start() and register.end() >= missed.end()
@@ -129,16 +169,14 @@ fn Model.is_expected(self, child: Child, register: Register) -> Bool {
 fn Model.is_unmarked(self, child: Child, register: Register) -> Bool {
   @is_expected(child, register)
     and not @marks_of(child, register.day).any(mark => mark.register.period == register.period)
-    and not @covers(child, @aways_for(child, register), register)
+    and not @counts_as_covered(child, register)
 }
 
 fn Model.is_all_absent(self, register: Register) -> Bool {
   marks = @marks.filter(mark => mark.register == register)
   class = Child.all.filter(child => register.expects(child))
   absent = class.filter(child => marks.any(mark => mark.child == child))
-  rest = class.filter(
-    child => not absent.has(child) and not @covers(child, @aways_for(child, register), register)
-  )
+  rest = class.filter(child => not absent.has(child) and not @counts_as_covered(child, register))
   marks.all(mark => mark.cell is :absent) and absent.size >= 2 and absent.size > rest.size
 }
 
@@ -171,8 +209,7 @@ fn Model.attends_either_side(self, child: Child, register: Register) -> Bool {
 fn Model.is_doubted(self, register: Register) -> Bool {
   if not @is_all_absent(register) { return false }
   uncovered = @marks.filter(
-    mark => mark.register == register
-      and not @covers(mark.child, @aways_for(mark.child, register), register)
+    mark => mark.register == register and not @counts_as_covered(mark.child, register)
   )
   either_side = uncovered.count(mark => @attends_either_side(mark.child, register))
   either_side >= 2 and either_side * 2 > uncovered.size
@@ -202,7 +239,7 @@ fn Model.mistake(self, child: Child, missed: Register) -> Str? {
   none
 }
 
-// The outcome's name, and after it any mistake.
+// The outcome's name, and after it any entry or mistake.
 fn Model.outcome(self, mark: Entry) -> Text {
   Entry { child, register, cell } = mark
   aways = @aways_for(child, register)
@@ -213,6 +250,7 @@ fn Model.outcome(self, mark: Entry) -> Text {
 
   if @covers(child, aways.filter(away => away.naming is not :trip), register) { return "excused" }
   if @covers(child, aways, register) { return "on_trip" }
+  if @logged_by(child, register) is some(logged) { return "logged: {log_text(logged)}" }
   if @mistake(child, register) is some(mistake) {
     "likely_mistake: {mistake}"
   } else {

@@ -122,5 +122,5 @@ pub fn OfficeLog.on(self, pupil: Text, date: time.Date) -> List<Entry> {
   claim every entry: Entry { result.has(entry) == @holds(pupil, date, entry) }
 
   own = @entries.get((pupil, date)) else return []
-  own.sorted_by(entry => (entry.time, entry.line))
+  own.sorted_by(entry => entry.order())
 }

@@ -1,9 +1,11 @@
 // Decides what each mark means, and whether a pupil's day needs a call home.
 import ./attendance {
-  Lesson, Mark, PupilDay, covers_in_force, is_away, is_away_at_start, seen_since, seen_that_day,
+  Lesson, Mark, PupilDay, covers_in_force, is_accounted_for, is_away, is_away_at_start,
+  is_latest_to_log, is_logged, seen_since, seen_that_day,
 }
 import ./mistakes { Mistake, has_grounds }
 import ./cover { allows, is_covered }
+import ./entry { Entry }
 
 pub type Outcome =
   | present
@@ -11,6 +13,7 @@ pub type Outcome =
   | late_excused
   | excused
   | on_trip
+  | logged(Entry)
   | mistake(Mistake)
   | unexplained
 
@@ -25,7 +28,7 @@ pub data Finding { mark: Mark, outcome: Outcome }
 pub data Assessment { findings: List<Finding>, concern: Concern? }
 
 pub spec fn is_absence_outcome(outcome: Outcome) -> Bool {
-  outcome is :excused | :on_trip | :mistake(_) | :unexplained
+  outcome is :excused | :on_trip | :logged(_) | :mistake(_) | :unexplained
 }
 
 // Every minute of the lesson is in the stated period or travel allowance of a note that's in force.
@@ -37,10 +40,10 @@ pub spec fn notes_allow(day: PupilDay, mark: Mark) -> Bool {
   }
 }
 
-// The pupil was in school, then missed a lesson that nothing covers, and hasn't been seen since.
+// The pupil was in school, then missed a lesson without a reason, and hasn't been seen since.
 pub spec fn vanishes_at(day: PupilDay, missed: Mark) -> Bool {
   missed.attendance is :absent
-    and not is_away(day, missed.lesson)
+    and not is_accounted_for(day, missed.lesson)
     and seen_that_day(day)
     and not seen_since(day, missed.lesson)
 }
@@ -61,6 +64,7 @@ fn outcome_of(mark: Mark, day: PupilDay, doubted: Set<Lesson>) -> Outcome {
     :late => :late
     :absent if is_covered(time, covers.filter(cover => cover.source is :note)) => :excused
     :absent if is_covered(time, covers) => :on_trip
+    :absent if day.entry_for_absence(mark.lesson) is some(entry) => :logged(entry)
     :absent if mistakes.explain(mark.lesson, day, doubted) is some(mistake) => :mistake(mistake)
     :absent => :unexplained
   }
@@ -100,10 +104,22 @@ pub fn assess(day: PupilDay, doubted: Set<Lesson>) -> Assessment {
       == (finding.mark.attendance is :late and is_away_at_start(day, finding.mark.lesson))
   }
 
-  // An absence is settled without a call or a query just when notes and trips cover all of it.
+  // An absence is excused or on a trip just when notes and trips cover all of it.
   claim every finding in result.findings {
     (finding.outcome is :excused | :on_trip)
       == (finding.mark.attendance is :absent and is_away(day, finding.mark.lesson))
+  }
+
+  // Any other absence is logged just when an entry accounts for it, and by the latest that does.
+  claim every finding in result.findings {
+    (finding.outcome is :logged(_))
+      == (finding.mark.attendance is :absent
+        and not is_away(day, finding.mark.lesson)
+        and is_logged(day, finding.mark.lesson))
+  }
+
+  claim every finding in result.findings {
+    if finding.outcome is :logged(entry) { is_latest_to_log(day, entry, finding.mark.lesson) }
   }
 
   // An absence is put down to a mistake just when there are grounds for one.
@@ -136,11 +152,11 @@ pub fn assess(day: PupilDay, doubted: Set<Lesson>) -> Assessment {
     }
   }
 
-  // Every unexplained absence gets a call, and an absence that's covered is never unexplained.
+  // Every unexplained absence gets a call, and one that's covered or logged is never unexplained.
   claim (result.concern is not none)
     == any finding in result.findings { finding.outcome is :unexplained }
   claim every finding in result.findings {
-    if finding.outcome is :unexplained { not is_away(day, finding.mark.lesson) }
+    if finding.outcome is :unexplained { not is_accounted_for(day, finding.mark.lesson) }
   }
 
   findings = day.marks.map(mark => Finding { mark, outcome: outcome_of(mark, day, doubted) })

@@ -82,3 +82,29 @@ test "only a pupil in school ends a note, and only once its stated period has be
   expect ill_until_seen(500, :signed_in, note_start: 501) == [:late_excused, :excused]
   expect ill_until_seen(500, :signed_in, note_start: 500) == [:late, :unexplained]
 }
+
+// The time of the entry that logs an absence from 10:00 to 11:00, after this mark at 09:00.
+fn logged_at(first: Attendance, rows: [(Minute, Event)]) -> Minute? {
+  :logged(entry) = outcomes(with_entries(day_of([first, :absent]), rows))[1] else return none
+  entry.time
+}
+
+test "a sighting logs the lesson that it's in, counting the start but not the end" {
+  time = each(600, 659)
+  expect logged_at(:absent, [(time, each(Event.signed_in, :out(time + 1), :home))]) == time
+  expect logged_at(:absent, [(each(599, 660), :signed_in), (630, :called)]) is none
+}
+
+test "elsewhere has to stand as the lesson starts, and out for all of it" {
+  expect logged_at(:present, [(590, each(Event.elsewhere(601), :out(660), :home))]) == 590
+  expect logged_at(:present, [(590, each(Event.elsewhere(600), :out(659)))]) is none
+}
+
+test "an entry stands until a sighting that comes before the lesson" {
+  expect logged_at(:present, [(539, :home)]) is none
+  expect logged_at(:present, [(540, :home)]) == 540
+  expect logged_at(:absent, [(539, :home), (550, :called)]) == 539
+  expect logged_at(:absent, [(550, :home), (550, :signed_in)]) is none
+  expect logged_at(:absent, [(550, :signed_in), (550, :home)]) == 550
+  expect logged_at(:absent, [(550, :home), (630, :signed_in)]) == 630
+}

@@ -25,6 +25,10 @@ pub fn text(day: SchoolDay, days: [PupilDay], latest_start: Minute?) -> Text {
       "Excused",
       pupil_lines(review.cases, outcome => outcome is :excused | :on_trip),
     ),
+    wording.section(
+      "Logged by the office",
+      pupil_lines(review.cases, outcome => outcome is :logged(_)),
+    ),
     wording.section("Late", pupil_lines(review.cases, outcome => outcome is :late | :late_excused)),
   ]
   sections.filter(section => not section.is_empty()).join("\n")
@@ -40,8 +44,10 @@ fn summary(cases: [Case]) -> Text {
   mistakes = count_outcomes(cases, outcome => outcome is :mistake(_))
   excused = count_outcomes(cases, outcome => outcome is :excused)
   on_trip = count_outcomes(cases, outcome => outcome is :on_trip)
+  logged = count_outcomes(cases, outcome => outcome is :logged(_))
   "{absences.with_noun("absence mark", "absence marks")}: {unexplained} unexplained, "
     + "{mistakes.with_noun("likely mistake", "likely mistakes")}, {excused} excused, {on_trip} on a trip"
+    + if logged > 0 { ", {logged} logged" } else { "" }
 }
 
 fn call_lines(review: Review, days: [PupilDay]) -> List<Text> {

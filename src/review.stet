@@ -1,5 +1,5 @@
 // Assesses a whole school's day, and lists the calls to make.
-import ./attendance { Lesson, Mark, PupilDay, is_away_at_start }
+import ./attendance { Lesson, Mark, PupilDay, is_away_at_start, is_logged }
 import ./mistakes
 import ./outcome { Assessment, Concern, vanishes_at }
 
@@ -81,11 +81,12 @@ fn sort_by_family(edit calls: List<Call>) {
 }
 
 // The pupil is marked absent from a lesson on their timetable, though a classmate is marked in. No
-// note or trip covers its start, and no other class has the pupil at that time.
+// note or trip covers its start, it isn't logged, and no other class has the pupil at that time.
 spec fn skips(day: PupilDay, missed: Mark, school: [PupilDay]) -> Bool {
   missed.attendance is :absent
     and day.timetable.has(missed.lesson)
     and not is_away_at_start(day, missed.lesson)
+    and not is_logged(day, missed.lesson)
     and (every mark in day.marks {
       mark.attendance is :absent or mark.lesson.time != missed.lesson.time
     })

@@ -161,7 +161,9 @@ pub proof fn no_trip_hides_a_missing_pupil(school: School, day: SchoolDay, id: T
   require any mark in marks { mark.attendance is not :absent }
   require every mark in marks { mark.attendance is :absent or mark.lesson.time.start < start }
   require every entry: Entry {
-    if school.log.holds(id, day.date, entry) { entry.event is :called or entry.time < start }
+    if school.log.holds(id, day.date, entry) {
+      entry.event is :called or (entry.time < start and not entry.includes(start))
+    }
   }
 
   require every cover: Cover {

@@ -41,6 +41,7 @@ pub table outcome_name(outcome: Outcome) -> Str {
   :late_excused => "late_excused"
   :excused      => "excused"
   :on_trip      => "on_trip"
+  :logged(_)    => "logged"
   :mistake(_)   => "likely_mistake"
   :unexplained  => "unexplained"
 }
@@ -59,12 +60,16 @@ pub fn covers_text(lesson: Span, covers: [Cover]) -> Text {
     .join("; ")
 }
 
+fn followed_by(reason: Str, covers: Str) -> Text {
+  if covers.is_empty() { reason } else { "{reason}; {covers}" }
+}
+
 pub fn detail(finding: Finding, day: PupilDay) -> Text {
   covers = covers_text(finding.mark.lesson.time, day.covers_for(finding.mark.lesson))
   match finding.outcome {
     :present => ""
-    :mistake(mistake) if covers.is_empty() => mistake.explanation
-    :mistake(mistake) => "{mistake.explanation}; {covers}"
+    :logged(entry) => followed_by(entry_text(entry), covers)
+    :mistake(mistake) => followed_by(mistake.explanation, covers)
     :late | :late_excused | :excused | :on_trip | :unexplained => covers
   }
 }
