@@ -149,6 +149,20 @@ fn PupilDay.is_standing(self, entry: Entry, lesson: Lesson) -> Bool {
     )
 }
 
+pub spec fn is_latest_to_stand(day: PupilDay, entry: Entry, lesson: Lesson) -> Bool {
+  day.log.has(entry) and stands_at_start(day, entry, lesson) and not any other in day.log {
+    stands_at_start(day, other, lesson) and comes_before(entry, other)
+  }
+}
+
+// The latest entry that accounts for being late to the lesson.
+pub fn PupilDay.entry_for_lateness(self, lesson: Lesson) -> Entry? {
+  claim (result is not none) == any entry in @log { stands_at_start(self, entry, lesson) }
+  claim if result is some(entry) { is_latest_to_stand(self, entry, lesson) }
+
+  @log.filter(entry => @is_standing(entry, lesson)).max_by(entry => entry.order())
+}
+
 // The entry is a sighting during the lesson, an `elsewhere` that stands as it starts, or an `out`
 // or a `home` that stands for all of it.
 pub spec fn logs(day: PupilDay, entry: Entry, lesson: Lesson) -> Bool {

@@ -775,6 +775,57 @@ test "an entry stands until the next sighting, and only on its date" with scenar
   })
 }
 
+test "an entry excuses lateness if it stands as the lesson starts" with scenarios {
+  log = """
+    2027-01-11,10:00,P1,elsewhere,10:20,violin
+    2027-01-11,09:10,P2,in,,
+    2027-01-11,10:40,P3,home,,sick
+    2027-01-11,10:05,P3,elsewhere,11:00,sick bay
+    2027-01-11,12:00,P4,in,,
+    """
+  with_log("", "", ["11 P1 PLP", "11 P2 LPP", "11 P3 PA", "11 P4 PP"], log, () => {
+    expected = """
+      Monday 2027-01-11, timetable day A
+        1 absence mark: 0 unexplained, 0 likely mistakes, 0 excused, 0 on a trip, 1 logged
+
+      Calls home
+        None.
+
+      Registers to check
+        period 3, 13:30-14:30, PE: no mark was given
+          Eli Novak (P4), last seen by the office at 12:00
+
+      Logged by the office
+        Di Park (P3)  period 2  office: home 10:40, sick
+
+      Late
+        Ada Okafor (P1)  period 2  office: elsewhere 10:00-10:20, violin
+        Cy Lee (P2)      period 1  not excused
+
+      """
+    expect run_command("report s") == CommandResult { stdout: expected }
+  })
+}
+
+test "lateness is put down to a note before an entry, and a note that starts later is named"
+    with scenarios {
+  notes = "Okafor,Ada,2027-01-11,10:15,0,dentist\nLee,Cy,2027-01-11 10:45,,0,funeral"
+  log = """
+    2027-01-11,09:50,P1,out,10:15,
+    2027-01-11,10:00,P2,elsewhere,10:20,violin
+    2027-01-11,09:50,P2,out,10:15,
+    2027-01-11,09:50,P3,out,10:15,
+    2027-01-11,09:59,P3,in,,
+    """
+  with_log(notes, "", ["11 P1 PL", "11 P2 PL", "11 P3 PL"], log, () => {
+    expect section(run_command("report s").stdout, "Late") == [
+      "Ada Okafor (P1)  period 2  note: dentist, due back 10:15",
+      "Cy Lee (P2)      period 2  office: elsewhere 10:00-10:20, violin; note: funeral, from 10:45",
+      "Di Park (P3)     period 2  not excused",
+    ]
+  })
+}
+
 test "covered ignores the log" with scenarios {
   note = "Okafor,Ada,2027-01-11 09:00,11:00,,dentist"
   log = "2027-01-11,09:20,P1,in,,\n2027-01-11,11:30,P2,home,,sick"

@@ -245,7 +245,11 @@ fn Model.outcome(self, mark: Entry) -> Text {
   aways = @aways_for(child, register)
   if cell is :present { return "present" }
   if cell is :late {
-    return if @is_away_at_start(child, register) { "late_excused" } else { "late" }
+    if @is_away_at_start(child, register) { return "late_excused" }
+    (standing, _) = @with_next_sightings(child, register.day)
+        .last_where(((logged, next_seen)) => stands(logged, next_seen, register, register.start()))
+      else return "late"
+    return "late_excused: {log_text(standing)}"
   }
 
   if @covers(child, aways.filter(away => away.naming is not :trip), register) { return "excused" }

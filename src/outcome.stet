@@ -1,7 +1,7 @@
 // Decides what each mark means, and whether a pupil's day needs a call home.
 import ./attendance {
   Lesson, Mark, PupilDay, covers_in_force, is_accounted_for, is_away, is_away_at_start,
-  is_latest_to_log, is_logged, seen_since, seen_that_day,
+  is_latest_to_log, is_latest_to_stand, is_logged, seen_since, seen_that_day, stands_at_start,
 }
 import ./mistakes { Mistake, has_grounds }
 import ./cover { allows, is_covered }
@@ -10,7 +10,8 @@ import ./entry { Entry }
 pub type Outcome =
   | present
   | late
-  | late_excused
+  | late_excused        // by a note or a trip
+  | late_logged(Entry)  // excused by the log
   | excused
   | on_trip
   | logged(Entry)
@@ -61,6 +62,7 @@ fn outcome_of(mark: Mark, day: PupilDay, doubted: Set<Lesson>) -> Outcome {
   match mark.attendance {
     :present => :present
     :late if covers.any(cover => cover.includes(time.start)) => :late_excused
+    :late if day.entry_for_lateness(mark.lesson) is some(entry) => :late_logged(entry)
     :late => :late
     :absent if is_covered(time, covers.filter(cover => cover.source is :note)) => :excused
     :absent if is_covered(time, covers) => :on_trip
@@ -102,6 +104,20 @@ pub fn assess(day: PupilDay, doubted: Set<Lesson>) -> Assessment {
   claim every finding in result.findings {
     (finding.outcome is :late_excused)
       == (finding.mark.attendance is :late and is_away_at_start(day, finding.mark.lesson))
+  }
+
+  // Failing that, it's excused just when an entry stands then, and by the latest that does.
+  claim every finding in result.findings {
+    (finding.outcome is :late_logged(_))
+      == (finding.mark.attendance is :late
+        and not is_away_at_start(day, finding.mark.lesson)
+        and any entry in day.log { stands_at_start(day, entry, finding.mark.lesson) })
+  }
+
+  claim every finding in result.findings {
+    if finding.outcome is :late_logged(entry) {
+      is_latest_to_stand(day, entry, finding.mark.lesson)
+    }
   }
 
   // An absence is excused or on a trip just when notes and trips cover all of it.

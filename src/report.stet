@@ -29,7 +29,10 @@ pub fn text(day: SchoolDay, days: [PupilDay], latest_start: Minute?) -> Text {
       "Logged by the office",
       pupil_lines(review.cases, outcome => outcome is :logged(_)),
     ),
-    wording.section("Late", pupil_lines(review.cases, outcome => outcome is :late | :late_excused)),
+    wording.section(
+      "Late",
+      pupil_lines(review.cases, outcome => outcome is :late | :late_excused | :late_logged(_)),
+    ),
   ]
   sections.filter(section => not section.is_empty()).join("\n")
 }

@@ -36,14 +36,14 @@ pub fn last_seen_text(day: PupilDay) -> Text {
 }
 
 pub table outcome_name(outcome: Outcome) -> Str {
-  :present      => "present"
-  :late         => "late"
-  :late_excused => "late_excused"
-  :excused      => "excused"
-  :on_trip      => "on_trip"
-  :logged(_)    => "logged"
-  :mistake(_)   => "likely_mistake"
-  :unexplained  => "unexplained"
+  :present                         => "present"
+  :late                            => "late"
+  :late_excused or :late_logged(_) => "late_excused"
+  :excused                         => "excused"
+  :on_trip                         => "on_trip"
+  :logged(_)                       => "logged"
+  :mistake(_)                      => "likely_mistake"
+  :unexplained                     => "unexplained"
 }
 
 // Names the notes and trips that reach into a lesson. For one that covers only part of it, this
@@ -68,7 +68,7 @@ pub fn detail(finding: Finding, day: PupilDay) -> Text {
   covers = covers_text(finding.mark.lesson.time, day.covers_for(finding.mark.lesson))
   match finding.outcome {
     :present => ""
-    :logged(entry) => followed_by(entry_text(entry), covers)
+    :logged(entry) | :late_logged(entry) => followed_by(entry_text(entry), covers)
     :mistake(mistake) => followed_by(mistake.explanation, covers)
     :late | :late_excused | :excused | :on_trip | :unexplained => covers
   }
