@@ -66,3 +66,24 @@ assert outcomes == {outcome: count * DAYS for outcome, count in each_day.items()
 covered = run("covered")
 assert covered.count("note: dentist") == 40 * DAYS
 assert covered.count("trip: Museum") == 12 * DAYS
+
+
+# With the office's log, the dentist's patients sign in during period 1, and so are missing from
+# period 2. Half of those who disappeared went home. Everyone else signs in each morning.
+def entry_of(pupil):
+    if pupil % 100 == 30:
+        return "09:30,in"
+    if pupil % 200 == 60:
+        return "11:57,home"
+    return "08:30,called" if pupil in (90, 91) else "08:30,in"
+
+
+write("office.csv", "date,pupil,time,event", (
+    f"{date},P{p},{entry_of(p)}" for date in dates for p in pupils))
+
+report = run("report")
+summary = "50 unexplained, 25 likely mistakes, 20 excused, 12 on a trip, 30 logged"
+assert report.count(summary) == DAYS
+assert report.count("DISAPPEARED") == 10 * DAYS
+assert report.count("Back in school, despite note: dentist") == 20 * DAYS
+assert report.count("periods 4, 5, 6  office: home 11:57") == 10 * DAYS
