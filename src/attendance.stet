@@ -221,7 +221,7 @@ pub fn PupilDay.lacks_mark(self, lesson: Lesson) -> Bool {
 pub type Sighting = by_teacher(Mark) | by_office(Entry)
 
 // A register is taken as its lesson starts.
-pub fn Sighting.time(self) -> Minute {
+pub spec fn Sighting.time(self) -> Minute {
   match self {
     :by_teacher(mark) => mark.lesson.time.start
     :by_office(entry) => entry.time

@@ -1,6 +1,9 @@
 // Brings the office's files together.
 import time
-import ./attendance { Mark, PupilDay, cut_off_if_seen, has_missed_trip }
+import ./attendance {
+  Mark, PupilDay, comes_before, covers_in_force, cut_off_if_seen, has_missed_trip, is_away,
+  is_logged,
+}
 import ./calendar { Calendar, SchoolDay }
 import ./cover { Cover, Travel, allows }
 import ./entry { Entry }
@@ -10,7 +13,7 @@ import ./outcome { vanishes_at }
 import ./registers { Registers }
 import ./review { review_school }
 import ./roll { Roll }
-import ./span { is_on }
+import ./span { Span, is_on }
 import ./timetable { Timetable }
 
 // The text of each CSV file.
@@ -195,4 +198,87 @@ pub proof fn no_trip_hides_a_missing_pupil(school: School, day: SchoolDay, id: T
       prove vanishes_at(own, missed)
     }
   }
+}
+
+// Nothing from before a pupil's last sign-in hides an absence from a lesson that starts after it.
+pub proof fn a_pupil_who_signs_in_and_vanishes_is_listed(
+  school: School,
+  day: SchoolDay,
+  id: Text,
+  sign_in: Entry,
+  missed: Mark,
+) {
+  spec marks = school.registers.marks_of(id, day.date)
+  spec lesson = missed.lesson.time
+
+  require school.log.holds(id, day.date, sign_in) and sign_in.event is :signed_in
+  require marks.has(missed) and missed.attendance is :absent and lesson.start > sign_in.time
+  require every mark in marks {
+    mark.attendance is :absent or mark.lesson.time.start <= sign_in.time
+  }
+
+  require every entry: Entry {
+    if school.log.holds(id, day.date, entry) {
+      entry == sign_in or entry.event is :called or comes_before(entry, sign_in)
+    }
+  }
+
+  // The notes and trips that begin after the sign-in leave some minute of the lesson uncovered.
+  require any minute in lesson.start..lesson.end {
+    every cover: Cover {
+      if school.excuses.holds(id, cover) and allows(cover, minute) {
+        cover.stated.start <= sign_in.time
+      }
+    }
+  }
+
+  claim if school.pupil_days(day) returns days and review_school(days) returns review {
+    any call in review.calls {
+      call.case.day.pupil.id == id and call.concern is :disappeared
+    }
+  }
+
+  if school.pupil_days(day) returns days {
+    prove school.roll.pupils.has(id)
+    prove any own in days { own.pupil.id == id }
+    if days.first_where(own => own.pupil.id == id) is some(own) {
+      prove every mark: Mark { own.marks.has(mark) == marks.has(mark) }
+      prove own.log.has(sign_in)
+      prove not is_logged(own, missed.lesson)
+      prove every cover in covers_in_force(own, missed.lesson) {
+        cover.stated.start > sign_in.time and school.excuses.holds(id, cover.as_planned())
+      }
+
+      prove not is_away(own, missed.lesson)
+      prove vanishes_at(own, missed)
+    }
+  }
+}
+
+// An absence is logged only by the pupil's own entry for that date, made before the lesson ended,
+// and only if nobody saw them between that entry and the lesson's start.
+pub proof fn no_stale_entry_logs_an_absence(school: School, day: SchoolDay) {
+  claim if school.pupil_days(day) returns days and review_school(days) returns review {
+    every case in review.cases {
+      every finding in case.assessment.findings {
+        if finding.outcome is :logged(entry) {
+          school.is_latest_word(case.day.pupil.id, day.date, entry, finding.mark.lesson.time)
+        }
+      }
+    }
+  }
+}
+
+spec fn School.is_latest_word(self, id: Text, date: time.Date, entry: Entry, lesson: Span) -> Bool {
+  @log.holds(id, date, entry)
+    and entry.event is not :called
+    and entry.time < lesson.end
+    and (every mark in @registers.marks_of(id, date) {
+      mark.attendance is :absent or not (entry.time < mark.lesson.time.start < lesson.start)
+    })
+    and every other: Entry {
+      if @log.holds(id, date, other) and comes_before(entry, other) {
+        other.event is :called or other.time >= lesson.start
+      }
+    }
 }
