@@ -2,7 +2,7 @@
 
 Matches parents' absence notes to teachers' lesson-by-lesson marks, through a rotating timetable and
 each day's bells. It tells the school office which lessons are excused, which marks are probably
-mistakes, and who really needs a call home.
+mistakes, and who really needs a call home. The office can add its own log of who signed in or out.
 
 Build it with `stet build -o tmp/absences`, and try it on the school in sample/:
 
@@ -41,14 +41,15 @@ The folder holds these UTF-8 CSV files, each with a header row. Columns in brack
 | registers.csv | date, period, class, pupil, mark | `present`, `late` or `absent`, or `P`, `L` or `A`. Blank is no mark. |
 | notes.csv | family, children, from, until, travel, reason | `children` is `all`, or first names, full names or ids, as in `Ada; Ben`. |
 | trips.csv | trip, pupils, from, until, [travel] | `pupils` lists the ids of those who went. This file is optional. |
+| office.csv | date, time, pupil, event, [until], [reason] | The office's log, described below. This file is optional. |
 
 In a note or a trip, `from` is `2027-01-11` or `2027-01-11 14:00`. `until` is the same, or just a
 time, or blank for the rest of that day. A date alone takes in the whole day. `travel` is the minutes
 allowed before and after a stated time. If it's blank, a note gets `--travel` (15) and a trip none.
 
-Times are on the 24-hour clock. In bells.csv, notes.csv and trips.csv, a time whose hour is a single
-digit from 1 to 6 makes a bad row, since `1:30` could be the night or the afternoon. Write `01:30`
-or `13:30`. Others, such as `7:30` and `0:30`, are read as they're written.
+Times are on the 24-hour clock. In any file, a time whose hour is a single digit from 1 to 6 makes a
+bad row, since `1:30` could be the night or the afternoon. Write `01:30` or `13:30`. Others, such as
+`7:30` and `0:30`, are read as they're written.
 
 A pupil who's marked present or late for a lesson that's wholly within a trip's stated period is
 taken to have missed that trip. From the start of the earliest such lesson to the end of that date,
@@ -57,23 +58,65 @@ says so. So a trip whose pupils are registered before they leave needs a `from` 
 lesson's start, such as 09:01 for a lesson at 09:00. `covered` shows what was planned, whatever the
 registers say.
 
+## The office's log
+office.csv records what happened, and never plans. Its rows may come in any order.
+
+    date,time,pupil,event,until,reason
+    2027-01-11,09:20,P2,in,,
+    2027-01-11,11:22,P3,out,15:00,dentist
+
+| Event | Meaning | `until` |
+|-|-|-|
+| in | signed in | none |
+| out | signed out | when they're due back |
+| home | signed out for the rest of that date | none |
+| elsewhere | in school with staff | when that ends |
+| called | the office rang the family | none |
+
+A row is bad if its `until` is missing, unwanted or not a later time, if its pupil or event is
+unknown, or if its date isn't in the calendar. This file is checked last.
+
+- Each entry except `called` is a **sighting** at its time. A present or late mark is one at its
+  lesson's start. On a tie, marks come first, and then entries in row order. An entry's sighting
+  counts for "seen since" and for a call's label, but isn't attendance at a lesson.
+- An `out`, `home` or `elsewhere` **stands** for its period, but not for a lesson that starts after
+  the pupil's next sighting. A late mark is excused if an entry stands as its lesson starts.
+- An `in` or an `elsewhere` **ends** the pupil's notes and trips whose stated period has begun by
+  then. They don't count, or raise a query, for any lesson that starts later on that date. If one
+  would have reached a lesson in a call, the call says `Back in school, despite note: flu`.
+
+So a pupil who signs in before an appointment needs a note with a time. A note for the whole day has
+already begun, and signing in ends it.
+
+A call ends with all of the pupil's entries for the date, such as `office: called 10:15, no answer`.
+A `called` entry does nothing else, and `covered` ignores all entries.
+
 ## What an absence mark can become
 The first that fits is its outcome.
 
 1. **excused:** notes and their travel cover the whole lesson.
 2. **on_trip:** a trip covers it, alone or along with notes.
-3. **likely_mistake:** the pupil has been seen since, in that period or a later one, and
+3. **logged:** the office's log has
+   - a sighting in the lesson, counting its start but not its end, or
+   - an `elsewhere` that stands as the lesson starts, or
+   - an `out` or a `home` that stands for the whole lesson.
+4. **likely_mistake:** the pupil has been seen since, in that period, in a later one or by the
+   office, and
    - another class marked them in at the same time, or
    - the whole class is marked absent, but most of it attended either side, or
    - they have a free period then, or
-   - they were due back during the lesson, and attended the next.
-4. **unexplained:** the pupil is listed for a call.
+   - a note or a trip had them due back during the lesson, and they attended the next.
+5. **unexplained:** the pupil is listed for a call.
+
+A logged absence is listed under "Logged by the office", with the latest entry that fits. A lesson
+that would be logged needs no mark, and counts as covered in the head counts for a whole class.
 
 The report also lists registers that weren't taken, pupils left without a mark, and pupils who
 are marked in when a note or a trip has them away. NOTES.md has the finer rules.
 
 ## What's proved, and what's tested
-The proofs start at the cells of a CSV row, and stop at the findings and lists that get printed.
+The proofs start at the cells of a CSV row, and stop at the findings and lists that get printed. A
+note or a trip that the log has ended doesn't count in what they say of a later lesson.
 
 **Notes and trips.** It's proved that:
 - A note covers just the children of its own family whom it names, or all of them if it says `all`.
@@ -84,30 +127,44 @@ The proofs start at the cells of a CSV row, and stop at the findings and lists t
 - A trip covers a pupil for all of its period and travel on a date, up to the start of the earliest
   lesson within its stated period that they're marked in for, and for none of it from then on.
 - An absence is excused exactly when every minute of its lesson is in a note's stated period or
-  travel allowance. Lateness is excused exactly when a note or a trip covers the lesson's start.
+  travel allowance. Lateness is excused exactly when a note or a trip covers the lesson's start, or
+  an entry stands then.
+
+**The office's log.** It's proved that:
+- If office.csv is accepted, each row's time, event and `until` reach its own pupil and date, and no
+  entry comes from anywhere else. No row is accepted that's bad in the ways listed above.
+- A note or a trip stops counting for a lesson exactly when an entry ended it before that began.
+- An absence that notes and trips don't cover is logged exactly on the grounds listed above. It's
+  put down to the latest entry that fits, and so is lateness that only the log excuses.
+- An absence is logged only by that pupil's own entry for that date, and never by one that a
+  sighting overtook before the lesson began.
 
 **Marks.** It's proved that:
 - If registers.csv is accepted, each row's mark reaches its own pupil, date and lesson, once, and
   no mark comes from anywhere else.
-- Every absence mark gets exactly one of the four outcomes, and a present mark stays present.
-- An absence that isn't covered is a likely mistake exactly when there are the grounds listed above,
-  with the head counts in NOTES.md for a whole class.
+- Every absence mark gets exactly one of the five outcomes, and a present mark stays present.
+- An absence that isn't covered or logged is a likely mistake exactly when there are the grounds
+  listed above, with the head counts in NOTES.md for a whole class.
 
 **Calls.** It's proved that:
-- The call list has just the pupils with an unexplained absence, and an absence that notes and
-  trips cover is never unexplained.
+- The call list has just the pupils with an unexplained absence, and an absence that's covered or
+  logged is never unexplained.
 - A pupil is listed as having disappeared exactly when they were seen that day, are marked absent
-  from a lesson that isn't covered, and haven't been seen since. The other two labels are true too.
+  from a lesson that isn't covered or logged, and haven't been seen since. The other two labels are
+  true too.
+- A pupil who was last seen signing in, and is absent from a lesson that starts later, is listed as
+  having disappeared, unless notes or trips that begin after the sign-in cover it.
 - A pupil who's marked in for a lesson within a trip's stated period, and absent from one that
-  starts after they were last seen, is listed as having disappeared, unless a note or another trip
-  covers its start.
+  starts after they were last seen, is listed as having disappeared, unless a note, another trip or
+  an entry covers its start.
 - A pupil who's marked absent from a timetabled lesson gets a call if anyone is marked in on that
-  register, unless a note or a trip covers its start, or another class marked them in at that time.
+  register, unless a note or a trip covers its start, it's logged, or another class marked them in
+  at that time.
 - Siblings are listed together, and the most urgent family comes first.
 
 **Registers to check.** These lead to no call. On each date that's reported, it's proved that:
-- A pupil who's expected in a lesson, and has no mark, note or trip for that time, is found if its
-  register was taken. If it wasn't, the register is found once it's due (see NOTES.md).
+- A pupil who's expected in a lesson, and has no mark, note, trip or entry for that time, is found
+  if its register was taken. If it wasn't, the register is found once it's due (see NOTES.md).
 - A present mark is queried exactly when a note or a trip states its whole lesson, and a late mark
   exactly when a trip does.
 
@@ -118,11 +175,11 @@ The proofs start at the cells of a CSV row, and stop at the findings and lists t
   registers.csv.
 - Finding the latest lesson that has a mark, which decides when a register is due.
 - Handing each step its inputs, such as the files, `--date` and `--travel`.
-- Printing, including the summary, the remarks on calls, the name below an untaken register, and all
-  of `covered`.
+- Printing, including the summary, the remarks and the entries on calls, the name below an untaken
+  register, and all of `covered`.
 
 Tests run all three commands on generated days, and compare them with a minute-by-minute model.
-Those days have two dates, two classes, an overlapping period, and notes in every form. Another test
-writes each hour, with one digit and with two, in each cell that can hold a time. A script runs a
-year of a 2,000-pupil school (2.3 million marks), which takes about 5 seconds and 500 MB for a
-command.
+Those days have two dates, two classes, an overlapping period, and notes and entries in every form.
+Another test writes each hour, with one digit and with two, in each cell that can hold a time. A
+script runs a year of a 2,000-pupil school (2.3 million marks), which takes about 5 seconds and
+500 MB for a command, or 570 MB with an entry for every pupil on every day.
