@@ -1,11 +1,10 @@
 # Notes
 
 ## Open questions
-- Should a pupil who's signed `out`, is due back during a lesson and attends the next one, be a
-  likely mistake, as they would be with a note? For now they get a call, unless they signed back in
-  during that lesson.
-- Should a pupil who's signed `out`, and never signs back in, be listed even if no later lesson has
-  them absent? For now they aren't. So `out` from 13:35 to 13:50, in the last lesson, gets no call.
+- Should `--uncalled` ever leave out a family with a pupil who has DISAPPEARED? It was asked to leave
+  out every family that's been rung, but SPEC.md and rules 5 and 9 say that such a pupil is always
+  listed, and a call at 09:30 says nothing of a child who vanishes at 13:30. For now the family stays,
+  even if it was rung after the pupil vanished, so it may be rung twice.
 
 ## Rules that must always hold
 1. Every absence mark gets exactly one outcome.
@@ -23,6 +22,9 @@
    listed as DISAPPEARED, unless notes or trips that begin after the sign-in cover it.
 10. An absence is `logged` only by that pupil's own entry for that date, and never by one that a
     sighting overtook before the lesson began.
+11. A family is never left out of Calls home unless one of its own pupils has a `called` entry for
+    that date.
+12. `--uncalled` changes no mark's outcome, and without it no family is left out.
 
 ## Other rules
 - A note doesn't excuse a lesson that it only partly covers.
@@ -38,6 +40,10 @@
   then anyway, it has just its "On the list" line.
 - An entry doesn't join up with a note, a trip or another entry to cover a lesson. Nor is a present
   mark queried because the pupil is signed out.
+- A pupil who's signed `out` before a lesson, is due back during it and attends the next one gets a
+  call, unless they signed back in during that lesson. With a note, it would be a likely mistake.
+- A pupil who's signed `out`, and never signs back in, is listed only if they have an unexplained
+  absence. So `out` from 13:35 to 13:50, in the last lesson, gets no call.
 - If periods overlap, a trip may stop covering a pupil partway through a lesson. They then count as
   due back at that time.
 - Only an absence mark leads to a call. A pupil who's left off a register is listed under Registers
@@ -48,6 +54,9 @@
   before it, or if the office saw them at or after its start. They were "last seen" in the lesson
   that starts latest, or by the office if that was at least as late.
 - Calls are by family, most urgent first: disappeared, then not seen all day, then seen since.
+- `--uncalled` leaves out each family that has a `called` entry for the date, against any of its
+  pupils and whatever its time or reason, unless one of them has DISAPPEARED. Such a family keeps
+  all of its lines, even its other pupils', and isn't counted as left out.
 - "The whole class is marked absent" means that nobody is marked in, and that at least two of the
   pupils timetabled for it are marked absent. They have to outnumber those of it whom no note, trip
   or entry accounts for, and who have no mark on that register, even if they have one on another.
