@@ -88,6 +88,9 @@ unknown, or if its date isn't in the calendar. This file is checked last.
 So a pupil who signs in before an appointment needs a note with a time. A note for the whole day has
 already begun, and signing in ends it.
 
+Failing to sign back in doesn't by itself lead to a call. Only an unexplained absence does. So a
+pupil who's `out` from 13:35 to 13:50, in the last lesson, and never returns isn't listed.
+
 A call ends with all of the pupil's entries for the date, such as `office: called 10:15, no answer`.
 A `called` entry does nothing else, and `covered` ignores all entries.
 

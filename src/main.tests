@@ -775,6 +775,27 @@ test "an entry stands until the next sighting, and only on its date" with scenar
   })
 }
 
+test "a pupil who's due back during a lesson gets a call, unless they sign in during it"
+    with scenarios {
+  log = "2027-01-11,09:50,P1,out,10:30,\n2027-01-11,09:50,P2,out,10:30,\n2027-01-11,10:35,P2,in,,"
+  with_log("", "", ["11 P1 PAP", "11 P2 PAP", "11 P3 PPP", "11 P4 PPP"], log, () => {
+    expect section(run_command("report s").stdout, "Calls home") == [
+      "Family Okafor, 07700 900101",
+      "  Ada Okafor (P1): missed lessons, but seen since",
+      "    period 2, 10:00-11:00, Art",
+      "    office: out 09:50-10:30",
+    ]
+  })
+}
+
+test "failing to sign back in doesn't by itself lead to a call" with scenarios {
+  log = "2027-01-11,13:35,P1,out,13:50,"
+  marks = ["11 P1 PP{each("P", "A")}", "11 P2 PPP", "11 P3 PPP", "11 P4 PPP"]
+  with_log("", "", marks, log, () => {
+    expect section(run_command("report s").stdout, "Calls home") == ["None."]
+  })
+}
+
 test "an entry excuses lateness if it stands as the lesson starts" with scenarios {
   log = """
     2027-01-11,10:00,P1,elsewhere,10:20,violin
