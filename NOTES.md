@@ -1,10 +1,10 @@
 # Notes
 
 ## Open questions
-- Should `--uncalled` ever leave out a family with a pupil who has DISAPPEARED? It was asked to leave
-  out every family that's been rung, but SPEC.md and rules 5 and 9 say that such a pupil is always
-  listed, and a call at 09:30 says nothing of a child who vanishes at 13:30. For now the family stays,
-  even if it was rung after the pupil vanished, so it may be rung twice.
+- Should `--uncalled` ever leave out a family with a pupil who has DISAPPEARED? It was asked to
+  leave out every family that's been rung, but SPEC.md and rules 5 and 9 say that such a pupil is
+  always listed, and a call at 09:30 says nothing of a child who vanishes at 13:30. For now the
+  family stays, even if it was rung after the pupil vanished, so it may be rung twice.
 
 ## Rules that must always hold
 1. Every absence mark gets exactly one outcome.

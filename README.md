@@ -10,6 +10,7 @@ Build it with `stet build -o tmp/absences`, and try it on the school in sample/:
     tmp/absences marks sample      # every mark and its outcome, as CSV
     tmp/absences covered sample    # the lessons that notes and trips cover, even on days to come
     tmp/absences report sample --date 2027-01-11 --travel 20
+    tmp/absences report sample --uncalled   # without the families who've been rung
 
 The report begins:
 
@@ -92,7 +93,20 @@ Failing to sign back in doesn't by itself lead to a call. Only an unexplained ab
 pupil who's `out` from 13:35 to 13:50, in the last lesson, and never returns isn't listed.
 
 A call ends with all of the pupil's entries for the date, such as `office: called 10:15, no answer`.
-A `called` entry does nothing else, and `covered` ignores all entries.
+A `called` entry does nothing else without `--uncalled`, and `covered` ignores all entries.
+
+## Leaving out the families who've been rung
+With `--uncalled`, `report` leaves a family out of Calls home if any of its pupils has a `called`
+entry for the date being reported, whatever its time or reason. One call does for all the siblings.
+If any were left out, the section ends with a line such as `Left out: 2 families already rung`. The
+rest of the report is the same, and `marks` and `covered` ignore the option.
+
+**A call that's logged as `no answer` counts as rung.** Run the report without the option to see who
+still needs another try.
+
+A pupil who has DISAPPEARED is always listed, so their whole family stays, even if it's been rung.
+Look for an `office: called` line before ringing again. There's none for a call that was logged
+against a sibling who isn't listed.
 
 ## What an absence mark can become
 The first that fits is its outcome.

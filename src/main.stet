@@ -17,6 +17,7 @@ data Options {
   command: Command,
   date: time.Date?,     // show only this date, written as 2027-01-11
   travel: Travel = 15,  // minutes of travel for a note that gives none
+  uncalled: Bool,       // leave out families already rung, unless a pupil has disappeared
 }
 
 type Command =
@@ -77,7 +78,9 @@ fn run(options: Options) {
   latest_start = loaded.registers.latest_start
   match options.command {
     :report(_) if days.is_empty() => Console.print(report.no_registers)
-    :report(_) => print_days(days, day => report.text(day, loaded.pupil_days(day), latest_start))
+    :report(_) => print_days(days, day => {
+      report.text(day, loaded.pupil_days(day), latest_start, options.uncalled)
+    })
     :covered(_) => print_days(days, day => covered.text(day, loaded.pupil_days(day)))
     :marks(_) => io.with_stdout(print => {
       print(export.header)

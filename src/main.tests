@@ -511,11 +511,15 @@ test "06:45, 7:30 and 0:30 are read as they're written" with scenarios {
 // Eli joins the class of three, and `log` has the rows of office.csv.
 fn with_log(notes: Str, trips: Str, marks: [Str], log: Str, scene: fn()) {
   with_class_of_three(notes, trips, marks, () => {
-    add_rows("s/pupils.csv", "\nP4,Eli Novak,Novak,07700 900104")
-    add_rows("s/timetable.csv", "P4,A,1,Maths\nP4,A,2,Art\nP4,A,3,PE")
+    add_eli()
     write_file("s/office.csv", "date,time,pupil,event,until,reason\n{log}")
     scene()
   })
+}
+
+fn add_eli() {
+  add_rows("s/pupils.csv", "\nP4,Eli Novak,Novak,07700 900104")
+  add_rows("s/timetable.csv", "P4,A,1,Maths\nP4,A,2,Art\nP4,A,3,PE")
 }
 
 fn add_rows(path: Str, rows: Str) {
@@ -860,6 +864,231 @@ test "covered ignores the log" with scenarios {
 
       """
     expect run_command("covered s --date 2027-01-11") == CommandResult { stdout: expected }
+  })
+}
+
+const ada_rung = "2027-01-11,09:30,P1,called,,"
+
+test "--uncalled leaves out a family that's been rung, which is otherwise listed" with scenarios {
+  marks = ["11 P1 AAA", "11 P2 AAA", "11 P3 PPA", "11 P4 PPP"]
+  with_log("", "", marks, "{ada_rung}mother will send a note", () => {
+    uncalled = """
+      Monday 2027-01-11, timetable day A
+        7 absence marks: 7 unexplained, 0 likely mistakes, 0 excused, 0 on a trip
+
+      Calls home
+        Family Park, 07700 900103
+          Di Park (P3): DISAPPEARED, last seen in period 2, 10:00-11:00, Art
+            period 3, 13:30-14:30, PE
+        Family Lee, 07700 900102
+          Cy Lee (P2): not seen all day
+            period 1, 09:00-10:00, Maths
+            period 2, 10:00-11:00, Art
+            period 3, 13:30-14:30, PE
+        Left out: 1 family already rung
+
+      """
+    expect run_command("report s --uncalled") == CommandResult { stdout: uncalled }
+
+    everyone = """
+      Monday 2027-01-11, timetable day A
+        7 absence marks: 7 unexplained, 0 likely mistakes, 0 excused, 0 on a trip
+
+      Calls home
+        Family Park, 07700 900103
+          Di Park (P3): DISAPPEARED, last seen in period 2, 10:00-11:00, Art
+            period 3, 13:30-14:30, PE
+        Family Okafor, 07700 900101
+          Ada Okafor (P1): not seen all day
+            period 1, 09:00-10:00, Maths
+            period 2, 10:00-11:00, Art
+            period 3, 13:30-14:30, PE
+            office: called 09:30, mother will send a note
+        Family Lee, 07700 900102
+          Cy Lee (P2): not seen all day
+            period 1, 09:00-10:00, Maths
+            period 2, 10:00-11:00, Art
+            period 3, 13:30-14:30, PE
+
+      """
+    expect run_command("report s") == CommandResult { stdout: everyone }
+  })
+}
+
+// As `with_log`, but P2 is Ada's brother Ben.
+fn with_siblings(marks: [Str], log: Str, scene: fn()) {
+  with_log("", "", marks, log, () => {
+    pupils = read_file("s/pupils.csv") else panic("the file is there")
+    ben = "Ben Okafor,Okafor,07700 900101"
+    write_file("s/pupils.csv", pupils.replace("Cy Lee,Lee,07700 900102", ben))
+    scene()
+  })
+}
+
+test "one call does for all the siblings, even if it's logged against one in school"
+    with scenarios {
+  with_siblings(["11 P1 PPP", "11 P2 AAA", "11 P3 PPP", "11 P4 PPP"], ada_rung, () => {
+    expected = """
+      Monday 2027-01-11, timetable day A
+        3 absence marks: 3 unexplained, 0 likely mistakes, 0 excused, 0 on a trip
+
+      Calls home
+        None.
+        Left out: 1 family already rung
+
+      """
+    expect run_command("report s --uncalled") == CommandResult { stdout: expected }
+  })
+}
+
+test "--uncalled counts families, and takes a call with no answer as a call" with scenarios {
+  log = """
+    2027-01-11,09:30,P2,Called,,no answer
+    2027-01-11,11:15,P2,called,,no answer
+    2027-01-11,09:35,P3,called,,on her way
+    """
+  with_siblings(["11 P1 AAA", "11 P2 AAA", "11 P3 APP", "11 P4 PLP"], log, () => {
+    expected = """
+      Monday 2027-01-11, timetable day A
+        7 absence marks: 7 unexplained, 0 likely mistakes, 0 excused, 0 on a trip
+
+      Calls home
+        None.
+        Left out: 2 families already rung
+
+      Late
+        Eli Novak (P4)  period 2  not excused
+
+      """
+    expect run_command("report s --uncalled") == CommandResult { stdout: expected }
+  })
+}
+
+test "a family has been rung only on the date of the call" with scenarios {
+  marks = [
+    "11 P1 AA", "11 P2 PP", "11 P3 PP", "11 P4 PP", "12 P1 AA", "12 P2 PP", "12 P3 PP", "12 P4 PP",
+  ]
+  with_log("", "", marks, ada_rung, () => {
+    expected = """
+      Monday 2027-01-11, timetable day A
+        2 absence marks: 2 unexplained, 0 likely mistakes, 0 excused, 0 on a trip
+
+      Calls home
+        None.
+        Left out: 1 family already rung
+
+      Registers to check
+        period 3, 13:30-14:30, PE: the register hasn't been taken
+
+      Tuesday 2027-01-12, timetable day A
+        2 absence marks: 2 unexplained, 0 likely mistakes, 0 excused, 0 on a trip
+
+      Calls home
+        Family Okafor, 07700 900101
+          Ada Okafor (P1): not seen all day
+            period 1, 09:00-10:00, Maths
+            period 2, 10:00-11:00, Art
+
+      """
+    expect run_command("report s --uncalled") == CommandResult { stdout: expected }
+  })
+}
+
+test "a family that needed no call isn't counted, and signing in isn't being rung" with scenarios {
+  marks = ["11 P1 AAA", "11 P2 AAP", "11 P3 PPP", "11 P4 PPP"]
+  log = "{ada_rung}\n2027-01-11,10:20,P2,in,,"
+  with_log("Okafor,Ada,2027-01-11,,,flu", "", marks, log, () => {
+    expected = """
+      Monday 2027-01-11, timetable day A
+        5 absence marks: 1 unexplained, 0 likely mistakes, 3 excused, 0 on a trip, 1 logged
+
+      Calls home
+        Family Lee, 07700 900102
+          Cy Lee (P2): missed lessons, but seen since
+            period 1, 09:00-10:00, Maths
+            office: in 10:20
+
+      Excused
+        Ada Okafor (P1)  periods 1, 2, 3  note: flu
+
+      Logged by the office
+        Cy Lee (P2)  period 2  office: in 10:20
+
+      """
+    expect run_command("report s --uncalled --date 2027-01-11")
+      == CommandResult { stdout: expected }
+  })
+}
+
+test "--uncalled needs no office.csv" with scenarios {
+  with_class_of_three("", "", ["11 P1 AA", "11 P2 PP", "11 P3 PP"], () => {
+    add_eli()
+    add_rows("s/registers.csv", "2027-01-11,1,Maths,P4,P\n2027-01-11,2,Art,P4,P")
+    expected = """
+      Monday 2027-01-11, timetable day A
+        2 absence marks: 2 unexplained, 0 likely mistakes, 0 excused, 0 on a trip
+
+      Calls home
+        Family Okafor, 07700 900101
+          Ada Okafor (P1): not seen all day
+            period 1, 09:00-10:00, Maths
+            period 2, 10:00-11:00, Art
+
+      """
+    expect run_command("report s --uncalled") == CommandResult { stdout: expected }
+  })
+}
+
+test "marks and covered ignore --uncalled" with scenarios {
+  with_log("", "", ["11 P1 A", "11 P2 P", "11 P3 P", "11 P4 P"], ada_rung, () => {
+    expected = """
+      date,period,class,pupil,name,mark,outcome,detail
+      2027-01-11,1,Maths,P1,Ada Okafor,absent,unexplained,
+      2027-01-11,1,Maths,P2,Cy Lee,present,present,
+      2027-01-11,1,Maths,P3,Di Park,present,present,
+      2027-01-11,1,Maths,P4,Eli Novak,present,present,
+
+      """
+    expect run_command("marks s --uncalled") == CommandResult { stdout: expected }
+
+    add_rows("s/notes.csv", dentist)
+    expect run_command("covered s --uncalled")
+      == CommandResult { stdout: run_command("covered s").stdout }
+  })
+}
+
+test "--uncalled is in the help, and takes no value" with scenarios {
+  with_school(dentist, three_marks, () => {
+    expect run_command("--help").stdout.contains("\n  --uncalled  ")
+    expect run_command("report s --uncalled=yes").exit_code == 2
+  })
+}
+
+// The call is before Ada vanishes or after, and is logged against her or her brother.
+test "a family stays, with all of its lines, if one of its pupils has disappeared" with scenarios {
+  log =
+    "2027-01-11,{each("09:30", "14:45")},{each("P1", "P2")},called,,\n2027-01-11,09:35,P3,called,,"
+  with_siblings(["11 P1 PPA", "11 P2 AAA", "11 P3 AAA", "11 P4 PPP"], log, () => {
+    everyone = section(run_command("report s").stdout, "Calls home")
+    park = everyone.find("Family Park, 07700 900103") else panic("Di is absent")
+    expect everyone[1].starts_with("  Ada Okafor (P1): DISAPPEARED")
+    expect everyone[..park].has("  Ben Okafor (P2): not seen all day")
+    expect section(run_command("report s --uncalled").stdout, "Calls home")
+      == everyone[..park] + ["Left out: 1 family already rung"]
+  })
+}
+
+test "a pupil who's rung about, signs in and then vanishes is listed again" with scenarios {
+  log = "{ada_rung}on her way\n2027-01-11,09:50,P1,in,,"
+  with_log("", "", ["11 P1 AAA", "11 P2 PPP", "11 P3 PPP", "11 P4 PPP"], log, () => {
+    expect section(run_command("report s --uncalled").stdout, "Calls home") == [
+      "Family Okafor, 07700 900101",
+      "  Ada Okafor (P1): DISAPPEARED, last seen by the office at 09:50",
+      "    period 2, 10:00-11:00, Art",
+      "    period 3, 13:30-14:30, PE",
+      "    office: called 09:30, on her way",
+      "    office: in 09:50",
+    ]
   })
 }
 

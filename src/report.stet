@@ -4,21 +4,27 @@ import ./attendance { Lesson, PupilDay }
 import ./calendar { SchoolDay }
 import ./checks
 import ./outcome { Finding, Outcome }
-import ./review { Call, Case, Review, review_school }
+import ./review { Call, Case, Review, Shortlist, review_school }
 import ./span { Minute }
 import ./wording { lesson_text, pupil_text }
 
 pub const no_registers = "No registers have been taken."
 
 // `latest_start` is the start of the last lesson that has a mark, on any date.
-pub fn text(day: SchoolDay, days: [PupilDay], latest_start: Minute?) -> Text {
+pub fn text(day: SchoolDay, days: [PupilDay], latest_start: Minute?, only_uncalled: Bool) -> Text {
   title = wording.day_text(day)
   if days.all(own => own.marks.is_empty()) { return wording.section(title, [no_registers]) }
   due = latest_start else panic("there are marks")
   review = review_school(days)
+  calls = if only_uncalled {
+    uncalled_lines(review, days)
+  } else {
+    call_lines(review.calls, review, days)
+  }
+
   sections = [
     wording.section(title, [summary(review.cases)]),
-    wording.section("Calls home", call_lines(review, days)),
+    wording.section("Calls home", calls),
     wording.section("Likely register mistakes", mistake_lines(review.cases)),
     wording.section("Registers to check", check_lines(days, due)),
     wording.section(
@@ -53,11 +59,18 @@ fn summary(cases: [Case]) -> Text {
     + if logged > 0 { ", {logged} logged" } else { "" }
 }
 
-fn call_lines(review: Review, days: [PupilDay]) -> List<Text> {
-  if review.calls.is_empty() { return ["None."] }
+fn uncalled_lines(review: Review, days: [PupilDay]) -> List<Text> {
+  Shortlist { calls, left_out } = review.without_rung_families()
+  lines = call_lines(calls, review, days)
+  if left_out.is_empty() { return lines }
+  lines + ["Left out: {left_out.size.with_noun("family", "families")} already rung"]
+}
+
+fn call_lines(listed: [Call], review: Review, days: [PupilDay]) -> List<Text> {
+  if listed.is_empty() { return ["None."] }
   families = days.group_by(day => day.pupil.family)
   var lines = List<Text>()
-  for calls in review.calls.chunks_by(call => call.case.day.pupil.family) {
+  for calls in listed.chunks_by(call => call.case.day.pupil.family) {
     name = calls[0].case.day.pupil.family
     family = families.get(name) else panic("a pupil is in their own family")
     phones = Set.of(family.filter_map(day => day.pupil.phone)).keys()

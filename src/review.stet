@@ -162,3 +162,20 @@ pub fn review_school(days: [PupilDay]) -> Review {
   sort_by_family(edit calls)
   Review { cases, calls, empty_registers }
 }
+
+// The calls that are still to make, and the families whose calls were left out.
+pub data Shortlist { calls: List<Call>, left_out: Set<Text> }
+
+fn Review.families_where(self, is_wanted: fn(Case) -> Bool) -> Set<Text> {
+  Set.of(@cases.filter_map(case => if is_wanted(case) { case.day.pupil.family } else { none }))
+}
+
+// One call home does for all the siblings. But a pupil who disappears is always listed, so their
+// family stays whether or not it's been rung.
+pub fn Review.without_rung_families(self) -> Shortlist {
+  rung = @families_where(case => case.day.log.any(entry => entry.event is :called))
+  listed = @families_where(case => case.assessment.concern is not none)
+  urgent = @families_where(case => case.assessment.concern == :disappeared)
+  left_out = listed.intersection(rung).difference(urgent)
+  Shortlist { calls: @calls.filter(call => not left_out.has(call.case.day.pupil.family)), left_out }
+}

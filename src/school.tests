@@ -98,7 +98,7 @@ fn check_rules(grid: [[Cell; 3]; 3], aways: [Away]) {
 
   days = loaded.pupil_days(day)
   rows = csv.rows(export.rows(day.date, review_school(days)), ',')
-  printed = report.text(day, days, loaded.registers.latest_start)
+  printed = report.text(day, days, loaded.registers.latest_start, only_uncalled: false)
   expect rows.size == grid.sum(cells => cells.count(cell => cell is not :blank))
   for pupil, cells in grid {
     var is_unexplained = false, has_disappeared = false
