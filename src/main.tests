@@ -1209,6 +1209,45 @@ test "the log is followed as the model says, on generated days" (
   })
 }
 
+fn other_sections(output: Str) -> List<Str> {
+  output.split_text("\n\n").filter(part => not part.starts_with("Calls home"))
+}
+
+// Generated days seldom have several families who are both listed and rung. Here three children
+// arrive late or leave early on Monday, and the office makes three calls that day.
+test "--uncalled leaves out the model's families and nothing else, on generated days" (
+  absences: [(Child, Period, Bool); 3],
+  calls: [LogRow; 3],
+  rest: Story,
+) with scenarios {
+  var told = rest
+  for at, (child, period, is_leaving) in absences {
+    told.events[at] = if is_leaving {
+      :leaves(child, :monday, period, :absent)
+    } else {
+      :arrives(child, :monday, period)
+    }
+  }
+
+  for at, call in calls {
+    told.log[at] = LogRow { ..call, day: :monday, happening: :called }
+  }
+
+  with_story(told, () => {
+    for day in Day.all.filter(day => Model(told).has_marks(day)) {
+      command = "report --date 2027-01-{11 + Int(day)}"
+      everyone = output_of(command, told)
+      uncalled = output_of("{command} --uncalled", told)
+      expect section(uncalled, "Calls home")
+        == Model(told).uncalled_lines(day, section(everyone, "Calls home"))
+      expect uncalled.count("DISAPPEARED") == everyone.count("DISAPPEARED")
+      expect other_sections(uncalled) == other_sections(everyone)
+    }
+
+    expect output_of("marks --uncalled", told) == output_of("marks", told)
+  })
+}
+
 // Generated days seldom have three siblings on the list at once.
 test "everyone is listed on a day when the whole school leaves" with scenarios {
   (period, cell) = (each(Period.all), each(Cell.absent, Cell.blank))

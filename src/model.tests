@@ -364,6 +364,31 @@ pub fn Model.call_lines(self, day: Day) -> List<Text> {
   lines
 }
 
+// One of the family's children has a `called` entry that day, and none of them has disappeared.
+fn Model.is_left_out(self, family: Str, day: Day) -> Bool {
+  children = Child.all.filter(child => child.family == family)
+  children.any(child => @log_of(child, day).any(logged => logged.happening is :called))
+    and children.all(child => @rank(child, day) != 0)
+}
+
+// The lines under "Calls home" with --uncalled, given those without it.
+pub fn Model.uncalled_lines(self, day: Day, everyone: [Text]) -> List<Text> {
+  var lines = List<Text>(), left_out = 0, is_kept = true
+  for line in everyone {
+    if line.strip_prefix("Family ") is some(family) {
+      is_kept = not @is_left_out(family, day)
+      if not is_kept { left_out += 1 }
+    }
+
+    if is_kept { lines.push(line) }
+  }
+
+  if lines.is_empty() { lines.push("None.") }
+  if left_out == 1 { lines.push("Left out: 1 family already rung") }
+  if left_out > 1 { lines.push("Left out: {left_out} families already rung") }
+  lines
+}
+
 fn listed(register: Register, problem: Str, pupils: [Text]) -> List<Text> {
   if pupils.is_empty() { return [] }
   ["{register_text(register)}: {problem}"] + pupils.map(pupil => "  {pupil}")

@@ -33,9 +33,10 @@ def is_absent(pupil, period):
     return pupil in (90, 91)  # on a trip
 
 
-def run(command):
+def run(command, *options):
     return subprocess.run(
-        [os.environ["PROGRAM"], command, "."], check=True, stdout=subprocess.PIPE, text=True
+        [os.environ["PROGRAM"], command, ".", *options],
+        check=True, stdout=subprocess.PIPE, text=True,
     ).stdout
 
 
@@ -87,3 +88,13 @@ assert report.count(summary) == DAYS
 assert report.count("DISAPPEARED") == 10 * DAYS
 assert report.count("Back in school, despite note: dentist") == 20 * DAYS
 assert report.count("periods 4, 5, 6  office: home 11:57") == 10 * DAYS
+
+# Every family is rung. Without their notes, the dentist's 20 patients missed two lessons and were
+# seen since, so they're left out. The 20 who disappeared stay.
+write("notes.csv", "family,children,from,until,travel,reason", [])
+write("office.csv", "date,pupil,time,event", (
+    f"{date},P{p},09:30,called" for date in dates for p in pupils))
+
+report = run("report", "--uncalled")
+assert report.count("Left out: 20 families already rung") == DAYS
+assert report.count("  Family ") == report.count("DISAPPEARED") == 20 * DAYS
