@@ -163,7 +163,7 @@ note or a trip that the log has ended doesn't count in what they say of a later 
 - An absence that isn't covered or logged is a likely mistake exactly when there are the grounds
   listed above, with the head counts in NOTES.md for a whole class.
 
-**Calls.** It's proved that:
+**Calls.** Of the full list, without `--uncalled`, it's proved that:
 - The call list has just the pupils with an unexplained absence, and an absence that's covered or
   logged is never unexplained.
 - A pupil is listed as having disappeared exactly when they were seen that day, are marked absent
@@ -179,6 +179,11 @@ note or a trip that the log has ended doesn't count in what they say of a later 
   at that time.
 - Siblings are listed together, and the most urgent family comes first.
 
+**`--uncalled`.** It's proved that:
+- A listed family is left out exactly when one of its own pupils has a `called` entry for that date,
+  and none of them has disappeared. So a pupil who has disappeared is still listed.
+- The other families keep all of their calls, in the same order.
+
 **Registers to check.** These lead to no call. On each date that's reported, it's proved that:
 - A pupil who's expected in a lesson, and has no mark, note, trip or entry for that time, is found
   if its register was taken. If it wasn't, the register is found once it's due (see NOTES.md).
@@ -191,9 +196,10 @@ note or a trip that the log has ended doesn't count in what they say of a later 
 - Reading the rows of pupils.csv, bells.csv, calendar.csv and timetable.csv, and the blank marks in
   registers.csv.
 - Finding the latest lesson that has a mark, which decides when a register is due.
-- Handing each step its inputs, such as the files, `--date` and `--travel`.
-- Printing, including the summary, the remarks and the entries on calls, the name below an untaken
-  register, and all of `covered`.
+- Handing each step its inputs, such as the files, `--date`, `--travel` and `--uncalled`, and so
+  that `--uncalled` changes nothing outside Calls home.
+- Printing, including the summary, the remarks and the entries on calls, the `Left out` line, the
+  name below an untaken register, and all of `covered`.
 
 Tests run all three commands on generated days, and compare them with a minute-by-minute model.
 Those days have two dates, two classes, an overlapping period, and notes and entries in every form.

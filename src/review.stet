@@ -166,6 +166,19 @@ pub fn review_school(days: [PupilDay]) -> Review {
 // The calls that are still to make, and the families whose calls were left out.
 pub data Shortlist { calls: List<Call>, left_out: Set<Text> }
 
+// The family has a pupil who needs a call, one with a `called` entry, and none who has disappeared.
+spec fn can_be_left_out(family: Text, cases: [Case]) -> Bool {
+  (any case in cases {
+    case.day.pupil.family == family and case.assessment.concern is not none
+  })
+    and (any case in cases {
+      case.day.pupil.family == family and any entry in case.day.log { entry.event is :called }
+    })
+    and not any case in cases {
+      case.day.pupil.family == family and case.assessment.concern == :disappeared
+    }
+}
+
 fn Review.families_where(self, is_wanted: fn(Case) -> Bool) -> Set<Text> {
   Set.of(@cases.filter_map(case => if is_wanted(case) { case.day.pupil.family } else { none }))
 }
@@ -173,6 +186,13 @@ fn Review.families_where(self, is_wanted: fn(Case) -> Bool) -> Set<Text> {
 // One call home does for all the siblings. But a pupil who disappears is always listed, so their
 // family stays whether or not it's been rung.
 pub fn Review.without_rung_families(self) -> Shortlist {
+  claim every family: Text {
+    result.left_out.has(family) == can_be_left_out(family, @cases)
+  }
+
+  // The other families' calls are all kept, in order.
+  claim result.calls == @calls.filter(call => not result.left_out.has(family_of(call)))
+
   rung = @families_where(case => case.day.log.any(entry => entry.event is :called))
   listed = @families_where(case => case.assessment.concern is not none)
   urgent = @families_where(case => case.assessment.concern == :disappeared)

@@ -11,7 +11,7 @@ import ./excuses { Excuses }
 import ./office { OfficeLog }
 import ./outcome { vanishes_at }
 import ./registers { Registers }
-import ./review { review_school }
+import ./review { Call, review_school }
 import ./roll { Roll }
 import ./span { Span, is_on }
 import ./timetable { Timetable }
@@ -281,4 +281,55 @@ spec fn School.is_latest_word(self, id: Text, date: time.Date, entry: Entry, les
         other.event is :called or other.time >= lesson.start
       }
     }
+}
+
+spec fn School.has_rung(self, family: Text, date: time.Date) -> Bool {
+  any id, pupil in @roll.pupils {
+    pupil.family == family
+      and any entry: Entry { @log.holds(id, date, entry) and entry.event is :called }
+  }
+}
+
+// With --uncalled, a call is dropped only if a pupil of that same family was rung about that date.
+pub proof fn only_a_rung_family_is_left_out(school: School, day: SchoolDay, call: Call) {
+  spec family = call.case.day.pupil.family
+
+  claim if school.pupil_days(day) returns days
+      and review_school(days) returns review
+      and review.without_rung_families() returns shortlist {
+    if review.calls.has(call) {
+      shortlist.calls.has(call) or school.has_rung(family, day.date)
+    }
+  }
+
+  if school.pupil_days(day) returns days
+      and review_school(days) returns review
+      and review.without_rung_families() returns shortlist
+      and review.calls.has(call)
+      and not shortlist.calls.has(call) {
+    prove shortlist.left_out.has(family)
+    prove any own in days {
+      own.pupil.family == family and any entry in own.log { entry.event is :called }
+    }
+
+    if days.first_where(
+      own => own.pupil.family == family and own.log.any(entry => entry.event is :called)
+    ) is some(own) {
+      prove school.roll.pupils.values().has(own.pupil)
+      prove school.roll.pupils.get(own.pupil.id) == own.pupil
+      if own.log.first_where(entry => entry.event is :called) is some(entry) {
+        prove school.log.holds(own.pupil.id, day.date, entry)
+        prove school.has_rung(family, day.date)
+      }
+    }
+  }
+}
+
+// Ringing a family never hides a pupil who has disappeared, whenever the call was made.
+pub proof fn no_call_hides_a_missing_pupil(days: [PupilDay]) {
+  claim if review_school(days) returns review and review.without_rung_families() returns shortlist {
+    every call in review.calls {
+      if call.concern is :disappeared { shortlist.calls.has(call) }
+    }
+  }
 }
