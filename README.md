@@ -132,17 +132,22 @@ The report also lists registers that weren't taken, pupils left without a mark, 
 are marked in when a note or a trip has them away. NOTES.md has the finer rules.
 
 ## What's proved, and what's tested
-The proofs start at the cells of a CSV row, and stop at the findings and lists that get printed. A
-note or a trip that the log has ended doesn't count in what they say of a later lesson.
+The proofs start at the cells of a CSV row, and stop at the findings and lists that get printed. In
+the rules below, a note or a trip that the log has ended no longer counts.
+
+Each date is judged by its own marks and entries. So a note or a trip that lasts several days covers
+a pupil again the next day, even if they were seen to miss the trip, or the log ended it.
 
 **Notes and trips.** It's proved that:
 - A note covers just the children of its own family whom it names, or all of them if it says `all`.
   A name that fits no sibling, or two, is refused. A trip covers just those on its list.
-- Its period and travel are those in its row. A note that gives only a date covers just that date.
-- A time in a note or a trip is read as 01:00 to 06:59 only if its hour has two digits.
+- A note or a trip has the period and travel that its row gives. A note that gives only a date
+  covers just that date.
+- In a note or a trip, a time such as `1:30` is never taken for the night.
 - On each date, a pupil has only their own notes and trips, and all of those that reach into it.
-- A trip covers a pupil for all of its period and travel on a date, up to the start of the earliest
-  lesson within its stated period that they're marked in for, and for none of it from then on.
+- A trip covers a pupil for all of its period and travel, unless they're marked in for a lesson
+  that's wholly within its stated period. It then covers nothing from that lesson's start to the
+  end of that date.
 - An absence is excused exactly when every minute of its lesson is in a note's stated period or
   travel allowance. Lateness is excused exactly when a note or a trip covers the lesson's start, or
   an entry stands then.
@@ -150,9 +155,11 @@ note or a trip that the log has ended doesn't count in what they say of a later 
 **The office's log.** It's proved that:
 - If office.csv is accepted, each row's time, event and `until` reach its own pupil and date, and no
   entry comes from anywhere else. No row is accepted that's bad in the ways listed above.
-- A note or a trip stops counting for a lesson exactly when an entry ended it before that began.
-- An absence that notes and trips don't cover is logged exactly on the grounds listed above. It's
-  put down to the latest entry that fits, and so is lateness that only the log excuses.
+- The log ends a note or a trip for a lesson exactly when the pupil has an `in` or an `elsewhere`
+  that day, once its stated period has begun and before the lesson starts.
+- An absence that notes and trips don't cover is logged exactly on the grounds listed above.
+- A logged absence, or lateness that only the log excuses, is put down to the latest entry that
+  fits.
 - An absence is logged only by that pupil's own entry for that date, and never by one that a
   sighting overtook before the lesson began.
 
@@ -163,17 +170,18 @@ note or a trip that the log has ended doesn't count in what they say of a later 
 - An absence that isn't covered or logged is a likely mistake exactly when there are the grounds
   listed above, with the head counts in NOTES.md for a whole class.
 
-**Calls.** Of the full list, without `--uncalled`, it's proved that:
+**Calls.** Only an absence mark leads to a call, so these rules say nothing of a lesson in which a
+pupil has no mark. Of the full list, without `--uncalled`, it's proved that:
 - The call list has just the pupils with an unexplained absence, and an absence that's covered or
   logged is never unexplained.
 - A pupil is listed as having disappeared exactly when they were seen that day, are marked absent
-  from a lesson that isn't covered or logged, and haven't been seen since. The other two labels are
-  true too.
+  from a lesson that isn't covered or logged, and haven't been seen since.
+- The labels `not seen all day` and `missed lessons, but seen since` are true of those who get them.
 - A pupil who was last seen signing in, and is absent from a lesson that starts later, is listed as
   having disappeared, unless notes or trips that begin after the sign-in cover it.
-- A pupil who's marked in for a lesson within a trip's stated period, and absent from one that
-  starts after they were last seen, is listed as having disappeared, unless a note, another trip or
-  an entry covers its start.
+- A pupil who's marked in for a lesson that's wholly within a trip's stated period, and absent from
+  one that starts after they were last seen, is listed as having disappeared, unless a note, another
+  trip or an entry covers the missed lesson's start.
 - A pupil who's marked absent from a timetabled lesson gets a call if anyone is marked in on that
   register, unless a note or a trip covers its start, it's logged, or another class marked them in
   at that time.
@@ -185,10 +193,10 @@ note or a trip that the log has ended doesn't count in what they say of a later 
 - The other families keep all of their calls, in the same order.
 
 **Registers to check.** These lead to no call. On each date that's reported, it's proved that:
-- A pupil who's expected in a lesson, and has no mark, note, trip or entry for that time, is found
-  if its register was taken. If it wasn't, the register is found once it's due (see NOTES.md).
-- A present mark is queried exactly when a note or a trip states its whole lesson, and a late mark
-  exactly when a trip does.
+- A pupil who's expected in a lesson, and has no mark, note, trip or entry for that time, is listed
+  if its register was taken. If it wasn't, the register is listed once it's due (see NOTES.md).
+- A present mark is queried exactly when its whole lesson is in the stated period of a note or a
+  trip. The same goes for a late mark, but only with a trip.
 
 **Only tested:**
 - Splitting a file into cells and a cell into names, comparing names in any case, which other
@@ -196,8 +204,8 @@ note or a trip that the log has ended doesn't count in what they say of a later 
 - Reading the rows of pupils.csv, bells.csv, calendar.csv and timetable.csv, and the blank marks in
   registers.csv.
 - Finding the latest lesson that has a mark, which decides when a register is due.
-- Handing each step its inputs, such as the files, `--date`, `--travel` and `--uncalled`, and so
-  that `--uncalled` changes nothing outside Calls home.
+- Handing each step its inputs, such as the files, `--date`, `--travel` and `--uncalled`.
+- That `--uncalled` changes nothing outside Calls home.
 - Printing, including the summary, the remarks and the entries on calls, the `Left out` line, the
   name below an untaken register, and all of `covered`.
 
