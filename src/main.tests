@@ -1092,6 +1092,44 @@ test "a pupil who's rung about, signs in and then vanishes is listed again" with
   })
 }
 
+test "a pupil who comes in despite a note, and then vanishes, has disappeared" with scenarios {
+  notes = "Okafor,Ada,2027-01-11,,,flu\nLee,Cy,2027-01-11,,,cold"
+  with_class_of_three(notes, "", ["11 P1 ALA", "11 P2 PPP", "11 P3 PPP"], () => {
+    expected = """
+      Monday 2027-01-11, timetable day A
+        2 absence marks: 1 unexplained, 0 likely mistakes, 1 excused, 0 on a trip
+
+      Calls home
+        Family Okafor, 07700 900101
+          Ada Okafor (P1): DISAPPEARED, last seen in period 2, 10:00-11:00, Art
+            period 3, 13:30-14:30, PE
+            Back in school, despite note: flu
+
+      Registers to check
+        period 1, 09:00-10:00, Maths: marked present, despite note: cold
+          Cy Lee (P2)
+
+      Excused
+        Ada Okafor (P1)  period 1  note: flu
+
+      Late
+        Ada Okafor (P1)  period 2  note: flu
+
+      """
+    expect run_command("report s") == CommandResult { stdout: expected }
+  })
+}
+
+test "a note that a mark has ended isn't mentioned for a sibling's later lessons" with scenarios {
+  (missed, is_mentioned) = each(("1,Maths", true), ("2,Art", true), ("3,PE", false))
+  registers = "2027-01-11,2,Art,P1,late\n2027-01-11,{missed},P2,absent"
+  with_school("Okafor,Ada,2027-01-11,,,flu", registers, () => {
+    printed = run_command("report s").stdout
+    expect printed.contains("Ben Okafor (P2): not seen all day")
+    expect printed.contains("Sibling Ada Okafor has a note for this time: flu") == is_mentioned
+  })
+}
+
 fn with_story(told: Story, scene: fn()) {
   scenarios.run(main, autostart: false, files: [], () => {
     for (path, text) in told.files() { write_file(path, text) }
