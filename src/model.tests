@@ -68,21 +68,32 @@ fn Model.aways_of(self, child: Child) -> List<Away> {
   @aways.filter(away => away.children().has(child))
 }
 
-// The start of the child's earliest lesson that day that's within a trip, and has them marked in.
+// The start of the child's earliest lesson that day that's within a note or a trip, and has them
+// marked in.
 fn Model.seen_during(self, child: Child, away: Away, day: Day) -> Int? {
-  if away.naming is not :trip { return none }
   @sightings(child, day)
     .filter(seen => away.start() <= seen.start() and seen.end() <= away.end())
     .map(seen => seen.start())
     .min()
 }
 
-fn Model.is_away(self, child: Child, away: Away, day: Day, minute: Int) -> Bool {
-  @allows(away, minute) and not (@seen_during(child, away, day) is some(seen) and seen <= minute)
+fn Model.missed_trip_at(self, child: Child, away: Away, day: Day) -> Int? {
+  if away.naming is :trip { @seen_during(child, away, day) } else { none }
 }
 
-// The office had the child in school, after the note or trip began and before the lesson did.
+fn Model.is_away(self, child: Child, away: Away, day: Day, minute: Int) -> Bool {
+  @allows(away, minute) and not (@missed_trip_at(child, away, day) is some(seen) and seen <= minute)
+}
+
+// Before the lesson began, a teacher had the child in school during the note, or the office had
+// them there once the note or trip had begun.
 fn Model.is_ended(self, child: Child, away: Away, register: Register) -> Bool {
+  if away.naming is not :trip
+      and @seen_during(child, away, register.day) is some(seen)
+      and register.start() > seen {
+    return true
+  }
+
   @log_of(child, register.day)
     .filter(logged => logged.happening is :signs_in | :elsewhere)
     .any(logged => logged.time() >= away.start() and register.start() > logged.time())
@@ -301,7 +312,7 @@ fn Model.rank(self, child: Child, day: Day) -> Int? {
 // Rows that say the same are one trip.
 fn Model.missed_trip_count(self, child: Child, day: Day) -> Int {
   trips = @aways_of(child).filter(away => {
-    @seen_during(child, away, day) is not none
+    @missed_trip_at(child, away, day) is not none
       and @unexplained(child, day).any(missed => @minutes_planned([away], missed) > 0)
   })
 

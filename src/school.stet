@@ -155,6 +155,52 @@ pub proof fn each_mark_has_one_finding(school: School, day: SchoolDay, id: Text,
   }
 }
 
+// On the date, and before this minute, a teacher had the pupil in a lesson that's wholly within the
+// note or trip, or the office had them in school once it had begun.
+spec fn School.was_back(self, id: Text, date: time.Date, stated: Span, minute: Int) -> Bool {
+  (any mark in @registers.marks_of(id, date) {
+    mark.attendance is not :absent
+      and stated.start <= mark.lesson.time.start < minute
+      and mark.lesson.time.end <= stated.end
+  })
+    or any entry: Entry {
+      @log.holds(id, date, entry)
+        and entry.event is :signed_in | :elsewhere(_)
+        and stated.start <= entry.time < minute
+    }
+}
+
+// At this minute of the lesson, the pupil has a note or a trip that no sighting has ended.
+spec fn School.has_cover(self, id: Text, date: time.Date, lesson: Span, minute: Int) -> Bool {
+  any cover: Cover {
+    @excuses.holds(id, cover)
+      and allows(cover, minute)
+      and not has_missed_trip(cover, @registers.marks_of(id, date), minute)
+      and not @was_back(id, date, cover.stated, lesson.start)
+  }
+}
+
+// A note or a trip never excuses a pupil from a lesson that starts after a sighting ended it. Until
+// then it does, so nobody is called about that lesson.
+pub proof fn covers_count_until_a_sighting_ends_them(school: School, day: SchoolDay) {
+  claim if school.pupil_days(day) returns days and review_school(days) returns review {
+    every case in review.cases {
+      every finding in case.assessment.findings {
+        (id, lesson) = (case.day.pupil.id, finding.mark.lesson.time)
+        match finding.mark.attendance {
+          :absent => (finding.outcome is :excused | :on_trip)
+            == every minute in lesson.start..lesson.end {
+              school.has_cover(id, day.date, lesson, minute)
+            }
+          :late => (finding.outcome is :late_excused)
+            == school.has_cover(id, day.date, lesson, lesson.start)
+          :present => true
+        }
+      }
+    }
+  }
+}
+
 // Being on a trip's list never hides a pupil who was seen in school during it, and then vanished.
 pub proof fn no_trip_hides_a_missing_pupil(school: School, day: SchoolDay, id: Text, missed: Mark) {
   spec marks = school.registers.marks_of(id, day.date)
