@@ -13,8 +13,8 @@
 4. A present mark is never changed.
 5. A pupil who disappears midway through the day is always listed, even if the register looks
    mistaken, unless a note, a trip or the office's log accounts for it.
-6. Nobody is called about a lesson that a note or a school trip covers, unless the log had ended
-   that note or trip before the lesson began.
+6. Nobody is called about a lesson that a note or a school trip covers, unless a mark or the log had
+   ended it.
 7. A trip never excuses an absence that comes after a teacher saw the pupil in school during it that
    day, which means in a lesson that's wholly within its stated period.
 8. A time such as `1:30` is never taken for the night.
@@ -29,13 +29,13 @@
 ## Other rules
 - A note doesn't excuse a lesson that it only partly covers.
 - A child's note covers a sibling only if it names them, or says `all`. Otherwise the sibling's call
-  mentions the note, unless the log had ended it for the child whom it names.
+  mentions the note, unless a mark or the log had ended it for the child whom it names.
 - A pupil on a trip's list is taken to be on it until they're seen during it, so the list has to be
   of those who really went. Each row of trips.csv is a trip of its own.
 - A call has a line for each trip that the pupil was seen during, if that trip or its travel would
   have reached into one of the call's lessons, even an earlier one. These lines come below the
   lessons and above any sibling's note.
-- A call says "Back in school" only for a note or a trip that the log ended before one of the call's
+- A call says "Back in school" only for a note or a trip that was ended before one of the call's
   lessons began, and that would have reached into that lesson. So if the marks had cut a trip off by
   then anyway, it has just its "On the list" line.
 - An entry doesn't join up with a note, a trip or another entry to cover a lesson. Nor is a present
@@ -81,8 +81,7 @@
   for a later date makes all of today's registers due.
 - A register that nobody is marked on names a pupil only if it's waiting for just one.
 - A present mark is queried only if the whole lesson is in a stated period, without its travel. So
-  is a late mark, but only against a trip. A pupil with a note for the day, who's marked late and
-  then absent, is just excused, unless the log has ended the note.
+  is a late mark, but only against a trip.
 - A note from one date to another is one unbroken period, and not the same hours of each day.
 - Travel is at most 1,440 minutes, and isn't added to a date that has no time.
 - A first name that fits two siblings is refused, and so is `all` if it's also one sibling's name.

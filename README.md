@@ -52,6 +52,14 @@ Times are on the 24-hour clock. In any file, a time whose hour is a single digit
 bad row, since `1:30` could be the night or the afternoon. Write `01:30` or `13:30`. Others, such as
 `7:30` and `0:30`, are read as they're written.
 
+A present or late mark, for a lesson that's wholly within a note's stated period, **ends** that note
+for that pupil. The note still counts for that lesson. For any that starts later, it doesn't count,
+raise a query or get mentioned in a sibling's call, and a call that it would have reached says
+`Back in school, despite note: flu`.
+
+**A pupil who leaves partway through a day needs a note with a time.** A note that gives only the
+date is ended by their first mark that morning, so they'd be listed as DISAPPEARED when they leave.
+
 A pupil who's marked present or late for a lesson that's wholly within a trip's stated period is
 taken to have missed that trip. From the start of the earliest such lesson to the end of that date,
 the trip and its travel cover nothing for them, and a call about a lesson that it would have reached
@@ -133,7 +141,7 @@ are marked in when a note or a trip has them away. NOTES.md has the finer rules.
 
 ## What's proved, and what's tested
 The proofs start at the cells of a CSV row, and stop at the findings and lists that get printed. In
-the rules below, a note or a trip that the log has ended no longer counts.
+the rules below, a note or a trip that's been ended no longer counts.
 
 Each date is judged by its own marks and entries. So a note or a trip that lasts several days covers
 a pupil again the next day, even if they were seen to miss the trip, or the log ended it.
@@ -148,6 +156,8 @@ a pupil again the next day, even if they were seen to miss the trip, or the log 
 - A trip covers a pupil for all of its period and travel, unless they're marked in for a lesson
   that's wholly within its stated period. It then covers nothing from that lesson's start to the
   end of that date.
+- A note or a trip never excuses a pupil from a lesson that starts after a mark or the log ended it
+  that day. Until then it does, so nobody is called about a lesson that it covers.
 - An absence is excused exactly when every minute of its lesson is in a note's stated period or
   travel allowance. Lateness is excused exactly when a note or a trip covers the lesson's start, or
   an entry stands then.
@@ -155,8 +165,8 @@ a pupil again the next day, even if they were seen to miss the trip, or the log 
 **The office's log.** It's proved that:
 - If office.csv is accepted, each row's time, event and `until` reach its own pupil and date, and no
   entry comes from anywhere else. No row is accepted that's bad in the ways listed above.
-- The log ends a note or a trip for a lesson exactly when the pupil has an `in` or an `elsewhere`
-  that day, once its stated period has begun and before the lesson starts.
+- An `in` or an `elsewhere` ends each of the pupil's notes and trips whose stated period has begun,
+  for the lessons that start later. No other entry ends one.
 - An absence that notes and trips don't cover is logged exactly on the grounds listed above.
 - A logged absence, or lateness that only the log excuses, is put down to the latest entry that
   fits.

@@ -65,6 +65,11 @@ pub fn PupilDay.is_seen_since(self, lesson: Lesson) -> Bool {
   }) or @log.any(entry => entry.is_sighting() and entry.time >= lesson.time.start)
 }
 
+// The pupil is marked in for a lesson that's wholly within the period.
+pub fn Mark.is_sighting_within(self, period: Span) -> Bool {
+  @is_sighting() and period.contains(@lesson.time)
+}
+
 // The pupil is marked in for a lesson that's wholly within the trip's stated period, and that has
 // started by this minute.
 pub spec fn has_missed_trip(cover: Cover, marks: [Mark], minute: Int) -> Bool {
@@ -78,22 +83,33 @@ pub spec fn has_missed_trip(cover: Cover, marks: [Mark], minute: Int) -> Bool {
 // A pupil who's in school during a trip isn't on it. `marks` are theirs for one date.
 pub fn cut_off_if_seen(cover: Cover, marks: [Mark]) -> Cover {
   if cover.source is not :trip { return cover }
-  seen = marks.filter(mark => mark.is_sighting() and cover.stated.contains(mark.lesson.time))
+  seen = marks.filter(mark => mark.is_sighting_within(cover.stated))
   Cover { ..cover, cut_off: seen.min_by(mark => mark.lesson.time.start)?.lesson.time.start }
 }
 
-// The office had the pupil in school once the note or trip had begun, and before the lesson did.
+// Before the lesson began, the office had the pupil in school once the note or trip had begun, or a
+// teacher had them in a lesson that's wholly within the note. Such a mark cuts a trip off instead.
 pub spec fn is_ended_for(day: PupilDay, cover: Cover, lesson: Lesson) -> Bool {
-  any entry in day.log {
+  (any entry in day.log {
     entry.event is :signed_in | :elsewhere(_)
       and cover.stated.start <= entry.time < lesson.time.start
-  }
+  })
+    or (cover.source is :note and any mark in day.marks {
+      mark.attendance is not :absent
+        and cover.stated.start <= mark.lesson.time.start < lesson.time.start
+        and mark.lesson.time.end <= cover.stated.end
+    })
 }
 
 pub fn PupilDay.has_ended(self, cover: Cover, lesson: Lesson) -> Bool {
   claim result == is_ended_for(self, cover, lesson)
 
-  @log.any(entry => entry.is_in_school() and cover.stated.start <= entry.time < lesson.time.start)
+  start = lesson.time.start
+  @log.any(entry => entry.is_in_school() and cover.stated.start <= entry.time < start)
+    or (cover.source is :note
+      and @marks.any(
+        mark => mark.is_sighting_within(cover.stated) and mark.lesson.time.start < start
+      ))
 }
 
 pub spec fn covers_in_force(day: PupilDay, lesson: Lesson) -> [Cover] {

@@ -842,7 +842,7 @@ test "lateness is put down to a note before an entry, and a note that starts lat
     2027-01-11,09:50,P3,out,10:15,
     2027-01-11,09:59,P3,in,,
     """
-  with_log(notes, "", ["11 P1 PL", "11 P2 PL", "11 P3 PL"], log, () => {
+  with_log(notes, "", ["11 P1 AL", "11 P2 PL", "11 P3 PL"], log, () => {
     expect section(run_command("report s").stdout, "Late") == [
       "Ada Okafor (P1)  period 2  note: dentist, due back 10:15",
       "Cy Lee (P2)      period 2  office: elsewhere 10:00-10:20, violin; note: funeral, from 10:45",

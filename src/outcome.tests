@@ -66,9 +66,26 @@ test "the office's sightings count for the concern" {
   expect assess_alone(with_entries(missed, [(each(539, 600), :called)])).concern == :not_arrived
 }
 
+test "a mark ends a note only if its lesson is wholly within the stated period" {
+  seen = each(Attendance.present, :late)
+  for (start, expected) in [(540, Outcome.unexplained), (541, :excused)] {
+    note = Cover { ..away(:note, start, 1440), travel_before: 60 }
+    expect outcomes(day_of([seen, :absent], [note]))[1] == expected
+  }
+
+  for (end, expected) in [(600, Outcome.unexplained), (599, :excused)] {
+    note = Cover { ..away(:note, 0, end), travel_after: 120 }
+    expect outcomes(day_of([seen, :absent], [note]))[1] == expected
+  }
+}
+
+// The outcomes of a late mark at 09:00 and an absence at 10:00. They're on separate days, since the
+// late mark would itself end the note.
 fn ill_until_seen(time: Minute, event: Event, note_start: Minute = 0) -> List<Outcome> {
   note = Cover { ..away(:note, note_start, 1440), travel_before: 60 }
-  outcomes(with_entries(day_of([:late, :absent], [note]), [(time, event)]))
+  late = with_entries(day_of([:late], [note]), [(time, event)])
+  absent = with_entries(day_of([:absent, :absent], [note]), [(time, event)])
+  [outcomes(late)[0], outcomes(absent)[1]]
 }
 
 test "signing in ends a note, for the lessons that start later" {

@@ -2,7 +2,7 @@
 import time
 import ./attendance {
   Mark, PupilDay, comes_before, covers_in_force, cut_off_if_seen, has_missed_trip, is_away,
-  is_logged,
+  is_ended_for, is_logged,
 }
 import ./calendar { Calendar, SchoolDay }
 import ./cover { Cover, Travel, allows }
@@ -180,6 +180,10 @@ spec fn School.has_cover(self, id: Text, date: time.Date, lesson: Span, minute: 
   }
 }
 
+spec fn School.is_all_covered(self, id: Text, date: time.Date, lesson: Span) -> Bool {
+  every minute in lesson.start..lesson.end { @has_cover(id, date, lesson, minute) }
+}
+
 // A note or a trip never excuses a pupil from a lesson that starts after a sighting ended it. Until
 // then it does, so nobody is called about that lesson.
 pub proof fn covers_count_until_a_sighting_ends_them(school: School, day: SchoolDay) {
@@ -188,15 +192,65 @@ pub proof fn covers_count_until_a_sighting_ends_them(school: School, day: School
       every finding in case.assessment.findings {
         (id, lesson) = (case.day.pupil.id, finding.mark.lesson.time)
         match finding.mark.attendance {
-          :absent => (finding.outcome is :excused | :on_trip)
-            == every minute in lesson.start..lesson.end {
-              school.has_cover(id, day.date, lesson, minute)
-            }
+          :absent =>
+            (finding.outcome is :excused | :on_trip) == school.is_all_covered(id, day.date, lesson)
           :late => (finding.outcome is :late_excused)
             == school.has_cover(id, day.date, lesson, lesson.start)
           :present => true
         }
       }
+    }
+  }
+
+  if school.pupil_days(day) returns days {
+    prove every own in days {
+      every mark in own.marks {
+        every minute in mark.lesson.time.start..mark.lesson.time.end {
+          school.has_cover(own.pupil.id, day.date, mark.lesson.time, minute)
+            == any cover in covers_in_force(own, mark.lesson) { allows(cover, minute) }
+        }
+      }
+    } by {
+      covers_in_force_are_not_ended(school, day, own, mark, minute)
+    }
+
+    prove every own in days {
+      every mark in own.marks {
+        is_away(own, mark.lesson) == school.is_all_covered(own.pupil.id, day.date, mark.lesson.time)
+      }
+    }
+  }
+}
+
+proof fn covers_in_force_are_not_ended(
+  school: School,
+  day: SchoolDay,
+  own: PupilDay,
+  mark: Mark,
+  minute: Int,
+) {
+  spec id = own.pupil.id
+  spec lesson = mark.lesson.time
+
+  require school.pupil_days(day) returns _ and school.pupil_days(day).has(own)
+  require own.marks.has(mark) and lesson.start <= minute < lesson.end
+
+  claim school.has_cover(id, day.date, lesson, minute)
+    == any cover in covers_in_force(own, mark.lesson) { allows(cover, minute) }
+
+  spec marks = school.registers.marks_of(id, day.date)
+  prove every other: Mark { own.marks.has(other) == marks.has(other) }
+  prove is_on(day.date, minute)
+  prove every cover in own.covers {
+    allows(cover, minute)
+      == (allows(cover.as_planned(), minute)
+        and not has_missed_trip(cover.as_planned(), marks, minute))
+  }
+
+  prove every cover in own.covers {
+    if allows(cover, minute) {
+      is_ended_for(own, cover, mark.lesson)
+        == school.was_back(id, day.date, cover.stated, lesson.start)
     }
   }
 }

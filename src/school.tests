@@ -68,8 +68,8 @@ fn files_of(grid: [[Cell; 3]; 3], aways: [Away]) -> Files {
   }
 }
 
-fn has_missed(away: Away, cells: [Cell; 3], minute: Int) -> Bool {
-  away.is_trip and [0, 1, 2].any(period => {
+fn is_seen_during(away: Away, cells: [Cell; 3], minute: Int) -> Bool {
+  [0, 1, 2].any(period => {
     (start, end) = periods[period]
     cells[period] is :present | :late and away.start() <= start <= minute and end <= away.end()
   })
@@ -80,7 +80,7 @@ fn model_covers(aways: [Away], pupil: Int, cells: [Cell; 3], period: Int) -> Boo
   for minute in periods[period].0..periods[period].1 {
     if not own.any(
       away => away.start() - away.travel.minutes <= minute < away.end() + away.travel.minutes
-        and not has_missed(away, cells, minute)
+        and not is_seen_during(away, cells, minute)
     ) {
       return false
     }
