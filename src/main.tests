@@ -363,7 +363,7 @@ test "a pupil who misses the coach, and then leaves, has disappeared" with scena
   })
 }
 
-test "a trip still covers a pupil before they're seen, and on its other dates" with scenarios {
+test "a trip covers a pupil before they're seen, and not on its later dates" with scenarios {
   marks = ["11 P1 APA", "11 P2 PPP", "11 P3 PAA", "12 P1 A", "12 P2 P", "12 P3 A"]
   note = "Park,Di,2027-01-11 13:30,14:30,,dentist"
   with_class_of_three(note, "Camp,P1;P3,2027-01-11,2027-01-12,", marks, () => {
@@ -378,9 +378,9 @@ test "a trip still covers a pupil before they're seen, and on its other dates" w
       2027-01-11,1,Maths,P3,Di Park,present,present,
       2027-01-11,2,Art,P3,Di Park,absent,unexplained,
       2027-01-11,3,PE,P3,Di Park,absent,excused,note: dentist
-      2027-01-12,1,Maths,P1,Ada Okafor,absent,on_trip,trip: Camp
+      2027-01-12,1,Maths,P1,Ada Okafor,absent,unexplained,
       2027-01-12,1,Maths,P2,Cy Lee,present,present,
-      2027-01-12,1,Maths,P3,Di Park,absent,on_trip,trip: Camp
+      2027-01-12,1,Maths,P3,Di Park,absent,unexplained,
 
       """
     expect run_command("marks s") == CommandResult { stdout: expected }
@@ -571,8 +571,7 @@ test "a pupil was last seen by the office, unless a lesson started later" with s
   })
 }
 
-test "a note for two siblings ends just for the one who signs in, and just that day"
-    with scenarios {
+test "a note for two siblings ends just for the one who signs in, and stays ended" with scenarios {
   notes = "Okafor,all,2027-01-11,2027-01-12,,flu\nOkafor,Ben,2027-01-11 09:00,13:00,,dentist"
   registers = "2027-01-11,3,PE,P1,A\n2027-01-11,3,PE,P2,A\n2027-01-12,1,Art,P1,A"
   with_school(notes, registers, () => {
@@ -587,7 +586,7 @@ test "a note for two siblings ends just for the one who signs in, and just that 
     ]
     printed = run_command("marks s").stdout
     expect printed.contains("2027-01-11,3,PE,P2,Ben Okafor,absent,excused,")
-    expect printed.contains("2027-01-12,1,Art,P1,Ada Okafor,absent,excused,")
+    expect printed.contains("2027-01-12,1,Art,P1,Ada Okafor,absent,unexplained,")
 
     // Once Ben is back too, his note says nothing of where Ada may be.
     add_rows("s/office.csv", "\n2027-01-11,10:30,P2,in")
@@ -1127,6 +1126,99 @@ test "a note that a mark has ended isn't mentioned for a sibling's later lessons
     printed = run_command("report s").stdout
     expect printed.contains("Ben Okafor (P2): not seen all day")
     expect printed.contains("Sibling Ada Okafor has a note for this time: flu") == is_mentioned
+  })
+}
+
+fn add_ben() {
+  add_rows("s/pupils.csv", "\nP5,Ben Okafor,Okafor,07700 900101")
+  add_rows("s/timetable.csv", "\nP5,A,1,Maths\nP5,A,2,Art\nP5,A,3,PE")
+}
+
+test "a mark ends one note for one pupil, on later dates too" with scenarios {
+  notes = """
+    Okafor,all,2027-01-11,2027-01-12,,flu
+    Okafor,Ada,2027-01-11 13:30,14:30,,dentist
+    Park,Di,2027-01-11 09:45,,,hospital
+    """
+  marks = [
+    "11 P1 PAA", "11 P3 PAA", "11 P4 PPP", "11 P5 AAA", "12 P1 A", "12 P3 P", "12 P4 P", "12 P5 A",
+  ]
+  with_log(notes, "", marks, "", () => {
+    add_ben()
+    expected = """
+      date,period,class,pupil,name,mark,outcome,detail
+      2027-01-11,1,Maths,P1,Ada Okafor,present,present,
+      2027-01-11,2,Art,P1,Ada Okafor,absent,unexplained,
+      2027-01-11,3,PE,P1,Ada Okafor,absent,excused,note: dentist
+      2027-01-11,1,Maths,P3,Di Park,present,present,
+      2027-01-11,2,Art,P3,Di Park,absent,excused,note: hospital
+      2027-01-11,3,PE,P3,Di Park,absent,excused,note: hospital
+      2027-01-11,1,Maths,P4,Eli Novak,present,present,
+      2027-01-11,2,Art,P4,Eli Novak,present,present,
+      2027-01-11,3,PE,P4,Eli Novak,present,present,
+      2027-01-11,1,Maths,P5,Ben Okafor,absent,excused,note: flu
+      2027-01-11,2,Art,P5,Ben Okafor,absent,excused,note: flu
+      2027-01-11,3,PE,P5,Ben Okafor,absent,excused,note: flu
+      2027-01-12,1,Maths,P1,Ada Okafor,absent,unexplained,
+      2027-01-12,1,Maths,P3,Di Park,present,present,
+      2027-01-12,1,Maths,P4,Eli Novak,present,present,
+      2027-01-12,1,Maths,P5,Ben Okafor,absent,excused,note: flu
+
+      """
+    expect run_command("marks s") == CommandResult { stdout: expected }
+  })
+}
+
+const camp = "Camp,P1;P3,2027-01-11,2027-01-12,"
+
+test "a missed trip and an ended note don't excuse the next day, even with --date" with scenarios {
+  marks = [
+    "11 P1 PPP", "11 P2 PPP", "11 P3 AAA", "11 P4 PPP", "12 P1 A", "12 P2 A", "12 P3 A", "12 P4 P",
+  ]
+  with_log("Lee,Cy,2027-01-11,2027-01-12,,flu", camp, marks, "2027-01-11,08:55,P2,in,,", () => {
+    expected = """
+      Tuesday 2027-01-12, timetable day A
+        3 absence marks: 2 unexplained, 0 likely mistakes, 0 excused, 1 on a trip
+
+      Calls home
+        Family Okafor, 07700 900101
+          Ada Okafor (P1): not seen all day
+            period 1, 09:00-10:00, Maths
+            Back in school, despite trip: Camp
+        Family Lee, 07700 900102
+          Cy Lee (P2): not seen all day
+            period 1, 09:00-10:00, Maths
+            Back in school, despite note: flu
+
+      Excused
+        Di Park (P3)  period 1  trip: Camp
+
+      """
+    expect run_command("report s --date 2027-01-12") == CommandResult { stdout: expected }
+  })
+}
+
+test "signing in on a date with no marks ends a note, past dates with no school" with scenarios {
+  log = "2027-01-12,23:59,P2,in,,"
+  with_log("Lee,Cy,2027-01-11,2027-01-31,,flu", "", ["11 P2 A", "18 P2 A"], log, () => {
+    dates = ["18", "12", "11"].map(day => "2027-01-{day},A,normal\n").join("")
+    write_file("s/calendar.csv", "date,day,bells\n{dates}")
+    expect mark_lines(run_command("marks s").stdout)
+      == ["2027-01-11 1 Maths P2 absent excused", "2027-01-18 1 Maths P2 absent unexplained"]
+  })
+}
+
+test "a trip that was missed yesterday is judged as if the pupil had signed in today"
+    with scenarios {
+  tuesday = ["12 P1 {each("AAA", "PAA", "APA", "L-P")}", "12 P2 PPP", "12 P3 AAA", "12 P4 PPP"]
+  with_log("", camp, tuesday, "2027-01-12,08:00,P1,in,,", () => {
+    signed_in = run_command("report s --date 2027-01-12").stdout
+    write_file("s/office.csv", "date,time,pupil,event")
+    add_rows("s/registers.csv", "2027-01-11,1,Maths,P1,P")
+    missed = run_command("report s --date 2027-01-12").stdout
+    expect other_sections(missed) == other_sections(signed_in)
+    expect missed.lines().filter(line => line.contains("Camp"))
+      == signed_in.lines().filter(line => line.contains("Camp"))
   })
 }
 
