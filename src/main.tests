@@ -1339,6 +1339,27 @@ test "the log is followed as the model says, on generated days" (
   })
 }
 
+// Generated days seldom have a pupil who's seen during a long note or trip, and then missed. Here
+// the child has two that end on Tuesday or can reach it by travel, and misses Tuesday's lessons.
+test "what ends on Monday stays ended on Tuesday, on generated days" (
+  child: Child,
+  cells: [Cell; 5],
+  aways: [Away; 2],
+  leaves_at: Period,
+  rest: Story,
+) with scenarios {
+  var told = with_monday_marks(rest, child, cells)
+  told.events[5] = :leaves(child, :tuesday, leaves_at, :absent)
+  told.aways[0] = Away { ..aways[0], child, day: 0, until: :date(1) }
+  told.aways[1] = Away { ..aways[1], child, day: min(aways[1].day, 0), travel: :whole_day }
+  if rest.log[0] is some(logged) { told.log[0] = LogRow { ..logged, child, day: :monday } }
+
+  with_story(told, () => {
+    expect mark_lines(output_of("marks", told)) == Model(told).mark_lines()
+    check_report(told)
+  })
+}
+
 fn other_sections(output: Str) -> List<Str> {
   output.split_text("\n\n").filter(part => not part.starts_with("Calls home"))
 }

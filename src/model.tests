@@ -86,16 +86,17 @@ fn Model.is_away(self, child: Child, away: Away, day: Day, minute: Int) -> Bool 
 }
 
 // Before the lesson began, a teacher had the child in school during the note, or the office had
-// them there once the note or trip had begun.
+// them there once the note or trip had begun. A trip that they missed is ended from the next day.
 fn Model.is_ended(self, child: Child, away: Away, register: Register) -> Bool {
+  if register.day is :tuesday and @seen_during(child, away, :monday) is not none { return true }
   if away.naming is not :trip
       and @seen_during(child, away, register.day) is some(seen)
       and register.start() > seen {
     return true
   }
 
-  @log_of(child, register.day)
-    .filter(logged => logged.happening is :signs_in | :elsewhere)
+  @log
+    .filter(logged => logged.child == child and logged.happening is :signs_in | :elsewhere)
     .any(logged => logged.time() >= away.start() and register.start() > logged.time())
 }
 

@@ -176,7 +176,7 @@ spec fn School.has_cover(self, id: Text, date: time.Date, lesson: Span, minute: 
     @excuses.holds(id, cover)
       and allows(cover, minute)
       and not has_missed_trip(cover, @registers.marks_of(id, date), minute)
-      and not @was_back(id, date, cover.stated, lesson.start)
+      and not any seen_on: time.Date { @was_back(id, seen_on, cover.stated, lesson.start) }
   }
 }
 
@@ -184,8 +184,8 @@ spec fn School.is_all_covered(self, id: Text, date: time.Date, lesson: Span) -> 
   every minute in lesson.start..lesson.end { @has_cover(id, date, lesson, minute) }
 }
 
-// A note or a trip never excuses a pupil from a lesson that starts after a sighting ended it. Until
-// then it does, so nobody is called about that lesson.
+// A note or a trip never excuses a pupil from a lesson that starts after a sighting ended it, on
+// any date. Until then it does, so nobody is called about that lesson.
 pub proof fn covers_count_until_a_sighting_ends_them(school: School, day: SchoolDay) {
   claim if school.pupil_days(day) returns days and review_school(days) returns review {
     every case in review.cases {
