@@ -25,6 +25,8 @@
 11. A family is never left out of Calls home unless one of its own pupils has a `called` entry for
     that date.
 12. `--uncalled` changes no mark's outcome, and without it no family is left out.
+13. Once a sighting has ended a note or a trip, it never excuses that pupil from a later lesson, on
+    any date.
 
 ## Other rules
 - A note doesn't excuse a lesson that it only partly covers.
@@ -37,7 +39,10 @@
   lessons and above any sibling's note.
 - A call says "Back in school" only for a note or a trip that was ended before one of the call's
   lessons began, and that would have reached into that lesson. So if the marks had cut a trip off by
-  then anyway, it has just its "On the list" line.
+  then anyway, on that same date, it has just its "On the list" line. That holds even if the trip
+  was first missed on an earlier date.
+- An entry ends a note or a trip for later dates even if it's made after the last lesson, or on a
+  date that has no marks.
 - An entry doesn't join up with a note, a trip or another entry to cover a lesson. Nor is a present
   mark queried because the pupil is signed out.
 - A pupil who's signed `out` before a lesson, is due back during it and attends the next one gets a

@@ -64,8 +64,12 @@ A pupil who's marked present or late for a lesson that's wholly within a trip's 
 taken to have missed that trip. From the start of the earliest such lesson to the end of that date,
 the trip and its travel cover nothing for them, and a call about a lesson that it would have reached
 says so. So a trip whose pupils are registered before they leave needs a `from` that's after that
-lesson's start, such as 09:01 for a lesson at 09:00. `covered` shows what was planned, whatever the
-registers say.
+lesson's start, such as 09:01 for a lesson at 09:00.
+
+Once a pupil has missed a trip, or a mark or the log has ended their note or trip, it's ended for
+them on all later dates, as though they'd signed in before their first lesson. That holds with
+`--date` too. So a pupil who comes back and then falls ill again needs a new note, which starts
+after they were seen. `covered` shows what was planned, whatever the registers say.
 
 ## The office's log
 office.csv records what happened, and never plans. Its rows may come in any order.
@@ -91,7 +95,7 @@ unknown, or if its date isn't in the calendar. This file is checked last.
 - An `out`, `home` or `elsewhere` **stands** for its period, but not for a lesson that starts after
   the pupil's next sighting. A late mark is excused if an entry stands as its lesson starts.
 - An `in` or an `elsewhere` **ends** the pupil's notes and trips whose stated period has begun by
-  then. They don't count, or raise a query, for any lesson that starts later on that date. If one
+  then. They don't count, or raise a query, for any lesson that starts later, on any date. If one
   would have reached a lesson in a call, the call says `Back in school, despite note: flu`.
 
 So a pupil who signs in before an appointment needs a note with a time. A note for the whole day has
@@ -143,9 +147,6 @@ are marked in when a note or a trip has them away. NOTES.md has the finer rules.
 The proofs start at the cells of a CSV row, and stop at the findings and lists that get printed. In
 the rules below, a note or a trip that's been ended no longer counts.
 
-Each date is judged by its own marks and entries. So a note or a trip that lasts several days covers
-a pupil again the next day, even if they were seen to miss the trip, or the log ended it.
-
 **Notes and trips.** It's proved that:
 - A note covers just the children of its own family whom it names, or all of them if it says `all`.
   A name that fits no sibling, or two, is refused. A trip covers just those on its list.
@@ -154,10 +155,10 @@ a pupil again the next day, even if they were seen to miss the trip, or the log 
 - In a note or a trip, a time such as `1:30` is never taken for the night.
 - On each date, a pupil has only their own notes and trips, and all of those that reach into it.
 - A trip covers a pupil for all of its period and travel, unless they're marked in for a lesson
-  that's wholly within its stated period. It then covers nothing from that lesson's start to the
-  end of that date.
-- A note or a trip never excuses a pupil from a lesson that starts after a mark or the log ended it
-  that day. Until then it does, so nobody is called about a lesson that it covers.
+  that's wholly within its stated period. It then covers nothing from that lesson's start, on that
+  date or any later one.
+- A note or a trip never excuses a pupil from a lesson that starts after a mark or the log ended it,
+  on any date. Until then it does, so nobody is called about a lesson that it covers.
 - An absence is excused exactly when every minute of its lesson is in a note's stated period or
   travel allowance. Lateness is excused exactly when a note or a trip covers the lesson's start, or
   an entry stands then.

@@ -18,9 +18,10 @@ pub data PupilDay {
   pupil: Pupil,
   timetable: List<Lesson>,
   marks: List<Mark>,
-  covers: List<Cover>,        // with each trip cut off where the marks say so
-  blanks: List<Lesson> = [],  // whose registers have a row for the pupil, with no mark in it
-  log: List<Entry> = [],      // the office's entries, in order
+  covers: List<Cover>,              // with each trip cut off where the marks say so
+  ended_earlier: List<Cover> = [],  // those of them that were missed or ended on an earlier date
+  blanks: List<Lesson> = [],        // whose registers have a row for the pupil, with no mark in it
+  log: List<Entry> = [],            // the office's entries, in order
 }
 
 pub spec fn is_expected(day: PupilDay, lesson: Lesson) -> Bool {
@@ -87,13 +88,15 @@ pub fn cut_off_if_seen(cover: Cover, marks: [Mark]) -> Cover {
   Cover { ..cover, cut_off: seen.min_by(mark => mark.lesson.time.start)?.lesson.time.start }
 }
 
-// Before the lesson began, the office had the pupil in school once the note or trip had begun, or a
-// teacher had them in a lesson that's wholly within the note. Such a mark cuts a trip off instead.
+// The note or trip was over by this date. Or, before the lesson began, the office had the pupil in
+// school once it had begun, or a teacher had them in a lesson that's wholly within the note. Such a
+// mark cuts a trip off instead.
 pub spec fn is_ended_for(day: PupilDay, cover: Cover, lesson: Lesson) -> Bool {
-  (any entry in day.log {
-    entry.event is :signed_in | :elsewhere(_)
-      and cover.stated.start <= entry.time < lesson.time.start
-  })
+  day.ended_earlier.has(cover)
+    or (any entry in day.log {
+      entry.event is :signed_in | :elsewhere(_)
+        and cover.stated.start <= entry.time < lesson.time.start
+    })
     or (cover.source is :note and any mark in day.marks {
       mark.attendance is not :absent
         and cover.stated.start <= mark.lesson.time.start < lesson.time.start
@@ -105,7 +108,8 @@ pub fn PupilDay.has_ended(self, cover: Cover, lesson: Lesson) -> Bool {
   claim result == is_ended_for(self, cover, lesson)
 
   start = lesson.time.start
-  @log.any(entry => entry.is_in_school() and cover.stated.start <= entry.time < start)
+  @ended_earlier.has(cover)
+    or @log.any(entry => entry.is_in_school() and cover.stated.start <= entry.time < start)
     or (cover.source is :note
       and @marks.any(
         mark => mark.is_sighting_within(cover.stated) and mark.lesson.time.start < start

@@ -5,7 +5,7 @@ import ./roll { Pupil, Roll, is_called }
 import ./sheet { BadRow, Row }
 import ./span { ClockTime, Span, is_on, midnight }
 
-pub type Excuses { by_pupil: Map<Text, List<Cover>> = Map() }
+pub type Excuses { pub readonly by_pupil: Map<Text, List<Cover>> = Map() }
   // A cut-off is for one pupil on one date, so none is kept here.
   claim every _, covers in @by_pupil {
     every cover in covers { cover.cut_off is none }

@@ -4,7 +4,7 @@ import ./calendar { Calendar }
 import ./entry { Entry, Event, event_word }
 import ./roll { Roll }
 import ./sheet { Row }
-import ./span { Minute, midnight }
+import ./span { Minute, is_on, midnight }
 
 // The entries are kept by pupil and date.
 pub type OfficeLog { entries: Map<(Text, time.Date), List<Entry>> = Map() }
@@ -93,7 +93,20 @@ fn OfficeLog.add(edit self, record: Record) {
   @entries.get_or_insert((record.pupil, record.date), []).push(record.entry)
 }
 
+// Every entry's time is on its date, which is in the calendar.
+pub spec fn OfficeLog.fits(self, calendar: Calendar) -> Bool {
+  every id: Text {
+    every date: time.Date {
+      every entry: Entry {
+        if @holds(id, date, entry) { calendar.days.has(date) and is_on(date, entry.time) }
+      }
+    }
+  }
+}
+
 pub fn parse(text: Str, roll: Roll, calendar: Calendar) -> OfficeLog {
+  claim if succeeds { result.fits(calendar) }
+
   // Each row's entry is kept for its own pupil and date, and no other entry is.
   claim every id: Text {
     every date: time.Date {

@@ -6,6 +6,7 @@ import ./attendance {
 }
 import ./calendar { Calendar, SchoolDay }
 import ./cover { Cover, Travel, allows }
+import ./endings { Endings, was_back, was_back_before }
 import ./entry { Entry }
 import ./excuses { Excuses }
 import ./office { OfficeLog }
@@ -13,7 +14,7 @@ import ./outcome { vanishes_at }
 import ./registers { Registers }
 import ./review { Call, review_school }
 import ./roll { Roll }
-import ./span { Span, is_on }
+import ./span { Span, is_on, midnight }
 import ./timetable { Timetable }
 
 // The text of each CSV file.
@@ -35,8 +36,10 @@ pub type School {
   pub readonly excuses: Excuses,
   pub readonly registers: Registers,
   pub readonly log: OfficeLog,
+  endings: Endings,
 }
-  claim @registers.fits(@roll, @calendar)
+  claim @registers.fits(@roll, @calendar) and @log.fits(@calendar)
+  claim @endings.fits(@excuses, @registers, @log)
 
 // Stops at the first file with problems, since later files refer to it.
 pub fn parse(files: Files, usual_travel: Travel) -> School {
@@ -48,7 +51,16 @@ pub fn parse(files: Files, usual_travel: Travel) -> School {
   if files.trips is some(trips) { excuses.add_trips(trips, pupils) }
   marks = registers.parse(files.registers, pupils, days)
   log = if files.office is some(text) { office.parse(text, pupils, days) } else { OfficeLog.new() }
-  School { roll: pupils, calendar: days, timetable: lessons, excuses, registers: marks, log }
+  ended = endings.find(excuses, marks, log, days)
+  School {
+    roll: pupils,
+    calendar: days,
+    timetable: lessons,
+    excuses,
+    registers: marks,
+    log,
+    endings: ended,
+  }
 }
 
 // The days that have marks, in order.
@@ -118,6 +130,14 @@ pub fn School.pupil_days(self, day: SchoolDay) -> List<PupilDay> {
     }
   }
 
+  // Those that are already over are the ones that the pupil was back from before this date.
+  claim every own in result {
+    every cover in own.covers {
+      own.ended_earlier.has(cover)
+        == was_back_before(@registers, @log, own.pupil.id, cover.stated, midnight(day.date))
+    }
+  }
+
   @roll.pupils.map((id, pupil) => {
     marks = @registers.on(id, day.date)
     covers = @excuses.on(id, day.date).map(cover => cut_off_if_seen(cover, marks))
@@ -125,6 +145,7 @@ pub fn School.pupil_days(self, day: SchoolDay) -> List<PupilDay> {
       pupil,
       timetable: @timetable.lessons(id, day),
       marks,
+      ended_earlier: covers.filter(cover => @endings.is_before(id, cover.as_planned(), day.date)),
       covers,
       blanks: @registers.blanks_on(id, day.date),
       log: @log.on(id, day.date),
@@ -155,28 +176,13 @@ pub proof fn each_mark_has_one_finding(school: School, day: SchoolDay, id: Text,
   }
 }
 
-// On the date, and before this minute, a teacher had the pupil in a lesson that's wholly within the
-// note or trip, or the office had them in school once it had begun.
-spec fn School.was_back(self, id: Text, date: time.Date, stated: Span, minute: Int) -> Bool {
-  (any mark in @registers.marks_of(id, date) {
-    mark.attendance is not :absent
-      and stated.start <= mark.lesson.time.start < minute
-      and mark.lesson.time.end <= stated.end
-  })
-    or any entry: Entry {
-      @log.holds(id, date, entry)
-        and entry.event is :signed_in | :elsewhere(_)
-        and stated.start <= entry.time < minute
-    }
-}
-
 // At this minute of the lesson, the pupil has a note or a trip that no sighting has ended.
 spec fn School.has_cover(self, id: Text, date: time.Date, lesson: Span, minute: Int) -> Bool {
   any cover: Cover {
     @excuses.holds(id, cover)
       and allows(cover, minute)
       and not has_missed_trip(cover, @registers.marks_of(id, date), minute)
-      and not any seen_on: time.Date { @was_back(id, seen_on, cover.stated, lesson.start) }
+      and not was_back_before(@registers, @log, id, cover.stated, lesson.start)
   }
 }
 
@@ -240,7 +246,17 @@ proof fn covers_in_force_are_not_ended(
 
   spec marks = school.registers.marks_of(id, day.date)
   prove every other: Mark { own.marks.has(other) == marks.has(other) }
-  prove is_on(day.date, minute)
+  prove is_on(day.date, minute) and is_on(day.date, lesson.start)
+  prove every cover in own.covers {
+    was_back_before(school.registers, school.log, id, cover.stated, lesson.start)
+      == (own.ended_earlier.has(cover)
+        or was_back(school.registers, school.log, id, day.date, cover.stated, lesson.start))
+  } by {
+    endings.back_earlier_or_that_day(
+      school.registers, school.log, school.calendar, id, cover.stated, day.date, lesson.start,
+    )
+  }
+
   prove every cover in own.covers {
     allows(cover, minute)
       == (allows(cover.as_planned(), minute)
@@ -250,7 +266,8 @@ proof fn covers_in_force_are_not_ended(
   prove every cover in own.covers {
     if allows(cover, minute) {
       is_ended_for(own, cover, mark.lesson)
-        == school.was_back(id, day.date, cover.stated, lesson.start)
+        == (own.ended_earlier.has(cover)
+          or was_back(school.registers, school.log, id, day.date, cover.stated, lesson.start))
     }
   }
 }

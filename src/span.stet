@@ -30,6 +30,10 @@ pub fn whole_day(date: time.Date) -> Span {
   Span { start: at(date, 0), end: at(date, 0) + minutes_per_day }
 }
 
+pub fn next_midnight(minute: Minute) -> Int {
+  (minute.floor_div(minutes_per_day) + 1) * minutes_per_day
+}
+
 // Reads a 24-hour time, such as 9:05 or 14:30. It refuses 1:30, which may mean the afternoon.
 pub fn parse_clock(text: Str) -> ClockTime? {
   claim if result is some(clock) {

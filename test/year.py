@@ -98,3 +98,12 @@ write("office.csv", "date,pupil,time,event", (
 report = run("report", "--uncalled")
 assert report.count("Left out: 20 families already rung") == DAYS
 assert report.count("  Family ") == report.count("DISAPPEARED") == 20 * DAYS
+
+# Every family has a note for the whole year. The first marks end it for all but the pupils who are
+# never seen, so from the second day on it excuses only those two.
+write("notes.csv", "family,children,from,until,travel,reason", (
+    f"F{f},all,{dates[0]},{dates[-1]},,flu" for f in range(PUPILS // 2)))
+
+report = run("report")
+assert report.count("100 unexplained, 25 likely mistakes, 12 excused, 0 on a trip") == DAYS - 1
+assert report.count("Back in school, despite note: flu") == 40 * DAYS - 20
