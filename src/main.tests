@@ -1222,6 +1222,65 @@ test "a trip that was missed yesterday is judged as if the pupil had signed in t
   })
 }
 
+test "a call before a pupil's first unexplained lesson doesn't leave them out" with scenarios {
+  log = "2027-01-11,08:30,P1,called,,lost bus pass\n2027-01-11,09:00,P2,called,,"
+  with_log("", "", ["11 P1 PPP", "11 P2 AAA", "11 P3 PPP", "11 P4 PPP", "11 P5 AAA"], log, () => {
+    add_ben()
+    expected = """
+      Monday 2027-01-11, timetable day A
+        6 absence marks: 6 unexplained, 0 likely mistakes, 0 excused, 0 on a trip
+
+      Calls home
+        Family Okafor, 07700 900101
+          Ben Okafor (P5): not seen all day
+            period 1, 09:00-10:00, Maths
+            period 2, 10:00-11:00, Art
+            period 3, 13:30-14:30, PE
+        Left out: 1 family already rung
+
+      """
+    expect run_command("report s --uncalled") == CommandResult { stdout: expected }
+  })
+}
+
+test "a family keeps all of its lines if its last call was too early for one pupil" with scenarios {
+  log = "2027-01-11,09:30,P1,called,,\n2027-01-11,09:40,P2,called,,\n2027-01-11,08:30,P2,called,,"
+  with_log("", "", ["11 P1 AAA", "11 P2 AAA", "11 P3 PPP", "11 P4 PPP", "11 P5 PAP"], log, () => {
+    add_ben()
+    expected = """
+      Monday 2027-01-11, timetable day A
+        7 absence marks: 7 unexplained, 0 likely mistakes, 0 excused, 0 on a trip
+
+      Calls home
+        Family Okafor, 07700 900101
+          Ada Okafor (P1): not seen all day
+            period 1, 09:00-10:00, Maths
+            period 2, 10:00-11:00, Art
+            period 3, 13:30-14:30, PE
+            office: called 09:30
+          Ben Okafor (P5): missed lessons, but seen since
+            period 2, 10:00-11:00, Art
+        Left out: 1 family already rung
+
+      """
+    expect run_command("report s --uncalled") == CommandResult { stdout: expected }
+  })
+}
+
+test "a call has to follow an unexplained lesson, and not just an excused one" with scenarios {
+  (time, is_left_out) = each(("09:59", false), ("10:00", true))
+  marks = ["11 P1 AAA", "11 P2 PPP", "11 P3 PPP", "11 P4 PPP"]
+  with_log(
+    "Okafor,Ada,2027-01-11,10:00,0,dentist",
+    "",
+    marks,
+    "2027-01-11,{time},P1,called,,",
+    () => {
+      expect run_command("report s --uncalled").stdout.contains("Left out") == is_left_out
+    },
+  )
+}
+
 fn with_story(told: Story, scene: fn()) {
   scenarios.run(main, autostart: false, files: [], () => {
     for (path, text) in told.files() { write_file(path, text) }
