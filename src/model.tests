@@ -376,10 +376,15 @@ pub fn Model.call_lines(self, day: Day) -> List<Text> {
   lines
 }
 
-// One of the family's children has a `called` entry that day, and none of them has disappeared.
+// One of the family's calls that day was made at or after the start of each listed child's first
+// unexplained lesson, and none of them has disappeared.
 fn Model.is_left_out(self, family: Str, day: Day) -> Bool {
   children = Child.all.filter(child => child.family == family)
-  children.any(child => @log_of(child, day).any(logged => logged.happening is :called))
+  calls =
+    children.flat_map(child => @log_of(child, day)).filter(logged => logged.happening is :called)
+  firsts =
+    children.filter_map(child => @unexplained(child, day).map(missed => missed.start()).min())
+  calls.any(call => firsts.all(first => call.time() >= first))
     and children.all(child => @rank(child, day) != 0)
 }
 

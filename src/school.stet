@@ -400,14 +400,17 @@ spec fn School.is_latest_word(self, id: Text, date: time.Date, entry: Entry, les
     }
 }
 
-spec fn School.has_rung(self, family: Text, date: time.Date) -> Bool {
+// The family was rung on the date, at or after this minute.
+spec fn School.has_rung(self, family: Text, date: time.Date, since: Int) -> Bool {
   any id, pupil in @roll.pupils {
-    pupil.family == family
-      and any entry: Entry { @log.holds(id, date, entry) and entry.event is :called }
+    pupil.family == family and any entry: Entry {
+      @log.holds(id, date, entry) and entry.event is :called and entry.time >= since
+    }
   }
 }
 
-// With --uncalled, a call is dropped only if a pupil of that same family was rung about that date.
+// With --uncalled, a pupil is left out only if their own family was rung on that date, once one of
+// their unexplained lessons had begun.
 pub proof fn only_a_rung_family_is_left_out(school: School, day: SchoolDay, call: Call) {
   spec family = call.case.day.pupil.family
 
@@ -415,7 +418,10 @@ pub proof fn only_a_rung_family_is_left_out(school: School, day: SchoolDay, call
       and review_school(days) returns review
       and review.without_rung_families() returns shortlist {
     if review.calls.has(call) {
-      shortlist.calls.has(call) or school.has_rung(family, day.date)
+      shortlist.calls.has(call) or any finding in call.case.assessment.findings {
+        finding.outcome is :unexplained
+          and school.has_rung(family, day.date, finding.mark.lesson.time.start)
+      }
     }
   }
 
@@ -436,7 +442,7 @@ pub proof fn only_a_rung_family_is_left_out(school: School, day: SchoolDay, call
       prove school.roll.pupils.get(own.pupil.id) == own.pupil
       if own.log.first_where(entry => entry.event is :called) is some(entry) {
         prove school.log.holds(own.pupil.id, day.date, entry)
-        prove school.has_rung(family, day.date)
+        prove school.has_rung(family, day.date, entry.time)
       }
     }
   }
