@@ -1,11 +1,5 @@
 # Notes
 
-## Open questions
-- Should `--uncalled` ever leave out a family with a pupil who has DISAPPEARED? It was asked to
-  leave out every family that's been rung, but SPEC.md and rules 5 and 9 say that such a pupil is
-  always listed, and a call at 09:30 says nothing of a child who vanishes at 13:30. For now the
-  family stays, even if it was rung after the pupil vanished, so it may be rung twice.
-
 ## Rules that must always hold
 1. Every absence mark gets exactly one outcome.
 2. A note never excuses a lesson outside its stated period and travel allowance.
@@ -27,6 +21,8 @@
 12. `--uncalled` changes no mark's outcome, and without it no family is left out.
 13. Once a sighting has ended a note or a trip, it never excuses that pupil from a later lesson, on
     any date.
+14. `--uncalled` never leaves out a pupil whose family was last rung before their first unexplained
+    lesson began.
 
 ## Other rules
 - A note doesn't excuse a lesson that it only partly covers.
@@ -59,9 +55,8 @@
   before it, or if the office saw them at or after its start. They were "last seen" in the lesson
   that starts latest, or by the office if that was at least as late.
 - Calls are by family, most urgent first: disappeared, then not seen all day, then seen since.
-- `--uncalled` leaves out each family that has a `called` entry for the date, against any of its
-  pupils and whatever its time or reason, unless one of them has DISAPPEARED. Such a family keeps
-  all of its lines, even its other pupils', and isn't counted as left out.
+- With `--uncalled`, a family with a pupil who has DISAPPEARED stays even if it was rung after they
+  vanished, so it may be rung twice.
 - "The whole class is marked absent" means that nobody is marked in, and that at least two of the
   pupils timetabled for it are marked absent. They have to outnumber those of it whom no note, trip
   or entry accounts for, and who have no mark on that register, even if they have one on another.

@@ -108,8 +108,11 @@ A call ends with all of the pupil's entries for the date, such as `office: calle
 A `called` entry does nothing else without `--uncalled`, and `covered` ignores all entries.
 
 ## Leaving out the families who've been rung
-With `--uncalled`, `report` leaves a family out of Calls home if any of its pupils has a `called`
-entry for the date being reported, whatever its time or reason. One call does for all the siblings.
+With `--uncalled`, `report` leaves a family out of Calls home if it was rung at or after the start
+of each listed pupil's first unexplained lesson of that date. The `called` entry may be against any
+of its pupils, and have any reason. Otherwise the family keeps all of its lines, so a call at 08:30
+doesn't hide a child who then never arrives.
+
 If any were left out, the section ends with a line such as `Left out: 2 families already rung`. The
 rest of the report is the same, and `marks` and `covered` ignore the option.
 
@@ -200,7 +203,8 @@ pupil has no mark. Of the full list, without `--uncalled`, it's proved that:
 
 **`--uncalled`.** It's proved that:
 - A listed family is left out exactly when one of its own pupils has a `called` entry for that date,
-  and none of them has disappeared. So a pupil who has disappeared is still listed.
+  at or after the start of each listed pupil's first unexplained lesson, and none of them has
+  disappeared. So a pupil who has disappeared is still listed.
 - The other families keep all of their calls, in the same order.
 
 **Registers to check.** These lead to no call. On each date that's reported, it's proved that:

@@ -2,6 +2,7 @@
 import ./attendance { Lesson, Mark, PupilDay, is_away_at_start, is_logged }
 import ./mistakes
 import ./outcome { Assessment, Concern, vanishes_at }
+import ./span { Minute }
 
 pub data Case { day: PupilDay, assessment: Assessment }
 
@@ -166,25 +167,75 @@ pub fn review_school(days: [PupilDay]) -> Review {
 // The calls that are still to make, and the families whose calls were left out.
 pub data Shortlist { calls: List<Call>, left_out: Set<Text> }
 
-// The family has a pupil who needs a call, one with a `called` entry, and none who has disappeared.
+// One of the family's pupils has a `called` entry at or after this minute.
+pub spec fn is_rung_since(family: Text, minute: Int, cases: [Case]) -> Bool {
+  any case in cases {
+    case.day.pupil.family == family
+      and any entry in case.day.log { entry.event is :called and entry.time >= minute }
+  }
+}
+
+// The family was rung at or after the start of the pupil's first unexplained lesson.
+spec fn is_asked_about(case: Case, cases: [Case]) -> Bool {
+  any finding in case.assessment.findings {
+    finding.outcome is :unexplained
+      and is_rung_since(case.day.pupil.family, finding.mark.lesson.time.start, cases)
+  }
+}
+
+// The family has pupils who need a call. Each has been asked about, and none has disappeared.
 spec fn can_be_left_out(family: Text, cases: [Case]) -> Bool {
   (any case in cases {
     case.day.pupil.family == family and case.assessment.concern is not none
   })
-    and (any case in cases {
-      case.day.pupil.family == family and any entry in case.day.log { entry.event is :called }
-    })
-    and not any case in cases {
-      case.day.pupil.family == family and case.assessment.concern == :disappeared
+    and every case in cases {
+      if case.day.pupil.family == family and case.assessment.concern is some(concern) {
+        concern is not :disappeared and is_asked_about(case, cases)
+      }
     }
+}
+
+// When each family was last rung.
+fn last_calls(cases: [Case]) -> Map<Text, Minute> {
+  claim every family: Text {
+    every minute: Int {
+      (result.get(family) is some(time) and time >= minute) == is_rung_since(family, minute, cases)
+    }
+  }
+
+  var times = Map<Text, Minute>()
+  for at, case in cases {
+    invariant every family: Text {
+      every minute: Int {
+        (times.get(family) is some(time) and time >= minute)
+          == is_rung_since(family, minute, cases[..at])
+      }
+    }
+
+    calls = case.day.log.filter(entry => entry.event is :called)
+    latest = calls.map(entry => entry.time).max() else continue
+    edit time = times.get_or_insert(case.day.pupil.family, latest)
+    time = max(time, latest)
+  }
+
+  times
+}
+
+// A call says nothing of an absence that hadn't yet begun, or of a pupil who has disappeared.
+fn Case.still_needs_call(self, last_call: Minute?) -> Bool {
+  concern = @assessment.concern else return false
+  time = last_call else return true
+  concern is :disappeared
+    or not @assessment.findings.any(
+      finding => finding.outcome is :unexplained and finding.mark.lesson.time.start <= time
+    )
 }
 
 fn Review.families_where(self, is_wanted: fn(Case) -> Bool) -> Set<Text> {
   Set.of(@cases.filter_map(case => if is_wanted(case) { case.day.pupil.family } else { none }))
 }
 
-// One call home does for all the siblings. But a pupil who disappears is always listed, so their
-// family stays whether or not it's been rung.
+// One call home does for all the siblings. But if any of them still needs one, they all stay.
 pub fn Review.without_rung_families(self) -> Shortlist {
   claim every family: Text {
     result.left_out.has(family) == can_be_left_out(family, @cases)
@@ -193,9 +244,9 @@ pub fn Review.without_rung_families(self) -> Shortlist {
   // The other families' calls are all kept, in order.
   claim result.calls == @calls.filter(call => not result.left_out.has(family_of(call)))
 
-  rung = @families_where(case => case.day.log.any(entry => entry.event is :called))
+  rung = last_calls(@cases)
   listed = @families_where(case => case.assessment.concern is not none)
-  urgent = @families_where(case => case.assessment.concern == :disappeared)
-  left_out = listed.intersection(rung).difference(urgent)
+  waiting = @families_where(case => case.still_needs_call(rung.get(case.day.pupil.family)))
+  left_out = listed.difference(waiting)
   Shortlist { calls: @calls.filter(call => not left_out.has(call.case.day.pupil.family)), left_out }
 }

@@ -12,7 +12,7 @@ import ./excuses { Excuses }
 import ./office { OfficeLog }
 import ./outcome { vanishes_at }
 import ./registers { Registers }
-import ./review { Call, review_school }
+import ./review { Call, is_rung_since, review_school }
 import ./roll { Roll }
 import ./span { Span, is_on, midnight }
 import ./timetable { Timetable }
@@ -431,19 +431,10 @@ pub proof fn only_a_rung_family_is_left_out(school: School, day: SchoolDay, call
       and review.calls.has(call)
       and not shortlist.calls.has(call) {
     prove shortlist.left_out.has(family)
-    prove any own in days {
-      own.pupil.family == family and any entry in own.log { entry.event is :called }
-    }
-
-    if days.first_where(
-      own => own.pupil.family == family and own.log.any(entry => entry.event is :called)
-    ) is some(own) {
-      prove school.roll.pupils.values().has(own.pupil)
-      prove school.roll.pupils.get(own.pupil.id) == own.pupil
-      if own.log.first_where(entry => entry.event is :called) is some(entry) {
-        prove school.log.holds(own.pupil.id, day.date, entry)
-        prove school.has_rung(family, day.date, entry.time)
-      }
+    prove every own in days { school.roll.pupils.values().has(own.pupil) }
+    prove every case in review.cases { school.roll.pupils.get(case.day.pupil.id) == case.day.pupil }
+    prove every minute: Int {
+      if is_rung_since(family, minute, review.cases) { school.has_rung(family, day.date, minute) }
     }
   }
 }
