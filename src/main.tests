@@ -1281,6 +1281,38 @@ test "a call has to follow an unexplained lesson, and not just an excused one" w
   )
 }
 
+test "two ditto marks make a bad row, and don't swallow a sign-in" with scenarios {
+  log = """
+    2027-01-11,09:20,P4,in,,late bus
+    2027-01-11,09:20,P2,in,,"
+    2027-01-11,09:20,P1,in,,"
+
+    """
+  with_log("Okafor,Ada,2027-01-11,,,flu", "", ["11 P1 AAA", "11 P2 APP", "11 P4 APP"], log, () => {
+    message = "a lone quote runs on to a later line, so write out any ditto marks in words"
+    expect run_command("report s")
+      == CommandResult { exit_code: 1, stderr: "absences: office.csv, line 3: {message}\n" }
+  })
+}
+
+test "a reason may still have several lines" with scenarios {
+  notes = "Lee,Cy,2027-01-12,,,\"wedding,\nback on Wednesday\"\nOkafor,Ada,2027-01-11,,,flu\n"
+  with_class_of_three(notes, "", ["11 P1 AAA", "11 P2 PPP", "11 P3 PPP"], () => {
+    expected = """
+      Monday 2027-01-11, timetable day A
+        3 absence marks: 0 unexplained, 0 likely mistakes, 3 excused, 0 on a trip
+
+      Calls home
+        None.
+
+      Excused
+        Ada Okafor (P1)  periods 1, 2, 3  note: flu
+
+      """
+    expect run_command("report s") == CommandResult { stdout: expected }
+  })
+}
+
 fn with_story(told: Story, scene: fn()) {
   scenarios.run(main, autostart: false, files: [], () => {
     for (path, text) in told.files() { write_file(path, text) }
