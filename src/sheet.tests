@@ -61,3 +61,52 @@ test "whatever a cell holds, the file is split as it was written" (lines: [[Symb
   each_row("a.csv", writer.take_text(), ["who", "reason"], row => found.push(row.text("reason")))
   expect found == [cell]
 }
+
+// A cell as someone might type it.
+table Typed        | text: Str {
+  word             | "ill"
+  blank            | ""
+  empty_quotes     | `""`
+  quoted_quote     | `""""`
+  letter           | "\"ill\n\"\"\n\""
+  ditto            | `"`
+  ditto_and_spaces | `"  `
+}
+
+fn ditto_problems(text: Str) -> List<Int> {
+  each_row("a.csv", text, ["who"], _ => {}) catch e {
+    return e.problems
+      .filter(problem => problem.message.contains("ditto marks"))
+      .map(problem => problem.line)
+  }
+
+  []
+}
+
+// The first row is the header, whose last name may be a drawn cell. A ditto mark is the last quote
+// in its row, since another would close it on the same line.
+test "every row that's typed is read, unless a ditto mark is reported at its row's first line" (
+  rows: [[Typed; 2]; 4],
+  is_in_header: Bool,
+) {
+  (separator, line_end) = (each(",", ";", "\t", "|"), each("\n", "\r\n"))
+  var text = "\u{feff}", first_ditto: Int? = none
+  for at, drawn in rows {
+    var cells = drawn.map(cell => copy cell.text)
+    if at == 0 {
+      cells = ["a", if is_in_header { drawn[1].text } else { "b" }]
+    }
+
+    if cells[0].trim() == `"` { cells[1] = "ill" }
+    if cells.any(cell => cell.trim() == `"`) { first_ditto = first_ditto else text.count("\n") + 1 }
+    cells.insert(1, if at == 0 { "who" } else { "P{at}" })
+    text.add("{cells.join(separator)}\n".replace("\n", line_end))
+  }
+
+  expect ditto_problems(text).first() == first_ditto
+  if first_ditto is none {
+    var found = List<Text>()
+    each_row("a.csv", text, ["who"], row => found.push(row.text("who")))
+    expect found == ["P1", "P2", "P3"]
+  }
+}
