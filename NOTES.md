@@ -88,6 +88,7 @@
 - Children's names, marks, events and headings may be in any case, but ids, families, classes,
   periods, days and schedules have to match exactly.
 - Each file's cells may be separated by commas, semicolons, tabs or bars, as its header shows.
+- A ditto mark that also breaks the CSV, as one that's never closed does, gets a message for each.
 - A second mark for a pupil on the same register is refused.
 - A timetabled period that has no bell on a date isn't held. Periods may overlap.
 - One bad row stops the report. Only the first file with bad rows is reported, since later files

@@ -44,6 +44,10 @@ The folder holds these UTF-8 CSV files, each with a header row. Columns in brack
 | trips.csv | trip, pupils, from, until, [travel] | `pupils` lists the ids of those who went. This file is optional. |
 | office.csv | date, time, pupil, event, [until], [reason] | The office's log, described below. This file is optional. |
 
+**Don't use ditto marks** (`"`), since two of them would join their rows into one. In any file, a
+quoted cell that runs on to a later line makes a bad row if there's nothing but spaces between its
+opening quote and the next separator or line end. Other cells may have several lines.
+
 In a note or a trip, `from` is `2027-01-11` or `2027-01-11 14:00`. `until` is the same, or just a
 time, or blank for the rest of that day. A date alone takes in the whole day. `travel` is the minutes
 allowed before and after a stated time. If it's blank, a note gets `--travel` (15) and a trip none.
@@ -214,8 +218,9 @@ pupil has no mark. Of the full list, without `--uncalled`, it's proved that:
   trip. The same goes for a late mark, but only with a trip.
 
 **Only tested:**
-- Splitting a file into cells and a cell into names, comparing names in any case, which other
-  spellings of a date or a time are accepted, what a refusal says, and that a valid file is accepted.
+- Splitting a file into cells and a cell into names, finding ditto marks, comparing names in any
+  case, which other spellings of a date or a time are accepted, what a refusal says, and that a
+  valid file is accepted.
 - Reading the rows of pupils.csv, bells.csv, calendar.csv and timetable.csv, and the blank marks in
   registers.csv.
 - Finding the latest lesson that has a mark, which decides when a register is due.

@@ -4,6 +4,8 @@ import time
 import unicode
 import ./span { ClockTime }
 
+const ditto_message = "a lone quote runs on to a later line, so write out any ditto marks in words"
+
 // The failure of a function that reads one row.
 pub data BadRow { message: Text }
 
@@ -43,7 +45,46 @@ fn separator_of(text: Str, columns: [Str]) -> csv.Separator {
     if columns.all(column => reader.names.any(name => name == column)) { return separator }
   }
 
-  csv.guess_separator(text)
+  // A ditto mark in the header would mislead the guess.
+  separators.first_where(separator => ditto_lines(text, separator).has(1))
+    else csv.guess_separator(text)
+}
+
+type Place = cell_start | unquoted | quoted | after_quote
+
+// Whether there's nothing but spaces before the next separator or line end.
+fn is_rest_of_cell_blank(rest: [u8], separator: csv.Separator) -> Bool {
+  after_spaces = rest[rest.skip(0, " ")..]
+  after_spaces.first() == separator
+    or after_spaces.starts_with("\n")
+    or after_spaces.starts_with("\r\n")
+}
+
+// The first line of each row in which a lone quote opens a cell that runs on to a later line. This
+// reads the text itself, since the CSV reader gives up on a ditto mark that doesn't pair up neatly.
+fn ditto_lines(text: Str, separator: csv.Separator) -> Set<Int> {
+  if not text.has('"') { return Set() }
+  bytes = text.trim_prefix("\u{feff}").bytes
+  var found = Set<Int>(), place = Place.cell_start, line = 1, row_line = 1, is_lone = false
+  for at, byte in bytes {
+    if byte == '\n' { line += 1 }
+    match (place, byte) {
+      (:cell_start, '"') => {
+        is_lone = is_rest_of_cell_blank(bytes[at + 1..], separator)
+        place = :quoted
+      }
+      (:quoted, '"') => place = :after_quote
+      (:after_quote, '"') => place = :quoted
+      (:quoted, _) => if is_lone and byte == '\n' { _ = found.add(row_line) }
+      (_, '\n') => {
+        row_line = line
+        place = :cell_start
+      }
+      else => place = if byte == separator { :cell_start } else { :unquoted }
+    }
+  }
+
+  found
 }
 
 // Claims can't name a parameter's calls, so they name this function's.
@@ -56,20 +97,25 @@ pub fn each_row(file: Str, text: Str, columns: [Str], handle: fn(Row) fails BadR
   claim if succeeds { last next_row returned false and handle_row never failed }
   claim if succeeds { handle_row.calls.size == next_row.calls.size - 1 }
 
-  var problems = List<Problem>()
+  separator = separator_of(text, columns)
+  dittos = ditto_lines(text, separator)
+  var problems = dittos.map(line => Problem { line, message: ditto_message })
   {
-    var reader = open_sheet(text, separator_of(text, columns))
-    for column in columns {
-      if not reader.names.any(name => name == column) {
-        problems.push(Problem { line: 1, message: "there's no column called \"{column}\"" })
-      }
+    var reader = open_sheet(text, separator)
+    missing = columns.filter(column => not reader.names.any(name => name == column))
+    for column in missing {
+      problems.push(Problem { line: 1, message: "there's no column called \"{column}\"" })
     }
 
-    has_columns = problems.is_empty()
-    while has_columns and next_row(edit reader) {
-      invariant handle_row.calls.size == next_row.calls.size
-      invariant if problems.is_empty() { has_columns and handle_row never failed }
+    while missing.is_empty() and next_row(edit reader) {
+      invariant if problems.is_empty() {
+        dittos.is_empty()
+          and missing.is_empty()
+          and handle_row never failed
+          and handle_row.calls.size == next_row.calls.size
+      }
 
+      if dittos.has(reader.line) { continue }
       handle_row(Row { reader }, handle) catch e {
         problems.push(Problem { line: reader.line, message: e.message })
       }
@@ -78,7 +124,9 @@ pub fn each_row(file: Str, text: Str, columns: [Str], handle: fn(Row) fails BadR
     problems.push(Problem { line: e.line, message: "{e.kind.message()}" })
   }
 
-  if not problems.is_empty() { fail BadSheet { file, problems } }
+  if not problems.is_empty() {
+    fail BadSheet { file, problems: problems.sorted_by(problem => problem.line) }
+  }
 }
 
 pub fn Row.line(self) -> Int { @reader.line }

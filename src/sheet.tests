@@ -43,6 +43,23 @@ test "a letter pasted into a cell doesn't change the file's separator" {
   expect dates("date,who,reason\n2027-01-11,Ada,\"{letter}\"\n") == ["2027-01-11 Ada"]
 }
 
+test "a row with a ditto mark is reported once, in order with the other bad rows" {
+  expect problems("date,who\n2027-01-11,\n\",Ada\n\",Ben\n2027-01-11,\n")
+    == [`2: "who" is blank`, "3: {ditto_message}", `5: "who" is blank`]
+}
+
+test "a quoted cell is a ditto mark only if it runs on, with just spaces before the file's separator" {
+  fine = each(", x", " ", "x\ny", " x,\ny", ";\ny", "\t\ny", "\"\"\ny")
+  expect problems("date,who,reason\n2027-01-11,Ada,\"{fine}\"\n").is_empty()
+  bad = each("\ny", "  \r\ny", " , x\ny", "\n")
+  expect problems("date,who,reason\n2027-01-11,Ada,\"{bad}\"\n") == ["2: {ditto_message}"]
+}
+
+test "a ditto mark in the header is reported, whatever the separator" {
+  text = "date,who,\"\n2027-01-11,Ada,{each("ill", `"`)}\n".replace(",", each(",", ";"))
+  expect problems(text).first() == "1: {ditto_message}"
+}
+
 table Symbol | text: Str {
   word       | "ill"
   comma      | ","
