@@ -1313,6 +1313,20 @@ test "a reason may still have several lines" with scenarios {
   })
 }
 
+test "notes for children with Turkish names are accepted in another case" with scenarios {
+  notes = "Kaya,Aslı,2027-01-11,,,flu\nKaya,ipek kaya,2027-01-11,10:00,,dentist"
+  with_school(notes, "2027-01-11,1,Maths,P1,A\n2027-01-11,1,Maths,P2,A", () => {
+    write_file("s/pupils.csv", "pupil,name,family\nP1,ASLI KAYA,Kaya\nP2,İpek Kaya,Kaya")
+    expected = """
+      date,period,class,pupil,name,mark,outcome,detail
+      2027-01-11,1,Maths,P1,ASLI KAYA,absent,excused,note: flu
+      2027-01-11,1,Maths,P2,İpek Kaya,absent,excused,note: dentist
+
+      """
+    expect run_command("marks s") == CommandResult { stdout: expected }
+  })
+}
+
 fn with_story(told: Story, scene: fn()) {
   scenarios.run(main, autostart: false, files: [], () => {
     for (path, text) in told.files() { write_file(path, text) }
