@@ -87,6 +87,8 @@
 - A first name that fits two siblings is refused, and so is `all` if it's also one sibling's name.
 - Children's names, marks, events and headings may be in any case, but ids, families, classes,
   periods, days and schedules have to match exactly.
+- In a child's name, `i`, `ı`, `I` and `İ` count as one letter. So siblings whose names differ only
+  in those have to be given by id.
 - Each file's cells may be separated by commas, semicolons, tabs or bars, as its header shows.
 - A ditto mark that also breaks the CSV, as one that's never closed does, gets a message for each.
 - A second mark for a pupil on the same register is refused.

@@ -57,21 +57,26 @@ pub fn Roll.family(self, family: Str) -> [Pupil] {
   @families.get(family) else fail BadRow { message: "there's no family {family} in pupils.csv" }
 }
 
+// Names have the same key in any case. Turkish pairs i with İ and ı with I, so those four count as
+// one letter. The library's key for İ is an i followed by a combining dot.
+fn name_key(name: Str) -> Text {
+  unicode.name_key(name.replace("ı", "i")).replace("i\u{307}", "i")
+}
+
 // A parent may give a child's id, full name or first name.
 pub spec fn is_called(child: Pupil, name: Str) -> Bool {
   name == child.id
-    or unicode.name_key(name) == unicode.name_key(child.name)
-    or (unicode.words(child.name) is [first_name, ..]
-      and unicode.name_key(name) == unicode.name_key(first_name))
+    or name_key(name) == name_key(child.name)
+    or (unicode.words(child.name) is [first_name, ..] and name_key(name) == name_key(first_name))
 }
 
 pub fn Pupil.answers_to(self, name: Str) -> Bool {
   claim result == is_called(self, name)
 
-  key = unicode.name_key(name)
+  key = name_key(name)
   @id == name
-    or unicode.name_key(@name) == key
-    or (unicode.words(@name).first() is some(first_name) and unicode.name_key(first_name) == key)
+    or name_key(@name) == key
+    or (unicode.words(@name).first() is some(first_name) and name_key(first_name) == key)
 }
 
 // Finds the child that a parent means. It never guesses between two.
