@@ -30,9 +30,9 @@
   mentions the note, unless a mark or the log had ended it for the child whom it names.
 - A pupil on a trip's list is taken to be on it until they're seen during it, so the list has to be
   of those who really went. Each row of trips.csv is a trip of its own.
-- A call has a line for each trip that the pupil was seen during, if that trip or its travel would
-  have reached into one of the call's lessons, even an earlier one. These lines come below the
-  lessons and above any sibling's note.
+- A call has a line for each trip that the pupil was seen during on that date, if that trip or its
+  travel would have reached into one of the call's lessons, even an earlier one. These lines come
+  below the lessons and above any sibling's note.
 - A call says "Back in school" only for a note or a trip that was ended before one of the call's
   lessons began, and that would have reached into that lesson. So if the marks had cut a trip off by
   then anyway, on that same date, it has just its "On the list" line. That holds even if the trip

@@ -172,7 +172,7 @@ the rules below, a note or a trip that's been ended no longer counts.
 
 **The office's log.** It's proved that:
 - If office.csv is accepted, each row's time, event and `until` reach its own pupil and date, and no
-  entry comes from anywhere else. No row is accepted that's bad in the ways listed above.
+  entry comes from anywhere else. No row is accepted with a bad `until`, pupil, event or date.
 - An `in` or an `elsewhere` ends each of the pupil's notes and trips whose stated period has begun,
   for the lessons that start later. No other entry ends one.
 - An absence that notes and trips don't cover is logged exactly on the grounds listed above.

@@ -103,6 +103,7 @@ pub fn Endings.is_before(self, id: Text, cover: Cover, date: time.Date) -> Bool 
   own.any(ending => ending.time < span.at(date, 0) and ending.cover == cover)
 }
 
+// `is_before` agrees with the marks and the log, on each date that a note or a trip reaches.
 pub spec fn Endings.fits(self, excuses: Excuses, registers: Registers, log: OfficeLog) -> Bool {
   every id: Text {
     every cover: Cover {
@@ -130,6 +131,7 @@ pub fn find(excuses: Excuses, registers: Registers, log: OfficeLog, calendar: Ca
   Endings { by_pupil }
 }
 
+// What came before a minute came before its date began, or on that date.
 pub proof fn back_earlier_or_that_day(
   registers: Registers,
   log: OfficeLog,
@@ -144,11 +146,4 @@ pub proof fn back_earlier_or_that_day(
   claim was_back_before(registers, log, id, stated, minute)
     == (was_back_before(registers, log, id, stated, midnight(date))
       or was_back(registers, log, id, date, stated, minute))
-
-  prove every other: time.Date {
-    if midnight(other) == midnight(date) { other == date }
-  } by {
-    time.epoch_day_round_trip(other)
-    time.epoch_day_round_trip(date)
-  }
 }
