@@ -5,24 +5,19 @@
 2. A note never excuses a lesson outside its stated period and travel allowance.
 3. A note never excuses a child that it isn't about.
 4. A present mark is never changed.
-5. A pupil who disappears midway through the day is always listed, even if the register looks
-   mistaken, unless a note, a trip or the office's log accounts for it.
-6. Nobody is called about a lesson that a note or a school trip covers, unless a mark or the log had
-   ended it.
-7. A trip never excuses an absence that comes after a teacher saw the pupil in school during it that
-   day, which means in a lesson that's wholly within its stated period.
+5. A pupil who disappears midway through the day is always listed as DISAPPEARED, even if the
+   register looks mistaken, unless a note, a trip or the office's log accounts for it. If they were
+   last seen signing in, only notes or trips that begin after that can account for a later lesson.
+6. Nobody is called about a lesson that a note or a trip covers, unless a sighting had ended the
+   note or trip, or shown that the pupil missed the trip.
+7. Once a sighting has ended a note or a trip, or shown that the pupil missed the trip, it never
+   excuses them from a later lesson, on any date.
 8. A time such as `1:30` is never taken for the night.
-9. A pupil who was last seen signing in, and is absent from a lesson that starts later, is always
-   listed as DISAPPEARED, unless notes or trips that begin after the sign-in cover it.
-10. An absence is `logged` only by that pupil's own entry for that date, and never by one that a
-    sighting overtook before the lesson began.
-11. A family is never left out of Calls home unless one of its own pupils has a `called` entry for
-    that date.
-12. `--uncalled` changes no mark's outcome, and without it no family is left out.
-13. Once a sighting has ended a note or a trip, it never excuses that pupil from a later lesson, on
-    any date.
-14. `--uncalled` never leaves out a pupil whose family was last rung before their first unexplained
-    lesson began.
+9. An absence is `logged` only by that pupil's own entry for that date, and never by one that a
+   sighting overtook before the lesson began.
+10. A family is left out of Calls home only with `--uncalled`, and only if one of its own pupils has
+    a `called` entry for that date, made once each listed pupil's first unexplained lesson had
+    begun. The option changes no mark's outcome.
 
 ## Other rules
 - A note doesn't excuse a lesson that it only partly covers.
