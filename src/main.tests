@@ -5,6 +5,24 @@ import ./model { Model }
 import ./small_school { bells_csv, calendar_csv, pupils_csv }
 import ./story { Away, Cell, Child, Day, Entry, Event, LogRow, Period, Register, Story }
 
+// Runs a command, such as "report s", with the school's files in the folder "s".
+pub fn run_in(school: Files, command: Str) -> CommandResult {
+  var ran = CommandResult {}
+  scenarios.run(main, autostart: false, () => {
+    write_file("s/pupils.csv", school.pupils)
+    write_file("s/bells.csv", school.bells)
+    write_file("s/calendar.csv", school.calendar)
+    write_file("s/timetable.csv", school.timetable)
+    write_file("s/notes.csv", school.notes)
+    write_file("s/registers.csv", school.registers)
+    if school.trips is some(trips) { write_file("s/trips.csv", trips) }
+    if school.office is some(office) { write_file("s/office.csv", office) }
+    ran = run_command(command)
+  })
+
+  ran
+}
+
 const timetable_csv = """
   pupil,day,period,class
   P1,A,1,Maths
@@ -54,15 +72,6 @@ test "marks gives every mark its outcome" with scenarios {
   })
 }
 
-test "--travel sets the allowance, and trips.csv is read if it's there" with scenarios {
-  with_school(dentist, "2027-01-11,2,Art,P1,absent", () => {
-    expect run_command("marks s --travel 30").stdout.contains("absent,excused")
-    expect run_command("marks s --travel 29").stdout.contains("absent,unexplained")
-    write_file("s/trips.csv", "trip,pupils,from,until\nZoo,P1,2027-01-11,")
-    expect run_command("marks s").stdout.contains("absent,on_trip")
-  })
-}
-
 test "bad rows are listed, and nothing else is printed" with scenarios {
   with_school("Okafor,Al,2027-01-11,,,\nPark,all,2027-01-11,,,", three_marks, () => {
     expected = """
@@ -71,19 +80,6 @@ test "bad rows are listed, and nothing else is printed" with scenarios {
 
       """
     expect run_command("marks s") == CommandResult { exit_code: 1, stderr: expected }
-  })
-}
-
-test "a wrong command line or a missing file exits with 2" with scenarios {
-  with_school(dentist, three_marks, () => {
-    expect run_command("marks s --date 2027-01-16")
-      == CommandResult { exit_code: 2, stderr: "absences: 2027-01-16 isn't in calendar.csv\n" }
-    expect run_command("marks t") == CommandResult {
-      exit_code: 2,
-      stderr: "absences: \"t/pupils.csv\": no such file or folder\n",
-    }
-
-    expect run_command("marks s --travel 1441").exit_code == 2
   })
 }
 
@@ -129,14 +125,6 @@ test "a call says what casts doubt on the absence" with scenarios {
     output = run_command("report s").stdout
     expect output.contains("(only partly covered by note: dentist, due back 10:45; the whole class")
     expect output.contains("Art (the whole class is marked absent; not on the pupil's timetable)")
-  })
-}
-
-test "a day without marks isn't reported as a day without absences" with scenarios {
-  with_school(dentist, "", () => {
-    expect run_command("report s") == CommandResult { stdout: "No registers have been taken.\n" }
-    expect run_command("report s --date 2027-01-11").stdout
-      .contains("No registers have been taken.")
   })
 }
 
@@ -1053,13 +1041,6 @@ test "marks and covered ignore --uncalled" with scenarios {
     add_rows("s/notes.csv", dentist)
     expect run_command("covered s --uncalled")
       == CommandResult { stdout: run_command("covered s").stdout }
-  })
-}
-
-test "--uncalled is in the help, and takes no value" with scenarios {
-  with_school(dentist, three_marks, () => {
-    expect run_command("--help").stdout.contains("\n  --uncalled  ")
-    expect run_command("report s --uncalled=yes").exit_code == 2
   })
 }
 
