@@ -1,7 +1,7 @@
 // These tests run the real main on a simulated machine, with the small school in the folder "s".
-import csv
 import server/scenarios { CommandResult, read_file, run_command, write_file }
 import ./model { Model }
+import ./printed { mark_lines, other_sections, section }
 import ./small_school { bells_csv, calendar_csv, pupils_csv }
 import ./story { Away, Cell, Child, Day, Entry, Event, LogRow, Period, Register, Story }
 
@@ -58,20 +58,6 @@ fn with_school(notes: Str, registers: Str, scene: fn()) {
   )
 }
 
-test "marks gives every mark its outcome" with scenarios {
-  with_school(dentist, three_marks, () => {
-    expected = """
-      date,period,class,pupil,name,mark,outcome,detail
-      2027-01-11,1,Maths,P1,Ada Okafor,absent,excused,note: dentist
-      2027-01-11,2,Art,P1,Ada Okafor,late,late_excused,"note: dentist, due back 10:45"
-      2027-01-11,3,PE,P1,Ada Okafor,present,present,
-
-      """
-    expect run_command("marks s") == CommandResult { stdout: expected }
-    expect run_command("marks s --date 2027-01-12") == CommandResult { stdout: export.header }
-  })
-}
-
 test "bad rows are listed, and nothing else is printed" with scenarios {
   with_school("Okafor,Al,2027-01-11,,,\nPark,all,2027-01-11,,,", three_marks, () => {
     expected = """
@@ -80,59 +66,6 @@ test "bad rows are listed, and nothing else is printed" with scenarios {
 
       """
     expect run_command("marks s") == CommandResult { exit_code: 1, stderr: expected }
-  })
-}
-
-test "the report lists calls, mistakes, excused lessons and lateness" with scenarios {
-  registers = three_marks + """
-
-    2027-01-11,3,Drama,P1,absent
-    2027-01-11,1,Maths,P2,late
-    2027-01-11,2,Art,P2,absent
-    2027-01-11,3,PE,P2,absent
-    """
-  with_school(dentist, registers, () => {
-    expected = """
-      Monday 2027-01-11, timetable day A
-        4 absence marks: 2 unexplained, 1 likely mistake, 1 excused, 0 on a trip
-
-      Calls home
-        Family Okafor, 0123
-          Ben Okafor (P2): DISAPPEARED, last seen in period 1, 09:00-10:00, Maths
-            period 2, 10:00-11:00, Art
-            period 3, 11:20-12:20, PE
-            Sibling Ada Okafor has a note for this time: dentist
-
-      Likely register mistakes
-        period 3, 11:20-12:20, Drama: marked in by another class at the same time
-          Ada Okafor (P1)
-
-      Excused
-        Ada Okafor (P1)  period 1  note: dentist
-
-      Late
-        Ada Okafor (P1)  period 2  note: dentist, due back 10:45
-        Ben Okafor (P2)  period 1  not excused
-
-      """
-    expect run_command("report s") == CommandResult { stdout: expected }
-  })
-}
-
-test "a call says what casts doubt on the absence" with scenarios {
-  registers = ["P1", "P2", "P3"].map(id => "2027-01-11,2,Art,{id},absent").join("\n")
-  with_school(dentist, registers, () => {
-    output = run_command("report s").stdout
-    expect output.contains("(only partly covered by note: dentist, due back 10:45; the whole class")
-    expect output.contains("Art (the whole class is marked absent; not on the pupil's timetable)")
-  })
-}
-
-test "a parent's words can't control the terminal or run in a spreadsheet" with scenarios {
-  with_school("Okafor,Ada,2027-01-11,,,\"ill\u{1b}[2J\n=1+1\"", three_marks, () => {
-    expect not run_command("report s").stdout.contains("\u{1b}")
-    expect not run_command("marks s").stdout.contains("\n=1+1")
-    expect not run_command("marks s").stdout.contains("\u{1b}")
   })
 }
 
@@ -161,46 +94,6 @@ test "the report shows registers with gaps, and present marks that a note contra
 
       """
     expect run_command("report s") == CommandResult { stdout: expected }
-  })
-}
-
-test "covered follows a note through the rotation and each day's bells" with scenarios {
-  with_school("Okafor,Ada,2027-01-11 12:00,2027-01-13 09:45,,funeral", "", () => {
-    expected = """
-      Monday 2027-01-11, timetable day A
-        period 3, 11:20-12:20, PE: away for part of it
-          Ada Okafor (P1), note: funeral, from 11:45
-
-      Tuesday 2027-01-12, timetable day B
-        period 1, 09:00-10:00, Art: away
-          Ada Okafor (P1), note: funeral
-
-      Wednesday 2027-01-13, timetable day A
-        period 1, 09:30-10:00, Maths: away
-          Ada Okafor (P1), note: funeral
-
-      """
-    expect run_command("covered s") == CommandResult { stdout: expected }
-  })
-}
-
-test "covered says so when nothing is" with scenarios {
-  with_school(dentist, "", () => {
-    expect run_command("covered s --date 2027-01-12").stdout
-      == "Tuesday 2027-01-12, timetable day B\n  No note or trip covers a lesson.\n"
-  })
-}
-
-test "a long period that began earlier doesn't hide a pupil who left during it" with scenarios {
-  registers = """
-    2027-01-11,am,Form,P1,present
-    2027-01-11,2,Art,P1,present
-    2027-01-11,3,PE,P1,absent
-    """
-  with_school("", registers, () => {
-    write_file("s/bells.csv", "{bells_csv}\nnormal,am,09:00,12:20")
-    expect run_command("report s").stdout
-      .contains("Ada Okafor (P1): DISAPPEARED, last seen in period 2, 10:00-11:00, Art")
   })
 }
 
@@ -838,22 +731,6 @@ test "lateness is put down to a note before an entry, and a note that starts lat
   })
 }
 
-test "covered ignores the log" with scenarios {
-  note = "Okafor,Ada,2027-01-11 09:00,11:00,,dentist"
-  log = "2027-01-11,09:20,P1,in,,\n2027-01-11,11:30,P2,home,,sick"
-  with_log(note, "", ["11 P1 APP", "11 P2 PPA", "11 P3 PPP", "11 P4 PPP"], log, () => {
-    expected = """
-      Monday 2027-01-11, timetable day A
-        period 1, 09:00-10:00, Maths: away
-          Ada Okafor (P1), note: dentist
-        period 2, 10:00-11:00, Art: away
-          Ada Okafor (P1), note: dentist
-
-      """
-    expect run_command("covered s --date 2027-01-11") == CommandResult { stdout: expected }
-  })
-}
-
 const ada_rung = "2027-01-11,09:30,P1,called,,"
 
 test "--uncalled leaves out a family that's been rung, which is otherwise listed" with scenarios {
@@ -1322,24 +1199,10 @@ fn output_of(command: Str, told: Story) -> Text {
   ran.stdout
 }
 
-fn mark_lines(output: Str) -> List<Text> {
-  csv.rows(output, ',')[1..].map(row => {
-    has_reason = row[6] == "likely_mistake" or row[7].starts_with("office")
-    reason = if has_reason { ": {row[7].cut(';').0}" } else { "" }
-    "{row[..4].join(" ")} {row[5]} {row[6]}{reason}"
-  })
-}
-
 test "each mark gets the model's outcome, on generated days" (told: Story) with scenarios {
   with_story(told, () => {
     expect mark_lines(output_of("marks", told)) == Model(told).mark_lines()
   })
-}
-
-// The lines under a title, without their indent.
-fn section(output: Str, title: Str) -> List<Text> {
-  found = output.split_text("\n\n").first_where(part => part.starts_with(title)) else return []
-  found.lines()[1..].map(line => copy line.trim_prefix("  "))
 }
 
 fn without_remarks(call_lines: [Text]) -> List<Text> {
@@ -1444,10 +1307,6 @@ test "what ends on Monday stays ended on Tuesday, on generated days" (
     expect mark_lines(output_of("marks", told)) == Model(told).mark_lines()
     check_report(told)
   })
-}
-
-fn other_sections(output: Str) -> List<Str> {
-  output.split_text("\n\n").filter(part => not part.starts_with("Calls home"))
 }
 
 // Generated days seldom have several families who are both listed and rung. Here three children

@@ -49,6 +49,12 @@ pub const usual_bells = """
 
 const usual_calendar = "2027-01-11,A,normal\n2027-01-12,A,normal"
 
+pub const rotating_calendar = """
+  2027-01-11,A,normal
+  2027-01-12,B,normal
+  2027-01-13,A,short
+  """
+
 pub fn usual_timetable(children: [Child]) -> Text {
   children.flat_map(child => [0, 1, 2].map(at => "{child.id},A,{at + 1},{classes[at]}")).join("\n")
 }
