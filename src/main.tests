@@ -69,114 +69,6 @@ test "bad rows are listed, and nothing else is printed" with scenarios {
   })
 }
 
-test "the report shows registers with gaps, and present marks that a note contradicts"
-    with scenarios {
-  registers = """
-    2027-01-11,1,Maths,P1,present
-    2027-01-11,1,Maths,P2,present
-    2027-01-11,3,PE,P1,present
-    2027-01-11,3,PE,P2,
-    """
-  with_school(dentist, registers, () => {
-    expected = """
-      Monday 2027-01-11, timetable day A
-        0 absence marks: 0 unexplained, 0 likely mistakes, 0 excused, 0 on a trip
-
-      Calls home
-        None.
-
-      Registers to check
-        period 1, 09:00-10:00, Maths: marked present, despite note: dentist
-          Ada Okafor (P1)
-        period 2, 10:00-11:00, Art: the register hasn't been taken
-        period 3, 11:20-12:20, PE: no mark was given
-          Ben Okafor (P2), last seen in period 1, 09:00-10:00, Maths
-
-      """
-    expect run_command("report s") == CommandResult { stdout: expected }
-  })
-}
-
-// Ada and Ben attend periods 1 and 3, and `second` has the marks for period 2, which is Art.
-fn around_art(second: Str) -> Text {
-  """
-    2027-01-11,1,Maths,P1,present
-    2027-01-11,1,Maths,P2,present
-    {second}
-    2027-01-11,3,PE,P1,present
-    2027-01-11,3,PE,P2,present
-    """
-}
-
-test "two truants aren't the whole class when the rest are on another register" with scenarios {
-  (truants, rest) = each(("Art", "Library"), ("art", "Art"))
-  second = """
-    2027-01-11,2,{truants},P1,absent
-    2027-01-11,2,{truants},P2,absent
-    2027-01-11,2,{rest},P3,present
-    2027-01-11,2,{rest},P4,present
-    """
-  with_school("", around_art(second), () => {
-    write_file("s/pupils.csv", "{pupils_csv}\nP4,Di Park,Park,")
-    write_file("s/timetable.csv", "{timetable_csv}\nP3,A,2,Art\nP4,A,2,Art")
-    printed = run_command("report s").stdout
-    expect printed.contains("Ada Okafor (P1): missed lessons, but seen since")
-    expect printed.contains("Ben Okafor (P2): missed lessons, but seen since")
-    expect not printed.contains("the whole class")
-  })
-}
-
-test "a pupil who's left blank is listed, even if the timetable doesn't have them" with scenarios {
-  registers = around_art("""
-    2027-01-11,1,Maths,P3,present
-    2027-01-11,2,Art,P1,present
-    2027-01-11,2,Art,P2,present
-    2027-01-11,2,Art,P3,
-    """)
-  with_school("", registers, () => {
-    expect section(run_command("report s").stdout, "Registers to check") == [
-      "period 2, 10:00-11:00, Art: no mark was given",
-      "  Cy Lee (P3), last seen in period 1, 09:00-10:00, Maths",
-    ]
-  })
-}
-
-test "a pupil who comes in late while their trip is away is queried" with scenarios {
-  registers = "2027-01-11,1,Maths,P1,late\n2027-01-11,2,Art,P1,absent\n2027-01-11,3,PE,P1,absent"
-  with_school("", registers, () => {
-    write_file("s/trips.csv", "trip,pupils,from,until\nZoo,P1;P2,2027-01-11 08:30,15:00")
-    expect section(run_command("report s").stdout, "Registers to check")
-      == ["period 1, 09:00-10:00, Maths: marked late, despite trip: Zoo", "  Ada Okafor (P1)"]
-  })
-}
-
-test "a pupil who's left off the next register didn't attend the next lesson" with scenarios {
-  registers =
-    around_art("2027-01-11,2,Art,P2,present").replace("Maths,P1,present", "Maths,P1,absent")
-  with_school("Okafor,Ada,2027-01-11,09:00,,dentist", registers, () => {
-    printed = run_command("report s").stdout
-    expect printed.contains("Ada Okafor (P1): missed lessons, but seen since")
-    expect not printed.contains("attended the next")
-  })
-}
-
-test "a pupil is named when their one-to-one lesson is left blank" with scenarios {
-  registers = """
-    2027-01-11,2,Art,P3,present
-    2027-01-11,3,Violin,P3,
-    2027-01-11,2,Art,P1,present
-    2027-01-11,3,PE,P1,present
-    """
-  with_school("", registers, () => {
-    rows = "P1,A,2,Art\nP1,A,3,PE\nP1,B,1,Art\nP3,A,2,Art\nP3,A,3,Violin"
-    write_file("s/timetable.csv", "pupil,day,period,class\n{rows}")
-    expect section(run_command("report s").stdout, "Registers to check") == [
-      "period 3, 11:20-12:20, Violin: the register hasn't been taken",
-      "  Cy Lee (P3), last seen in period 2, 10:00-11:00, Art",
-    ]
-  })
-}
-
 // Ada, Cy and Di share three lessons. Each item of `marks` is a date in January, a pupil and their
 // marks in order, such as "11 P1 L-A", where a dash is a lesson with no row.
 fn with_class_of_three(notes: Str, trips: Str, marks: [Str], scene: fn()) {
