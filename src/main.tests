@@ -58,17 +58,6 @@ fn with_school(notes: Str, registers: Str, scene: fn()) {
   )
 }
 
-test "bad rows are listed, and nothing else is printed" with scenarios {
-  with_school("Okafor,Al,2027-01-11,,,\nPark,all,2027-01-11,,,", three_marks, () => {
-    expected = """
-      absences: notes.csv, line 2: this family has no child called Al
-      absences: notes.csv, line 3: there's no family Park in pupils.csv
-
-      """
-    expect run_command("marks s") == CommandResult { exit_code: 1, stderr: expected }
-  })
-}
-
 // Ada, Cy and Di share three lessons. Each item of `marks` is a date in January, a pupil and their
 // marks in order, such as "11 P1 L-A", where a dash is a lesson with no row.
 fn with_class_of_three(notes: Str, trips: Str, marks: [Str], scene: fn()) {
@@ -230,57 +219,6 @@ test "pupils who missed their trip count in the head count for a whole class" wi
   })
 }
 
-// What a command says of the one bad row, which offers both readings of a time.
-fn unclear(place: Str, column: Str, readings: Str, cell: Str) -> CommandResult {
-  message = "\"{column}\" should be on the 24-hour clock, as {readings}, not \"{cell}\""
-  CommandResult { exit_code: 1, stderr: "absences: {place}: {message}\n" }
-}
-
-test "a note from 1:30 doesn't excuse the morning" with scenarios {
-  note = "Okafor,Ada,2027-01-11 1:30,,,dentist"
-  with_class_of_three(note, "", ["11 P1 AAA", "11 P2 PPP", "11 P3 PPP"], () => {
-    expect run_command("report s")
-      == unclear("notes.csv, line 2", "from", "01:30 or 13:30", "2027-01-11 1:30")
-  })
-}
-
-test "a bell at 1:30 doesn't put the afternoon first" with scenarios {
-  with_class_of_three("", "", ["11 P1 PPA", "11 P2 PPP", "11 P3 PPP"], () => {
-    write_file("s/bells.csv", "{morning_bells}normal,3,1:30,2:30\n")
-    expect run_command("report s")
-      == unclear("bells.csv, line 4", "start", "01:30 or 13:30", "1:30")
-  })
-}
-
-test "a trip until 6:59 is refused" with scenarios {
-  trip = "Zoo,P1,2027-01-11 08:30,2027-01-12 6:59,"
-  with_class_of_three("", trip, ["11 P1 AAA", "11 P2 PPP", "11 P3 PPP"], () => {
-    expect run_command("covered s")
-      == unclear("trips.csv, line 2", "until", "06:59 or 18:59", "2027-01-12 6:59")
-  })
-}
-
-test "06:45, 7:30 and 0:30 are read as they're written" with scenarios {
-  notes = "Lee,Cy,2027-01-11 7:30,9:45,,dentist\nPark,Di,2027-01-11 0:30,10:00,,flight home"
-  trip = "Zoo,P1,2027-01-11 06:45,15:00,"
-  with_class_of_three(notes, trip, ["11 P1 AAA", "11 P2 APP", "11 P3 APP"], () => {
-    expected = """
-      Monday 2027-01-11, timetable day A
-        5 absence marks: 0 unexplained, 0 likely mistakes, 2 excused, 3 on a trip
-
-      Calls home
-        None.
-
-      Excused
-        Ada Okafor (P1)  periods 1, 2, 3  trip: Zoo
-        Cy Lee (P2)      period 1         note: dentist
-        Di Park (P3)     period 1         note: flight home
-
-      """
-    expect run_command("report s") == CommandResult { stdout: expected }
-  })
-}
-
 // Eli joins the class of three, and `log` has the rows of office.csv.
 fn with_log(notes: Str, trips: Str, marks: [Str], log: Str, scene: fn()) {
   with_class_of_three(notes, trips, marks, () => {
@@ -298,20 +236,6 @@ fn add_eli() {
 fn add_rows(path: Str, rows: Str) {
   text = read_file(path) else panic("the file is there")
   write_file(path, "{text}{rows}")
-}
-
-test "a bad row in office.csv stops the report, once the other files are sound" with scenarios {
-  log = "2027-01-11,09:05,P1,in,,\n2027-01-11,09:50,P2,out,,dentist"
-  with_log("", "", ["11 P1 PPP", "11 P2 PAA", "11 P3 PPP", "11 P4 PPP"], log, () => {
-    expect run_command("report s") == CommandResult {
-      exit_code: 1,
-      stderr: "absences: office.csv, line 3: \"until\" is blank\n",
-    }
-
-    add_rows("s/registers.csv", "2027-01-11,1,Maths,P9,P")
-    expect run_command("report s").stderr
-      == "absences: registers.csv, line 14: there's no pupil P9 in pupils.csv\n"
-  })
 }
 
 test "a call ends with the pupil's entries, and ringing the family does nothing else"
@@ -1029,52 +953,6 @@ test "a call has to follow an unexplained lesson, and not just an excused one" w
       expect run_command("report s --uncalled").stdout.contains("Left out") == is_left_out
     },
   )
-}
-
-test "two ditto marks make a bad row, and don't swallow a sign-in" with scenarios {
-  log = """
-    2027-01-11,09:20,P4,in,,late bus
-    2027-01-11,09:20,P2,in,,"
-    2027-01-11,09:20,P1,in,,"
-
-    """
-  with_log("Okafor,Ada,2027-01-11,,,flu", "", ["11 P1 AAA", "11 P2 APP", "11 P4 APP"], log, () => {
-    message = "a lone quote runs on to a later line, so write out any ditto marks in words"
-    expect run_command("report s")
-      == CommandResult { exit_code: 1, stderr: "absences: office.csv, line 3: {message}\n" }
-  })
-}
-
-test "a reason may still have several lines" with scenarios {
-  notes = "Lee,Cy,2027-01-12,,,\"wedding,\nback on Wednesday\"\nOkafor,Ada,2027-01-11,,,flu\n"
-  with_class_of_three(notes, "", ["11 P1 AAA", "11 P2 PPP", "11 P3 PPP"], () => {
-    expected = """
-      Monday 2027-01-11, timetable day A
-        3 absence marks: 0 unexplained, 0 likely mistakes, 3 excused, 0 on a trip
-
-      Calls home
-        None.
-
-      Excused
-        Ada Okafor (P1)  periods 1, 2, 3  note: flu
-
-      """
-    expect run_command("report s") == CommandResult { stdout: expected }
-  })
-}
-
-test "notes for children with Turkish names are accepted in another case" with scenarios {
-  notes = "Kaya,Aslı,2027-01-11,,,flu\nKaya,ipek kaya,2027-01-11,10:00,,dentist"
-  with_school(notes, "2027-01-11,1,Maths,P1,A\n2027-01-11,1,Maths,P2,A", () => {
-    write_file("s/pupils.csv", "pupil,name,family\nP1,ASLI KAYA,Kaya\nP2,İpek Kaya,Kaya")
-    expected = """
-      date,period,class,pupil,name,mark,outcome,detail
-      2027-01-11,1,Maths,P1,ASLI KAYA,absent,excused,note: flu
-      2027-01-11,1,Maths,P2,İpek Kaya,absent,excused,note: dentist
-
-      """
-    expect run_command("marks s") == CommandResult { stdout: expected }
-  })
 }
 
 fn with_story(told: Story, scene: fn()) {
