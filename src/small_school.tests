@@ -106,6 +106,9 @@ pub fn school_of(
 // Ada is due back at 10:45, during period 2.
 pub const dentist = "Okafor,Ada,2027-01-11,10:30,,dentist"
 
+// Ada and Di are out for all of the lessons.
+pub const zoo = "Zoo,P1;P3,2027-01-11 08:30,15:00,"
+
 pub fn small_roll() -> Roll { roll.parse(pupils_csv) }
 
 pub fn small_calendar() -> Calendar { calendar.parse(calendar_csv, bells_csv) }
