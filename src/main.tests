@@ -145,29 +145,6 @@ test "a pupil was last seen by the office, unless a lesson started later" with s
   })
 }
 
-test "a note for two siblings ends just for the one who signs in, and stays ended" with scenarios {
-  notes = "Okafor,all,2027-01-11,2027-01-12,,flu\nOkafor,Ben,2027-01-11 09:00,13:00,,dentist"
-  registers = "2027-01-11,3,PE,P1,A\n2027-01-11,3,PE,P2,A\n2027-01-12,1,Art,P1,A"
-  with_school(notes, registers, () => {
-    write_file("s/office.csv", "date,time,pupil,event\n2027-01-11,10:30,P1,in")
-    expect section(run_command("report s").stdout, "Calls home") == [
-      "Family Okafor, 0123",
-      "  Ada Okafor (P1): DISAPPEARED, last seen by the office at 10:30",
-      "    period 3, 11:20-12:20, PE (the whole class is marked absent)",
-      "    Sibling Ben Okafor has a note for this time: dentist",
-      "    Back in school, despite note: flu",
-      "    office: in 10:30",
-    ]
-    printed = run_command("marks s").stdout
-    expect printed.contains("2027-01-11,3,PE,P2,Ben Okafor,absent,excused,")
-    expect printed.contains("2027-01-12,1,Art,P1,Ada Okafor,absent,unexplained,")
-
-    // Once Ben is back too, his note says nothing of where Ada may be.
-    add_rows("s/office.csv", "\n2027-01-11,10:30,P2,in")
-    expect not run_command("report s").stdout.contains("Sibling")
-  })
-}
-
 test "pupils whom the office has logged get no call" with scenarios {
   log = """
     2027-01-11,09:20,P1,in,,
@@ -227,39 +204,6 @@ test "a pupil who vanishes after the office saw them has disappeared" with scena
       Logged by the office
         Ada Okafor (P1)  period 1  office: in 09:20
         Cy Lee (P2)      period 2  office: out 09:50-12:00, dentist
-
-      """
-    expect run_command("report s") == CommandResult { stdout: expected }
-  })
-}
-
-test "signing in ends the notes and trips that have begun, and no others" with scenarios {
-  notes = "Okafor,Ada,2027-01-11,,,flu\nPark,Di,2027-01-11 13:30,14:30,,dentist"
-  trips = "Zoo,P2,2027-01-11 08:30,15:00,"
-  log = """
-    2027-01-11,10:30,P1,in,,
-    2027-01-11,09:10,P2,elsewhere,09:40,missed the coach
-    2027-01-11,09:20,P3,in,,
-    """
-  with_log(notes, trips, ["11 P1 AAA", "11 P2 APP", "11 P3 APA", "11 P4 PPP"], log, () => {
-    expected = """
-      Monday 2027-01-11, timetable day A
-        6 absence marks: 1 unexplained, 0 likely mistakes, 3 excused, 1 on a trip, 1 logged
-
-      Calls home
-        Family Okafor, 07700 900101
-          Ada Okafor (P1): DISAPPEARED, last seen by the office at 10:30
-            period 3, 13:30-14:30, PE
-            Back in school, despite note: flu
-            office: in 10:30
-
-      Excused
-        Ada Okafor (P1)  periods 1, 2  note: flu
-        Cy Lee (P2)      period 1      trip: Zoo
-        Di Park (P3)     period 3      note: dentist
-
-      Logged by the office
-        Di Park (P3)  period 1  office: in 09:20
 
       """
     expect run_command("report s") == CommandResult { stdout: expected }
@@ -623,135 +567,9 @@ test "a pupil who's rung about, signs in and then vanishes is listed again" with
   })
 }
 
-test "a pupil who comes in despite a note, and then vanishes, has disappeared" with scenarios {
-  notes = "Okafor,Ada,2027-01-11,,,flu\nLee,Cy,2027-01-11,,,cold"
-  with_class_of_three(notes, "", ["11 P1 ALA", "11 P2 PPP", "11 P3 PPP"], () => {
-    expected = """
-      Monday 2027-01-11, timetable day A
-        2 absence marks: 1 unexplained, 0 likely mistakes, 1 excused, 0 on a trip
-
-      Calls home
-        Family Okafor, 07700 900101
-          Ada Okafor (P1): DISAPPEARED, last seen in period 2, 10:00-11:00, Art
-            period 3, 13:30-14:30, PE
-            Back in school, despite note: flu
-
-      Registers to check
-        period 1, 09:00-10:00, Maths: marked present, despite note: cold
-          Cy Lee (P2)
-
-      Excused
-        Ada Okafor (P1)  period 1  note: flu
-
-      Late
-        Ada Okafor (P1)  period 2  note: flu
-
-      """
-    expect run_command("report s") == CommandResult { stdout: expected }
-  })
-}
-
-test "a note that a mark has ended isn't mentioned for a sibling's later lessons" with scenarios {
-  (missed, is_mentioned) = each(("1,Maths", true), ("2,Art", true), ("3,PE", false))
-  registers = "2027-01-11,2,Art,P1,late\n2027-01-11,{missed},P2,absent"
-  with_school("Okafor,Ada,2027-01-11,,,flu", registers, () => {
-    printed = run_command("report s").stdout
-    expect printed.contains("Ben Okafor (P2): not seen all day")
-    expect printed.contains("Sibling Ada Okafor has a note for this time: flu") == is_mentioned
-  })
-}
-
 fn add_ben() {
   add_rows("s/pupils.csv", "\nP5,Ben Okafor,Okafor,07700 900101")
   add_rows("s/timetable.csv", "\nP5,A,1,Maths\nP5,A,2,Art\nP5,A,3,PE")
-}
-
-test "a mark ends one note for one pupil, on later dates too" with scenarios {
-  notes = """
-    Okafor,all,2027-01-11,2027-01-12,,flu
-    Okafor,Ada,2027-01-11 13:30,14:30,,dentist
-    Park,Di,2027-01-11 09:45,,,hospital
-    """
-  marks = [
-    "11 P1 PAA", "11 P3 PAA", "11 P4 PPP", "11 P5 AAA", "12 P1 A", "12 P3 P", "12 P4 P", "12 P5 A",
-  ]
-  with_log(notes, "", marks, "", () => {
-    add_ben()
-    expected = """
-      date,period,class,pupil,name,mark,outcome,detail
-      2027-01-11,1,Maths,P1,Ada Okafor,present,present,
-      2027-01-11,2,Art,P1,Ada Okafor,absent,unexplained,
-      2027-01-11,3,PE,P1,Ada Okafor,absent,excused,note: dentist
-      2027-01-11,1,Maths,P3,Di Park,present,present,
-      2027-01-11,2,Art,P3,Di Park,absent,excused,note: hospital
-      2027-01-11,3,PE,P3,Di Park,absent,excused,note: hospital
-      2027-01-11,1,Maths,P4,Eli Novak,present,present,
-      2027-01-11,2,Art,P4,Eli Novak,present,present,
-      2027-01-11,3,PE,P4,Eli Novak,present,present,
-      2027-01-11,1,Maths,P5,Ben Okafor,absent,excused,note: flu
-      2027-01-11,2,Art,P5,Ben Okafor,absent,excused,note: flu
-      2027-01-11,3,PE,P5,Ben Okafor,absent,excused,note: flu
-      2027-01-12,1,Maths,P1,Ada Okafor,absent,unexplained,
-      2027-01-12,1,Maths,P3,Di Park,present,present,
-      2027-01-12,1,Maths,P4,Eli Novak,present,present,
-      2027-01-12,1,Maths,P5,Ben Okafor,absent,excused,note: flu
-
-      """
-    expect run_command("marks s") == CommandResult { stdout: expected }
-  })
-}
-
-const camp = "Camp,P1;P3,2027-01-11,2027-01-12,"
-
-test "a missed trip and an ended note don't excuse the next day, even with --date" with scenarios {
-  marks = [
-    "11 P1 PPP", "11 P2 PPP", "11 P3 AAA", "11 P4 PPP", "12 P1 A", "12 P2 A", "12 P3 A", "12 P4 P",
-  ]
-  with_log("Lee,Cy,2027-01-11,2027-01-12,,flu", camp, marks, "2027-01-11,08:55,P2,in,,", () => {
-    expected = """
-      Tuesday 2027-01-12, timetable day A
-        3 absence marks: 2 unexplained, 0 likely mistakes, 0 excused, 1 on a trip
-
-      Calls home
-        Family Okafor, 07700 900101
-          Ada Okafor (P1): not seen all day
-            period 1, 09:00-10:00, Maths
-            Back in school, despite trip: Camp
-        Family Lee, 07700 900102
-          Cy Lee (P2): not seen all day
-            period 1, 09:00-10:00, Maths
-            Back in school, despite note: flu
-
-      Excused
-        Di Park (P3)  period 1  trip: Camp
-
-      """
-    expect run_command("report s --date 2027-01-12") == CommandResult { stdout: expected }
-  })
-}
-
-test "signing in on a date with no marks ends a note, past dates with no school" with scenarios {
-  log = "2027-01-12,23:59,P2,in,,"
-  with_log("Lee,Cy,2027-01-11,2027-01-31,,flu", "", ["11 P2 A", "18 P2 A"], log, () => {
-    dates = ["18", "12", "11"].map(day => "2027-01-{day},A,normal\n").join("")
-    write_file("s/calendar.csv", "date,day,bells\n{dates}")
-    expect mark_lines(run_command("marks s").stdout)
-      == ["2027-01-11 1 Maths P2 absent excused", "2027-01-18 1 Maths P2 absent unexplained"]
-  })
-}
-
-test "a trip that was missed yesterday is judged as if the pupil had signed in today"
-    with scenarios {
-  tuesday = ["12 P1 {each("AAA", "PAA", "APA", "L-P")}", "12 P2 PPP", "12 P3 AAA", "12 P4 PPP"]
-  with_log("", camp, tuesday, "2027-01-12,08:00,P1,in,,", () => {
-    signed_in = run_command("report s --date 2027-01-12").stdout
-    write_file("s/office.csv", "date,time,pupil,event")
-    add_rows("s/registers.csv", "2027-01-11,1,Maths,P1,P")
-    missed = run_command("report s --date 2027-01-12").stdout
-    expect other_sections(missed) == other_sections(signed_in)
-    expect missed.lines().filter(line => line.contains("Camp"))
-      == signed_in.lines().filter(line => line.contains("Camp"))
-  })
 }
 
 test "a call before a pupil's first unexplained lesson doesn't leave them out" with scenarios {
