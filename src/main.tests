@@ -1,8 +1,5 @@
-// These tests run the real main on a simulated machine, with the small school in the folder "s".
+// Runs the real main on a simulated machine, for the tests in command_tests/.
 import server/scenarios { CommandResult, run_command, write_file }
-import ./model { Model }
-import ./printed { mark_lines, other_sections, section }
-import ./story { Away, Cell, Child, Day, Entry, Event, LogRow, Period, Register, Story }
 
 // Runs a command, such as "report s", with the school's files in the folder "s".
 pub fn run_in(school: Files, command: Str) -> CommandResult {
@@ -20,192 +17,4 @@ pub fn run_in(school: Files, command: Str) -> CommandResult {
   })
 
   ran
-}
-
-fn with_story(told: Story, scene: fn()) {
-  scenarios.run(main, autostart: false, files: [], () => {
-    for (path, text) in told.files() { write_file(path, text) }
-    scene()
-  })
-}
-
-fn output_of(command: Str, told: Story) -> Text {
-  travel = if told.usual_travel.minutes is some(minutes) { " --travel {minutes}" } else { "" }
-  ran = run_command("{command} s{travel}")
-  expect ran.exit_code == 0 and ran.stderr == ""
-  ran.stdout
-}
-
-test "each mark gets the model's outcome, on generated days" (told: Story) with scenarios {
-  with_story(told, () => {
-    expect mark_lines(output_of("marks", told)) == Model(told).mark_lines()
-  })
-}
-
-fn without_remarks(call_lines: [Text]) -> List<Text> {
-  call_lines
-    .filter(line => not line.starts_with("    Sibling"))
-    .map(line => if line.starts_with("    ") { copy line.cut('(').0.trim_end() } else { line })
-}
-
-fn check_report(told: Story) {
-  expected = Model(told)
-  var reports = List<Text>()
-  for day in Day.all.filter(day => expected.has_marks(day)) {
-    printed = output_of("report --date 2027-01-{11 + Int(day)}", told)
-    expect without_remarks(section(printed, "Calls home")) == expected.call_lines(day)
-    expect section(printed, "Registers to check") == expected.check_lines(day)
-    reports.push(printed)
-  }
-
-  if reports.size > 0 { expect output_of("report", told) == reports.join("\n") }
-}
-
-test "the calls and the registers to check are the model's, on generated days" (told: Story)
-    with scenarios {
-  with_story(told, () => check_report(told))
-}
-
-fn with_monday_marks(rest: Story, child: Child, cells: [Cell; 5]) -> Story {
-  var told = rest
-  for at, period in Period.all {
-    register = Register {
-      day: :monday,
-      period,
-      class: story.class_of(child, :monday, period) else :art,
-    }
-
-    told.events[at] = :mark(Entry { register, child, cell: cells[at] })
-  }
-
-  told
-}
-
-// Generated days seldom have a pupil who's both seen and missed during a trip. Here the child has
-// two trips, and a drawn mark for each of Monday's periods.
-test "a trip covers a pupil until they're seen, on generated days" (
-  child: Child,
-  cells: [Cell; 5],
-  trips: [Away; 2],
-  rest: Story,
-) with scenarios {
-  var told = with_monday_marks(rest, child, cells)
-  for at, trip in trips {
-    told.aways[at] = Away { ..trip, child, naming: :trip, day: min(trip.day, 0) }
-  }
-
-  with_story(told, () => {
-    expect mark_lines(output_of("marks", told)) == Model(told).mark_lines()
-    check_report(told)
-  })
-}
-
-// Generated days seldom give one pupil entries, notes and absences together. Here the child has all
-// of the log, two notes or trips, and a drawn mark for each of Monday's periods.
-test "the log is followed as the model says, on generated days" (
-  child: Child,
-  cells: [Cell; 5],
-  aways: [Away?; 2],
-  rest: Story,
-) with scenarios {
-  var told = with_monday_marks(rest, child, cells)
-  for at, drawn in aways {
-    if drawn is some(away) {
-      told.aways[at] = Away { ..away, child, day: min(away.day, 0) }
-    }
-  }
-
-  for at, drawn in rest.log {
-    if drawn is some(logged) { told.log[at] = LogRow { ..logged, child, day: :monday } }
-  }
-
-  with_story(told, () => {
-    expect mark_lines(output_of("marks", told)) == Model(told).mark_lines()
-    check_report(told)
-  })
-}
-
-// Generated days seldom have a pupil who's seen during a long note or trip, and then missed. Here
-// the child has two that end on Tuesday or can reach it by travel, and misses Tuesday's lessons.
-test "what ends on Monday stays ended on Tuesday, on generated days" (
-  child: Child,
-  cells: [Cell; 5],
-  aways: [Away; 2],
-  leaves_at: Period,
-  rest: Story,
-) with scenarios {
-  var told = with_monday_marks(rest, child, cells)
-  told.events[5] = :leaves(child, :tuesday, leaves_at, :absent)
-  told.aways[0] = Away { ..aways[0], child, day: 0, until: :date(1) }
-  told.aways[1] = Away { ..aways[1], child, day: min(aways[1].day, 0), travel: :whole_day }
-  if rest.log[0] is some(logged) { told.log[0] = LogRow { ..logged, child, day: :monday } }
-
-  with_story(told, () => {
-    expect mark_lines(output_of("marks", told)) == Model(told).mark_lines()
-    check_report(told)
-  })
-}
-
-// Generated days seldom have several families who are both listed and rung. Here three children
-// arrive late or leave early on Monday, and the office makes three calls that day.
-test "--uncalled leaves out the model's families and nothing else, on generated days" (
-  absences: [(Child, Period, Bool); 3],
-  calls: [LogRow; 3],
-  rest: Story,
-) with scenarios {
-  var told = rest
-  for at, (child, period, is_leaving) in absences {
-    told.events[at] = if is_leaving {
-      :leaves(child, :monday, period, :absent)
-    } else {
-      :arrives(child, :monday, period)
-    }
-  }
-
-  for at, call in calls {
-    told.log[at] = LogRow { ..call, day: :monday, happening: :called }
-  }
-
-  with_story(told, () => {
-    for day in Day.all.filter(day => Model(told).has_marks(day)) {
-      command = "report --date 2027-01-{11 + Int(day)}"
-      everyone = output_of(command, told)
-      uncalled = output_of("{command} --uncalled", told)
-      expect section(uncalled, "Calls home")
-        == Model(told).uncalled_lines(day, section(everyone, "Calls home"))
-      expect uncalled.count("DISAPPEARED") == everyone.count("DISAPPEARED")
-      expect other_sections(uncalled) == other_sections(everyone)
-    }
-
-    expect output_of("marks --uncalled", told) == output_of("marks", told)
-  })
-}
-
-// Generated days seldom have three siblings on the list at once.
-test "everyone is listed on a day when the whole school leaves" with scenarios {
-  (period, cell) = (each(Period.all), each(Cell.absent, Cell.blank))
-  var events: [Event?; 10] = [none; 10]
-  for at, child in Child.all { events[at] = :leaves(child, :monday, period, cell) }
-  register = Register { day: :monday, period: :four, class: :maths }
-  events[9] = :mark(Entry { register, child: :eve, cell: :absent })
-  told = Story {
-    events,
-    aways: [none; 4],
-    log: [none; 5],
-    usual_travel: :blank,
-    is_reversed: false,
-  }
-
-  with_story(told, () => check_report(told))
-}
-
-test "the covered lessons are the model's, on generated days" (told: Story) with scenarios {
-  with_story(told, () => {
-    printed = output_of("covered", told)
-    for (day, title) in [(Day.monday, "Monday"), (:tuesday, "Tuesday")] {
-      lines = section(printed, title)
-        .map(line => if line.starts_with("  ") { copy line.cut(',').0 } else { line })
-      expect lines == Model(told).covered_lines(day)
-    }
-  })
 }

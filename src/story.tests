@@ -1,14 +1,16 @@
 // Two generated days of a school, for other tests. Everyone attends their timetabled lessons until
 // events say otherwise, since marks that are all random would never look like a class.
 // Times are minutes since 11 January began. Nothing here calls the program.
+import ./school { Files }
 
+// Those who are also in small_school.tests have the same ids there.
 pub table Child | id: Str | first_name: Str | family: Str {
   ada_okafor    | "P1"    | "Ada"           | "Okafor"
   cy            | "P2"    | "Cy"            | "Lee"
-  ben           | "P3"    | "Ben"           | "Okafor"
-  ada_lee       | "P4"    | "Ada"           | "Lee"
-  di            | "P5"    | "Di"            | "Park"
-  eve           | "P6"    | "Eve"           | "Okafor"
+  ben           | "P5"    | "Ben"           | "Okafor"
+  ada_lee       | "P6"    | "Ada"           | "Lee"
+  di            | "P3"    | "Di"            | "Park"
+  eve           | "P7"    | "Eve"           | "Okafor"
 }
 
 pub table Day | rotation: Str {
@@ -224,8 +226,7 @@ pub fn Story.entries(self) -> List<Entry> {
   entries
 }
 
-// The name and text of each file in the folder "s".
-pub fn Story.files(self) -> List<(Str, Text)> {
+pub fn Story.files(self) -> Files {
   var pupils = "pupil,name,family\n"
   for child in Child.all {
     pupils.add("{child.id},{child.first_name} {child.family},{child.family}\n")
@@ -261,15 +262,7 @@ pub fn Story.files(self) -> List<(Str, Text)> {
     if away.naming is :trip { trips.add(away.row()) } else { notes.add(away.row()) }
   }
 
-  office = @log.filter_map(logged => logged?.row()).join("")
-  [
-    ("s/pupils.csv", pupils),
-    ("s/bells.csv", bells),
-    ("s/calendar.csv", calendar),
-    ("s/timetable.csv", timetable),
-    ("s/registers.csv", registers),
-    ("s/notes.csv", notes),
-    ("s/trips.csv", trips),
-    ("s/office.csv", "date,time,pupil,event,until\n{office}"),
-  ]
+  entries = @log.filter_map(logged => logged?.row()).join("")
+  office = "date,time,pupil,event,until\n{entries}"
+  Files { pupils, bells, calendar, timetable, notes, trips, registers, office }
 }
