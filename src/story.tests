@@ -196,6 +196,17 @@ pub data Story {
   is_reversed: Bool,
 }
 
+// Everyone attends all of their lessons.
+pub fn uneventful() -> Story {
+  Story {
+    events: [none; 10],
+    aways: [none; 4],
+    log: [none; 5],
+    usual_travel: :blank,
+    is_reversed: false,
+  }
+}
+
 // The minutes that are given as --travel.
 pub fn Story.usual_minutes(self) -> Int { @usual_travel.minutes else 15 }
 

@@ -3,7 +3,7 @@ import server/scenarios
 import /src/main { run_in }
 import /src/model { Model }
 import /src/printed { mark_lines, other_sections, section }
-import /src/story { Away, Cell, Child, Day, Entry, Event, LogRow, Period, Register, Story }
+import /src/story { Away, Cell, Child, Day, Entry, LogRow, Period, Register, Story }
 
 fn output_of(command: Str, told: Story) -> Text {
   travel = if told.usual_travel.minutes is some(minutes) { " --travel {minutes}" } else { "" }
@@ -32,7 +32,8 @@ fn check_report(told: Story) {
     reports.push(printed)
   }
 
-  if reports.size > 0 { expect output_of("report", told) == reports.join("\n") }
+  if reports.is_empty() { reports.push("No registers have been taken.\n") }
+  expect output_of("report", told) == reports.join("\n")
 }
 
 test "each mark gets the model's outcome, on generated days" (told: Story) with scenarios {
@@ -127,6 +128,66 @@ test "what ends on Monday stays ended on Tuesday, on generated days" (
   check_report(told)
 }
 
+const maths_class = [Child.ada_okafor, :ben, :cy]
+
+// Monday morning, with a row of cells for each child of the maths class.
+fn morning_of(grid: [[Cell; 3]; 3]) -> Story {
+  var told = story.uneventful()
+  for row, child in maths_class {
+    for column, period in [Period.one, :two, :three] {
+      told.events[row * 3 + column] = :own_mark(child, :monday, period, grid[row][column])
+    }
+  }
+
+  told.events[9] = :school_stops(:monday, :four)
+  told
+}
+
+// The quarter hours from 08:30 to 12:30.
+type MorningQuarter = Int where 34 <= it <= 50
+
+// Generated days seldom have a whole class marked at random. Here all of the maths class's morning
+// is drawn, and each note or trip is for one of them, from one time of a morning to another.
+test "any marks for a class get the model's outcomes, on generated mornings" (
+  grid: [[Cell; 3]; 3],
+  aways: [(Away, Bool, [MorningQuarter; 2])?; 4],
+) with scenarios {
+  var told = morning_of(grid)
+  for at, drawn in aways {
+    (away, is_trip, ends) = drawn else continue
+    told.aways[at] = Away {
+      ..away,
+      child: maths_class[Int(away.child) % 3],
+      naming: if is_trip { :trip } else { away.naming },
+      day: max(away.day, 0),
+      from: min(ends[0], ends[1]),
+      until: :time(max(ends[0], ends[1]) + 1),
+    }
+  }
+
+  check_marks(told)
+  check_report(told)
+}
+
+test "every way to mark one pupil of a class that's absent in period 2 gets the model's outcomes"
+    with scenarios {
+  others: [Cell; 3] = [:present, :absent, :present]
+  var told = morning_of([[each(Cell.all), each(Cell.all), each(Cell.all)], others, others])
+
+  // The note is from 10:00 to 10:30, 10:45 or 11:00.
+  told.aways[0] = Away {
+    child: each(:ada_okafor, :ben),
+    naming: :first_name,
+    day: 0,
+    from: 40,
+    until: :time(each(42, 43, 44)),
+    travel: each(:short, :usual),
+  }
+
+  check_marks(told)
+  check_report(told)
+}
+
 // Generated days seldom have several families who are both listed and rung. Here three children
 // arrive late or leave early on Monday, and the office makes three calls that day.
 test "--uncalled leaves out the model's families and nothing else, on generated days" (
@@ -163,17 +224,9 @@ test "--uncalled leaves out the model's families and nothing else, on generated 
 // Generated days seldom have three siblings on the list at once.
 test "everyone is listed on a day when the whole school leaves" with scenarios {
   (period, cell) = (each(Period.all), each(Cell.absent, Cell.blank))
-  var events: [Event?; 10] = [none; 10]
-  for at, child in Child.all { events[at] = :leaves(child, :monday, period, cell) }
+  var told = story.uneventful()
+  for at, child in Child.all { told.events[at] = :leaves(child, :monday, period, cell) }
   register = Register { day: :monday, period: :four, class: :maths }
-  events[9] = :mark(Entry { register, child: :eve, cell: :absent })
-  told = Story {
-    events,
-    aways: [none; 4],
-    log: [none; 5],
-    usual_travel: :blank,
-    is_reversed: false,
-  }
-
+  told.events[9] = :mark(Entry { register, child: :eve, cell: :absent })
   check_report(told)
 }
