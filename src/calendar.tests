@@ -1,4 +1,4 @@
-import ./small_school { bells_csv, calendar_csv, january, refusal, small_calendar }
+import ./small_school { january, refusal, rotating_calendar, small_calendar, usual_bells }
 
 test "each date has its own bells" {
   days = small_calendar().days
@@ -8,15 +8,20 @@ test "each date has its own bells" {
 }
 
 test "bad bells are refused" {
-  expect refusal(() => { _ = parse(calendar_csv, bells_csv + "\nshort,3,11:00,11:00") })
-    == `"end" should be after the start, not "11:00"`
-  expect refusal(() => { _ = parse(calendar_csv, bells_csv + "\nshort,2,11:00,12:00") })
-    == "short has period 2 twice"
+  expect refusal(() => {
+    _ = small_calendar(bells: "{usual_bells}\nshort,3,11:00,11:00")
+  }) == `"end" should be after the start, not "11:00"`
+
+  expect refusal(() => {
+    _ = small_calendar(bells: "{usual_bells}\nshort,2,11:00,12:00")
+  }) == "short has period 2 twice"
 }
 
 test "bad dates are refused" {
-  expect refusal(() => { _ = parse(calendar_csv + "\n2027-01-11,B,short", bells_csv) })
-    == "2027-01-11 is listed twice"
-  expect refusal(() => { _ = parse(calendar_csv + "\n2027-01-14,B,long", bells_csv) })
+  expect refusal(() => {
+    _ = small_calendar("{rotating_calendar}\n2027-01-11,B,short")
+  }) == "2027-01-11 is listed twice"
+
+  expect refusal(() => { _ = small_calendar("{rotating_calendar}\n2027-01-14,B,long") })
     == `"bells" should be a name from bells.csv, not "long"`
 }

@@ -13,7 +13,7 @@ fn trips(rows: Str) -> Excuses {
 }
 
 fn covered_pupils(excuses: Excuses) -> List<Str> {
-  ["P1", "P2", "P3"].filter(id => not excuses.on(id, january(11)).is_empty())
+  ["P1", "P2", "P5"].filter(id => not excuses.on(id, january(11)).is_empty())
 }
 
 // When P1 may be away, in minutes since 11 January began.
@@ -24,9 +24,9 @@ fn reach(excuses: Excuses) -> (Int, Int) {
 }
 
 test "a note covers just the children that it names" {
-  expect covered_pupils(notes("Okafor,Ben,2027-01-11,,,")) == ["P2"]
-  expect covered_pupils(notes("Okafor,ben; P1,2027-01-11,,,")) == ["P1", "P2"]
-  expect covered_pupils(notes("Okafor,All,2027-01-11,,,")) == ["P1", "P2"]
+  expect covered_pupils(notes("Okafor,Ben,2027-01-11,,,")) == ["P5"]
+  expect covered_pupils(notes("Okafor,ben; P1,2027-01-11,,,")) == ["P1", "P5"]
+  expect covered_pupils(notes("Okafor,All,2027-01-11,,,")) == ["P1", "P5"]
 }
 
 test "a note for a child called All doesn't cover the siblings" {
@@ -45,15 +45,15 @@ test "travel is added to times of day, and not to whole dates" {
 }
 
 test "a note may run to the ends of the calendar" {
-  expect covered_pupils(notes("Lee,Cy,0000-01-01 0:00,9999-12-31,1440,")) == ["P3"]
+  expect covered_pupils(notes("Lee,Cy,0000-01-01 0:00,9999-12-31,1440,")) == ["P2"]
 }
 
 test "a note that's entered twice counts once" {
-  expect notes("Lee,Cy,2027-01-11,,,ill\nLee,all,2027-01-11,,,ill").on("P3", january(11)).size == 1
+  expect notes("Lee,Cy,2027-01-11,,,ill\nLee,all,2027-01-11,,,ill").on("P2", january(11)).size == 1
 }
 
 test "a trip covers those on its list, with no travel unless it's given" {
-  expect covered_pupils(trips("Zoo,P1;P3,2027-01-11,,")) == ["P1", "P3"]
+  expect covered_pupils(trips("Zoo,P1;P2,2027-01-11,,")) == ["P1", "P2"]
   expect reach(trips("Zoo,P1,2027-01-11 10:00,11:00,")) == (600, 660)
   expect reach(trips("Zoo,P1,2027-01-11 10:00,11:00,5")) == (595, 665)
   expect refusal(() => { _ = trips("Zoo,P9,2027-01-11,,") }) == "there's no pupil P9 in pupils.csv"

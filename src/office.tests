@@ -12,7 +12,7 @@ test "a pupil's entries on a date are in order of time, and then of row" {
     2027-01-11,12:00,P1,called,,
     2027-01-11,12:00,P1,in,,
     2027-01-12,08:00,P1,home,,sick
-    2027-01-11,08:00,P2,elsewhere,08:01,
+    2027-01-11,08:00,P5,elsewhere,08:01,
     """
   log = log_of("{header}\n{rows}".replace("\n", each("\n", "\r\n")))
   expect log.on("P1", january(11)).map(entry_text) == [
@@ -22,14 +22,14 @@ test "a pupil's entries on a date are in order of time, and then of row" {
     "office: in 12:00",
   ]
   expect log.on("P1", january(12)).map(entry_text) == ["office: home 08:00, sick"]
-  expect log.on("P2", january(11)).map(entry_text) == ["office: elsewhere 08:00-08:01"]
-  expect log.on("P2", january(12)).is_empty()
+  expect log.on("P5", january(11)).map(entry_text) == ["office: elsewhere 08:00-08:01"]
+  expect log.on("P5", january(12)).is_empty()
 }
 
 test "the until and reason columns may be left out" {
-  log = log_of("pupil,event,date,time\nP3,in,2027-01-13,09:20")
-  expect log.on("P3", january(13)).map(entry_text) == ["office: in 09:20"]
-  expect refusal(() => { _ = log_of("pupil,event,date,time\nP3,out,2027-01-13,09:20") })
+  log = log_of("pupil,event,date,time\nP2,in,2027-01-13,09:20")
+  expect log.on("P2", january(13)).map(entry_text) == ["office: in 09:20"]
+  expect refusal(() => { _ = log_of("pupil,event,date,time\nP2,out,2027-01-13,09:20") })
     == `"until" is blank`
 }
 

@@ -18,7 +18,7 @@ test "marks are put in order, and a blank one is no mark" {
   expect registers.on("P1", january(11)).map(mark => "{mark.lesson.class} {mark.attendance.name}")
     == ["Maths present", "Violin absent", "Art absent"]
   expect registers.latest_start == span.at(january(13), 9 * 60 + 30)
-  expect registers.on("P2", january(11)).is_empty()
+  expect registers.on("P5", january(11)).is_empty()
 }
 
 test "a blank is kept once, and is passed over if it can't be placed" {
@@ -41,14 +41,14 @@ test "a mark that can't be placed is refused, and never dropped" {
     2027-01-13,3,Art,P1,absent
     2027-01-11,1,Maths,P9,absent
     2027-01-11,1,Maths,P1,away
-    2027-01-11,1,Maths,P2,present
-    2027-01-11,1,Maths,P2,absent
+    2027-01-11,1,Maths,P5,present
+    2027-01-11,1,Maths,P5,absent
     """
   expect refusal(() => { _ = registers_of(rows) }) == """
     "date" should be a date from calendar.csv, not "2027-01-14"
     "period" should be one that has a bell on 2027-01-13, not "3"
     there's no pupil P9 in pupils.csv
     "mark" should be present, late or absent, not "away"
-    pupil P2 is already marked on this register
+    pupil P5 is already marked on this register
     """
 }

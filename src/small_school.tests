@@ -1,39 +1,16 @@
-// The files of a small school, for other tests.
+// The one way to set up a school for an example. Generated schools come from story.tests.
 import time
 import ./calendar { Calendar }
 import ./roll { Roll }
 import ./school { Files }
 import ./sheet { BadSheet }
 
-pub const pupils_csv = """
-  pupil,name,family,phone
-  P1,Ada Okafor,Okafor,0123
-  P2,Ben Okafor,Okafor,0123
-  P3,Cy Lee,Lee,
-  """
-
-pub const bells_csv = """
-  bells,period,start,end
-  normal,1,09:00,10:00
-  normal,2,10:00,11:00
-  normal,3,11:20,12:20
-  short,1,09:30,10:00
-  short,2,10:00,10:30
-  """
-
-pub const calendar_csv = """
-  date,day,bells
-  2027-01-11,A,normal
-  2027-01-12,B,normal
-  2027-01-13,A,short
-  """
-
-pub table Child | id: Str | full_name: Str | family: Str | phone: Str {
-  ada           | "P1"    | "Ada Okafor"   | "Okafor"    | "07700 900101"
-  cy            | "P2"    | "Cy Lee"       | "Lee"       | "07700 900102"
-  di            | "P3"    | "Di Park"      | "Park"      | "07700 900103"
-  eli           | "P4"    | "Eli Novak"    | "Novak"     | "07700 900104"
-  ben           | "P5"    | "Ben Okafor"   | "Okafor"    | "07700 900101"
+pub table Classmate | id: Str | full_name: Str | family: Str | phone: Str {
+  ada               | "P1"    | "Ada Okafor"   | "Okafor"    | "07700 900101"
+  cy                | "P2"    | "Cy Lee"       | "Lee"       | "07700 900102"
+  di                | "P3"    | "Di Park"      | "Park"      | "07700 900103"
+  eli               | "P4"    | "Eli Novak"    | "Novak"     | "07700 900104"
+  ben               | "P5"    | "Ben Okafor"   | "Okafor"    | "07700 900101"
 }
 
 // The classes of periods 1, 2 and 3 on day A.
@@ -55,7 +32,7 @@ pub const rotating_calendar = """
   2027-01-13,A,short
   """
 
-pub fn usual_timetable(children: [Child]) -> Text {
+pub fn usual_timetable(children: [Classmate]) -> Text {
   children.flat_map(child => [0, 1, 2].map(at => "{child.id},A,{at + 1},{classes[at]}")).join("\n")
 }
 
@@ -79,7 +56,7 @@ fn register_rows(marks: [Str]) -> Text {
 // where a dash is a lesson with no row. `registers` has any rows that can't be written that way.
 // Each other argument is the rows of its file, without the header.
 pub fn school_of(
-  children: [Child],
+  children: [Classmate],
   marks: [Str] = [],
   registers: Str = "",
   notes: Str = "",
@@ -109,9 +86,12 @@ pub const dentist = "Okafor,Ada,2027-01-11,10:30,,dentist"
 // Ada and Di are out for all of the lessons.
 pub const zoo = "Zoo,P1;P3,2027-01-11 08:30,15:00,"
 
-pub fn small_roll() -> Roll { roll.parse(pupils_csv) }
+pub fn small_roll() -> Roll { roll.parse(school_of([:ada, :cy, :ben]).pupils) }
 
-pub fn small_calendar() -> Calendar { calendar.parse(calendar_csv, bells_csv) }
+pub fn small_calendar(dates: Str = rotating_calendar, bells: Str = usual_bells) -> Calendar {
+  school = school_of([], bells: bells, calendar: dates)
+  calendar.parse(school.calendar, school.bells)
+}
 
 pub fn january(day: Int) -> time.Date { time.Date.of(2027, 1, day) else panic("not in January") }
 

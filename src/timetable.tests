@@ -13,7 +13,7 @@ fn lessons_on(day: Int, rows: Str) -> List<Text> {
 
 test "lessons follow the rotation and the day's bells" {
   rows = "P1,A,3,Art,,\nP1,A,1,Maths,,\nP1,B,1,French,,\nP2,A,2,PE,,"
-  expect lessons_on(11, rows) == ["Maths 09:00-10:00", "Art 11:20-12:20"]
+  expect lessons_on(11, rows) == ["Maths 09:00-10:00", "Art 13:30-14:30"]
   expect lessons_on(12, rows) == ["French 09:00-10:00"]
   expect lessons_on(13, rows) == ["Maths 09:30-10:00"]
 }
