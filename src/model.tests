@@ -1,25 +1,25 @@
 // What README.md and NOTES.md say should become of a story, worked out minute by minute. It's slow
 // and plain on purpose, and calls nothing of the program's.
 import ./story {
-  Away, Child, Day, Entry, LogRow, Register, Story, clock_text, date_text, registers_on,
+  Away, Child, Day, Entry, Mark, Register, Story, clock_text, date_text, registers_on,
 }
 
 pub type Model {
-  marks: List<Entry>,
-  blanks: List<Entry>,
+  marks: List<Mark>,
+  blanks: List<Mark>,
   aways: List<Away>,
-  log: List<LogRow>,
+  log: List<Entry>,
   usual_travel: Int,
 }
 
 pub fn Model.new(told: Story) -> Model {
-  marks = told.entries().filter(entry => entry.cell is not :blank)
-  blanks = told.entries().filter(entry => entry.cell is :blank)
-  log = told.log.filter_map(logged => logged)
+  marks = told.marks().filter(mark => mark.cell is not :blank)
+  blanks = told.marks().filter(mark => mark.cell is :blank)
+  log = told.log.filter_map(entry => entry)
   Model { marks, blanks, aways: told.valid_aways(), log, usual_travel: told.usual_minutes() }
 }
 
-fn Model.marks_of(self, child: Child, day: Day) -> List<Entry> {
+fn Model.marks_of(self, child: Child, day: Day) -> List<Mark> {
   @marks.filter(mark => mark.child == child and mark.register.day == day)
 }
 
@@ -27,17 +27,15 @@ fn Model.sightings(self, child: Child, day: Day) -> List<Register> {
   @marks_of(child, day).filter(mark => mark.cell is not :absent).map(mark => mark.register)
 }
 
-fn Model.log_of(self, child: Child, day: Day) -> List<LogRow> {
-  @log
-    .filter(logged => logged.child == child and logged.day == day)
-    .sorted_by(logged => logged.time())
+fn Model.log_of(self, child: Child, day: Day) -> List<Entry> {
+  @log.filter(entry => entry.child == child and entry.day == day).sorted_by(entry => entry.time())
 }
 
-fn Model.office_sightings(self, child: Child, day: Day) -> List<LogRow> {
-  @log_of(child, day).filter(logged => logged.happening is not :called)
+fn Model.office_sightings(self, child: Child, day: Day) -> List<Entry> {
+  @log_of(child, day).filter(entry => entry.event is not :called)
 }
 
-type Seen = in_class(Register) | at_office(LogRow)
+type Seen = in_class(Register) | at_office(Entry)
 
 // Every sighting with its time, in order. The sort leaves marks ahead of entries on a tie.
 fn Model.timeline(self, child: Child, day: Day) -> List<(Int, Seen)> {
@@ -46,9 +44,9 @@ fn Model.timeline(self, child: Child, day: Day) -> List<(Int, Seen)> {
   (marked + logged).sorted_by(sighting => sighting.0)
 }
 
-fn log_text(logged: LogRow) -> Text {
-  until = if logged.until() is some(minute) { "-{clock_text(minute)}" } else { "" }
-  "office: {logged.happening.word} {clock_text(logged.time())}{until}"
+fn log_text(entry: Entry) -> Text {
+  until = if entry.until() is some(minute) { "-{clock_text(minute)}" } else { "" }
+  "office: {entry.event.word} {clock_text(entry.time())}{until}"
 }
 
 // The minutes of travel before and after.
@@ -96,8 +94,8 @@ fn Model.is_ended(self, child: Child, away: Away, register: Register) -> Bool {
   }
 
   @log
-    .filter(logged => logged.child == child and logged.happening is :signs_in | :elsewhere)
-    .any(logged => logged.time() >= away.start() and register.start() > logged.time())
+    .filter(entry => entry.child == child and entry.event is :signs_in | :elsewhere)
+    .any(entry => entry.time() >= away.start() and register.start() > entry.time())
 }
 
 fn Model.aways_for(self, child: Child, register: Register) -> List<Away> {
@@ -127,38 +125,37 @@ fn Model.is_away_at_start(self, child: Child, register: Register) -> Bool {
 }
 
 // The time of the sighting that follows each of the office's own.
-fn Model.with_next_sightings(self, child: Child, day: Day) -> List<(LogRow, Int?)> {
+fn Model.with_next_sightings(self, child: Child, day: Day) -> List<(Entry, Int?)> {
   timeline = @timeline(child, day)
-  var found = List<(LogRow, Int?)>()
+  var found = List<(Entry, Int?)>()
   for at, sighting in timeline {
-    if sighting.1 is :at_office(logged) { found.push((logged, timeline.get(at + 1)?.0)) }
+    if sighting.1 is :at_office(entry) { found.push((entry, timeline.get(at + 1)?.0)) }
   }
 
   found
 }
 
-fn stands(logged: LogRow, next_seen: Int?, register: Register, minute: Int) -> Bool {
-  if logged.happening is not :out | :home | :elsewhere { return false }
+fn stands(entry: Entry, next_seen: Int?, register: Register, minute: Int) -> Bool {
+  if entry.event is not :out | :home | :elsewhere { return false }
   if next_seen is some(time) and register.start() > time { return false }
-  logged.time() <= minute < (logged.until() else (Int(logged.day) + 1) * 1440)
+  entry.time() <= minute < (entry.until() else (Int(entry.day) + 1) * 1440)
 }
 
-fn stands_throughout(logged: LogRow, next_seen: Int?, register: Register) -> Bool {
+fn stands_throughout(entry: Entry, next_seen: Int?, register: Register) -> Bool {
   for minute in register.start()..register.end() {
-    if not stands(logged, next_seen, register, minute) { return false }
+    if not stands(entry, next_seen, register, minute) { return false }
   }
 
   true
 }
 
 // The latest entry that logs an absence from the lesson.
-fn Model.logged_by(self, child: Child, register: Register) -> LogRow? {
+fn Model.logged_by(self, child: Child, register: Register) -> Entry? {
   @with_next_sightings(child, register.day)
-    .last_where(((logged, next_seen)) => {
-      register.start() <= logged.time() < register.end()
-        or (logged.happening is :elsewhere
-          and stands(logged, next_seen, register, register.start()))
-        or (logged.happening is :out | :home and stands_throughout(logged, next_seen, register))
+    .last_where(((entry, next_seen)) => {
+      register.start() <= entry.time() < register.end()
+        or (entry.event is :elsewhere and stands(entry, next_seen, register, register.start()))
+        or (entry.event is :out | :home and stands_throughout(entry, next_seen, register))
     })?.0
 }
 
@@ -175,7 +172,7 @@ fn Model.is_seen_since(self, child: Child, missed: Register) -> Bool {
 
 // The timetable puts the child on the register, or the register itself has a blank for them.
 fn Model.is_expected(self, child: Child, register: Register) -> Bool {
-  register.expects(child) or @blanks.has(Entry { register, child, cell: :blank })
+  register.expects(child) or @blanks.has(Mark { register, child, cell: :blank })
 }
 
 fn Model.is_unmarked(self, child: Child, register: Register) -> Bool {
@@ -193,12 +190,12 @@ fn Model.is_all_absent(self, register: Register) -> Bool {
 }
 
 // Whether the child is marked in for the period of the first of these marks, if there is one.
-fn attends_first(marks: [Entry]) -> Bool? {
+fn attends_first(marks: [Mark]) -> Bool? {
   first = try marks.first()
   marks.any(mark => mark.register.period == first.register.period and mark.cell is not :absent)
 }
 
-fn attends_next(marks: [Entry], register: Register) -> Bool {
+fn attends_next(marks: [Mark], register: Register) -> Bool {
   attends_first(marks.filter(mark => mark.register.start() > register.start())) else false
 }
 
@@ -252,21 +249,21 @@ fn Model.mistake(self, child: Child, missed: Register) -> Str? {
 }
 
 // The outcome's name, and after it any entry or mistake.
-fn Model.outcome(self, mark: Entry) -> Text {
-  Entry { child, register, cell } = mark
+fn Model.outcome(self, mark: Mark) -> Text {
+  Mark { child, register, cell } = mark
   aways = @aways_for(child, register)
   if cell is :present { return "present" }
   if cell is :late {
     if @is_away_at_start(child, register) { return "late_excused" }
     (standing, _) = @with_next_sightings(child, register.day)
-        .last_where(((logged, next_seen)) => stands(logged, next_seen, register, register.start()))
+        .last_where(((entry, next_seen)) => stands(entry, next_seen, register, register.start()))
       else return "late"
     return "late_excused: {log_text(standing)}"
   }
 
   if @covers(child, aways.filter(away => away.naming is not :trip), register) { return "excused" }
   if @covers(child, aways, register) { return "on_trip" }
-  if @logged_by(child, register) is some(logged) { return "logged: {log_text(logged)}" }
+  if @logged_by(child, register) is some(entry) { return "logged: {log_text(entry)}" }
   if @mistake(child, register) is some(mistake) {
     "likely_mistake: {mistake}"
   } else {
@@ -369,7 +366,7 @@ pub fn Model.call_lines(self, day: Day) -> List<Text> {
       }
 
       lines.append(@ended_lines(child, day))
-      for logged in @log_of(child, day) { lines.push("    {log_text(logged)}") }
+      for entry in @log_of(child, day) { lines.push("    {log_text(entry)}") }
     }
   }
 
@@ -380,8 +377,7 @@ pub fn Model.call_lines(self, day: Day) -> List<Text> {
 // unexplained lesson, and none of them has disappeared.
 fn Model.is_left_out(self, family: Str, day: Day) -> Bool {
   children = Child.all.filter(child => child.family == family)
-  calls =
-    children.flat_map(child => @log_of(child, day)).filter(logged => logged.happening is :called)
+  calls = children.flat_map(child => @log_of(child, day)).filter(entry => entry.event is :called)
   firsts =
     children.filter_map(child => @unexplained(child, day).map(missed => missed.start()).min())
   calls.any(call => firsts.all(first => call.time() >= first))
@@ -412,7 +408,7 @@ fn listed(register: Register, problem: Str, pupils: [Text]) -> List<Text> {
 }
 
 // Whether a note or a trip states all of the lesson. A note comes first, but allows lateness.
-fn Model.contradiction(self, mark: Entry) -> Str? {
+fn Model.contradiction(self, mark: Mark) -> Str? {
   stating = @aways_for(mark.child, mark.register)
     .filter(away => away.start() <= mark.register.start() and mark.register.end() <= away.end())
   match mark.cell {

@@ -43,9 +43,9 @@ fn parse_event(row: Row, date: time.Date, start: Minute) -> Event {
 }
 
 // One row of office.csv.
-data Record { pupil: Text, date: time.Date, entry: Entry }
+data EntryRow { pupil: Text, date: time.Date, entry: Entry }
 
-fn parse_record(row: Row, roll: Roll, calendar: Calendar) -> Record {
+fn parse_entry_row(row: Row, roll: Roll, calendar: Calendar) -> EntryRow {
   claim if succeeds {
     row.optional("pupil") == result.pupil
       and roll.pupils.has(result.pupil)
@@ -73,24 +73,24 @@ fn parse_record(row: Row, roll: Roll, calendar: Calendar) -> Record {
   pupil = roll.pupil(row.text("pupil")).id
   event = parse_event(row, date, start)
   entry = Entry { time: start, event, reason: row.optional("reason"), line: row.line() }
-  Record { pupil, date, entry }
+  EntryRow { pupil, date, entry }
 }
 
 pub spec fn OfficeLog.holds(self, pupil: Text, date: time.Date, entry: Entry) -> Bool {
   @entries.get((pupil, date)) is some(own) and own.has(entry)
 }
 
-fn OfficeLog.add(edit self, record: Record) {
+fn OfficeLog.add(edit self, parsed: EntryRow) {
   claim every id: Text {
     every date: time.Date {
       every entry: Entry {
         @holds(id, date, entry)
-          == ((old self).holds(id, date, entry) or record == Record { pupil: id, date, entry })
+          == ((old self).holds(id, date, entry) or parsed == EntryRow { pupil: id, date, entry })
       }
     }
   }
 
-  @entries.get_or_insert((record.pupil, record.date), []).push(record.entry)
+  @entries.get_or_insert((parsed.pupil, parsed.date), []).push(parsed.entry)
 }
 
 // Every entry's time is on its date, which is in the calendar.
@@ -112,8 +112,8 @@ pub fn parse(text: Str, roll: Roll, calendar: Calendar) -> OfficeLog {
     every date: time.Date {
       every entry: Entry {
         if succeeds {
-          result.holds(id, date, entry) == any parse_record(_, _, _) returned record {
-            record == Record { pupil: id, date, entry }
+          result.holds(id, date, entry) == any parse_entry_row(_, _, _) returned parsed {
+            parsed == EntryRow { pupil: id, date, entry }
           }
         }
       }
@@ -122,9 +122,9 @@ pub fn parse(text: Str, roll: Roll, calendar: Calendar) -> OfficeLog {
 
   var log = OfficeLog.new()
   sheet.each_row("office.csv", text, ["date", "time", "pupil", "event"], row => {
-    claim parse_record.calls.size == 1 and (fails or parse_record never failed)
+    claim parse_entry_row.calls.size == 1 and (fails or parse_entry_row never failed)
 
-    log.add(parse_record(row, roll, calendar))
+    log.add(parse_entry_row(row, roll, calendar))
   })
 
   log

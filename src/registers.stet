@@ -39,22 +39,22 @@ fn parse_lesson(row: Row, date: time.Date, calendar: Calendar) -> Lesson {
 }
 
 // One row of registers.csv.
-data Entry { date: time.Date, pupil: Str, mark: Mark }
+data MarkRow { date: time.Date, pupil: Str, mark: Mark }
 
 // Returns none if the teacher hasn't marked this pupil.
-fn parse_entry(row: Row, roll: Roll, calendar: Calendar) -> Entry? {
+fn parse_mark_row(row: Row, roll: Roll, calendar: Calendar) -> MarkRow? {
   claim if succeeds { (result is none) == (row.optional("mark") is none) }
-  claim if succeeds and result is some(entry) {
-    row.optional("pupil") == entry.pupil
-      and roll.pupils.has(entry.pupil)
+  claim if succeeds and result is some(marked) {
+    row.optional("pupil") == marked.pupil
+      and roll.pupils.has(marked.pupil)
       and row.optional("date") is some(date)
-      and time.Date.parse(date) == entry.date
-      and row.optional("class") == entry.mark.lesson.class
-      and row.optional("period") == entry.mark.lesson.period
-      and calendar.days.get(entry.date) is some(day)
-      and day.periods.get(entry.mark.lesson.period) == entry.mark.lesson.time
+      and time.Date.parse(date) == marked.date
+      and row.optional("class") == marked.mark.lesson.class
+      and row.optional("period") == marked.mark.lesson.period
+      and calendar.days.get(marked.date) is some(day)
+      and day.periods.get(marked.mark.lesson.period) == marked.mark.lesson.time
       and row.optional("mark") is some(word)
-      and spells(word, entry.mark.attendance)
+      and spells(word, marked.mark.attendance)
   }
 
   word = try row.optional("mark")
@@ -62,7 +62,7 @@ fn parse_entry(row: Row, roll: Roll, calendar: Calendar) -> Entry? {
     attendance_of(word.lower_ascii()) else fail row.expected("mark", "present, late or absent")
   date = row.date("date")
   lesson = parse_lesson(row, date, calendar)
-  Entry { date, pupil: roll.pupil(row.text("pupil")).id, mark: Mark { lesson, attendance } }
+  MarkRow { date, pupil: roll.pupil(row.text("pupil")).id, mark: Mark { lesson, attendance } }
 }
 
 spec fn spells(word: Str, attendance: Attendance) -> Bool {
@@ -77,28 +77,30 @@ pub spec fn Registers.marks_of(self, pupil: Str, date: time.Date) -> [Mark] {
   if @marks.get(date) is some(day) and day.get(pupil) is some(own) { own } else { [] }
 }
 
-fn Registers.add(edit self, take entry: Entry) {
-  claim fails
-    == any mark in (old self).marks_of(entry.pupil, entry.date) { mark.lesson == entry.mark.lesson }
+fn Registers.add(edit self, take marked: MarkRow) {
+  claim fails == any mark in (old self).marks_of(marked.pupil, marked.date) {
+    mark.lesson == marked.mark.lesson
+  }
+
   claim every id: Text {
     every date: time.Date {
       @marks_of(id, date)
-        == if succeeds and id == entry.pupil and date == entry.date {
-          (old self).marks_of(id, date) + [entry.mark]
+        == if succeeds and id == marked.pupil and date == marked.date {
+          (old self).marks_of(id, date) + [marked.mark]
         } else {
           (old self).marks_of(id, date)
         }
     }
   }
 
-  edit own = @marks.get_or_insert(entry.date, Map()).get_or_insert(entry.pupil, [])
-  if own.any(mark => mark.lesson == entry.mark.lesson) {
-    fail BadRow { message: "pupil {entry.pupil} is already marked on this register" }
+  edit own = @marks.get_or_insert(marked.date, Map()).get_or_insert(marked.pupil, [])
+  if own.any(mark => mark.lesson == marked.mark.lesson) {
+    fail BadRow { message: "pupil {marked.pupil} is already marked on this register" }
   }
 
-  start = entry.mark.lesson.time.start
+  start = marked.mark.lesson.time.start
   @latest_start = max(@latest_start else start, start)
-  own.push(take entry.mark)
+  own.push(take marked.mark)
 }
 
 // An export may have blanks for days off, or for pupils who've left, so those aren't refused.
@@ -129,8 +131,8 @@ pub fn parse(text: Str, roll: Roll, calendar: Calendar) -> Registers {
 
   // Each row's mark is kept for its own pupil and date, and no other mark is.
   claim if succeeds and Registers.add never failed {
-    every parse_entry(_, _, _) returned parsed {
-      if parsed is some(entry) { result.marks_of(entry.pupil, entry.date).has(entry.mark) }
+    every parse_mark_row(_, _, _) returned parsed {
+      if parsed is some(marked) { result.marks_of(marked.pupil, marked.date).has(marked.mark) }
     }
   }
 
@@ -138,8 +140,8 @@ pub fn parse(text: Str, roll: Roll, calendar: Calendar) -> Registers {
     every date: time.Date {
       if succeeds {
         every mark in result.marks_of(id, date) {
-          any parse_entry(_, _, _) returned some(entry) {
-            entry.pupil == id and entry.date == date and entry.mark == mark
+          any parse_mark_row(_, _, _) returned some(marked) {
+            marked.pupil == id and marked.date == date and marked.mark == mark
           }
         }
       }
@@ -149,11 +151,11 @@ pub fn parse(text: Str, roll: Roll, calendar: Calendar) -> Registers {
   var registers = Registers {}
   sheet.each_row("registers.csv", text, ["date", "period", "class", "pupil", "mark"], row => {
     // No row is skipped, and one that's refused is reported to `each_row`, which then fails.
-    claim parse_entry.calls.size == 1
-    claim if succeeds { parse_entry never failed and Registers.add never failed }
+    claim parse_mark_row.calls.size == 1
+    claim if succeeds { parse_mark_row never failed and Registers.add never failed }
 
-    match parse_entry(row, roll, calendar) {
-      some(entry) => registers.add(entry)
+    match parse_mark_row(row, roll, calendar) {
+      some(marked) => registers.add(marked)
       none => registers.add_blank(row, roll, calendar)
     }
   })

@@ -1,5 +1,5 @@
 // Two generated days of a school, for other tests. Everyone attends their timetabled lessons until
-// events say otherwise, since marks that are all random would never look like a class.
+// twists say otherwise, since marks that are all random would never look like a class.
 // Times are minutes since 11 January began. Nothing here calls the program.
 import ./school { Files }
 
@@ -24,7 +24,9 @@ pub type Class = maths | art
 pub type Cell = present | late | absent | blank
 
 pub data Register { day: Day, period: Period, class: Class }
-pub data Entry { register: Register, child: Child, cell: Cell }
+
+// A row of registers.csv.
+pub data Mark { register: Register, child: Child, cell: Cell }
 
 table bell(day: Day, period: Period) -> (Int, Int)? {
   :monday  | :one   => (540, 600)
@@ -140,40 +142,41 @@ fn Away.row(self) -> Text {
   "{who},{from},{until},{travel},away\n"
 }
 
-pub table Happening | word: Str {
-  signs_in          | "in"
-  out               | "out"
-  home              | "home"
-  elsewhere         | "elsewhere"
-  called            | "called"
+pub table Event | word: Str {
+  signs_in      | "in"
+  out           | "out"
+  home          | "home"
+  elsewhere     | "elsewhere"
+  called        | "called"
 }
 
 pub type Quarters = Int where 1 <= it <= 16
 
 // A row of office.csv. Only `out` and `elsewhere` use `lasts`.
-pub data LogRow { child: Child, day: Day, at: Quarter, happening: Happening, lasts: Quarters }
+pub data Entry { child: Child, day: Day, at: Quarter, event: Event, lasts: Quarters }
 
-pub fn LogRow.time(self) -> Int { Int(@day) * 1440 + @at * 15 }
+pub fn Entry.time(self) -> Int { Int(@day) * 1440 + @at * 15 }
 
-pub fn LogRow.until(self) -> Int? {
-  if @happening is :out | :elsewhere { @time() + @lasts * 15 } else { none }
+pub fn Entry.until(self) -> Int? {
+  if @event is :out | :elsewhere { @time() + @lasts * 15 } else { none }
 }
 
-fn LogRow.row(self) -> Text {
+fn Entry.row(self) -> Text {
   until = if @until() is some(minute) { clock_text(minute) } else { "" }
-  "{date_text(@time())},{clock_text(@time())},{@child.id},{@happening.word},{until}\n"
+  "{date_text(@time())},{clock_text(@time())},{@child.id},{@event.word},{until}\n"
 }
 
-pub type Event =
-  | mark(Entry)  // on any register, whether or not it's the child's
+// A departure from everyone attending their lessons.
+pub type Twist =
+  | mark(Mark)  // on any register, whether or not it's the child's
   | own_mark(Child, Day, Period, Cell)
   | whole_class(Register, Cell)
   | leaves(Child, Day, Period, Cell)  // from this period on
   | arrives(Child, Day, Period)       // and is absent before it
   | school_stops(Day, Period)         // No register has been taken from then on.
 
-// The cell that an event leaves on a register that expects the child, if it changes it.
-fn Event.cell_for(self, register: Register, child: Child) -> Cell? {
+// The cell that a twist leaves on a register that expects the child, if it changes it.
+fn Twist.cell_for(self, register: Register, child: Child) -> Cell? {
   match self {
     :own_mark(who, day, period, cell)
       if (who, day, period) == (child, register.day, register.period) => cell
@@ -189,9 +192,9 @@ fn Event.cell_for(self, register: Register, child: Child) -> Cell? {
 }
 
 pub data Story {
-  events: [Event?; 10],
+  twists: [Twist?; 10],
   aways: [Away?; 4],
-  log: [LogRow?; 5],
+  log: [Entry?; 5],
   usual_travel: Allowance,
   is_reversed: Bool,
 }
@@ -199,7 +202,7 @@ pub data Story {
 // Everyone attends all of their lessons.
 pub fn uneventful() -> Story {
   Story {
-    events: [none; 10],
+    twists: [none; 10],
     aways: [none; 4],
     log: [none; 5],
     usual_travel: :blank,
@@ -216,25 +219,25 @@ pub fn Story.valid_aways(self) -> List<Away> {
 }
 
 // The rows of registers.csv, in the order of the registers.
-pub fn Story.entries(self) -> List<Entry> {
-  events = @events.filter_map(event => event)
-  var entries = List<Entry>()
+pub fn Story.marks(self) -> List<Mark> {
+  twists = @twists.filter_map(twist => twist)
+  var marks = List<Mark>()
   for register in Day.all.flat_map(day => registers_on(day)) {
     for child in Child.all {
       var cell: Cell? = if register.expects(child) { :present } else { none }
-      for event in events {
-        if event is :mark(entry) and (entry.register, entry.child) == (register, child) {
-          cell = entry.cell
+      for twist in twists {
+        if twist is :mark(mark) and (mark.register, mark.child) == (register, child) {
+          cell = mark.cell
         } else if register.expects(child) {
-          cell = event.cell_for(register, child) else cell
+          cell = twist.cell_for(register, child) else cell
         }
       }
 
-      if cell is some(given) { entries.push(Entry { register, child, cell: given }) }
+      if cell is some(given) { marks.push(Mark { register, child, cell: given }) }
     }
   }
 
-  entries
+  marks
 }
 
 pub fn Story.files(self) -> Files {
@@ -260,11 +263,11 @@ pub fn Story.files(self) -> Files {
   }
 
   var registers = "date,period,class,pupil,mark\n"
-  for entry in if @is_reversed { @entries().reversed() } else { @entries() } {
-    Register { period, class, .. } = entry.register
-    word = if entry.cell is :blank { "" } else { entry.cell.name }
-    date = date_text(entry.register.start())
-    registers.add("{date},{period.name},{class.name},{entry.child.id},{word}\n")
+  for mark in if @is_reversed { @marks().reversed() } else { @marks() } {
+    Register { period, class, .. } = mark.register
+    word = if mark.cell is :blank { "" } else { mark.cell.name }
+    date = date_text(mark.register.start())
+    registers.add("{date},{period.name},{class.name},{mark.child.id},{word}\n")
   }
 
   var notes = "family,children,from,until,travel,reason\n"
@@ -273,7 +276,7 @@ pub fn Story.files(self) -> Files {
     if away.naming is :trip { trips.add(away.row()) } else { notes.add(away.row()) }
   }
 
-  entries = @log.filter_map(logged => logged?.row()).join("")
+  entries = @log.filter_map(entry => entry?.row()).join("")
   office = "date,time,pupil,event,until\n{entries}"
   Files { pupils, bells, calendar, timetable, notes, trips, registers, office }
 }

@@ -3,7 +3,7 @@ import server/scenarios
 import /src/main { run_in }
 import /src/model { Model }
 import /src/printed { mark_lines, other_sections, section }
-import /src/story { Away, Cell, Child, Day, Entry, LogRow, Period, Register, Story }
+import /src/story { Away, Cell, Child, Day, Entry, Mark, Period, Register, Story }
 
 fn output_of(command: Str, told: Story) -> Text {
   travel = if told.usual_travel.minutes is some(minutes) { " --travel {minutes}" } else { "" }
@@ -63,7 +63,7 @@ fn with_monday_marks(rest: Story, child: Child, cells: [Cell; 5]) -> Story {
       class: story.class_of(child, :monday, period) else :art,
     }
 
-    told.events[at] = :mark(Entry { register, child, cell: cells[at] })
+    told.twists[at] = :mark(Mark { register, child, cell: cells[at] })
   }
 
   told
@@ -102,7 +102,7 @@ test "the log is followed as the model says, on generated days" (
   }
 
   for at, drawn in rest.log {
-    if drawn is some(logged) { told.log[at] = LogRow { ..logged, child, day: :monday } }
+    if drawn is some(entry) { told.log[at] = Entry { ..entry, child, day: :monday } }
   }
 
   check_marks(told)
@@ -119,10 +119,10 @@ test "what ends on Monday stays ended on Tuesday, on generated days" (
   rest: Story,
 ) with scenarios {
   var told = with_monday_marks(rest, child, cells)
-  told.events[5] = :leaves(child, :tuesday, leaves_at, :absent)
+  told.twists[5] = :leaves(child, :tuesday, leaves_at, :absent)
   told.aways[0] = Away { ..aways[0], child, day: 0, until: :date(1) }
   told.aways[1] = Away { ..aways[1], child, day: min(aways[1].day, 0), travel: :whole_day }
-  if rest.log[0] is some(logged) { told.log[0] = LogRow { ..logged, child, day: :monday } }
+  if rest.log[0] is some(entry) { told.log[0] = Entry { ..entry, child, day: :monday } }
 
   check_marks(told)
   check_report(told)
@@ -135,11 +135,11 @@ fn morning_of(grid: [[Cell; 3]; 3]) -> Story {
   var told = story.uneventful()
   for row, child in maths_class {
     for column, period in [Period.one, :two, :three] {
-      told.events[row * 3 + column] = :own_mark(child, :monday, period, grid[row][column])
+      told.twists[row * 3 + column] = :own_mark(child, :monday, period, grid[row][column])
     }
   }
 
-  told.events[9] = :school_stops(:monday, :four)
+  told.twists[9] = :school_stops(:monday, :four)
   told
 }
 
@@ -192,12 +192,12 @@ test "every way to mark one pupil of a class that's absent in period 2 gets the 
 // arrive late or leave early on Monday, and the office makes three calls that day.
 test "--uncalled leaves out the model's families and nothing else, on generated days" (
   absences: [(Child, Period, Bool); 3],
-  calls: [LogRow; 3],
+  calls: [Entry; 3],
   rest: Story,
 ) with scenarios {
   var told = rest
   for at, (child, period, is_leaving) in absences {
-    told.events[at] = if is_leaving {
+    told.twists[at] = if is_leaving {
       :leaves(child, :monday, period, :absent)
     } else {
       :arrives(child, :monday, period)
@@ -205,7 +205,7 @@ test "--uncalled leaves out the model's families and nothing else, on generated 
   }
 
   for at, call in calls {
-    told.log[at] = LogRow { ..call, day: :monday, happening: :called }
+    told.log[at] = Entry { ..call, day: :monday, event: :called }
   }
 
   for day in Day.all.filter(day => Model(told).has_marks(day)) {
@@ -225,8 +225,8 @@ test "--uncalled leaves out the model's families and nothing else, on generated 
 test "everyone is listed on a day when the whole school leaves" with scenarios {
   (period, cell) = (each(Period.all), each(Cell.absent, Cell.blank))
   var told = story.uneventful()
-  for at, child in Child.all { told.events[at] = :leaves(child, :monday, period, cell) }
+  for at, child in Child.all { told.twists[at] = :leaves(child, :monday, period, cell) }
   register = Register { day: :monday, period: :four, class: :maths }
-  told.events[9] = :mark(Entry { register, child: :eve, cell: :absent })
+  told.twists[9] = :mark(Mark { register, child: :eve, cell: :absent })
   check_report(told)
 }
