@@ -1,7 +1,7 @@
 // Parents' notes and school trips, from notes.csv and trips.csv.
 import time
 import ./cover { Cover, Source, Travel, allows }
-import ./roll { Pupil, Roll, is_called }
+import ./roll { Pupil, Roll, goes_by }
 import ./sheet { BadRow, Row }
 import ./span { ClockTime, Span, is_on, midnight }
 
@@ -114,7 +114,7 @@ fn parse_cover(row: Row, source: Source, reason: Str, usual_travel: Travel) -> C
 spec fn says_all(names: [Text]) -> Bool { names is [only] and only.equals_no_case_ascii("all") }
 
 spec fn is_named(child: Pupil, names: [Text]) -> Bool {
-  says_all(names) or any name in names { is_called(child, name) }
+  says_all(names) or any name in names { goes_by(child, name) }
 }
 
 // The children whom a note is about. Siblings are never assumed.
@@ -130,11 +130,11 @@ fn named_children(siblings: [Pupil], names: [Text]) -> List<Pupil> {
   }
 
   claim if not says_all(names) {
-    succeeds == every name in names { siblings.count(child => is_called(child, name)) == 1 }
+    succeeds == every name in names { siblings.count(child => goes_by(child, name)) == 1 }
   }
 
   claim if says_all(names) {
-    fails == (siblings.size > 1 and any child in siblings { is_called(child, names[0]) })
+    fails == (siblings.size > 1 and any child in siblings { goes_by(child, names[0]) })
   }
 
   if names is [only] and only.equals_no_case_ascii("all") {

@@ -4,7 +4,7 @@ import ./attendance {
 }
 
 pub table Mistake | explanation: Str {
-  elsewhere       | "marked in by another class at the same time"
+  other_class     | "marked in by another class at the same time"
   whole_class     | "the whole class is marked absent, but attended either side"
   free_period     | "has no lesson on the timetable at this time"
   came_back       | "due back during this lesson and attended the next, so probably late"
@@ -40,7 +40,7 @@ pub spec fn has_grounds(
   doubted: Set<Lesson>,
 ) -> Bool {
   seen_since(day, missed) and match mistake {
-    :elsewhere => any mark in day.marks {
+    :other_class => any mark in day.marks {
       mark.attendance is not :absent and mark.lesson.time == missed.time
     }
     :whole_class => doubted.has(missed)
@@ -68,12 +68,15 @@ pub fn explain(missed: Lesson, day: PupilDay, doubted: Set<Lesson>) -> Mistake? 
 
   if not day.is_seen_since(missed) { return none }
   if day.marks.any(mark => mark.is_sighting() and mark.lesson.time == missed.time) {
-    return :elsewhere
+    return :other_class
   }
 
   if doubted.has(missed) { return :whole_class }
   if is_free_period(missed, day) { return :free_period }
-  if is_due_back_during(missed, day) and attends_next_lesson(missed, day) { return :came_back }
+  if is_due_back_during(missed, day) and attends_next_expected_lesson(missed, day) {
+    return :came_back
+  }
+
   none
 }
 
@@ -92,7 +95,8 @@ fn is_seen_at(start: Int, marks: [Mark]) -> Bool {
   marks.any(mark => mark.lesson.time.start == start and mark.is_sighting())
 }
 
-fn attends_next(lesson: Lesson, marks: [Mark]) -> Bool {
+// Lessons in which the pupil has no mark are passed over.
+fn attends_next_marked_lesson(lesson: Lesson, marks: [Mark]) -> Bool {
   claim result == is_seen_next(lesson, marks)
 
   later = marks.map(mark => mark.lesson.time.start).filter(start => start > lesson.time.start)
@@ -100,12 +104,13 @@ fn attends_next(lesson: Lesson, marks: [Mark]) -> Bool {
 }
 
 // A pupil with no mark for their next lesson isn't known to have attended it.
-fn attends_next_lesson(lesson: Lesson, day: PupilDay) -> Bool {
+fn attends_next_expected_lesson(lesson: Lesson, day: PupilDay) -> Bool {
   claim result == (is_seen_next(lesson, day.marks) and is_marked_next(lesson, day))
 
   later = day.expected_lessons().filter(own => own.time.start > lesson.time.start)
-  next = later.min_by(own => own.time.start) else return attends_next(lesson, day.marks)
-  attends_next(lesson, day.marks)
+  next =
+    later.min_by(own => own.time.start) else return attends_next_marked_lesson(lesson, day.marks)
+  attends_next_marked_lesson(lesson, day.marks)
     and day.marks.any(mark => lesson.time.start < mark.lesson.time.start <= next.time.start)
 }
 
@@ -120,7 +125,7 @@ spec fn is_seen_before(lesson: Lesson, marks: [Mark]) -> Bool {
   }
 }
 
-fn attends_previous(lesson: Lesson, marks: [Mark]) -> Bool {
+fn attends_previous_marked_lesson(lesson: Lesson, marks: [Mark]) -> Bool {
   claim result == is_seen_before(lesson, marks)
 
   earlier = marks.map(mark => mark.lesson.time.start).filter(start => start < lesson.time.start)
@@ -209,7 +214,7 @@ fn count_heads(edit counts: Map<Lesson, Headcount>, day: PupilDay) {
 
 // The lessons in which nobody is marked in, and two or more of the class are marked absent. Those
 // have to outnumber the rest of it, or a register with only the truants would seem to be the class.
-pub fn empty_registers(days: [PupilDay]) -> Set<Lesson> {
+pub fn all_absent_registers(days: [PupilDay]) -> Set<Lesson> {
   claim every lesson: Lesson { result.has(lesson) == is_all_absent(lesson, days) }
   claim every day in days {
     every mark in day.marks { mark.attendance is :absent or not result.has(mark.lesson) }
@@ -233,79 +238,89 @@ pub fn empty_registers(days: [PupilDay]) -> Set<Lesson> {
 
 data Tally { uncovered: Int = 0, either_side: Int = 0 }
 
-spec fn is_seen_either_side(lesson: Lesson, day: PupilDay, empty: Set<Lesson>) -> Bool {
-  others = day.marks.filter(other => not empty.has(other.lesson))
+spec fn is_seen_either_side(lesson: Lesson, day: PupilDay, all_absent: Set<Lesson>) -> Bool {
+  others = day.marks.filter(other => not all_absent.has(other.lesson))
   is_seen_before(lesson, others) and is_seen_next(lesson, others)
 }
 
-spec fn uncovered_in(lesson: Lesson, day: PupilDay, marks: [Mark], empty: Set<Lesson>) -> Int {
+spec fn uncovered_in(lesson: Lesson, day: PupilDay, marks: [Mark], all_absent: Set<Lesson>) -> Int {
   marks.count(
     mark => mark.lesson == lesson
-      and empty.has(mark.lesson)
+      and all_absent.has(mark.lesson)
       and not is_accounted_for(day, mark.lesson)
   )
 }
 
-spec fn either_side_of(lesson: Lesson, day: PupilDay, marks: [Mark], empty: Set<Lesson>) -> Int {
-  if is_seen_either_side(lesson, day, empty) { uncovered_in(lesson, day, marks, empty) } else { 0 }
+spec fn either_side_of(
+  lesson: Lesson,
+  day: PupilDay,
+  marks: [Mark],
+  all_absent: Set<Lesson>,
+) -> Int {
+  if is_seen_either_side(lesson, day, all_absent) {
+    uncovered_in(lesson, day, marks, all_absent)
+  } else {
+    0
+  }
 }
 
 // At least two of its pupils who aren't accounted for, and more than half of them, attended either
 // side.
-spec fn is_doubtful(lesson: Lesson, days: [PupilDay], empty: Set<Lesson>) -> Bool {
-  either_side = days.sum(day => either_side_of(lesson, day, day.marks, empty))
+spec fn is_doubtful(lesson: Lesson, days: [PupilDay], all_absent: Set<Lesson>) -> Bool {
+  either_side = days.sum(day => either_side_of(lesson, day, day.marks, all_absent))
   either_side >= 2
-    and either_side * 2 > days.sum(day => uncovered_in(lesson, day, day.marks, empty))
+    and either_side * 2 > days.sum(day => uncovered_in(lesson, day, day.marks, all_absent))
 }
 
-fn add_to_tallies(edit tallies: Map<Lesson, Tally>, day: PupilDay, empty: Set<Lesson>) {
+fn add_to_tallies(edit tallies: Map<Lesson, Tally>, day: PupilDay, all_absent: Set<Lesson>) {
   claim every lesson: Lesson {
     was = (old tallies).get(lesson) else Tally {}
     now = tallies.get(lesson) else Tally {}
-    now.uncovered == was.uncovered + uncovered_in(lesson, day, day.marks, empty)
-      and now.either_side == was.either_side + either_side_of(lesson, day, day.marks, empty)
+    now.uncovered == was.uncovered + uncovered_in(lesson, day, day.marks, all_absent)
+      and now.either_side == was.either_side + either_side_of(lesson, day, day.marks, all_absent)
   }
 
   for at, mark in day.marks {
     invariant every lesson: Lesson {
       was = (old tallies).get(lesson) else Tally {}
       now = tallies.get(lesson) else Tally {}
-      now.uncovered == was.uncovered + uncovered_in(lesson, day, day.marks[..at], empty)
-        and now.either_side == was.either_side + either_side_of(lesson, day, day.marks[..at], empty)
+      now.uncovered == was.uncovered + uncovered_in(lesson, day, day.marks[..at], all_absent)
+        and now.either_side
+          == was.either_side + either_side_of(lesson, day, day.marks[..at], all_absent)
     }
 
-    if not empty.has(mark.lesson) or day.has_reason_to_miss(mark.lesson) { continue }
+    if not all_absent.has(mark.lesson) or day.has_reason_to_miss(mark.lesson) { continue }
 
     edit tally = tallies.get_or_insert(mark.lesson, Tally {})
     tally.uncovered += 1
-    if attends_either_side(mark.lesson, day, empty) { tally.either_side += 1 }
+    if attends_either_side(mark.lesson, day, all_absent) { tally.either_side += 1 }
   }
 }
 
-// Other empty registers are passed over, so that both halves of a double lesson are doubted.
-fn attends_either_side(lesson: Lesson, day: PupilDay, empty: Set<Lesson>) -> Bool {
-  claim result == is_seen_either_side(lesson, day, empty)
+// Other all-absent registers are passed over, so that both halves of a double lesson are doubted.
+fn attends_either_side(lesson: Lesson, day: PupilDay, all_absent: Set<Lesson>) -> Bool {
+  claim result == is_seen_either_side(lesson, day, all_absent)
 
-  others = day.marks.filter(other => not empty.has(other.lesson))
-  attends_previous(lesson, others) and attends_next(lesson, others)
+  others = day.marks.filter(other => not all_absent.has(other.lesson))
+  attends_previous_marked_lesson(lesson, others) and attends_next_marked_lesson(lesson, others)
 }
 
-// The empty registers whose pupils attended the lessons on either side. It takes most of them and
-// not all, since a class nearly always has someone who really is away.
-pub fn doubted_registers(days: [PupilDay], empty: Set<Lesson>) -> Set<Lesson> {
-  claim every lesson: Lesson { result.has(lesson) == is_doubtful(lesson, days, empty) }
-  claim every lesson in result { empty.has(lesson) }
+// The all-absent registers whose pupils attended the lessons on either side. It takes most of them
+// and not all, since a class nearly always has someone who really is away.
+pub fn doubted_registers(days: [PupilDay], all_absent: Set<Lesson>) -> Set<Lesson> {
+  claim every lesson: Lesson { result.has(lesson) == is_doubtful(lesson, days, all_absent) }
+  claim every lesson in result { all_absent.has(lesson) }
 
   var tallies = Map<Lesson, Tally>()
   for at, day in days {
     invariant every lesson: Lesson {
       tally = tallies.get(lesson) else Tally {}
-      tally.uncovered == days[..at].sum(own => uncovered_in(lesson, own, own.marks, empty))
+      tally.uncovered == days[..at].sum(own => uncovered_in(lesson, own, own.marks, all_absent))
         and tally.either_side
-          == days[..at].sum(own => either_side_of(lesson, own, own.marks, empty))
+          == days[..at].sum(own => either_side_of(lesson, own, own.marks, all_absent))
     }
 
-    add_to_tallies(edit tallies, day, empty)
+    add_to_tallies(edit tallies, day, all_absent)
   }
 
   Set.of(tallies.filter_map((lesson, tally) => {

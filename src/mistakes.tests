@@ -1,7 +1,7 @@
 import ./days { away, day_of, lesson, with_entries }
 
 fn doubted(class: [PupilDay]) -> List<Text> {
-  doubted_registers(class, empty_registers(class)).map(lesson => lesson.period)
+  doubted_registers(class, all_absent_registers(class)).map(lesson => lesson.period)
 }
 
 fn missed_second() -> PupilDay { day_of([:present, :absent, :late]) }
@@ -47,10 +47,10 @@ test "a first lesson and a double lesson can be doubted, but a last lesson can't
   expect doubted([last, last]).is_empty()
 }
 
-test "a pupil marked in by another class was elsewhere" {
+test "a pupil marked in by another class was probably marked absent by mistake" {
   var day = day_of([:present, :absent])
   day.marks.push(Mark { lesson: lesson(2, "Violin"), attendance: :present })
-  expect explain(lesson(2), day, Set()) == :elsewhere
+  expect explain(lesson(2), day, Set()) == :other_class
 }
 
 test "an absence in a free period is a mistake, unless there's no timetable at all" {

@@ -195,12 +195,12 @@ fn attends_first(marks: [Mark]) -> Bool? {
   marks.any(mark => mark.register.period == first.register.period and mark.cell is not :absent)
 }
 
-fn attends_next(marks: [Mark], register: Register) -> Bool {
+fn attends_next_marked_lesson(marks: [Mark], register: Register) -> Bool {
   attends_first(marks.filter(mark => mark.register.start() > register.start())) else false
 }
 
 // The next lesson is the first after this one that expects the child, or has a mark for them.
-fn Model.attends_next_lesson(self, child: Child, missed: Register) -> Bool {
+fn Model.attends_next_expected_lesson(self, child: Child, missed: Register) -> Bool {
   marked = @marks_of(child, missed.day).map(mark => mark.register)
   next = registers_on(missed.day).first_where(later => {
     later.start() > missed.start() and (@is_expected(child, later) or marked.has(later))
@@ -212,7 +212,7 @@ fn Model.attends_next_lesson(self, child: Child, missed: Register) -> Bool {
 fn Model.attends_either_side(self, child: Child, register: Register) -> Bool {
   marks = @marks_of(child, register.day).filter(mark => not @is_all_absent(mark.register))
   earlier = marks.filter(mark => mark.register.start() < register.start())
-  (attends_first(earlier.reversed()) else true) and attends_next(marks, register)
+  (attends_first(earlier.reversed()) else true) and attends_next_marked_lesson(marks, register)
 }
 
 fn Model.is_doubted(self, register: Register) -> Bool {
@@ -241,7 +241,7 @@ fn Model.mistake(self, child: Child, missed: Register) -> Str? {
   }
 
   if is_free(child, missed) { return "has no lesson on the timetable at this time" }
-  if @is_away_at_start(child, missed) and @attends_next_lesson(child, missed) {
+  if @is_away_at_start(child, missed) and @attends_next_expected_lesson(child, missed) {
     return "due back during this lesson and attended the next, so probably late"
   }
 
@@ -377,10 +377,10 @@ pub fn Model.call_lines(self, day: Day) -> List<Text> {
 // unexplained lesson, and none of them has disappeared.
 fn Model.is_left_out(self, family: Str, day: Day) -> Bool {
   children = Child.all.filter(child => child.family == family)
-  calls = children.flat_map(child => @log_of(child, day)).filter(entry => entry.event is :called)
+  rung = children.flat_map(child => @log_of(child, day)).filter(entry => entry.event is :called)
   firsts =
     children.filter_map(child => @unexplained(child, day).map(missed => missed.start()).min())
-  calls.any(call => firsts.all(first => call.time() >= first))
+  rung.any(entry => firsts.all(first => entry.time() >= first))
     and children.all(child => @rank(child, day) != 0)
 }
 

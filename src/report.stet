@@ -106,7 +106,7 @@ fn missed_text(finding: Finding, day: PupilDay, review: Review) -> Text {
   var remarks = List<Text>()
   covers = wording.detail(finding, day)
   if not covers.is_empty() { remarks.push("only partly covered by {covers}") }
-  if review.empty_registers.has(lesson) { remarks.push("the whole class is marked absent") }
+  if review.all_absent_registers.has(lesson) { remarks.push("the whole class is marked absent") }
   if not day.timetable.has(lesson) { remarks.push("not on the pupil's timetable") }
   if remarks.is_empty() {
     lesson_text(lesson)

@@ -9,7 +9,7 @@ pub data Case { day: PupilDay, assessment: Assessment }
 pub data Call { concern: Concern, case: Case }
 
 // `calls` has siblings side by side, and the family with the most urgent concern first.
-pub data Review { cases: List<Case>, calls: List<Call>, empty_registers: Set<Lesson> }
+pub data Review { cases: List<Case>, calls: List<Call>, all_absent_registers: Set<Lesson> }
 
 spec fn family_of(call: Call) -> Text { call.case.day.pupil.family }
 
@@ -141,17 +141,17 @@ pub fn review_school(days: [PupilDay]) -> Review {
   }
 
   claim every lesson: Lesson {
-    result.empty_registers.has(lesson) == mistakes.is_all_absent(lesson, days)
+    result.all_absent_registers.has(lesson) == mistakes.is_all_absent(lesson, days)
   }
 
   // Each pupil's assessment is of their own day, so all that `assess` claims holds of it.
   claim every case in result.cases {
     case.assessment
-      == outcome.assess(case.day, mistakes.doubted_registers(days, result.empty_registers))
+      == outcome.assess(case.day, mistakes.doubted_registers(days, result.all_absent_registers))
   }
 
-  empty_registers = mistakes.empty_registers(days)
-  doubted = mistakes.doubted_registers(days, empty_registers)
+  all_absent_registers = mistakes.all_absent_registers(days)
+  doubted = mistakes.doubted_registers(days, all_absent_registers)
   cases = days.map(day => Case { day, assessment: outcome.assess(day, doubted) })
   prove every case in cases {
     every at, mark in case.day.marks {
@@ -161,7 +161,7 @@ pub fn review_school(days: [PupilDay]) -> Review {
 
   var calls = cases.filter_map(case => Call { concern: try case.assessment.concern, case })
   sort_by_family(edit calls)
-  Review { cases, calls, empty_registers }
+  Review { cases, calls, all_absent_registers }
 }
 
 // The calls that are still to make, and the families whose calls were left out.
@@ -196,7 +196,7 @@ spec fn can_be_left_out(family: Text, cases: [Case]) -> Bool {
 }
 
 // When each family was last rung.
-fn last_calls(cases: [Case]) -> Map<Text, Minute> {
+fn last_rung(cases: [Case]) -> Map<Text, Minute> {
   claim every family: Text {
     every minute: Int {
       (result.get(family) is some(time) and time >= minute) == is_rung_since(family, minute, cases)
@@ -212,8 +212,8 @@ fn last_calls(cases: [Case]) -> Map<Text, Minute> {
       }
     }
 
-    calls = case.day.log.filter(entry => entry.event is :called)
-    latest = calls.map(entry => entry.time).max() else continue
+    rung = case.day.log.filter(entry => entry.event is :called)
+    latest = rung.map(entry => entry.time).max() else continue
     edit time = times.get_or_insert(case.day.pupil.family, latest)
     time = max(time, latest)
   }
@@ -222,9 +222,9 @@ fn last_calls(cases: [Case]) -> Map<Text, Minute> {
 }
 
 // A call says nothing of an absence that hadn't yet begun, or of a pupil who has disappeared.
-fn Case.still_needs_call(self, last_call: Minute?) -> Bool {
+fn Case.still_needs_call(self, rung_at: Minute?) -> Bool {
   concern = @assessment.concern else return false
-  time = last_call else return true
+  time = rung_at else return true
   concern is :disappeared
     or not @assessment.findings.any(
       finding => finding.outcome is :unexplained and finding.mark.lesson.time.start <= time
@@ -244,7 +244,7 @@ pub fn Review.without_rung_families(self) -> Shortlist {
   // The other families' calls are all kept, in order.
   claim result.calls == @calls.filter(call => not result.left_out.has(family_of(call)))
 
-  rung = last_calls(@cases)
+  rung = last_rung(@cases)
   listed = @families_where(case => case.assessment.concern is not none)
   waiting = @families_where(case => case.still_needs_call(rung.get(case.day.pupil.family)))
   left_out = listed.difference(waiting)

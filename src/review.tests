@@ -6,7 +6,7 @@ fn child(name: Str, family: Str, attendances: [Attendance]) -> PupilDay {
   PupilDay { ..day_of(attendances), pupil: Pupil { id: name, name, family, phone: none } }
 }
 
-fn called(days: [PupilDay]) -> List<Text> {
+fn calls_to_make(days: [PupilDay]) -> List<Text> {
   review_school(days).calls.map(call => "{call.case.day.pupil.name} {call.concern.name}")
 }
 
@@ -17,7 +17,7 @@ test "siblings are listed together, and the most urgent family is first" {
     child("Di", "Park", [:present, :present]),
     child("Ben", "Okafor", [:present, :absent]),
   ]
-  expect called(days) == ["Ben disappeared", "Ada seen_since", "Cy not_arrived"]
+  expect calls_to_make(days) == ["Ben disappeared", "Ada seen_since", "Cy not_arrived"]
 }
 
 test "a mistaken register spares the class a call, but not the pupil who left" {
@@ -26,5 +26,5 @@ test "a mistaken register spares the class a call, but not the pupil who left" {
     child("Cy", "Lee", [:present, :absent, :present]),
     child("Di", "Park", [:present, :absent, :absent]),
   ]
-  expect called(days) == ["Di disappeared"]
+  expect calls_to_make(days) == ["Di disappeared"]
 }

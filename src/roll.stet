@@ -64,14 +64,14 @@ fn name_key(name: Str) -> Text {
 }
 
 // A parent may give a child's id, full name or first name.
-pub spec fn is_called(child: Pupil, name: Str) -> Bool {
+pub spec fn goes_by(child: Pupil, name: Str) -> Bool {
   name == child.id
     or name_key(name) == name_key(child.name)
     or (unicode.words(child.name) is [first_name, ..] and name_key(name) == name_key(first_name))
 }
 
 pub fn Pupil.answers_to(self, name: Str) -> Bool {
-  claim result == is_called(self, name)
+  claim result == goes_by(self, name)
 
   key = name_key(name)
   @id == name
@@ -81,10 +81,10 @@ pub fn Pupil.answers_to(self, name: Str) -> Bool {
 
 // Finds the child that a parent means. It never guesses between two.
 pub fn find_child(siblings: [Pupil], name: Str) -> Pupil {
-  claim succeeds == (siblings.count(child => is_called(child, name)) == 1)
-  claim if succeeds { siblings.has(result) and is_called(result, name) }
+  claim succeeds == (siblings.count(child => goes_by(child, name)) == 1)
+  claim if succeeds { siblings.has(result) and goes_by(result, name) }
   claim if succeeds {
-    every child in siblings { child == result or not is_called(child, name) }
+    every child in siblings { child == result or not goes_by(child, name) }
   }
 
   match siblings.filter(pupil => pupil.answers_to(name)) {

@@ -189,10 +189,10 @@ test "every way to mark one pupil of a class that's absent in period 2 gets the 
 }
 
 // Generated days seldom have several families who are both listed and rung. Here three children
-// arrive late or leave early on Monday, and the office makes three calls that day.
+// arrive late or leave early on Monday, and the office rings three times that day.
 test "--uncalled leaves out the model's families and nothing else, on generated days" (
   absences: [(Child, Period, Bool); 3],
-  calls: [Entry; 3],
+  rung: [Entry; 3],
   rest: Story,
 ) with scenarios {
   var told = rest
@@ -204,8 +204,8 @@ test "--uncalled leaves out the model's families and nothing else, on generated 
     }
   }
 
-  for at, call in calls {
-    told.log[at] = Entry { ..call, day: :monday, event: :called }
+  for at, entry in rung {
+    told.log[at] = Entry { ..entry, day: :monday, event: :called }
   }
 
   for day in Day.all.filter(day => Model(told).has_marks(day)) {
