@@ -24,8 +24,8 @@ pub data PupilDay {
   log: List<Entry> = [],            // the office's entries, in order
 }
 
-pub spec fn is_expected(day: PupilDay, lesson: Lesson) -> Bool {
-  day.timetable.has(lesson) or day.blanks.has(lesson)
+pub spec fn is_expected(pupil_day: PupilDay, lesson: Lesson) -> Bool {
+  pupil_day.timetable.has(lesson) or pupil_day.blanks.has(lesson)
 }
 
 // The lessons that should have a mark for the pupil. A register may be ahead of the timetable.
@@ -38,20 +38,20 @@ pub fn PupilDay.expected_lessons(self) -> List<Lesson> {
 pub fn Mark.is_sighting(self) -> Bool { @attendance is :present | :late }
 
 // A teacher or the office saw the pupil on this date.
-pub spec fn seen_that_day(day: PupilDay) -> Bool {
-  (any mark in day.marks { mark.attendance is not :absent })
-    or any entry in day.log { entry.event is not :called }
+pub spec fn seen_that_day(pupil_day: PupilDay) -> Bool {
+  (any mark in pupil_day.marks { mark.attendance is not :absent })
+    or any entry in pupil_day.log { entry.event is not :called }
 }
 
 // A teacher marked the pupil in for a lesson that neither starts nor ends before this one, or the
 // office saw them once it had started.
-pub spec fn seen_since(day: PupilDay, lesson: Lesson) -> Bool {
-  (any mark in day.marks {
+pub spec fn seen_since(pupil_day: PupilDay, lesson: Lesson) -> Bool {
+  (any mark in pupil_day.marks {
     mark.attendance is not :absent
       and mark.lesson.time.start >= lesson.time.start
       and mark.lesson.time.end >= lesson.time.end
   })
-    or any entry in day.log {
+    or any entry in pupil_day.log {
       entry.event is not :called and entry.time >= lesson.time.start
     }
 }
@@ -91,13 +91,13 @@ pub fn cut_off_if_seen(cover: Cover, marks: [Mark]) -> Cover {
 // The note or trip was over by this date. Or, before the lesson began, the office had the pupil in
 // school once it had begun, or a teacher had them in a lesson that's wholly within the note. Such a
 // mark cuts a trip off instead.
-pub spec fn is_ended_for(day: PupilDay, cover: Cover, lesson: Lesson) -> Bool {
-  day.ended_earlier.has(cover)
-    or (any entry in day.log {
+pub spec fn is_ended_for(pupil_day: PupilDay, cover: Cover, lesson: Lesson) -> Bool {
+  pupil_day.ended_earlier.has(cover)
+    or (any entry in pupil_day.log {
       entry.event is :signed_in | :elsewhere(_)
         and cover.stated.start <= entry.time < lesson.time.start
     })
-    or (cover.source is :note and any mark in day.marks {
+    or (cover.source is :note and any mark in pupil_day.marks {
       mark.attendance is not :absent
         and cover.stated.start <= mark.lesson.time.start < lesson.time.start
         and mark.lesson.time.end <= cover.stated.end
@@ -116,8 +116,8 @@ pub fn PupilDay.has_ended(self, cover: Cover, lesson: Lesson) -> Bool {
       ))
 }
 
-pub spec fn covers_in_force(day: PupilDay, lesson: Lesson) -> [Cover] {
-  day.covers.filter(cover => not is_ended_for(day, cover, lesson))
+pub spec fn covers_in_force(pupil_day: PupilDay, lesson: Lesson) -> [Cover] {
+  pupil_day.covers.filter(cover => not is_ended_for(pupil_day, cover, lesson))
 }
 
 // The notes and trips that count for a lesson. One that ends during it still counts for all of it.
@@ -128,12 +128,12 @@ pub fn PupilDay.covers_for(self, lesson: Lesson) -> List<Cover> {
 }
 
 // Notes and trips cover every minute of the lesson.
-pub spec fn is_away(day: PupilDay, lesson: Lesson) -> Bool {
-  allows_all(covers_in_force(day, lesson), lesson.time)
+pub spec fn is_away(pupil_day: PupilDay, lesson: Lesson) -> Bool {
+  allows_all(covers_in_force(pupil_day, lesson), lesson.time)
 }
 
-pub spec fn is_away_at_start(day: PupilDay, lesson: Lesson) -> Bool {
-  any cover in covers_in_force(day, lesson) { allows(cover, lesson.time.start) }
+pub spec fn is_away_at_start(pupil_day: PupilDay, lesson: Lesson) -> Bool {
+  any cover in covers_in_force(pupil_day, lesson) { allows(cover, lesson.time.start) }
 }
 
 pub spec fn comes_before(entry: Entry, other: Entry) -> Bool {
@@ -141,17 +141,17 @@ pub spec fn comes_before(entry: Entry, other: Entry) -> Bool {
 }
 
 // The pupil was seen again after the entry, and before the lesson began.
-pub spec fn is_overtaken(day: PupilDay, entry: Entry, lesson: Lesson) -> Bool {
-  (any mark in day.marks {
+pub spec fn is_overtaken(pupil_day: PupilDay, entry: Entry, lesson: Lesson) -> Bool {
+  (any mark in pupil_day.marks {
     mark.attendance is not :absent and entry.time < mark.lesson.time.start < lesson.time.start
   })
-    or any other in day.log {
+    or any other in pupil_day.log {
       other.event is not :called and comes_before(entry, other) and other.time < lesson.time.start
     }
 }
 
-pub spec fn stands_at_start(day: PupilDay, entry: Entry, lesson: Lesson) -> Bool {
-  not is_overtaken(day, entry, lesson) and match entry.event {
+pub spec fn stands_at_start(pupil_day: PupilDay, entry: Entry, lesson: Lesson) -> Bool {
+  not is_overtaken(pupil_day, entry, lesson) and match entry.event {
     :out(until) | :elsewhere(until) => entry.time <= lesson.time.start < until
     :home => entry.time <= lesson.time.start
     :signed_in | :called => false
@@ -169,10 +169,12 @@ fn PupilDay.is_standing(self, entry: Entry, lesson: Lesson) -> Bool {
     )
 }
 
-pub spec fn is_latest_to_stand(day: PupilDay, entry: Entry, lesson: Lesson) -> Bool {
-  day.log.has(entry) and stands_at_start(day, entry, lesson) and not any other in day.log {
-    stands_at_start(day, other, lesson) and comes_before(entry, other)
-  }
+pub spec fn is_latest_to_stand(pupil_day: PupilDay, entry: Entry, lesson: Lesson) -> Bool {
+  pupil_day.log.has(entry)
+    and stands_at_start(pupil_day, entry, lesson)
+    and not any other in pupil_day.log {
+      stands_at_start(pupil_day, other, lesson) and comes_before(entry, other)
+    }
 }
 
 // The latest entry that accounts for being late to the lesson.
@@ -185,20 +187,20 @@ pub fn PupilDay.entry_for_lateness(self, lesson: Lesson) -> Entry? {
 
 // The entry is a sighting during the lesson, an `elsewhere` that stands as it starts, or an `out`
 // or a `home` that stands for all of it.
-pub spec fn logs(day: PupilDay, entry: Entry, lesson: Lesson) -> Bool {
+pub spec fn logs(pupil_day: PupilDay, entry: Entry, lesson: Lesson) -> Bool {
   (entry.event is not :called and lesson.time.start <= entry.time < lesson.time.end)
-    or (stands_at_start(day, entry, lesson)
+    or (stands_at_start(pupil_day, entry, lesson)
       and not (entry.event is :out(until) and until < lesson.time.end))
 }
 
-pub spec fn is_logged(day: PupilDay, lesson: Lesson) -> Bool {
-  any entry in day.log { logs(day, entry, lesson) }
+pub spec fn is_logged(pupil_day: PupilDay, lesson: Lesson) -> Bool {
+  any entry in pupil_day.log { logs(pupil_day, entry, lesson) }
 }
 
-pub spec fn is_latest_to_log(day: PupilDay, entry: Entry, lesson: Lesson) -> Bool {
-  day.log.has(entry)
-    and logs(day, entry, lesson)
-    and not any other in day.log { logs(day, other, lesson) and comes_before(entry, other) }
+pub spec fn is_latest_to_log(pupil_day: PupilDay, entry: Entry, lesson: Lesson) -> Bool {
+  pupil_day.log.has(entry) and logs(pupil_day, entry, lesson) and not any other in pupil_day.log {
+    logs(pupil_day, other, lesson) and comes_before(entry, other)
+  }
 }
 
 // The latest entry that accounts for an absence from the lesson.
@@ -215,8 +217,8 @@ pub fn PupilDay.entry_for_absence(self, lesson: Lesson) -> Entry? {
   fitting.max_by(entry => entry.order())
 }
 
-pub spec fn is_accounted_for(day: PupilDay, lesson: Lesson) -> Bool {
-  is_away(day, lesson) or is_logged(day, lesson)
+pub spec fn is_accounted_for(pupil_day: PupilDay, lesson: Lesson) -> Bool {
+  is_away(pupil_day, lesson) or is_logged(pupil_day, lesson)
 }
 
 // Whether notes and trips, or else the log, would account for an absence from the lesson.
@@ -227,9 +229,9 @@ pub fn PupilDay.has_reason_to_miss(self, lesson: Lesson) -> Bool {
 }
 
 // No register, note, trip or entry accounts for the pupil during this lesson.
-pub spec fn is_unmarked(day: PupilDay, lesson: Lesson) -> Bool {
-  (every mark in day.marks { mark.lesson.time != lesson.time })
-    and not is_accounted_for(day, lesson)
+pub spec fn is_unmarked(pupil_day: PupilDay, lesson: Lesson) -> Bool {
+  (every mark in pupil_day.marks { mark.lesson.time != lesson.time })
+    and not is_accounted_for(pupil_day, lesson)
 }
 
 pub fn PupilDay.lacks_mark(self, lesson: Lesson) -> Bool {

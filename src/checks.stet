@@ -10,16 +10,16 @@ pub type Check =
   | seen_but_away(Attendance, Cover)  // marked in, though a note or a trip says otherwise
 
 // The lessons that have at least one mark.
-pub fn taken_registers(days: [PupilDay]) -> Set<Lesson> {
+pub fn taken_registers(pupil_days: [PupilDay]) -> Set<Lesson> {
   claim every lesson: Lesson {
-    result.has(lesson) == any day in days {
-      any mark in day.marks { mark.lesson == lesson }
+    result.has(lesson) == any pupil_day in pupil_days {
+      any mark in pupil_day.marks { mark.lesson == lesson }
     }
   }
 
   var taken = Set<Lesson>()
-  for day in days {
-    for mark in day.marks { _ = taken.add(mark.lesson) }
+  for pupil_day in pupil_days {
+    for mark in pupil_day.marks { _ = taken.add(mark.lesson) }
   }
 
   taken
@@ -34,18 +34,18 @@ spec fn contradicts(cover: Cover, mark: Mark) -> Bool {
 
 // The office may run this at any hour. A register is due once the school has taken one for a lesson
 // that starts as late, and `latest_start` is the start of the last such lesson.
-pub fn find(day: PupilDay, taken: Set<Lesson>, latest_start: Int) -> List<(Lesson, Check)> {
+pub fn find(pupil_day: PupilDay, taken: Set<Lesson>, latest_start: Int) -> List<(Lesson, Check)> {
   // A pupil is reported just when they're left off a register that was taken.
   claim every lesson: Lesson {
     result.has((lesson, :left_unmarked))
-      == (is_expected(day, lesson) and is_unmarked(day, lesson) and taken.has(lesson))
+      == (is_expected(pupil_day, lesson) and is_unmarked(pupil_day, lesson) and taken.has(lesson))
   }
 
   // A register is reported just when it's due, and the pupil's mark is missing for want of it.
   claim every lesson: Lesson {
     result.has((lesson, :not_taken))
-      == (is_expected(day, lesson)
-        and is_unmarked(day, lesson)
+      == (is_expected(pupil_day, lesson)
+        and is_unmarked(pupil_day, lesson)
         and not taken.has(lesson)
         and lesson.time.start <= latest_start)
   }
@@ -54,19 +54,21 @@ pub fn find(day: PupilDay, taken: Set<Lesson>, latest_start: Int) -> List<(Lesso
   claim every (lesson, check) in result {
     if check is :seen_but_away(attendance, cover) {
       mark = Mark { lesson, attendance }
-      covers_in_force(day, lesson).has(cover) and day.marks.has(mark) and contradicts(cover, mark)
+      covers_in_force(pupil_day, lesson).has(cover)
+        and pupil_day.marks.has(mark)
+        and contradicts(cover, mark)
     }
   }
 
-  claim every mark in day.marks {
-    if any cover in covers_in_force(day, mark.lesson) { contradicts(cover, mark) } {
+  claim every mark in pupil_day.marks {
+    if any cover in covers_in_force(pupil_day, mark.lesson) { contradicts(cover, mark) } {
       any (lesson, check) in result { lesson == mark.lesson and check is :seen_but_away(_, _) }
     }
   }
 
   var found = List<(Lesson, Check)>()
-  for lesson in day.expected_lessons() {
-    if not day.lacks_mark(lesson) { continue }
+  for lesson in pupil_day.expected_lessons() {
+    if not pupil_day.lacks_mark(lesson) { continue }
     if taken.has(lesson) {
       found.push((lesson, :left_unmarked))
     } else if lesson.time.start <= latest_start {
@@ -75,12 +77,12 @@ pub fn find(day: PupilDay, taken: Set<Lesson>, latest_start: Int) -> List<(Lesso
   }
 
   // Travel is left out here, since a pupil may well need less than the allowance.
-  for mark in day.marks {
+  for mark in pupil_day.marks {
     if not mark.is_sighting() { continue }
-    contradicting = day.covers.first_where(cover => {
+    contradicting = pupil_day.covers.first_where(cover => {
       cover.stated.contains(mark.lesson.time)
         and (mark.attendance is :present or cover.source is :trip)
-        and not day.has_ended(cover, mark.lesson)
+        and not pupil_day.has_ended(cover, mark.lesson)
     })
 
     if contradicting is some(cover) {

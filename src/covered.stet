@@ -5,14 +5,14 @@ import ./calendar { SchoolDay }
 import ./cover { is_covered }
 import ./wording
 
-pub fn text(day: SchoolDay, days: [PupilDay]) -> Text {
+pub fn text(day: SchoolDay, pupil_days: [PupilDay]) -> Text {
   var pupils = Map<(Lesson, Text), List<Text>>()
-  for own in days {
-    covers = own.covers.map(cover => cover.as_planned())
-    for lesson in own.timetable {
+  for pupil_day in pupil_days {
+    covers = pupil_day.covers.map(cover => cover.as_planned())
+    for lesson in pupil_day.timetable {
       if not covers.any(cover => cover.touches(lesson.time)) { continue }
       extent = if is_covered(lesson.time, covers) { "away" } else { "away for part of it" }
-      line = "{wording.pupil_text(own.pupil)}, {wording.covers_text(lesson.time, covers)}"
+      line = "{wording.pupil_text(pupil_day.pupil)}, {wording.covers_text(lesson.time, covers)}"
       pupils.get_or_insert((lesson, extent), []).push(line)
     }
   }

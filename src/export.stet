@@ -17,11 +17,11 @@ pub fn rows(date: time.Date, review: Review) -> Text {
         "{date}",
         mark.lesson.period,
         mark.lesson.class,
-        case.day.pupil.id,
-        case.day.pupil.name,
+        case.pupil_day.pupil.id,
+        case.pupil_day.pupil.name,
         mark.attendance.name,
         wording.outcome_name(finding.outcome),
-        wording.detail(finding, case.day),
+        wording.detail(finding, case.pupil_day),
       ]
       for cell in cells { writer.write_cell(printf.replace_control_chars(cell)) }
       writer.end_row()

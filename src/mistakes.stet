@@ -22,10 +22,10 @@ spec fn is_seen_next(lesson: Lesson, marks: [Mark]) -> Bool {
 }
 
 // The pupil's next mark isn't for a later lesson than the next one that expects them.
-spec fn is_marked_next(lesson: Lesson, day: PupilDay) -> Bool {
+spec fn is_marked_next(lesson: Lesson, pupil_day: PupilDay) -> Bool {
   every later: Lesson {
-    if is_expected(day, later) and later.time.start > lesson.time.start {
-      any mark in day.marks {
+    if is_expected(pupil_day, later) and later.time.start > lesson.time.start {
+      any mark in pupil_day.marks {
         lesson.time.start < mark.lesson.time.start <= later.time.start
       }
     }
@@ -36,44 +36,44 @@ spec fn is_marked_next(lesson: Lesson, day: PupilDay) -> Bool {
 pub spec fn has_grounds(
   mistake: Mistake,
   missed: Lesson,
-  day: PupilDay,
+  pupil_day: PupilDay,
   doubted: Set<Lesson>,
 ) -> Bool {
-  seen_since(day, missed) and match mistake {
-    :other_class => any mark in day.marks {
+  seen_since(pupil_day, missed) and match mistake {
+    :other_class => any mark in pupil_day.marks {
       mark.attendance is not :absent and mark.lesson.time == missed.time
     }
     :whole_class => doubted.has(missed)
-    :free_period => day.timetable.size > 0 and every lesson in day.timetable {
+    :free_period => pupil_day.timetable.size > 0 and every lesson in pupil_day.timetable {
       lesson.time.end <= missed.time.start or lesson.time.start >= missed.time.end
     }
-    :came_back => is_seen_next(missed, day.marks)
-      and is_marked_next(missed, day)
-      and is_away_at_start(day, missed)
+    :came_back => is_seen_next(missed, pupil_day.marks)
+      and is_marked_next(missed, pupil_day)
+      and is_away_at_start(pupil_day, missed)
   }
 }
 
 // `doubted` has the lessons whose whole register looks wrong.
-pub fn explain(missed: Lesson, day: PupilDay, doubted: Set<Lesson>) -> Mistake? {
+pub fn explain(missed: Lesson, pupil_day: PupilDay, doubted: Set<Lesson>) -> Mistake? {
   // A guess about a register is never the reason that nobody looks for a child.
-  claim if result is not none { seen_since(day, missed) }
+  claim if result is not none { seen_since(pupil_day, missed) }
 
   // It gives the first mistake that there are grounds for, if there is one.
-  claim if result is some(mistake) { has_grounds(mistake, missed, day, doubted) }
+  claim if result is some(mistake) { has_grounds(mistake, missed, pupil_day, doubted) }
   claim every other: Mistake {
-    if has_grounds(other, missed, day, doubted) {
+    if has_grounds(other, missed, pupil_day, doubted) {
       result is some(mistake) and Int(mistake) <= Int(other)
     }
   }
 
-  if not day.is_seen_since(missed) { return none }
-  if day.marks.any(mark => mark.is_sighting() and mark.lesson.time == missed.time) {
+  if not pupil_day.is_seen_since(missed) { return none }
+  if pupil_day.marks.any(mark => mark.is_sighting() and mark.lesson.time == missed.time) {
     return :other_class
   }
 
   if doubted.has(missed) { return :whole_class }
-  if is_free_period(missed, day) { return :free_period }
-  if is_due_back_during(missed, day) and attends_next_expected_lesson(missed, day) {
+  if is_free_period(missed, pupil_day) { return :free_period }
+  if is_due_back_during(missed, pupil_day) and attends_next_expected_lesson(missed, pupil_day) {
     return :came_back
   }
 
@@ -81,14 +81,14 @@ pub fn explain(missed: Lesson, day: PupilDay, doubted: Set<Lesson>) -> Mistake? 
 }
 
 // A pupil with no timetable at all is more likely missing from the file than free all day.
-fn is_free_period(missed: Lesson, day: PupilDay) -> Bool {
-  not day.timetable.is_empty()
-    and not day.timetable.any(lesson => lesson.time.overlaps(missed.time))
+fn is_free_period(missed: Lesson, pupil_day: PupilDay) -> Bool {
+  not pupil_day.timetable.is_empty()
+    and not pupil_day.timetable.any(lesson => lesson.time.overlaps(missed.time))
 }
 
 // The register is taken at the start of a lesson, so it can miss a pupil who's due back later.
-fn is_due_back_during(missed: Lesson, day: PupilDay) -> Bool {
-  day.covers_for(missed).any(cover => cover.includes(missed.time.start))
+fn is_due_back_during(missed: Lesson, pupil_day: PupilDay) -> Bool {
+  pupil_day.covers_for(missed).any(cover => cover.includes(missed.time.start))
 }
 
 fn is_seen_at(start: Int, marks: [Mark]) -> Bool {
@@ -104,14 +104,14 @@ fn attends_next_marked_lesson(lesson: Lesson, marks: [Mark]) -> Bool {
 }
 
 // A pupil with no mark for their next lesson isn't known to have attended it.
-fn attends_next_expected_lesson(lesson: Lesson, day: PupilDay) -> Bool {
-  claim result == (is_seen_next(lesson, day.marks) and is_marked_next(lesson, day))
+fn attends_next_expected_lesson(lesson: Lesson, pupil_day: PupilDay) -> Bool {
+  claim result == (is_seen_next(lesson, pupil_day.marks) and is_marked_next(lesson, pupil_day))
 
-  later = day.expected_lessons().filter(own => own.time.start > lesson.time.start)
-  next =
-    later.min_by(own => own.time.start) else return attends_next_marked_lesson(lesson, day.marks)
-  attends_next_marked_lesson(lesson, day.marks)
-    and day.marks.any(mark => lesson.time.start < mark.lesson.time.start <= next.time.start)
+  later = pupil_day.expected_lessons().filter(own => own.time.start > lesson.time.start)
+  next = later.min_by(own => own.time.start)
+    else return attends_next_marked_lesson(lesson, pupil_day.marks)
+  attends_next_marked_lesson(lesson, pupil_day.marks)
+    and pupil_day.marks.any(mark => lesson.time.start < mark.lesson.time.start <= next.time.start)
 }
 
 // The first lesson of a day has no earlier one to miss, so that counts as true.
@@ -140,73 +140,78 @@ spec fn seen_in(lesson: Lesson, marks: [Mark]) -> Int {
 }
 
 // A class is the pupils who are timetabled for it, whichever register their marks are on.
-spec fn absent_from(lesson: Lesson, day: PupilDay, marks: [Mark]) -> Int {
+spec fn absent_from(lesson: Lesson, pupil_day: PupilDay, marks: [Mark]) -> Int {
   marks.count(
-    mark => mark.lesson == lesson and mark.attendance is :absent and day.timetable.has(mark.lesson)
+    mark => mark.lesson == lesson
+      and mark.attendance is :absent
+      and pupil_day.timetable.has(mark.lesson)
   )
 }
 
-spec fn unmarked_in(lesson: Lesson, day: PupilDay, timetable: [Lesson]) -> Int {
+spec fn unmarked_in(lesson: Lesson, pupil_day: PupilDay, timetable: [Lesson]) -> Int {
   timetable.count(
     own => own == lesson
-      and (every mark in day.marks { mark.lesson != own })
-      and not is_accounted_for(day, own)
+      and (every mark in pupil_day.marks { mark.lesson != own })
+      and not is_accounted_for(pupil_day, own)
   )
 }
 
-pub spec fn is_all_absent(lesson: Lesson, days: [PupilDay]) -> Bool {
-  absent = days.sum(day => absent_from(lesson, day, day.marks))
-  days.sum(day => seen_in(lesson, day.marks)) == 0
+pub spec fn is_all_absent(lesson: Lesson, pupil_days: [PupilDay]) -> Bool {
+  absent = pupil_days.sum(pupil_day => absent_from(lesson, pupil_day, pupil_day.marks))
+  pupil_days.sum(pupil_day => seen_in(lesson, pupil_day.marks)) == 0
     and absent >= 2
-    and absent > days.sum(day => unmarked_in(lesson, day, day.timetable))
+    and absent > pupil_days.sum(pupil_day => unmarked_in(lesson, pupil_day, pupil_day.timetable))
 }
 
 spec fn are_counted(counts: Map<Lesson, Headcount>, done: [PupilDay]) -> Bool {
   every lesson: Lesson {
     count = counts.get(lesson) else Headcount {}
-    count.seen == done.sum(day => seen_in(lesson, day.marks))
-      and count.absent == done.sum(day => absent_from(lesson, day, day.marks))
-      and count.unmarked == done.sum(day => unmarked_in(lesson, day, day.timetable))
+    count.seen == done.sum(pupil_day => seen_in(lesson, pupil_day.marks))
+      and count.absent == done.sum(pupil_day => absent_from(lesson, pupil_day, pupil_day.marks))
+      and count.unmarked
+        == done.sum(pupil_day => unmarked_in(lesson, pupil_day, pupil_day.timetable))
   }
 }
 
-fn count_heads(edit counts: Map<Lesson, Headcount>, day: PupilDay) {
+fn count_heads(edit counts: Map<Lesson, Headcount>, pupil_day: PupilDay) {
   claim every lesson: Lesson {
     was = (old counts).get(lesson) else Headcount {}
     now = counts.get(lesson) else Headcount {}
-    now.seen == was.seen + seen_in(lesson, day.marks)
-      and now.absent == was.absent + absent_from(lesson, day, day.marks)
-      and now.unmarked == was.unmarked + unmarked_in(lesson, day, day.timetable)
+    now.seen == was.seen + seen_in(lesson, pupil_day.marks)
+      and now.absent == was.absent + absent_from(lesson, pupil_day, pupil_day.marks)
+      and now.unmarked == was.unmarked + unmarked_in(lesson, pupil_day, pupil_day.timetable)
   }
 
-  for at, mark in day.marks {
+  for at, mark in pupil_day.marks {
     invariant every lesson: Lesson {
       was = (old counts).get(lesson) else Headcount {}
       now = counts.get(lesson) else Headcount {}
-      now.seen == was.seen + seen_in(lesson, day.marks[..at])
-        and now.absent == was.absent + absent_from(lesson, day, day.marks[..at])
+      now.seen == was.seen + seen_in(lesson, pupil_day.marks[..at])
+        and now.absent == was.absent + absent_from(lesson, pupil_day, pupil_day.marks[..at])
         and now.unmarked == was.unmarked
     }
 
     edit count = counts.get_or_insert(mark.lesson, Headcount {})
     if mark.is_sighting() {
       count.seen += 1
-    } else if day.timetable.has(mark.lesson) {
+    } else if pupil_day.timetable.has(mark.lesson) {
       count.absent += 1
     }
   }
 
   spec marked = counts
-  for at, own in day.timetable {
+  for at, own in pupil_day.timetable {
     invariant every lesson: Lesson {
       was = marked.get(lesson) else Headcount {}
       now = counts.get(lesson) else Headcount {}
       now.seen == was.seen
         and now.absent == was.absent
-        and now.unmarked == was.unmarked + unmarked_in(lesson, day, day.timetable[..at])
+        and now.unmarked == was.unmarked + unmarked_in(lesson, pupil_day, pupil_day.timetable[..at])
     }
 
-    if day.marks.any(mark => mark.lesson == own) or day.has_reason_to_miss(own) { continue }
+    if pupil_day.marks.any(mark => mark.lesson == own) or pupil_day.has_reason_to_miss(own) {
+      continue
+    }
 
     counts.get_or_insert(own, Headcount {}).unmarked += 1
   }
@@ -214,17 +219,17 @@ fn count_heads(edit counts: Map<Lesson, Headcount>, day: PupilDay) {
 
 // The lessons in which nobody is marked in, and two or more of the class are marked absent. Those
 // have to outnumber the rest of it, or a register with only the truants would seem to be the class.
-pub fn all_absent_registers(days: [PupilDay]) -> Set<Lesson> {
-  claim every lesson: Lesson { result.has(lesson) == is_all_absent(lesson, days) }
-  claim every day in days {
-    every mark in day.marks { mark.attendance is :absent or not result.has(mark.lesson) }
+pub fn all_absent_registers(pupil_days: [PupilDay]) -> Set<Lesson> {
+  claim every lesson: Lesson { result.has(lesson) == is_all_absent(lesson, pupil_days) }
+  claim every pupil_day in pupil_days {
+    every mark in pupil_day.marks { mark.attendance is :absent or not result.has(mark.lesson) }
   }
 
   var counts = Map<Lesson, Headcount>()
-  for at, day in days {
-    invariant are_counted(counts, days[..at])
+  for at, pupil_day in pupil_days {
+    invariant are_counted(counts, pupil_days[..at])
 
-    count_heads(edit counts, day)
+    count_heads(edit counts, pupil_day)
   }
 
   Set.of(counts.filter_map((lesson, count) => {
@@ -238,27 +243,32 @@ pub fn all_absent_registers(days: [PupilDay]) -> Set<Lesson> {
 
 data Tally { uncovered: Int = 0, either_side: Int = 0 }
 
-spec fn is_seen_either_side(lesson: Lesson, day: PupilDay, all_absent: Set<Lesson>) -> Bool {
-  others = day.marks.filter(other => not all_absent.has(other.lesson))
+spec fn is_seen_either_side(lesson: Lesson, pupil_day: PupilDay, all_absent: Set<Lesson>) -> Bool {
+  others = pupil_day.marks.filter(other => not all_absent.has(other.lesson))
   is_seen_before(lesson, others) and is_seen_next(lesson, others)
 }
 
-spec fn uncovered_in(lesson: Lesson, day: PupilDay, marks: [Mark], all_absent: Set<Lesson>) -> Int {
+spec fn uncovered_in(
+  lesson: Lesson,
+  pupil_day: PupilDay,
+  marks: [Mark],
+  all_absent: Set<Lesson>,
+) -> Int {
   marks.count(
     mark => mark.lesson == lesson
       and all_absent.has(mark.lesson)
-      and not is_accounted_for(day, mark.lesson)
+      and not is_accounted_for(pupil_day, mark.lesson)
   )
 }
 
 spec fn either_side_of(
   lesson: Lesson,
-  day: PupilDay,
+  pupil_day: PupilDay,
   marks: [Mark],
   all_absent: Set<Lesson>,
 ) -> Int {
-  if is_seen_either_side(lesson, day, all_absent) {
-    uncovered_in(lesson, day, marks, all_absent)
+  if is_seen_either_side(lesson, pupil_day, all_absent) {
+    uncovered_in(lesson, pupil_day, marks, all_absent)
   } else {
     0
   }
@@ -266,61 +276,69 @@ spec fn either_side_of(
 
 // At least two of its pupils who aren't accounted for, and more than half of them, attended either
 // side.
-spec fn is_doubtful(lesson: Lesson, days: [PupilDay], all_absent: Set<Lesson>) -> Bool {
-  either_side = days.sum(day => either_side_of(lesson, day, day.marks, all_absent))
+spec fn is_doubtful(lesson: Lesson, pupil_days: [PupilDay], all_absent: Set<Lesson>) -> Bool {
+  either_side =
+    pupil_days.sum(pupil_day => either_side_of(lesson, pupil_day, pupil_day.marks, all_absent))
   either_side >= 2
-    and either_side * 2 > days.sum(day => uncovered_in(lesson, day, day.marks, all_absent))
+    and either_side * 2
+      > pupil_days.sum(pupil_day => uncovered_in(lesson, pupil_day, pupil_day.marks, all_absent))
 }
 
-fn add_to_tallies(edit tallies: Map<Lesson, Tally>, day: PupilDay, all_absent: Set<Lesson>) {
+fn add_to_tallies(edit tallies: Map<Lesson, Tally>, pupil_day: PupilDay, all_absent: Set<Lesson>) {
   claim every lesson: Lesson {
     was = (old tallies).get(lesson) else Tally {}
     now = tallies.get(lesson) else Tally {}
-    now.uncovered == was.uncovered + uncovered_in(lesson, day, day.marks, all_absent)
-      and now.either_side == was.either_side + either_side_of(lesson, day, day.marks, all_absent)
+    now.uncovered == was.uncovered + uncovered_in(lesson, pupil_day, pupil_day.marks, all_absent)
+      and now.either_side
+        == was.either_side + either_side_of(lesson, pupil_day, pupil_day.marks, all_absent)
   }
 
-  for at, mark in day.marks {
+  for at, mark in pupil_day.marks {
     invariant every lesson: Lesson {
       was = (old tallies).get(lesson) else Tally {}
       now = tallies.get(lesson) else Tally {}
-      now.uncovered == was.uncovered + uncovered_in(lesson, day, day.marks[..at], all_absent)
+      now.uncovered
+          == was.uncovered + uncovered_in(lesson, pupil_day, pupil_day.marks[..at], all_absent)
         and now.either_side
-          == was.either_side + either_side_of(lesson, day, day.marks[..at], all_absent)
+          == was.either_side + either_side_of(lesson, pupil_day, pupil_day.marks[..at], all_absent)
     }
 
-    if not all_absent.has(mark.lesson) or day.has_reason_to_miss(mark.lesson) { continue }
+    if not all_absent.has(mark.lesson) or pupil_day.has_reason_to_miss(mark.lesson) { continue }
 
     edit tally = tallies.get_or_insert(mark.lesson, Tally {})
     tally.uncovered += 1
-    if attends_either_side(mark.lesson, day, all_absent) { tally.either_side += 1 }
+    if attends_either_side(mark.lesson, pupil_day, all_absent) { tally.either_side += 1 }
   }
 }
 
 // Other all-absent registers are passed over, so that both halves of a double lesson are doubted.
-fn attends_either_side(lesson: Lesson, day: PupilDay, all_absent: Set<Lesson>) -> Bool {
-  claim result == is_seen_either_side(lesson, day, all_absent)
+fn attends_either_side(lesson: Lesson, pupil_day: PupilDay, all_absent: Set<Lesson>) -> Bool {
+  claim result == is_seen_either_side(lesson, pupil_day, all_absent)
 
-  others = day.marks.filter(other => not all_absent.has(other.lesson))
+  others = pupil_day.marks.filter(other => not all_absent.has(other.lesson))
   attends_previous_marked_lesson(lesson, others) and attends_next_marked_lesson(lesson, others)
 }
 
 // The all-absent registers whose pupils attended the lessons on either side. It takes most of them
 // and not all, since a class nearly always has someone who really is away.
-pub fn doubted_registers(days: [PupilDay], all_absent: Set<Lesson>) -> Set<Lesson> {
-  claim every lesson: Lesson { result.has(lesson) == is_doubtful(lesson, days, all_absent) }
+pub fn doubted_registers(pupil_days: [PupilDay], all_absent: Set<Lesson>) -> Set<Lesson> {
+  claim every lesson: Lesson {
+    result.has(lesson) == is_doubtful(lesson, pupil_days, all_absent)
+  }
+
   claim every lesson in result { all_absent.has(lesson) }
 
   var tallies = Map<Lesson, Tally>()
-  for at, day in days {
+  for at, pupil_day in pupil_days {
     invariant every lesson: Lesson {
       tally = tallies.get(lesson) else Tally {}
-      tally.uncovered == days[..at].sum(own => uncovered_in(lesson, own, own.marks, all_absent))
+      tally.uncovered
+          == pupil_days[..at].sum(own => uncovered_in(lesson, own, own.marks, all_absent))
         and tally.either_side
-          == days[..at].sum(own => either_side_of(lesson, own, own.marks, all_absent))
+          == pupil_days[..at].sum(own => either_side_of(lesson, own, own.marks, all_absent))
     }
 
-    add_to_tallies(edit tallies, day, all_absent)
+    add_to_tallies(edit tallies, pupil_day, all_absent)
   }
 
   Set.of(tallies.filter_map((lesson, tally) => {

@@ -33,58 +33,59 @@ pub spec fn is_absence_outcome(outcome: Outcome) -> Bool {
 }
 
 // Every minute of the lesson is in the stated period or travel allowance of a note that's in force.
-pub spec fn notes_allow(day: PupilDay, mark: Mark) -> Bool {
+pub spec fn notes_allow(pupil_day: PupilDay, mark: Mark) -> Bool {
   every minute in mark.lesson.time.start..mark.lesson.time.end {
-    any cover in covers_in_force(day, mark.lesson) {
+    any cover in covers_in_force(pupil_day, mark.lesson) {
       cover.source is :note and allows(cover, minute)
     }
   }
 }
 
 // The pupil was in school, then missed a lesson without a reason, and hasn't been seen since.
-pub spec fn vanishes_at(day: PupilDay, missed: Mark) -> Bool {
+pub spec fn vanishes_at(pupil_day: PupilDay, missed: Mark) -> Bool {
   missed.attendance is :absent
-    and not is_accounted_for(day, missed.lesson)
-    and seen_that_day(day)
-    and not seen_since(day, missed.lesson)
+    and not is_accounted_for(pupil_day, missed.lesson)
+    and seen_that_day(pupil_day)
+    and not seen_since(pupil_day, missed.lesson)
 }
 
-fn outcome_of(mark: Mark, day: PupilDay, doubted: Set<Lesson>) -> Outcome {
+fn outcome_of(mark: Mark, pupil_day: PupilDay, doubted: Set<Lesson>) -> Outcome {
   claim (result is :present) == (mark.attendance is :present)
   claim is_absence_outcome(result) == (mark.attendance is :absent)
-  claim (result is :excused) == (mark.attendance is :absent and notes_allow(day, mark))
+  claim (result is :excused) == (mark.attendance is :absent and notes_allow(pupil_day, mark))
   claim (result is :excused | :on_trip)
-    == (mark.attendance is :absent and is_away(day, mark.lesson))
-  claim if result is :mistake(_) { seen_since(day, mark.lesson) }
+    == (mark.attendance is :absent and is_away(pupil_day, mark.lesson))
+  claim if result is :mistake(_) { seen_since(pupil_day, mark.lesson) }
 
   time = mark.lesson.time
-  covers = day.covers_for(mark.lesson)
+  covers = pupil_day.covers_for(mark.lesson)
   match mark.attendance {
     :present => :present
     :late if covers.any(cover => cover.includes(time.start)) => :late_excused
-    :late if day.entry_for_lateness(mark.lesson) is some(entry) => :late_logged(entry)
+    :late if pupil_day.entry_for_lateness(mark.lesson) is some(entry) => :late_logged(entry)
     :late => :late
     :absent if is_covered(time, covers.filter(cover => cover.source is :note)) => :excused
     :absent if is_covered(time, covers) => :on_trip
-    :absent if day.entry_for_absence(mark.lesson) is some(entry) => :logged(entry)
-    :absent if mistakes.explain(mark.lesson, day, doubted) is some(mistake) => :mistake(mistake)
+    :absent if pupil_day.entry_for_absence(mark.lesson) is some(entry) => :logged(entry)
+    :absent if mistakes.explain(mark.lesson, pupil_day, doubted) is some(mistake) =>
+      :mistake(mistake)
     :absent => :unexplained
   }
 }
 
-fn concern_of(findings: [Finding], day: PupilDay) -> Concern? {
+fn concern_of(findings: [Finding], pupil_day: PupilDay) -> Concern? {
   unexplained = findings.filter(finding => finding.outcome is :unexplained)
   if unexplained.is_empty() { return none }
-  if day.last_sighting() is none { return :not_arrived }
-  if unexplained.all(finding => day.is_seen_since(finding.mark.lesson)) { return :seen_since }
+  if pupil_day.last_sighting() is none { return :not_arrived }
+  if unexplained.all(finding => pupil_day.is_seen_since(finding.mark.lesson)) { return :seen_since }
   :disappeared
 }
 
 // `doubted` has the lessons whose whole register looks wrong.
-pub fn assess(day: PupilDay, doubted: Set<Lesson>) -> Assessment {
+pub fn assess(pupil_day: PupilDay, doubted: Set<Lesson>) -> Assessment {
   // Each mark gets exactly one outcome, and is itself left as it was.
-  claim result.findings.size == day.marks.size
-  claim every at, finding in result.findings { finding.mark == day.marks[at] }
+  claim result.findings.size == pupil_day.marks.size
+  claim every at, finding in result.findings { finding.mark == pupil_day.marks[at] }
   claim every finding in result.findings {
     is_absence_outcome(finding.outcome) == (finding.mark.attendance is :absent)
   }
@@ -97,74 +98,77 @@ pub fn assess(day: PupilDay, doubted: Set<Lesson>) -> Assessment {
   // Notes excuse just the absences that are wholly within their periods and travel allowances.
   claim every finding in result.findings {
     (finding.outcome is :excused)
-      == (finding.mark.attendance is :absent and notes_allow(day, finding.mark))
+      == (finding.mark.attendance is :absent and notes_allow(pupil_day, finding.mark))
   }
 
   // Lateness is excused just when the pupil wasn't due at the start of the lesson.
   claim every finding in result.findings {
     (finding.outcome is :late_excused)
-      == (finding.mark.attendance is :late and is_away_at_start(day, finding.mark.lesson))
+      == (finding.mark.attendance is :late and is_away_at_start(pupil_day, finding.mark.lesson))
   }
 
   // Failing that, it's excused just when an entry stands then, and by the latest that does.
   claim every finding in result.findings {
     (finding.outcome is :late_logged(_))
       == (finding.mark.attendance is :late
-        and not is_away_at_start(day, finding.mark.lesson)
-        and any entry in day.log { stands_at_start(day, entry, finding.mark.lesson) })
+        and not is_away_at_start(pupil_day, finding.mark.lesson)
+        and any entry in pupil_day.log { stands_at_start(pupil_day, entry, finding.mark.lesson) })
   }
 
   claim every finding in result.findings {
     if finding.outcome is :late_logged(entry) {
-      is_latest_to_stand(day, entry, finding.mark.lesson)
+      is_latest_to_stand(pupil_day, entry, finding.mark.lesson)
     }
   }
 
   // An absence is excused or on a trip just when notes and trips cover all of it.
   claim every finding in result.findings {
     (finding.outcome is :excused | :on_trip)
-      == (finding.mark.attendance is :absent and is_away(day, finding.mark.lesson))
+      == (finding.mark.attendance is :absent and is_away(pupil_day, finding.mark.lesson))
   }
 
   // Any other absence is logged just when an entry accounts for it, and by the latest that does.
   claim every finding in result.findings {
     (finding.outcome is :logged(_))
       == (finding.mark.attendance is :absent
-        and not is_away(day, finding.mark.lesson)
-        and is_logged(day, finding.mark.lesson))
+        and not is_away(pupil_day, finding.mark.lesson)
+        and is_logged(pupil_day, finding.mark.lesson))
   }
 
   claim every finding in result.findings {
-    if finding.outcome is :logged(entry) { is_latest_to_log(day, entry, finding.mark.lesson) }
+    if finding.outcome is :logged(entry) { is_latest_to_log(pupil_day, entry, finding.mark.lesson) }
   }
 
   // An absence is put down to a mistake just when there are grounds for one.
   claim every finding in result.findings {
     if finding.outcome is :mistake(mistake) {
-      has_grounds(mistake, finding.mark.lesson, day, doubted)
+      has_grounds(mistake, finding.mark.lesson, pupil_day, doubted)
     }
   }
 
   claim every finding in result.findings {
     every mistake: Mistake {
       if finding.outcome is :unexplained {
-        not has_grounds(mistake, finding.mark.lesson, day, doubted)
+        not has_grounds(mistake, finding.mark.lesson, pupil_day, doubted)
       }
     }
   }
 
   // A pupil who disappears is always reported as that, however doubtful the register is.
-  claim every mark in day.marks {
-    if vanishes_at(day, mark) { result.concern == :disappeared }
+  claim every mark in pupil_day.marks {
+    if vanishes_at(pupil_day, mark) { result.concern == :disappeared }
   }
 
   // A call's label is true of the pupil, so the urgent ones stand out.
-  claim (result.concern == :disappeared) == any mark in day.marks { vanishes_at(day, mark) }
-  claim if result.concern is some(concern) { (concern is :not_arrived) == not seen_that_day(day) }
+  claim (result.concern == :disappeared)
+    == any mark in pupil_day.marks { vanishes_at(pupil_day, mark) }
+  claim if result.concern is some(concern) {
+    (concern is :not_arrived) == not seen_that_day(pupil_day)
+  }
 
   claim if result.concern == :seen_since {
     every finding in result.findings {
-      if finding.outcome is :unexplained { seen_since(day, finding.mark.lesson) }
+      if finding.outcome is :unexplained { seen_since(pupil_day, finding.mark.lesson) }
     }
   }
 
@@ -172,9 +176,10 @@ pub fn assess(day: PupilDay, doubted: Set<Lesson>) -> Assessment {
   claim (result.concern is not none)
     == any finding in result.findings { finding.outcome is :unexplained }
   claim every finding in result.findings {
-    if finding.outcome is :unexplained { not is_accounted_for(day, finding.mark.lesson) }
+    if finding.outcome is :unexplained { not is_accounted_for(pupil_day, finding.mark.lesson) }
   }
 
-  findings = day.marks.map(mark => Finding { mark, outcome: outcome_of(mark, day, doubted) })
-  Assessment { concern: concern_of(findings, day), findings }
+  findings =
+    pupil_day.marks.map(mark => Finding { mark, outcome: outcome_of(mark, pupil_day, doubted) })
+  Assessment { concern: concern_of(findings, pupil_day), findings }
 }

@@ -1,66 +1,66 @@
 import ./attendance { Attendance }
 import ./cover { Cover }
-import ./days { away, day_of, lesson, with_entries }
+import ./one_pupil { away, lesson, marked, with_entries }
 import ./entry { Event }
 import ./span { Minute }
 
-fn assess_alone(day: PupilDay) -> Assessment { assess(day, Set()) }
+fn assess_alone(pupil_day: PupilDay) -> Assessment { assess(pupil_day, Set()) }
 
-fn outcomes(day: PupilDay) -> List<Outcome> {
-  assess_alone(day).findings.map(finding => finding.outcome)
+fn outcomes(pupil_day: PupilDay) -> List<Outcome> {
+  assess_alone(pupil_day).findings.map(finding => finding.outcome)
 }
 
 test "a dentist visit until eleven, marked absent, late and present" {
-  day = day_of([:absent, :late, :present], [away(:note, 0, 11 * 60)])
-  expect outcomes(day) == [:excused, :late_excused, :present]
-  expect assess_alone(day).concern is none
+  pupil_day = marked([:absent, :late, :present], [away(:note, 0, 11 * 60)])
+  expect outcomes(pupil_day) == [:excused, :late_excused, :present]
+  expect assess_alone(pupil_day).concern is none
 }
 
 test "lateness is excused only if the pupil wasn't due at the start of the lesson" {
-  expect outcomes(day_of([:late], [away(:note, 0, 541)])) == [:late_excused]
-  expect outcomes(day_of([:late], [away(:note, 0, 540)])) == [:late]
-  expect outcomes(day_of([:late], [away(:note, 541, 600)])) == [:late]
+  expect outcomes(marked([:late], [away(:note, 0, 541)])) == [:late_excused]
+  expect outcomes(marked([:late], [away(:note, 0, 540)])) == [:late]
+  expect outcomes(marked([:late], [away(:note, 541, 600)])) == [:late]
 }
 
 test "a lesson is put down to a trip unless notes alone cover it" {
-  expect outcomes(day_of([:absent], [away(:trip, 540, 600)])) == [:on_trip]
-  expect outcomes(day_of([:absent], [away(:note, 0, 570), away(:trip, 570, 600)])) == [:on_trip]
-  expect outcomes(day_of([:absent], [away(:trip, 540, 600), away(:note, 0, 900)])) == [:excused]
+  expect outcomes(marked([:absent], [away(:trip, 540, 600)])) == [:on_trip]
+  expect outcomes(marked([:absent], [away(:note, 0, 570), away(:trip, 570, 600)])) == [:on_trip]
+  expect outcomes(marked([:absent], [away(:trip, 540, 600), away(:note, 0, 900)])) == [:excused]
 }
 
 test "the concern depends on when the pupil was seen" {
-  expect assess_alone(day_of([:present, :absent, :absent])).concern == :disappeared
-  expect assess_alone(day_of([:absent, :late, :absent])).concern == :disappeared
-  expect assess_alone(day_of([:absent, :absent])).concern == :not_arrived
-  expect assess_alone(day_of([:present, :absent, :late])).concern == :seen_since
-  expect assess_alone(day_of([:late, :present])).concern is none
-  expect assess_alone(day_of([])).concern is none
+  expect assess_alone(marked([:present, :absent, :absent])).concern == :disappeared
+  expect assess_alone(marked([:absent, :late, :absent])).concern == :disappeared
+  expect assess_alone(marked([:absent, :absent])).concern == :not_arrived
+  expect assess_alone(marked([:present, :absent, :late])).concern == :seen_since
+  expect assess_alone(marked([:late, :present])).concern is none
+  expect assess_alone(marked([])).concern is none
 }
 
 test "a pupil who doesn't come back from an appointment has disappeared" {
-  day = day_of([:present, :absent, :absent], [away(:note, 600, 660)])
-  expect outcomes(day) == [:present, :excused, :unexplained]
-  expect assess_alone(day).concern == :disappeared
+  pupil_day = marked([:present, :absent, :absent], [away(:note, 600, 660)])
+  expect outcomes(pupil_day) == [:present, :excused, :unexplained]
+  expect assess_alone(pupil_day).concern == :disappeared
 }
 
 test "the order of the marks doesn't matter" (attendances: [Attendance; 5]) {
-  day = day_of(attendances)
-  expect assess_alone(PupilDay { ..day, marks: day.marks.reversed() }).concern
-    == assess_alone(day).concern
+  pupil_day = marked(attendances)
+  expect assess_alone(PupilDay { ..pupil_day, marks: pupil_day.marks.reversed() }).concern
+    == assess_alone(pupil_day).concern
 }
 
 test "a likely mistake needs no call" {
-  assessment = assess(day_of([:present, :absent, :present]), Set.of([lesson(2)]))
+  assessment = assess(marked([:present, :absent, :present]), Set.of([lesson(2)]))
   expect assessment.findings[1].outcome == :mistake(:whole_class)
   expect assessment.concern is none
 }
 
 test "a doubted register doesn't hide a pupil who isn't seen again" {
-  expect assess(day_of([:present, :absent, :absent]), Set.of([lesson(2)])).concern == :disappeared
+  expect assess(marked([:present, :absent, :absent]), Set.of([lesson(2)])).concern == :disappeared
 }
 
 test "the office's sightings count for the concern" {
-  missed = day_of([:absent])
+  missed = marked([:absent])
   expect assess_alone(with_entries(missed, [(539, :signed_in)])).concern == :disappeared
   expect assess_alone(with_entries(missed, [(600, :home)])).concern == :seen_since
   expect assess_alone(with_entries(missed, [(each(539, 600), :called)])).concern == :not_arrived
@@ -70,12 +70,12 @@ test "a mark ends a note only if its lesson is wholly within the stated period" 
   seen = each(Attendance.present, :late)
   for (start, expected) in [(540, Outcome.unexplained), (541, :excused)] {
     note = Cover { ..away(:note, start, 1440), travel_before: 60 }
-    expect outcomes(day_of([seen, :absent], [note]))[1] == expected
+    expect outcomes(marked([seen, :absent], [note]))[1] == expected
   }
 
   for (end, expected) in [(600, Outcome.unexplained), (599, :excused)] {
     note = Cover { ..away(:note, 0, end), travel_after: 120 }
-    expect outcomes(day_of([seen, :absent], [note]))[1] == expected
+    expect outcomes(marked([seen, :absent], [note]))[1] == expected
   }
 }
 
@@ -83,8 +83,8 @@ test "a mark ends a note only if its lesson is wholly within the stated period" 
 // late mark would itself end the note.
 fn ill_until_seen(time: Minute, event: Event, note_start: Minute = 0) -> List<Outcome> {
   note = Cover { ..away(:note, note_start, 1440), travel_before: 60 }
-  late = with_entries(day_of([:late], [note]), [(time, event)])
-  absent = with_entries(day_of([:absent, :absent], [note]), [(time, event)])
+  late = with_entries(marked([:late], [note]), [(time, event)])
+  absent = with_entries(marked([:absent, :absent], [note]), [(time, event)])
   [outcomes(late)[0], outcomes(absent)[1]]
 }
 
@@ -102,7 +102,7 @@ test "only a pupil in school ends a note, and only once its stated period has be
 
 // The time of the entry that logs an absence from 10:00 to 11:00, after this mark at 09:00.
 fn logged_at(first: Attendance, rows: [(Minute, Event)]) -> Minute? {
-  :logged(entry) = outcomes(with_entries(day_of([first, :absent]), rows))[1] else return none
+  :logged(entry) = outcomes(with_entries(marked([first, :absent]), rows))[1] else return none
   entry.time
 }
 

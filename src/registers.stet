@@ -13,11 +13,11 @@ pub type Registers {
   pub readonly latest_start: Minute? = none,  // of any lesson that has a mark
 }
   // No mark is kept twice.
-  claim every _, day in @marks {
-    every _, own in day { own.all_distinct(mark => mark.lesson) }
+  claim every _, by_pupil in @marks {
+    every _, own in by_pupil { own.all_distinct(mark => mark.lesson) }
   }
-  claim every _, day in @marks {
-    every _, own in day {
+  claim every _, by_pupil in @marks {
+    every _, own in by_pupil {
       every mark in own {
         @latest_start is some(latest) and mark.lesson.time.start <= latest
       }
@@ -74,7 +74,7 @@ spec fn spells(word: Str, attendance: Attendance) -> Bool {
 }
 
 pub spec fn Registers.marks_of(self, pupil: Str, date: time.Date) -> [Mark] {
-  if @marks.get(date) is some(day) and day.get(pupil) is some(own) { own } else { [] }
+  if @marks.get(date) is some(by_pupil) and by_pupil.get(pupil) is some(own) { own } else { [] }
 }
 
 fn Registers.add(edit self, take marked: MarkRow) {
@@ -183,13 +183,13 @@ pub fn Registers.on(self, pupil: Str, date: time.Date) -> List<Mark> {
     @latest_start is some(latest) and mark.lesson.time.start <= latest
   }
 
-  day = @marks.get(date) else return []
-  own = day.get(pupil) else return []
+  by_pupil = @marks.get(date) else return []
+  own = by_pupil.get(pupil) else return []
   own.sorted_by(mark => mark.lesson)
 }
 
 // The lessons on a date whose registers have a blank for the pupil.
 pub fn Registers.blanks_on(self, pupil: Str, date: time.Date) -> List<Lesson> {
-  day = @blanks.get(date) else return []
-  day.get(pupil) else []
+  by_pupil = @blanks.get(date) else return []
+  by_pupil.get(pupil) else []
 }

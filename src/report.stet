@@ -11,22 +11,27 @@ import ./wording { lesson_text, pupil_text }
 pub const no_registers = "No registers have been taken."
 
 // `latest_start` is the start of the last lesson that has a mark, on any date.
-pub fn text(day: SchoolDay, days: [PupilDay], latest_start: Minute?, only_uncalled: Bool) -> Text {
+pub fn text(
+  day: SchoolDay,
+  pupil_days: [PupilDay],
+  latest_start: Minute?,
+  only_uncalled: Bool,
+) -> Text {
   title = wording.day_text(day)
-  if days.all(own => own.marks.is_empty()) { return wording.section(title, [no_registers]) }
+  if pupil_days.all(own => own.marks.is_empty()) { return wording.section(title, [no_registers]) }
   due = latest_start else panic("there are marks")
-  review = review_school(days)
+  review = review_school(pupil_days)
   calls = if only_uncalled {
-    uncalled_lines(review, days)
+    uncalled_lines(review, pupil_days)
   } else {
-    call_lines(review.calls, review, days)
+    call_lines(review.calls, review, pupil_days)
   }
 
   sections = [
     wording.section(title, [summary(review.cases)]),
     wording.section("Calls home", calls),
     wording.section("Likely register mistakes", mistake_lines(review.cases)),
-    wording.section("Registers to check", check_lines(days, due)),
+    wording.section("Registers to check", check_lines(pupil_days, due)),
     wording.section(
       "Excused",
       pupil_lines(review.cases, outcome => outcome is :excused | :on_trip),
@@ -48,7 +53,7 @@ fn count_outcomes(cases: [Case], is_wanted: fn(Outcome) -> Bool) -> Int {
 }
 
 fn summary(cases: [Case]) -> Text {
-  absences = cases.sum(case => case.day.marks.count(mark => mark.attendance is :absent))
+  absences = cases.sum(case => case.pupil_day.marks.count(mark => mark.attendance is :absent))
   unexplained = count_outcomes(cases, outcome => outcome is :unexplained)
   mistakes = count_outcomes(cases, outcome => outcome is :mistake(_))
   excused = count_outcomes(cases, outcome => outcome is :excused)
@@ -59,33 +64,33 @@ fn summary(cases: [Case]) -> Text {
     + if logged > 0 { ", {logged} logged" } else { "" }
 }
 
-fn uncalled_lines(review: Review, days: [PupilDay]) -> List<Text> {
+fn uncalled_lines(review: Review, pupil_days: [PupilDay]) -> List<Text> {
   Shortlist { calls, left_out } = review.without_rung_families()
-  lines = call_lines(calls, review, days)
+  lines = call_lines(calls, review, pupil_days)
   if left_out.is_empty() { return lines }
   lines + ["Left out: {left_out.size.with_noun("family", "families")} already rung"]
 }
 
-fn call_lines(listed: [Call], review: Review, days: [PupilDay]) -> List<Text> {
+fn call_lines(listed: [Call], review: Review, pupil_days: [PupilDay]) -> List<Text> {
   if listed.is_empty() { return ["None."] }
-  families = days.group_by(day => day.pupil.family)
+  families = pupil_days.group_by(pupil_day => pupil_day.pupil.family)
   var lines = List<Text>()
-  for calls in listed.chunks_by(call => call.case.day.pupil.family) {
-    name = calls[0].case.day.pupil.family
+  for calls in listed.chunks_by(call => call.case.pupil_day.pupil.family) {
+    name = calls[0].case.pupil_day.pupil.family
     family = families.get(name) else panic("a pupil is in their own family")
-    phones = Set.of(family.filter_map(day => day.pupil.phone)).keys()
+    phones = Set.of(family.filter_map(pupil_day => pupil_day.pupil.phone)).keys()
     lines.push((["Family {name}"] + phones).join(", "))
     for call in calls {
-      lines.push("  {pupil_text(call.case.day.pupil)}: {concern_text(call)}")
+      lines.push("  {pupil_text(call.case.pupil_day.pupil)}: {concern_text(call)}")
       missed = call.case.assessment.findings.filter(finding => finding.outcome is :unexplained)
       for finding in missed {
-        lines.push("    {missed_text(finding, call.case.day, review)}")
+        lines.push("    {missed_text(finding, call.case.pupil_day, review)}")
       }
 
-      for hint in trip_hints(missed, call.case.day) { lines.push("    {hint}") }
-      for hint in sibling_hints(missed, call.case.day, family) { lines.push("    {hint}") }
-      for hint in ended_hints(missed, call.case.day) { lines.push("    {hint}") }
-      for entry in call.case.day.log { lines.push("    {wording.entry_text(entry)}") }
+      for hint in trip_hints(missed, call.case.pupil_day) { lines.push("    {hint}") }
+      for hint in sibling_hints(missed, call.case.pupil_day, family) { lines.push("    {hint}") }
+      for hint in ended_hints(missed, call.case.pupil_day) { lines.push("    {hint}") }
+      for entry in call.case.pupil_day.log { lines.push("    {wording.entry_text(entry)}") }
     }
   }
 
@@ -94,20 +99,20 @@ fn call_lines(listed: [Call], review: Review, days: [PupilDay]) -> List<Text> {
 
 fn concern_text(call: Call) -> Text {
   match call.concern {
-    :disappeared => "DISAPPEARED, {wording.last_seen_text(call.case.day)}"
+    :disappeared => "DISAPPEARED, {wording.last_seen_text(call.case.pupil_day)}"
     :not_arrived => "not seen all day"
     :seen_since => "missed lessons, but seen since"
   }
 }
 
 // An unexplained absence, with anything that the office should know before it calls.
-fn missed_text(finding: Finding, day: PupilDay, review: Review) -> Text {
+fn missed_text(finding: Finding, pupil_day: PupilDay, review: Review) -> Text {
   lesson = finding.mark.lesson
   var remarks = List<Text>()
-  covers = wording.detail(finding, day)
+  covers = wording.detail(finding, pupil_day)
   if not covers.is_empty() { remarks.push("only partly covered by {covers}") }
   if review.all_absent_registers.has(lesson) { remarks.push("the whole class is marked absent") }
-  if not day.timetable.has(lesson) { remarks.push("not on the pupil's timetable") }
+  if not pupil_day.timetable.has(lesson) { remarks.push("not on the pupil's timetable") }
   if remarks.is_empty() {
     lesson_text(lesson)
   } else {
@@ -116,18 +121,18 @@ fn missed_text(finding: Finding, day: PupilDay, review: Review) -> Text {
 }
 
 // The family may think that the pupil is on a trip, so the caller should know why it doesn't count.
-fn trip_hints(missed: [Finding], day: PupilDay) -> List<Text> {
-  day.covers
+fn trip_hints(missed: [Finding], pupil_day: PupilDay) -> List<Text> {
+  pupil_day.covers
     .filter(cover => cover.cut_off is not none)
     .filter(trip => missed.any(finding => trip.as_planned().touches(finding.mark.lesson.time)))
     .map(trip => "On the list for {trip.reason}, but marked in at school during it")
 }
 
 // A parent often names one child and takes both, so the caller should know of a sibling's note.
-fn sibling_hints(missed: [Finding], day: PupilDay, family: [PupilDay]) -> List<Text> {
+fn sibling_hints(missed: [Finding], pupil_day: PupilDay, family: [PupilDay]) -> List<Text> {
   family.flat_map(sibling => {
     sibling.covers
-      .filter(cover => cover.source is :note and not day.covers.has(cover))
+      .filter(cover => cover.source is :note and not pupil_day.covers.has(cover))
       .filter(cover => missed.any(finding => {
         cover.touches(finding.mark.lesson.time)
           and not sibling.has_ended(cover, finding.mark.lesson)
@@ -137,10 +142,10 @@ fn sibling_hints(missed: [Finding], day: PupilDay, family: [PupilDay]) -> List<T
 }
 
 // The family may think that a note or a trip still holds, so the caller should know otherwise.
-fn ended_hints(missed: [Finding], day: PupilDay) -> List<Text> {
-  day.covers
+fn ended_hints(missed: [Finding], pupil_day: PupilDay) -> List<Text> {
+  pupil_day.covers
     .filter(cover => missed.any(finding => {
-      cover.touches(finding.mark.lesson.time) and day.has_ended(cover, finding.mark.lesson)
+      cover.touches(finding.mark.lesson.time) and pupil_day.has_ended(cover, finding.mark.lesson)
     }))
     .map(cover => "Back in school, despite {cover.source.name}: {cover.reason}")
 }
@@ -151,32 +156,37 @@ fn mistake_lines(cases: [Case]) -> List<Text> {
   for case in cases {
     for finding in case.assessment.findings {
       if finding.outcome is not :mistake(_) { continue }
-      key = (finding.mark.lesson, wording.detail(finding, case.day))
-      pupils.get_or_insert(key, []).push(pupil_text(case.day.pupil))
+      key = (finding.mark.lesson, wording.detail(finding, case.pupil_day))
+      pupils.get_or_insert(key, []).push(pupil_text(case.pupil_day.pupil))
     }
   }
 
   wording.register_lines(pupils)
 }
 
-fn unmarked_text(day: PupilDay, lesson: Lesson) -> Text {
-  pupil = pupil_text(day.pupil)
-  if day.is_seen_since(lesson) { pupil } else { "{pupil}, {wording.last_seen_text(day)}" }
+fn unmarked_text(pupil_day: PupilDay, lesson: Lesson) -> Text {
+  pupil = pupil_text(pupil_day.pupil)
+  if pupil_day.is_seen_since(lesson) {
+    pupil
+  } else {
+    "{pupil}, {wording.last_seen_text(pupil_day)}"
+  }
 }
 
-fn check_lines(days: [PupilDay], latest_start: Minute) -> List<Text> {
-  taken = checks.taken_registers(days)
+fn check_lines(pupil_days: [PupilDay], latest_start: Minute) -> List<Text> {
+  taken = checks.taken_registers(pupil_days)
   var pupils = Map<(Lesson, Text), List<Text>>(), untaken = Map<Lesson, List<Text>>()
-  for day in days {
-    for (lesson, check) in checks.find(day, taken, latest_start) {
+  for pupil_day in pupil_days {
+    for (lesson, check) in checks.find(pupil_day, taken, latest_start) {
       match check {
-        :not_taken => untaken.get_or_insert(lesson, []).push(unmarked_text(day, lesson))
+        :not_taken => untaken.get_or_insert(lesson, []).push(unmarked_text(pupil_day, lesson))
         :left_unmarked => {
-          pupils.get_or_insert((lesson, "no mark was given"), []).push(unmarked_text(day, lesson))
+          pupils.get_or_insert((lesson, "no mark was given"), [])
+            .push(unmarked_text(pupil_day, lesson))
         }
         :seen_but_away(attendance, cover) => {
           problem = "marked {attendance.name}, despite {cover.source.name}: {cover.reason}"
-          pupils.get_or_insert((lesson, problem), []).push(pupil_text(day.pupil))
+          pupils.get_or_insert((lesson, problem), []).push(pupil_text(pupil_day.pupil))
         }
       }
     }
@@ -199,16 +209,16 @@ fn pupil_lines(cases: [Case], is_wanted: fn(Outcome) -> Bool) -> List<Text> {
   var rows = List<List<Text>>()
   for case in cases {
     wanted = case.assessment.findings.filter(finding => is_wanted(finding.outcome))
-    for reason, findings in wanted.group_by(finding => reason_text(finding, case.day)) {
+    for reason, findings in wanted.group_by(finding => reason_text(finding, case.pupil_day)) {
       periods = findings.map(finding => finding.mark.lesson.period)
       noun = if periods.size == 1 { "period" } else { "periods" }
-      rows.push([pupil_text(case.day.pupil), "{noun} {periods.join(", ")}", reason])
+      rows.push([pupil_text(case.pupil_day.pupil), "{noun} {periods.join(", ")}", reason])
     }
   }
 
   unicode.format_table(rows, []).lines().map(line => copy line)
 }
 
-fn reason_text(finding: Finding, day: PupilDay) -> Text {
-  if finding.outcome is :late { "not excused" } else { wording.detail(finding, day) }
+fn reason_text(finding: Finding, pupil_day: PupilDay) -> Text {
+  if finding.outcome is :late { "not excused" } else { wording.detail(finding, pupil_day) }
 }

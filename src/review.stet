@@ -4,14 +4,14 @@ import ./mistakes
 import ./outcome { Assessment, Concern, vanishes_at }
 import ./span { Minute }
 
-pub data Case { day: PupilDay, assessment: Assessment }
+pub data Case { pupil_day: PupilDay, assessment: Assessment }
 
 pub data Call { concern: Concern, case: Case }
 
 // `calls` has siblings side by side, and the family with the most urgent concern first.
 pub data Review { cases: List<Case>, calls: List<Call>, all_absent_registers: Set<Lesson> }
 
-spec fn family_of(call: Call) -> Text { call.case.day.pupil.family }
+spec fn family_of(call: Call) -> Text { call.case.pupil_day.pupil.family }
 
 spec fn urgency(call: Call) -> Int {
   match call.concern {
@@ -61,7 +61,7 @@ fn sort_by_family(edit calls: List<Call>) {
       ranks.get(family_of(calls[done])) is some(rank) and rank <= done
     }
 
-    _ = ranks.get_or_insert(call.case.day.pupil.family, at)
+    _ = ranks.get_or_insert(call.case.pupil_day.pupil.family, at)
   }
 
   // A family's rank is the place of its most urgent call.
@@ -71,7 +71,7 @@ fn sort_by_family(edit calls: List<Call>) {
   }
 
   calls.sort_by_int(
-    call => ranks.get(call.case.day.pupil.family) else panic("each family is ranked")
+    call => ranks.get(call.case.pupil_day.pupil.family) else panic("each family is ranked")
   )
 
   prove every call in calls {
@@ -83,12 +83,12 @@ fn sort_by_family(edit calls: List<Call>) {
 
 // The pupil is marked absent from a lesson on their timetable, though a classmate is marked in. No
 // note or trip covers its start, it isn't logged, and no other class has the pupil at that time.
-spec fn skips(day: PupilDay, missed: Mark, school: [PupilDay]) -> Bool {
+spec fn skips(pupil_day: PupilDay, missed: Mark, school: [PupilDay]) -> Bool {
   missed.attendance is :absent
-    and day.timetable.has(missed.lesson)
-    and not is_away_at_start(day, missed.lesson)
-    and not is_logged(day, missed.lesson)
-    and (every mark in day.marks {
+    and pupil_day.timetable.has(missed.lesson)
+    and not is_away_at_start(pupil_day, missed.lesson)
+    and not is_logged(pupil_day, missed.lesson)
+    and (every mark in pupil_day.marks {
       mark.attendance is :absent or mark.lesson.time != missed.lesson.time
     })
     and any classmate in school {
@@ -98,18 +98,20 @@ spec fn skips(day: PupilDay, missed: Mark, school: [PupilDay]) -> Bool {
     }
 }
 
-pub fn review_school(days: [PupilDay]) -> Review {
+pub fn review_school(pupil_days: [PupilDay]) -> Review {
   // A pupil who disappears is on the call list, whatever the rest of the school did.
-  claim every day in days {
-    if any mark in day.marks { vanishes_at(day, mark) } {
-      any call in result.calls { call.case.day == day and call.concern is :disappeared }
+  claim every pupil_day in pupil_days {
+    if any mark in pupil_day.marks { vanishes_at(pupil_day, mark) } {
+      any call in result.calls {
+        call.case.pupil_day == pupil_day and call.concern is :disappeared
+      }
     }
   }
 
   // So is one who skips a lesson, even if they come back.
-  claim every day in days {
-    if any mark in day.marks { skips(day, mark, days) } {
-      any call in result.calls { call.case.day == day }
+  claim every pupil_day in pupil_days {
+    if any mark in pupil_day.marks { skips(pupil_day, mark, pupil_days) } {
+      any call in result.calls { call.case.pupil_day == pupil_day }
     }
   }
 
@@ -133,29 +135,34 @@ pub fn review_school(days: [PupilDay]) -> Review {
   claim are_siblings_together(result.calls) and is_most_urgent_first(result.calls)
 
   // No pupil is left out, and nor is any mark.
-  claim result.cases.size == days.size
-  claim every at, case in result.cases { case.day == days[at] }
-  claim every case in result.cases { case.assessment.findings.size == case.day.marks.size }
+  claim result.cases.size == pupil_days.size
+  claim every at, case in result.cases { case.pupil_day == pupil_days[at] }
+  claim every case in result.cases { case.assessment.findings.size == case.pupil_day.marks.size }
   claim every case in result.cases {
-    every at, finding in case.assessment.findings { finding.mark == case.day.marks[at] }
+    every at, finding in case.assessment.findings { finding.mark == case.pupil_day.marks[at] }
   }
 
   claim every lesson: Lesson {
-    result.all_absent_registers.has(lesson) == mistakes.is_all_absent(lesson, days)
+    result.all_absent_registers.has(lesson) == mistakes.is_all_absent(lesson, pupil_days)
   }
 
   // Each pupil's assessment is of their own day, so all that `assess` claims holds of it.
   claim every case in result.cases {
-    case.assessment
-      == outcome.assess(case.day, mistakes.doubted_registers(days, result.all_absent_registers))
+    case.assessment == outcome.assess(
+      case.pupil_day,
+      mistakes.doubted_registers(pupil_days, result.all_absent_registers),
+    )
   }
 
-  all_absent_registers = mistakes.all_absent_registers(days)
-  doubted = mistakes.doubted_registers(days, all_absent_registers)
-  cases = days.map(day => Case { day, assessment: outcome.assess(day, doubted) })
+  all_absent_registers = mistakes.all_absent_registers(pupil_days)
+  doubted = mistakes.doubted_registers(pupil_days, all_absent_registers)
+  cases =
+    pupil_days.map(pupil_day => Case { pupil_day, assessment: outcome.assess(pupil_day, doubted) })
   prove every case in cases {
-    every at, mark in case.day.marks {
-      if skips(case.day, mark, days) { case.assessment.findings[at].outcome is :unexplained }
+    every at, mark in case.pupil_day.marks {
+      if skips(case.pupil_day, mark, pupil_days) {
+        case.assessment.findings[at].outcome is :unexplained
+      }
     }
   }
 
@@ -170,8 +177,8 @@ pub data Shortlist { calls: List<Call>, left_out: Set<Text> }
 // One of the family's pupils has a `called` entry at or after this minute.
 pub spec fn is_rung_since(family: Text, minute: Int, cases: [Case]) -> Bool {
   any case in cases {
-    case.day.pupil.family == family
-      and any entry in case.day.log { entry.event is :called and entry.time >= minute }
+    case.pupil_day.pupil.family == family
+      and any entry in case.pupil_day.log { entry.event is :called and entry.time >= minute }
   }
 }
 
@@ -179,17 +186,17 @@ pub spec fn is_rung_since(family: Text, minute: Int, cases: [Case]) -> Bool {
 spec fn is_asked_about(case: Case, cases: [Case]) -> Bool {
   any finding in case.assessment.findings {
     finding.outcome is :unexplained
-      and is_rung_since(case.day.pupil.family, finding.mark.lesson.time.start, cases)
+      and is_rung_since(case.pupil_day.pupil.family, finding.mark.lesson.time.start, cases)
   }
 }
 
 // The family has pupils who need a call. Each has been asked about, and none has disappeared.
 spec fn can_be_left_out(family: Text, cases: [Case]) -> Bool {
   (any case in cases {
-    case.day.pupil.family == family and case.assessment.concern is not none
+    case.pupil_day.pupil.family == family and case.assessment.concern is not none
   })
     and every case in cases {
-      if case.day.pupil.family == family and case.assessment.concern is some(concern) {
+      if case.pupil_day.pupil.family == family and case.assessment.concern is some(concern) {
         concern is not :disappeared and is_asked_about(case, cases)
       }
     }
@@ -212,9 +219,9 @@ fn last_rung(cases: [Case]) -> Map<Text, Minute> {
       }
     }
 
-    rung = case.day.log.filter(entry => entry.event is :called)
+    rung = case.pupil_day.log.filter(entry => entry.event is :called)
     latest = rung.map(entry => entry.time).max() else continue
-    edit time = times.get_or_insert(case.day.pupil.family, latest)
+    edit time = times.get_or_insert(case.pupil_day.pupil.family, latest)
     time = max(time, latest)
   }
 
@@ -232,7 +239,11 @@ fn Case.still_needs_call(self, rung_at: Minute?) -> Bool {
 }
 
 fn Review.families_where(self, is_wanted: fn(Case) -> Bool) -> Set<Text> {
-  Set.of(@cases.filter_map(case => if is_wanted(case) { case.day.pupil.family } else { none }))
+  Set.of(@cases.filter_map(case => if is_wanted(case) {
+    case.pupil_day.pupil.family
+  } else {
+    none
+  }))
 }
 
 // One call home does for all the siblings. But if any of them still needs one, they all stay.
@@ -246,7 +257,10 @@ pub fn Review.without_rung_families(self) -> Shortlist {
 
   rung = last_rung(@cases)
   listed = @families_where(case => case.assessment.concern is not none)
-  waiting = @families_where(case => case.still_needs_call(rung.get(case.day.pupil.family)))
+  waiting = @families_where(case => case.still_needs_call(rung.get(case.pupil_day.pupil.family)))
   left_out = listed.difference(waiting)
-  Shortlist { calls: @calls.filter(call => not left_out.has(call.case.day.pupil.family)), left_out }
+  Shortlist {
+    calls: @calls.filter(call => not left_out.has(call.case.pupil_day.pupil.family)),
+    left_out,
+  }
 }

@@ -44,17 +44,17 @@ pub type School {
 // Stops at the first file with problems, since later files refer to it.
 pub fn parse(files: Files, usual_travel: Travel) -> School {
   pupils = roll.parse(files.pupils)
-  days = calendar.parse(files.calendar, files.bells)
-  lessons = timetable.parse(files.timetable, pupils, days)
+  dates = calendar.parse(files.calendar, files.bells)
+  lessons = timetable.parse(files.timetable, pupils, dates)
   var excuses = Excuses.new()
   excuses.add_notes(files.notes, pupils, usual_travel)
   if files.trips is some(trips) { excuses.add_trips(trips, pupils) }
-  marks = registers.parse(files.registers, pupils, days)
-  log = if files.office is some(text) { office.parse(text, pupils, days) } else { OfficeLog.new() }
-  ended = endings.find(excuses, marks, log, days)
+  marks = registers.parse(files.registers, pupils, dates)
+  log = if files.office is some(text) { office.parse(text, pupils, dates) } else { OfficeLog.new() }
+  ended = endings.find(excuses, marks, log, dates)
   School {
     roll: pupils,
-    calendar: days,
+    calendar: dates,
     timetable: lessons,
     excuses,
     registers: marks,
@@ -157,20 +157,20 @@ pub fn School.pupil_days(self, day: SchoolDay) -> List<PupilDay> {
 pub proof fn each_mark_has_one_finding(school: School, day: SchoolDay, id: Text, mark: Mark) {
   require school.registers.marks_of(id, day.date).has(mark)
 
-  claim if school.pupil_days(day) returns days and review_school(days) returns review {
-    review.cases.all_distinct(case => case.day.pupil.id) and any case in review.cases {
-      case.day.pupil.id == id
+  claim if school.pupil_days(day) returns pupil_days and review_school(pupil_days) returns review {
+    review.cases.all_distinct(case => case.pupil_day.pupil.id) and any case in review.cases {
+      case.pupil_day.pupil.id == id
         and case.assessment.findings.all_distinct(finding => finding.mark)
         and any finding in case.assessment.findings { finding.mark == mark }
     }
   }
 
-  if school.pupil_days(day) returns days and review_school(days) returns review {
+  if school.pupil_days(day) returns pupil_days and review_school(pupil_days) returns review {
     prove school.roll.pupils.has(id)
-    prove any own in days { own.pupil.id == id }
-    if days.find_where(own => own.pupil.id == id) is some(at) {
-      prove days[at].marks.has(mark)
-      prove review.cases[at].day == days[at]
+    prove any own in pupil_days { own.pupil.id == id }
+    if pupil_days.find_where(own => own.pupil.id == id) is some(at) {
+      prove pupil_days[at].marks.has(mark)
+      prove review.cases[at].pupil_day == pupil_days[at]
       prove review.cases[at].assessment.findings.all_distinct(finding => finding.mark)
     }
   }
@@ -193,10 +193,10 @@ spec fn School.is_all_covered(self, id: Text, date: time.Date, lesson: Span) -> 
 // A note or a trip never excuses a pupil from a lesson that starts after a sighting ended it, on
 // any date. Until then it does, so nobody is called about that lesson.
 pub proof fn covers_count_until_a_sighting_ends_them(school: School, day: SchoolDay) {
-  claim if school.pupil_days(day) returns days and review_school(days) returns review {
+  claim if school.pupil_days(day) returns pupil_days and review_school(pupil_days) returns review {
     every case in review.cases {
       every finding in case.assessment.findings {
-        (id, lesson) = (case.day.pupil.id, finding.mark.lesson.time)
+        (id, lesson) = (case.pupil_day.pupil.id, finding.mark.lesson.time)
         match finding.mark.attendance {
           :absent =>
             (finding.outcome is :excused | :on_trip) == school.is_all_covered(id, day.date, lesson)
@@ -208,8 +208,8 @@ pub proof fn covers_count_until_a_sighting_ends_them(school: School, day: School
     }
   }
 
-  if school.pupil_days(day) returns days {
-    prove every own in days {
+  if school.pupil_days(day) returns pupil_days {
+    prove every own in pupil_days {
       every mark in own.marks {
         every minute in mark.lesson.time.start..mark.lesson.time.end {
           school.has_cover(own.pupil.id, day.date, mark.lesson.time, minute)
@@ -220,7 +220,7 @@ pub proof fn covers_count_until_a_sighting_ends_them(school: School, day: School
       covers_in_force_are_not_ended(school, day, own, mark, minute)
     }
 
-    prove every own in days {
+    prove every own in pupil_days {
       every mark in own.marks {
         is_away(own, mark.lesson) == school.is_all_covered(own.pupil.id, day.date, mark.lesson.time)
       }
@@ -292,16 +292,16 @@ pub proof fn no_trip_hides_a_missing_pupil(school: School, day: SchoolDay, id: T
     }
   }
 
-  claim if school.pupil_days(day) returns days and review_school(days) returns review {
+  claim if school.pupil_days(day) returns pupil_days and review_school(pupil_days) returns review {
     any call in review.calls {
-      call.case.day.pupil.id == id and call.concern is :disappeared
+      call.case.pupil_day.pupil.id == id and call.concern is :disappeared
     }
   }
 
-  if school.pupil_days(day) returns days {
+  if school.pupil_days(day) returns pupil_days {
     prove school.roll.pupils.has(id)
-    prove any own in days { own.pupil.id == id }
-    if days.first_where(own => own.pupil.id == id) is some(own) {
+    prove any own in pupil_days { own.pupil.id == id }
+    if pupil_days.first_where(own => own.pupil.id == id) is some(own) {
       prove every mark: Mark { own.marks.has(mark) == marks.has(mark) }
       prove every cover in own.covers {
         if allows(cover, start) { allows(cover.as_planned(), start) }
@@ -349,16 +349,16 @@ pub proof fn a_pupil_who_signs_in_and_vanishes_is_listed(
     }
   }
 
-  claim if school.pupil_days(day) returns days and review_school(days) returns review {
+  claim if school.pupil_days(day) returns pupil_days and review_school(pupil_days) returns review {
     any call in review.calls {
-      call.case.day.pupil.id == id and call.concern is :disappeared
+      call.case.pupil_day.pupil.id == id and call.concern is :disappeared
     }
   }
 
-  if school.pupil_days(day) returns days {
+  if school.pupil_days(day) returns pupil_days {
     prove school.roll.pupils.has(id)
-    prove any own in days { own.pupil.id == id }
-    if days.first_where(own => own.pupil.id == id) is some(own) {
+    prove any own in pupil_days { own.pupil.id == id }
+    if pupil_days.first_where(own => own.pupil.id == id) is some(own) {
       prove every mark: Mark { own.marks.has(mark) == marks.has(mark) }
       prove own.log.has(sign_in)
       prove not is_logged(own, missed.lesson)
@@ -375,11 +375,11 @@ pub proof fn a_pupil_who_signs_in_and_vanishes_is_listed(
 // An absence is logged only by the pupil's own entry for that date, made before the lesson ended,
 // and only if nobody saw them between that entry and the lesson's start.
 pub proof fn no_stale_entry_logs_an_absence(school: School, day: SchoolDay) {
-  claim if school.pupil_days(day) returns days and review_school(days) returns review {
+  claim if school.pupil_days(day) returns pupil_days and review_school(pupil_days) returns review {
     every case in review.cases {
       every finding in case.assessment.findings {
         if finding.outcome is :logged(entry) {
-          school.is_latest_word(case.day.pupil.id, day.date, entry, finding.mark.lesson.time)
+          school.is_latest_word(case.pupil_day.pupil.id, day.date, entry, finding.mark.lesson.time)
         }
       }
     }
@@ -412,10 +412,10 @@ spec fn School.has_rung(self, family: Text, date: time.Date, since: Int) -> Bool
 // With --uncalled, a pupil is left out only if their own family was rung on that date, once one of
 // their unexplained lessons had begun.
 pub proof fn only_a_rung_family_is_left_out(school: School, day: SchoolDay, call: Call) {
-  spec family = call.case.day.pupil.family
+  spec family = call.case.pupil_day.pupil.family
 
-  claim if school.pupil_days(day) returns days
-      and review_school(days) returns review
+  claim if school.pupil_days(day) returns pupil_days
+      and review_school(pupil_days) returns review
       and review.without_rung_families() returns shortlist {
     if review.calls.has(call) {
       shortlist.calls.has(call) or any finding in call.case.assessment.findings {
@@ -425,14 +425,17 @@ pub proof fn only_a_rung_family_is_left_out(school: School, day: SchoolDay, call
     }
   }
 
-  if school.pupil_days(day) returns days
-      and review_school(days) returns review
+  if school.pupil_days(day) returns pupil_days
+      and review_school(pupil_days) returns review
       and review.without_rung_families() returns shortlist
       and review.calls.has(call)
       and not shortlist.calls.has(call) {
     prove shortlist.left_out.has(family)
-    prove every own in days { school.roll.pupils.values().has(own.pupil) }
-    prove every case in review.cases { school.roll.pupils.get(case.day.pupil.id) == case.day.pupil }
+    prove every own in pupil_days { school.roll.pupils.values().has(own.pupil) }
+    prove every case in review.cases {
+      school.roll.pupils.get(case.pupil_day.pupil.id) == case.pupil_day.pupil
+    }
+
     prove every minute: Int {
       if is_rung_since(family, minute, review.cases) { school.has_rung(family, day.date, minute) }
     }
@@ -440,8 +443,9 @@ pub proof fn only_a_rung_family_is_left_out(school: School, day: SchoolDay, call
 }
 
 // Ringing a family never hides a pupil who has disappeared, whenever the call was made.
-pub proof fn no_call_hides_a_missing_pupil(days: [PupilDay]) {
-  claim if review_school(days) returns review and review.without_rung_families() returns shortlist {
+pub proof fn no_call_hides_a_missing_pupil(pupil_days: [PupilDay]) {
+  claim if review_school(pupil_days) returns review
+      and review.without_rung_families() returns shortlist {
     every call in review.calls {
       if call.concern is :disappeared { shortlist.calls.has(call) }
     }

@@ -35,12 +35,12 @@ pub fn parse(text: Str, roll: Roll, calendar: Calendar) -> Timetable {
   sheet.each_row("timetable.csv", text, ["pupil", "day", "period", "class"], row => {
     id = roll.pupil(row.text("pupil")).id
     slot = parse_slot(row, calendar)
-    edit day = slots.get_or_insert((id, row.text("day")), [])
-    if day.first_where(other => other.clashes(slot)) is some(other) {
+    edit own = slots.get_or_insert((id, row.text("day")), [])
+    if own.first_where(other => other.clashes(slot)) is some(other) {
       fail BadRow { message: "pupil {id} already has {other.class} in that period" }
     }
 
-    day.push(slot)
+    own.push(slot)
   })
 
   check_rotation(calendar, Set.of(slots.map((key, _) => key.1)))

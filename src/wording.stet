@@ -27,8 +27,8 @@ pub fn entry_text(entry: Entry) -> Text {
   text
 }
 
-pub fn last_seen_text(day: PupilDay) -> Text {
-  match day.last_sighting() {
+pub fn last_seen_text(pupil_day: PupilDay) -> Text {
+  match pupil_day.last_sighting() {
     some(:by_teacher(mark)) => "last seen in {lesson_text(mark.lesson)}"
     some(:by_office(entry)) => "last seen by the office at {span.clock_text(entry.time)}"
     none => "not seen all day"
@@ -64,8 +64,8 @@ fn followed_by(reason: Str, covers: Str) -> Text {
   if covers.is_empty() { reason } else { "{reason}; {covers}" }
 }
 
-pub fn detail(finding: Finding, day: PupilDay) -> Text {
-  covers = covers_text(finding.mark.lesson.time, day.covers_for(finding.mark.lesson))
+pub fn detail(finding: Finding, pupil_day: PupilDay) -> Text {
+  covers = covers_text(finding.mark.lesson.time, pupil_day.covers_for(finding.mark.lesson))
   match finding.outcome {
     :present => ""
     :logged(entry) | :late_logged(entry) => followed_by(entry_text(entry), covers)

@@ -1,4 +1,4 @@
-// Builds pupils' days for other tests.
+// Builds one pupil's day, without any files, for the tests of the rules.
 import ./attendance { Attendance, Lesson, Mark, PupilDay }
 import ./cover { Cover, Source }
 import ./entry { Entry, Event }
@@ -11,7 +11,7 @@ pub fn lesson(period: Int, class: Str = "Maths") -> Lesson {
   Lesson { time: Span { start, end: start + 60 }, period: "{period}", class }
 }
 
-pub fn day_of(attendances: [Attendance], covers: [Cover] = []) -> PupilDay {
+pub fn marked(attendances: [Attendance], covers: [Cover] = []) -> PupilDay {
   marks = List.filled_by(attendances.size, at => Mark {
     lesson: lesson(at + 1),
     attendance: attendances[at],
@@ -26,7 +26,7 @@ pub fn away(source: Source, start: Minute, end: Minute) -> Cover {
 }
 
 // The day with these times and events as its rows of office.csv.
-pub fn with_entries(day: PupilDay, rows: [(Minute, Event)]) -> PupilDay {
+pub fn with_entries(pupil_day: PupilDay, rows: [(Minute, Event)]) -> PupilDay {
   log = List.filled_by(rows.size, at => Entry { time: rows[at].0, event: rows[at].1, line: at + 2 })
-  PupilDay { ..day, log }
+  PupilDay { ..pupil_day, log }
 }
