@@ -1,8 +1,8 @@
 // Finds faults in the registers that have no absence mark to show for them.
-import ./attendance {
-  Attendance, Lesson, Mark, PupilDay, covers_in_force, is_expected, is_unmarked,
-}
+import ./attendance { Attendance, Lesson, Mark }
 import ./cover { Cover }
+import ./endings { covers_in_force, has_ended }
+import ./pupil_day { PupilDay, is_expected, is_unmarked }
 
 pub type Check =
   | not_taken                         // nobody in the class has a mark
@@ -82,7 +82,7 @@ pub fn find(pupil_day: PupilDay, taken: Set<Lesson>, latest_start: Int) -> List<
     contradicting = pupil_day.covers.first_where(cover => {
       cover.stated.contains(mark.lesson.time)
         and (mark.attendance is :present or cover.source is :trip)
-        and not pupil_day.has_ended(cover, mark.lesson)
+        and not has_ended(pupil_day, cover, mark.lesson)
     })
 
     if contradicting is some(cover) {

@@ -1,8 +1,9 @@
 // Lists the timetabled lessons that notes and trips cover, so that teachers know whom not to
 // expect. It shows what was planned, whatever the registers say.
-import ./attendance { Lesson, PupilDay }
+import ./attendance { Lesson }
 import ./calendar { SchoolDay }
 import ./cover { is_covered }
+import ./pupil_day { PupilDay }
 import ./wording
 
 pub fn text(day: SchoolDay, pupil_days: [PupilDay]) -> Text {

@@ -1,11 +1,13 @@
 // Carries the end of a note or a trip over to its later dates. It's worked out once for the whole
 // calendar, so that each date of a long note doesn't have to search all of those before it.
 import time
+import ./attendance { Lesson, Mark }
 import ./calendar { Calendar }
-import ./cover { Cover }
+import ./cover { Cover, allows, allows_all }
 import ./entry { Entry }
 import ./excuses { Excuses }
 import ./office { OfficeLog }
+import ./pupil_day { PupilDay }
 import ./registers { Registers }
 import ./span { Minute, Span, is_on, midnight }
 
@@ -146,4 +148,69 @@ pub proof fn back_earlier_or_that_day(
   claim was_back_before(registers, log, id, stated, minute)
     == (was_back_before(registers, log, id, stated, midnight(date))
       or was_back(registers, log, id, date, stated, minute))
+}
+
+// The pupil is marked in for a lesson that's wholly within the trip's stated period, and that has
+// started by this minute.
+pub spec fn has_missed_trip(cover: Cover, marks: [Mark], minute: Int) -> Bool {
+  cover.source is :trip and any mark in marks {
+    mark.attendance is not :absent
+      and cover.stated.start <= mark.lesson.time.start <= minute
+      and mark.lesson.time.end <= cover.stated.end
+  }
+}
+
+// A pupil who's in school during a trip isn't on it. `marks` are theirs for one date.
+pub fn cut_off_if_seen(cover: Cover, marks: [Mark]) -> Cover {
+  if cover.source is not :trip { return cover }
+  seen = marks.filter(mark => mark.is_sighting_within(cover.stated))
+  Cover { ..cover, cut_off: seen.min_by(mark => mark.lesson.time.start)?.lesson.time.start }
+}
+
+// The note or trip was over by this date. Or, before the lesson began, the office had the pupil in
+// school once it had begun, or a teacher had them in a lesson that's wholly within the note. Such a
+// mark cuts a trip off instead.
+pub spec fn is_ended_for(pupil_day: PupilDay, cover: Cover, lesson: Lesson) -> Bool {
+  pupil_day.ended_earlier.has(cover)
+    or (any entry in pupil_day.log {
+      entry.event is :signed_in | :elsewhere(_)
+        and cover.stated.start <= entry.time < lesson.time.start
+    })
+    or (cover.source is :note and any mark in pupil_day.marks {
+      mark.attendance is not :absent
+        and cover.stated.start <= mark.lesson.time.start < lesson.time.start
+        and mark.lesson.time.end <= cover.stated.end
+    })
+}
+
+pub fn has_ended(pupil_day: PupilDay, cover: Cover, lesson: Lesson) -> Bool {
+  claim result == is_ended_for(pupil_day, cover, lesson)
+
+  start = lesson.time.start
+  pupil_day.ended_earlier.has(cover)
+    or pupil_day.log.any(entry => entry.is_in_school() and cover.stated.start <= entry.time < start)
+    or (cover.source is :note
+      and pupil_day.marks.any(
+        mark => mark.is_sighting_within(cover.stated) and mark.lesson.time.start < start
+      ))
+}
+
+pub spec fn covers_in_force(pupil_day: PupilDay, lesson: Lesson) -> [Cover] {
+  pupil_day.covers.filter(cover => not is_ended_for(pupil_day, cover, lesson))
+}
+
+// The notes and trips that count for a lesson. One that ends during it still counts for all of it.
+pub fn covers_for(pupil_day: PupilDay, lesson: Lesson) -> List<Cover> {
+  claim result == covers_in_force(pupil_day, lesson)
+
+  pupil_day.covers.filter(cover => not has_ended(pupil_day, cover, lesson))
+}
+
+// Notes and trips cover every minute of the lesson.
+pub spec fn is_away(pupil_day: PupilDay, lesson: Lesson) -> Bool {
+  allows_all(covers_in_force(pupil_day, lesson), lesson.time)
+}
+
+pub spec fn is_away_at_start(pupil_day: PupilDay, lesson: Lesson) -> Bool {
+  any cover in covers_in_force(pupil_day, lesson) { allows(cover, lesson.time.start) }
 }

@@ -1,7 +1,8 @@
 // Finds absence marks that are more likely a teacher's slip than a missing pupil.
-import ./attendance {
-  Lesson, Mark, PupilDay, is_accounted_for, is_away_at_start, is_expected, seen_since,
-}
+import ./attendance { Lesson, Mark }
+import ./endings { covers_for, is_away_at_start }
+import ./pupil_day { PupilDay, is_accounted_for, is_expected }
+import ./sightings { is_seen_since, seen_since }
 
 pub table Mistake | explanation: Str {
   other_class     | "marked in by another class at the same time"
@@ -66,7 +67,7 @@ pub fn explain(missed: Lesson, pupil_day: PupilDay, doubted: Set<Lesson>) -> Mis
     }
   }
 
-  if not pupil_day.is_seen_since(missed) { return none }
+  if not is_seen_since(pupil_day, missed) { return none }
   if pupil_day.marks.any(mark => mark.is_sighting() and mark.lesson.time == missed.time) {
     return :other_class
   }
@@ -88,7 +89,7 @@ fn is_free_period(missed: Lesson, pupil_day: PupilDay) -> Bool {
 
 // The register is taken at the start of a lesson, so it can miss a pupil who's due back later.
 fn is_due_back_during(missed: Lesson, pupil_day: PupilDay) -> Bool {
-  pupil_day.covers_for(missed).any(cover => cover.includes(missed.time.start))
+  covers_for(pupil_day, missed).any(cover => cover.includes(missed.time.start))
 }
 
 fn is_seen_at(start: Int, marks: [Mark]) -> Bool {

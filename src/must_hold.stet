@@ -6,14 +6,16 @@
 // - Rule 5, that a pupil who disappears is listed: review.review_school.
 // - Rule 8, that 1:30 isn't taken for the night: span.parse_clock.
 import time
-import ./attendance {
-  Mark, PupilDay, comes_before, covers_in_force, has_missed_trip, is_away, is_ended_for, is_logged,
-}
+import ./attendance { Mark }
 import ./calendar { SchoolDay }
 import ./cover { Cover, allows }
-import ./endings { was_back, was_back_before }
+import ./endings {
+  covers_in_force, has_missed_trip, is_away, is_ended_for, was_back, was_back_before,
+}
 import ./entry { Entry }
+import ./log_rules { comes_before, is_logged }
 import ./outcome { vanishes_at }
+import ./pupil_day { PupilDay }
 import ./review { Call, is_rung_since, review_school }
 import ./school { School }
 import ./span { Span, is_on }

@@ -1,7 +1,8 @@
 // Builds one pupil's day, without any files, for the tests of the rules.
-import ./attendance { Attendance, Lesson, Mark, PupilDay }
+import ./attendance { Attendance, Lesson, Mark }
 import ./cover { Cover, Source }
 import ./entry { Entry, Event }
+import ./pupil_day { PupilDay }
 import ./roll { Pupil }
 import ./span { Minute, Span }
 

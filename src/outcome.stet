@@ -1,11 +1,15 @@
 // Decides what each mark means, and whether a pupil's day needs a call home.
-import ./attendance {
-  Lesson, Mark, PupilDay, covers_in_force, is_accounted_for, is_away, is_away_at_start,
-  is_latest_to_log, is_latest_to_stand, is_logged, seen_since, seen_that_day, stands_at_start,
+import ./attendance { Lesson, Mark }
+import ./cover { allows, is_covered }
+import ./endings { covers_for, covers_in_force, is_away, is_away_at_start }
+import ./entry { Entry }
+import ./log_rules {
+  entry_for_absence, entry_for_lateness, is_latest_to_log, is_latest_to_stand, is_logged,
+  stands_at_start,
 }
 import ./mistakes { Mistake, has_grounds }
-import ./cover { allows, is_covered }
-import ./entry { Entry }
+import ./pupil_day { PupilDay, is_accounted_for }
+import ./sightings { is_seen_since, last_sighting, seen_since, seen_that_day }
 
 pub type Outcome =
   | present
@@ -58,15 +62,15 @@ fn outcome_of(mark: Mark, pupil_day: PupilDay, doubted: Set<Lesson>) -> Outcome 
   claim if result is :mistake(_) { seen_since(pupil_day, mark.lesson) }
 
   time = mark.lesson.time
-  covers = pupil_day.covers_for(mark.lesson)
+  covers = covers_for(pupil_day, mark.lesson)
   match mark.attendance {
     :present => :present
     :late if covers.any(cover => cover.includes(time.start)) => :late_excused
-    :late if pupil_day.entry_for_lateness(mark.lesson) is some(entry) => :late_logged(entry)
+    :late if entry_for_lateness(pupil_day, mark.lesson) is some(entry) => :late_logged(entry)
     :late => :late
     :absent if is_covered(time, covers.filter(cover => cover.source is :note)) => :excused
     :absent if is_covered(time, covers) => :on_trip
-    :absent if pupil_day.entry_for_absence(mark.lesson) is some(entry) => :logged(entry)
+    :absent if entry_for_absence(pupil_day, mark.lesson) is some(entry) => :logged(entry)
     :absent if mistakes.explain(mark.lesson, pupil_day, doubted) is some(mistake) =>
       :mistake(mistake)
     :absent => :unexplained
@@ -76,8 +80,11 @@ fn outcome_of(mark: Mark, pupil_day: PupilDay, doubted: Set<Lesson>) -> Outcome 
 fn concern_of(findings: [Finding], pupil_day: PupilDay) -> Concern? {
   unexplained = findings.filter(finding => finding.outcome is :unexplained)
   if unexplained.is_empty() { return none }
-  if pupil_day.last_sighting() is none { return :not_arrived }
-  if unexplained.all(finding => pupil_day.is_seen_since(finding.mark.lesson)) { return :seen_since }
+  if last_sighting(pupil_day) is none { return :not_arrived }
+  if unexplained.all(finding => is_seen_since(pupil_day, finding.mark.lesson)) {
+    return :seen_since
+  }
+
   :disappeared
 }
 

@@ -1,7 +1,7 @@
 import ./attendance { Attendance }
 import ./cover { Cover }
-import ./one_pupil { away, lesson, marked, with_entries }
 import ./entry { Event }
+import ./one_pupil { away, lesson, marked, with_entries }
 import ./span { Minute }
 
 fn assess_alone(pupil_day: PupilDay) -> Assessment { assess(pupil_day, Set()) }

@@ -1,10 +1,13 @@
 // Writes the office's report for one day.
 import unicode
-import ./attendance { Lesson, PupilDay }
+import ./attendance { Lesson }
 import ./calendar { SchoolDay }
 import ./checks
+import ./endings { has_ended }
 import ./outcome { Finding, Outcome }
+import ./pupil_day { PupilDay }
 import ./review { Call, Case, Review, Shortlist, review_school }
+import ./sightings { is_seen_since }
 import ./span { Minute }
 import ./wording { lesson_text, pupil_text }
 
@@ -135,7 +138,7 @@ fn sibling_hints(missed: [Finding], pupil_day: PupilDay, family: [PupilDay]) -> 
       .filter(cover => cover.source is :note and not pupil_day.covers.has(cover))
       .filter(cover => missed.any(finding => {
         cover.touches(finding.mark.lesson.time)
-          and not sibling.has_ended(cover, finding.mark.lesson)
+          and not has_ended(sibling, cover, finding.mark.lesson)
       }))
       .map(cover => "Sibling {sibling.pupil.name} has a note for this time: {cover.reason}")
   })
@@ -145,7 +148,7 @@ fn sibling_hints(missed: [Finding], pupil_day: PupilDay, family: [PupilDay]) -> 
 fn ended_hints(missed: [Finding], pupil_day: PupilDay) -> List<Text> {
   pupil_day.covers
     .filter(cover => missed.any(finding => {
-      cover.touches(finding.mark.lesson.time) and pupil_day.has_ended(cover, finding.mark.lesson)
+      cover.touches(finding.mark.lesson.time) and has_ended(pupil_day, cover, finding.mark.lesson)
     }))
     .map(cover => "Back in school, despite {cover.source.name}: {cover.reason}")
 }
@@ -166,7 +169,7 @@ fn mistake_lines(cases: [Case]) -> List<Text> {
 
 fn unmarked_text(pupil_day: PupilDay, lesson: Lesson) -> Text {
   pupil = pupil_text(pupil_day.pupil)
-  if pupil_day.is_seen_since(lesson) {
+  if is_seen_since(pupil_day, lesson) {
     pupil
   } else {
     "{pupil}, {wording.last_seen_text(pupil_day)}"

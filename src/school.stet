@@ -1,12 +1,12 @@
 // Brings the office's files together.
 import time
-import ./attendance { PupilDay, cut_off_if_seen, has_missed_trip }
 import ./calendar { Calendar, SchoolDay }
 import ./cover { Cover, Travel, allows }
-import ./endings { Endings, was_back_before }
+import ./endings { Endings, cut_off_if_seen, has_missed_trip, was_back_before }
 import ./entry { Entry }
 import ./excuses { Excuses }
 import ./office { OfficeLog }
+import ./pupil_day { PupilDay }
 import ./registers { Registers }
 import ./roll { Roll }
 import ./span { is_on, midnight }

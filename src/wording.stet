@@ -1,11 +1,14 @@
 // The words and layout that the outputs share.
 import printf
-import ./attendance { Lesson, PupilDay }
+import ./attendance { Lesson }
 import ./calendar { SchoolDay }
 import ./cover { Cover }
+import ./endings { covers_for }
 import ./entry { Entry, event_word }
 import ./outcome { Finding, Outcome }
+import ./pupil_day { PupilDay }
 import ./roll { Pupil }
+import ./sightings { last_sighting }
 import ./span { Span }
 
 const weekdays = ["Monday", "Tuesday", "Wednesday", "Thursday", "Friday", "Saturday", "Sunday"]
@@ -28,7 +31,7 @@ pub fn entry_text(entry: Entry) -> Text {
 }
 
 pub fn last_seen_text(pupil_day: PupilDay) -> Text {
-  match pupil_day.last_sighting() {
+  match last_sighting(pupil_day) {
     some(:by_teacher(mark)) => "last seen in {lesson_text(mark.lesson)}"
     some(:by_office(entry)) => "last seen by the office at {span.clock_text(entry.time)}"
     none => "not seen all day"
@@ -65,7 +68,7 @@ fn followed_by(reason: Str, covers: Str) -> Text {
 }
 
 pub fn detail(finding: Finding, pupil_day: PupilDay) -> Text {
-  covers = covers_text(finding.mark.lesson.time, pupil_day.covers_for(finding.mark.lesson))
+  covers = covers_text(finding.mark.lesson.time, covers_for(pupil_day, finding.mark.lesson))
   match finding.outcome {
     :present => ""
     :logged(entry) | :late_logged(entry) => followed_by(entry_text(entry), covers)
