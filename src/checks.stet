@@ -1,7 +1,7 @@
 // Finds faults in the registers that have no absence mark to show for them.
 import ./attendance { Attendance, Lesson, Mark }
 import ./cover { Cover }
-import ./endings { covers_in_force, has_ended }
+import ./endings { has_ended_by }
 import ./pupil_day { PupilDay, is_expected, is_unmarked }
 
 pub type Check =
@@ -32,6 +32,13 @@ spec fn contradicts(cover: Cover, mark: Mark) -> Bool {
     and mark.lesson.time.end <= cover.stated.end
 }
 
+// The pupil has this note or trip, and it hadn't ended when the lesson began.
+spec fn is_unended(pupil_day: PupilDay, planned: Cover, lesson: Lesson) -> Bool {
+  any cover in pupil_day.covers {
+    cover.planned == planned and not has_ended_by(cover, lesson.time.start)
+  }
+}
+
 // The office may run this at any hour. A register is due once the school has taken one for a lesson
 // that starts as late, and `latest_start` is the start of the last such lesson.
 pub fn find(pupil_day: PupilDay, taken: Set<Lesson>, latest_start: Int) -> List<(Lesson, Check)> {
@@ -54,14 +61,16 @@ pub fn find(pupil_day: PupilDay, taken: Set<Lesson>, latest_start: Int) -> List<
   claim every (lesson, check) in result {
     if check is :seen_but_away(attendance, cover) {
       mark = Mark { lesson, attendance }
-      covers_in_force(pupil_day, lesson).has(cover)
+      is_unended(pupil_day, cover, lesson)
         and pupil_day.marks.has(mark)
         and contradicts(cover, mark)
     }
   }
 
   claim every mark in pupil_day.marks {
-    if any cover in covers_in_force(pupil_day, mark.lesson) { contradicts(cover, mark) } {
+    if any cover in pupil_day.covers {
+      not has_ended_by(cover, mark.lesson.time.start) and contradicts(cover.planned, mark)
+    } {
       any (lesson, check) in result { lesson == mark.lesson and check is :seen_but_away(_, _) }
     }
   }
@@ -80,13 +89,13 @@ pub fn find(pupil_day: PupilDay, taken: Set<Lesson>, latest_start: Int) -> List<
   for mark in pupil_day.marks {
     if not mark.is_sighting() { continue }
     contradicting = pupil_day.covers.first_where(cover => {
-      cover.stated.contains(mark.lesson.time)
-        and (mark.attendance is :present or cover.source is :trip)
-        and not has_ended(pupil_day, cover, mark.lesson)
+      cover.planned.stated.contains(mark.lesson.time)
+        and (mark.attendance is :present or cover.planned.source is :trip)
+        and not cover.is_ended_for(mark.lesson)
     })
 
     if contradicting is some(cover) {
-      found.push((mark.lesson, :seen_but_away(mark.attendance, cover)))
+      found.push((mark.lesson, :seen_but_away(mark.attendance, cover.planned)))
     }
   }
 

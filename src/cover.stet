@@ -1,4 +1,4 @@
-// The time that a parent's note or a school trip accounts for.
+// The time that a parent's note or a school trip accounts for, as its row states it.
 import ./span { Minute, Span }
 
 // Minutes of travel, up to a whole day.
@@ -12,13 +12,11 @@ pub data Cover {
   stated: Span,
   travel_before: Travel = 0,
   travel_after: Travel = 0,
-  cut_off: Minute? = none,  // when the registers show that the pupil isn't on this trip
 }
 
-// The minute is in the cover's stated period or its travel allowance, and before any cut-off.
+// The minute is in the cover's stated period or its travel allowance.
 pub spec fn allows(cover: Cover, minute: Int) -> Bool {
   cover.stated.start - cover.travel_before <= minute < cover.stated.end + cover.travel_after
-    and not (cover.cut_off is some(cut_off) and cut_off <= minute)
 }
 
 pub spec fn allows_all(covers: [Cover], lesson: Span) -> Bool {
@@ -27,23 +25,31 @@ pub spec fn allows_all(covers: [Cover], lesson: Span) -> Bool {
   }
 }
 
-// The cover as its row states it, whatever the registers say.
-pub fn Cover.as_planned(self) -> Cover { Cover { ..self, cut_off: none } }
-
 // When the pupil may leave school.
 pub fn Cover.leaves(self) -> Int { @stated.start - @travel_before }
 
 // When the pupil is due back.
-pub fn Cover.returns(self) -> Int {
-  planned = @stated.end + @travel_after
-  min(planned, @cut_off else planned)
-}
+pub fn Cover.returns(self) -> Int { @stated.end + @travel_after }
 
 pub fn Cover.includes(self, minute: Int) -> Bool { @leaves() <= minute < @returns() }
 
-// A trip that's cut off as it leaves touches nothing.
 pub fn Cover.touches(self, period: Span) -> Bool {
-  max(@leaves(), period.start) < min(@returns(), period.end)
+  @leaves() < period.end and period.start < @returns()
+}
+
+// A shorter cover, for just the minutes of this one that come before `end`, if there are any.
+pub fn Cover.part_before(self, end: Minute) -> Cover? {
+  claim if result is some(part) { part.source == @source }
+  claim every minute: Int {
+    (result is some(part) and allows(part, minute)) == (allows(self, minute) and minute < end)
+  }
+
+  if end <= @leaves() { return none }
+  Cover {
+    source: @source,
+    reason: @reason,
+    stated: Span { start: @leaves(), end: min(end, @returns()) },
+  }
 }
 
 // Whether every minute of the lesson is covered. One cover may take over where another ends.

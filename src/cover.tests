@@ -23,12 +23,12 @@ test "notes join up in any order, but not across a gap" {
   expect not is_covered(lesson, [note(631, 700), note(500, 630)])
 }
 
-test "a trip and its travel cover nothing from its cut-off" {
-  trip = Cover { ..note(630, 700, 30), source: :trip, cut_off: 630 }
-  expect trip.includes(629) and not trip.includes(each(630, 699, 700))
-  expect trip.touches(lesson) and not is_covered(lesson, [trip])
-  expect is_covered(lesson, [trip.as_planned()])
-  expect not Cover { ..trip, travel_before: 0 }.touches(lesson)
+test "the part of a cover before a minute has its earlier travel, and nothing later" {
+  part = note(630, 700, 30).part_before(630) else panic("it has travel before 10:30")
+  expect part.includes(each(600, 629)) and not part.includes(each(599, 630, 699, 700))
+  expect part.touches(lesson) and not is_covered(lesson, [part])
+  expect is_covered(lesson, [note(630, 700, 30)])
+  expect note(630, 700).part_before(630) is none
 }
 
 test "a note that ends as a lesson starts doesn't touch it" {

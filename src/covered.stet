@@ -9,7 +9,7 @@ import ./wording
 pub fn text(day: SchoolDay, pupil_days: [PupilDay]) -> Text {
   var pupils = Map<(Lesson, Text), List<Text>>()
   for pupil_day in pupil_days {
-    covers = pupil_day.covers.map(cover => cover.as_planned())
+    covers = pupil_day.covers.map(cover => cover.planned)
     for lesson in pupil_day.timetable {
       if not covers.any(cover => cover.touches(lesson.time)) { continue }
       extent = if is_covered(lesson.time, covers) { "away" } else { "away for part of it" }

@@ -1,24 +1,153 @@
-// Carries the end of a note or a trip over to its later dates. It's worked out once for the whole
-// calendar, so that each date of a long note doesn't have to search all of those before it.
+// How a note or a trip ends early, for a pupil who turns out to be in school.
+//
+// A pupil is *seen during* a note or a trip if a teacher marks them in for a lesson that's wholly
+// within its stated period, or if the office has them in school once that period has begun. The
+// first such sighting *ends* it for them, so that it counts for no lesson that starts later, on any
+// date.
+//
+// A trip differs only on the date when a teacher sees the pupil during it. They've then *missed*
+// it:
+// - It covers nothing from that lesson's start. A note still explains lateness to the lesson in
+//   which a pupil returns, but a pupil who's in class can't be away on the trip.
+// - It doesn't end until that date is over, so that each mark within it is queried. A pupil may
+//   well return early from a note, but here either the trip's list or a register is wrong.
 import time
 import ./attendance { Lesson, Mark }
 import ./calendar { Calendar }
-import ./cover { Cover, allows, allows_all }
+import ./cover { Cover, Source, allows }
 import ./entry { Entry }
 import ./excuses { Excuses }
 import ./office { OfficeLog }
-import ./pupil_day { PupilDay }
 import ./registers { Registers }
 import ./span { Minute, Span, is_on, midnight }
 
-// When a pupil was first back in school, despite a note or a trip that goes on past that date.
-data Ending { cover: Cover, time: Minute }
+// A note or a trip as it stands for one pupil on one date.
+pub data PupilCover {
+  planned: Cover,
+  ended_at: Minute? = none,   // on this date or an earlier one
+  missed_at: Minute? = none,  // only for a trip, and only on this date
+}
 
-pub type Endings { by_pupil: Map<Text, List<Ending>> }
+pub spec fn has_ended_by(cover: PupilCover, minute: Int) -> Bool {
+  cover.ended_at is some(time) and time < minute
+}
 
-// On the date, and before this minute, a teacher had the pupil in a lesson that's wholly within the
-// stated period, or the office had them in school once it had begun.
-pub spec fn was_back(
+pub spec fn is_missed_by(cover: PupilCover, minute: Int) -> Bool {
+  cover.missed_at is some(time) and time <= minute
+}
+
+// The note or trip accounts for this minute of the lesson.
+pub spec fn counts_for(cover: PupilCover, lesson: Lesson, minute: Int) -> Bool {
+  allows(cover.planned, minute)
+    and not has_ended_by(cover, lesson.time.start)
+    and not is_missed_by(cover, minute)
+}
+
+// One that ends during a lesson still counts for all of it.
+pub fn PupilCover.is_ended_for(self, lesson: Lesson) -> Bool {
+  claim result == has_ended_by(self, lesson.time.start)
+
+  @ended_at is some(time) and time < lesson.time.start
+}
+
+// All of a note, or as much of a trip as came before the pupil missed it.
+pub fn PupilCover.unmissed_part(self) -> Cover? {
+  time = @missed_at else return @planned
+  @planned.part_before(time)
+}
+
+// What's left of a pupil's notes and trips for a lesson.
+pub fn in_force(covers: [PupilCover], lesson: Lesson) -> List<Cover> {
+  claim every source: Source {
+    every minute: Int {
+      (any part in result { part.source == source and allows(part, minute) })
+        == any cover in covers {
+          cover.planned.source == source and counts_for(cover, lesson, minute)
+        }
+    }
+  }
+
+  covers.filter_map(cover => if cover.is_ended_for(lesson) { none } else { cover.unmissed_part() })
+}
+
+// Before this minute, a teacher saw the pupil during the stated period.
+spec fn teacher_saw(marks: [Mark], stated: Span, minute: Int) -> Bool {
+  any mark in marks {
+    mark.attendance is not :absent
+      and stated.start <= mark.lesson.time.start < minute
+      and mark.lesson.time.end <= stated.end
+  }
+}
+
+// Before this minute, the office did, by this entry.
+spec fn office_saw(entry: Entry, stated: Span, minute: Int) -> Bool {
+  entry.event is :signed_in | :elsewhere(_) and stated.start <= entry.time < minute
+}
+
+// The pupil is marked in for a lesson that's wholly within the trip's stated period, and that has
+// started by this minute.
+pub spec fn has_missed_trip(cover: Cover, marks: [Mark], minute: Int) -> Bool {
+  cover.source is :trip and teacher_saw(marks, cover.stated, minute + 1)
+}
+
+// One of a date's sightings ends the note or trip, before this minute.
+spec fn sighting_ends(cover: Cover, marks: [Mark], log: [Entry], minute: Int) -> Bool {
+  (any entry in log { office_saw(entry, cover.stated, minute) })
+    or (cover.source is :note and teacher_saw(marks, cover.stated, minute))
+}
+
+fn first_seen_by_teacher(marks: [Mark], stated: Span) -> Minute? {
+  claim every minute: Int {
+    (result is some(first) and first < minute) == teacher_saw(marks, stated, minute)
+  }
+
+  marks
+    .filter_map(mark => if mark.is_sighting_within(stated) { mark.lesson.time.start } else { none })
+    .min()
+}
+
+fn first_seen_by_office(log: [Entry], stated: Span) -> Minute? {
+  claim every minute: Int {
+    (result is some(first) and first < minute)
+      == any entry in log { office_saw(entry, stated, minute) }
+  }
+
+  log
+    .filter_map(entry => {
+      if entry.is_in_school() and stated.start <= entry.time { entry.time } else { none }
+    })
+    .min()
+}
+
+fn earliest(one: Minute?, other: Minute?) -> Minute? {
+  if (one, other) is (some(first), some(second)) { min(first, second) } else { one else other }
+}
+
+// How the pupil's marks and entries for one date leave a note or a trip.
+pub fn follow(take planned: Cover, marks: [Mark], log: [Entry]) -> PupilCover {
+  claim result.planned == planned
+  claim every minute: Int {
+    is_missed_by(result, minute) == has_missed_trip(planned, marks, minute)
+  }
+
+  claim every minute: Int {
+    has_ended_by(result, minute) == sighting_ends(planned, marks, log, minute)
+  }
+
+  by_teacher = first_seen_by_teacher(marks, planned.stated)
+  by_office = first_seen_by_office(log, planned.stated)
+  match planned.source {
+    :note => PupilCover { planned, ended_at: earliest(by_teacher, by_office) }
+    :trip => PupilCover { planned, ended_at: by_office, missed_at: by_teacher }
+  }
+}
+
+// Each pupil's notes and trips that ended before their last date. They're found once for the whole
+// calendar, so that each date of a long note doesn't have to search all of those before it.
+pub type Endings { by_pupil: Map<Text, List<PupilCover>> }
+
+// On the date, and before this minute, the pupil was seen during the stated period.
+spec fn was_seen_on(
   registers: Registers,
   log: OfficeLog,
   id: Text,
@@ -26,26 +155,20 @@ pub spec fn was_back(
   stated: Span,
   minute: Int,
 ) -> Bool {
-  (any mark in registers.marks_of(id, date) {
-    mark.attendance is not :absent
-      and stated.start <= mark.lesson.time.start < minute
-      and mark.lesson.time.end <= stated.end
-  })
-    or any entry: Entry {
-      log.holds(id, date, entry)
-        and entry.event is :signed_in | :elsewhere(_)
-        and stated.start <= entry.time < minute
-    }
+  teacher_saw(registers.marks_of(id, date), stated, minute) or any entry: Entry {
+    log.holds(id, date, entry) and office_saw(entry, stated, minute)
+  }
 }
 
-pub spec fn was_back_before(
+// The same, on any date.
+pub spec fn was_seen_before(
   registers: Registers,
   log: OfficeLog,
   id: Text,
   stated: Span,
   minute: Int,
 ) -> Bool {
-  any date: time.Date { was_back(registers, log, id, date, stated, minute) }
+  any date: time.Date { was_seen_on(registers, log, id, date, stated, minute) }
 }
 
 // Each mark and entry is kept under the date that its time is on, which is in the calendar.
@@ -59,7 +182,7 @@ pub spec fn are_dated(registers: Registers, log: OfficeLog, calendar: Calendar) 
   }
 }
 
-fn first_back_on(
+fn first_seen_on(
   registers: Registers,
   log: OfficeLog,
   id: Text,
@@ -67,16 +190,18 @@ fn first_back_on(
   stated: Span,
 ) -> Minute? {
   claim every minute: Int {
-    (result is some(first) and first < minute) == was_back(registers, log, id, date, stated, minute)
+    (result is some(first) and first < minute)
+      == was_seen_on(registers, log, id, date, stated, minute)
   }
 
-  marks = registers.on(id, date).filter(mark => mark.is_sighting_within(stated))
-  entries = log.on(id, date).filter(entry => entry.is_in_school() and stated.start <= entry.time)
-  (marks.map(mark => mark.lesson.time.start) + entries.map(entry => entry.time)).min()
+  earliest(
+    first_seen_by_teacher(registers.on(id, date), stated),
+    first_seen_by_office(log.on(id, date), stated),
+  )
 }
 
-// It's none if the pupil wasn't back before the cover's last date.
-fn first_back(
+// It's none if the pupil wasn't seen before the cover's last date.
+fn first_seen(
   registers: Registers,
   log: OfficeLog,
   id: Text,
@@ -86,7 +211,7 @@ fn first_back(
   claim every date: time.Date {
     if are_dated(registers, log, calendar) and midnight(date) < cover.returns() {
       (result is some(first) and first < midnight(date))
-        == was_back_before(registers, log, id, cover.stated, midnight(date))
+        == was_seen_before(registers, log, id, cover.stated, midnight(date))
     }
   }
 
@@ -95,24 +220,26 @@ fn first_back(
 
   calendar.days.keys()
     .filter(date => cover.stated.start < span.whole_day(date).end < cover.returns())
-    .filter_map(date => first_back_on(registers, log, id, date, cover.stated))
+    .filter_map(date => first_seen_on(registers, log, id, date, cover.stated))
     .min()
 }
 
-// Whether the pupil missed the trip, or their note or trip was ended, before this date.
-pub fn Endings.is_before(self, id: Text, cover: Cover, date: time.Date) -> Bool {
-  own = @by_pupil.get(id) else return false
-  own.any(ending => ending.time < span.at(date, 0) and ending.cover == cover)
+// When the pupil's note or trip ended, if that was before this date.
+fn Endings.ended_before(self, id: Text, planned: Cover, date: time.Date) -> Minute? {
+  own = try @by_pupil.get(id)
+  own.first_where(
+    cover => cover.ended_at is some(time) and time < span.at(date, 0) and cover.planned == planned
+  )?.ended_at
 }
 
-// `is_before` agrees with the marks and the log, on each date that a note or a trip reaches.
+// `ended_before` agrees with the marks and the log, on each date that a note or a trip reaches.
 pub spec fn Endings.fits(self, excuses: Excuses, registers: Registers, log: OfficeLog) -> Bool {
   every id: Text {
     every cover: Cover {
       every date: time.Date {
         if excuses.holds(id, cover) and midnight(date) < cover.returns() {
-          @is_before(id, cover, date)
-            == was_back_before(registers, log, id, cover.stated, midnight(date))
+          (@ended_before(id, cover, date) is not none)
+            == was_seen_before(registers, log, id, cover.stated, midnight(date))
         }
       }
     }
@@ -122,95 +249,82 @@ pub spec fn Endings.fits(self, excuses: Excuses, registers: Registers, log: Offi
 pub fn find(excuses: Excuses, registers: Registers, log: OfficeLog, calendar: Calendar) -> Endings {
   claim if are_dated(registers, log, calendar) { result.fits(excuses, registers, log) }
 
-  var by_pupil = Map<Text, List<Ending>>()
+  var by_pupil = Map<Text, List<PupilCover>>()
   for id, covers in excuses.by_pupil {
-    by_pupil[id] = covers.filter_map(cover => Ending {
-      cover,
-      time: try first_back(registers, log, id, cover, calendar),
+    by_pupil[id] = covers.filter_map(planned => {
+      time = try first_seen(registers, log, id, planned, calendar)
+      PupilCover { planned, ended_at: time }
     })
   }
 
   Endings { by_pupil }
 }
 
-// What came before a minute came before its date began, or on that date.
-pub proof fn back_earlier_or_that_day(
+// At each minute of the date, it has been missed or has ended just if the pupil's sightings say so.
+pub spec fn PupilCover.fits(
+  self,
+  date: time.Date,
+  marks: [Mark],
+  log: [Entry],
+  was_seen_earlier: Bool,
+) -> Bool {
+  every minute: Int {
+    is_missed_by(self, minute) == has_missed_trip(@planned, marks, minute)
+      and if is_on(date, minute) {
+        has_ended_by(self, minute)
+          == (was_seen_earlier or sighting_ends(@planned, marks, log, minute))
+      }
+  }
+}
+
+// How a note or a trip stands on a date, given the pupil's marks and entries for that date.
+pub fn Endings.on(
+  self,
+  id: Text,
+  date: time.Date,
+  take planned: Cover,
+  marks: [Mark],
+  log: [Entry],
+) -> PupilCover {
+  claim result.planned == planned
+  claim result.fits(date, marks, log, @ended_before(id, planned, date) is not none)
+
+  earlier = @ended_before(id, planned, date)
+  var cover = follow(planned, marks, log)
+  cover.ended_at = earlier else cover.ended_at
+  cover
+}
+
+// A cover that fits its date counts for a lesson just until the pupil is seen, on any date.
+pub proof fn counts_until_seen(
   registers: Registers,
   log: OfficeLog,
   calendar: Calendar,
   id: Text,
-  stated: Span,
   date: time.Date,
+  marks: [Mark],
+  entries: [Entry],
+  cover: PupilCover,
+  lesson: Lesson,
   minute: Int,
 ) {
-  require are_dated(registers, log, calendar) and is_on(date, minute)
+  spec stated = cover.planned.stated
+  spec start = lesson.time.start
+  spec was_seen_earlier = was_seen_before(registers, log, id, stated, midnight(date))
 
-  claim was_back_before(registers, log, id, stated, minute)
-    == (was_back_before(registers, log, id, stated, midnight(date))
-      or was_back(registers, log, id, date, stated, minute))
-}
+  require are_dated(registers, log, calendar) and is_on(date, start) and start <= minute
+  require every mark: Mark { marks.has(mark) == registers.marks_of(id, date).has(mark) }
+  require every entry: Entry { entries.has(entry) == log.holds(id, date, entry) }
+  require cover.fits(date, marks, entries, was_seen_earlier)
 
-// The pupil is marked in for a lesson that's wholly within the trip's stated period, and that has
-// started by this minute.
-pub spec fn has_missed_trip(cover: Cover, marks: [Mark], minute: Int) -> Bool {
-  cover.source is :trip and any mark in marks {
-    mark.attendance is not :absent
-      and cover.stated.start <= mark.lesson.time.start <= minute
-      and mark.lesson.time.end <= cover.stated.end
-  }
-}
+  claim counts_for(cover, lesson, minute)
+    == (allows(cover.planned, minute)
+      and not has_missed_trip(cover.planned, registers.marks_of(id, date), minute)
+      and not was_seen_before(registers, log, id, stated, start))
 
-// A pupil who's in school during a trip isn't on it. `marks` are theirs for one date.
-pub fn cut_off_if_seen(cover: Cover, marks: [Mark]) -> Cover {
-  if cover.source is not :trip { return cover }
-  seen = marks.filter(mark => mark.is_sighting_within(cover.stated))
-  Cover { ..cover, cut_off: seen.min_by(mark => mark.lesson.time.start)?.lesson.time.start }
-}
-
-// The note or trip was over by this date. Or, before the lesson began, the office had the pupil in
-// school once it had begun, or a teacher had them in a lesson that's wholly within the note. Such a
-// mark cuts a trip off instead.
-pub spec fn is_ended_for(pupil_day: PupilDay, cover: Cover, lesson: Lesson) -> Bool {
-  pupil_day.ended_earlier.has(cover)
-    or (any entry in pupil_day.log {
-      entry.event is :signed_in | :elsewhere(_)
-        and cover.stated.start <= entry.time < lesson.time.start
-    })
-    or (cover.source is :note and any mark in pupil_day.marks {
-      mark.attendance is not :absent
-        and cover.stated.start <= mark.lesson.time.start < lesson.time.start
-        and mark.lesson.time.end <= cover.stated.end
-    })
-}
-
-pub fn has_ended(pupil_day: PupilDay, cover: Cover, lesson: Lesson) -> Bool {
-  claim result == is_ended_for(pupil_day, cover, lesson)
-
-  start = lesson.time.start
-  pupil_day.ended_earlier.has(cover)
-    or pupil_day.log.any(entry => entry.is_in_school() and cover.stated.start <= entry.time < start)
-    or (cover.source is :note
-      and pupil_day.marks.any(
-        mark => mark.is_sighting_within(cover.stated) and mark.lesson.time.start < start
-      ))
-}
-
-pub spec fn covers_in_force(pupil_day: PupilDay, lesson: Lesson) -> [Cover] {
-  pupil_day.covers.filter(cover => not is_ended_for(pupil_day, cover, lesson))
-}
-
-// The notes and trips that count for a lesson. One that ends during it still counts for all of it.
-pub fn covers_for(pupil_day: PupilDay, lesson: Lesson) -> List<Cover> {
-  claim result == covers_in_force(pupil_day, lesson)
-
-  pupil_day.covers.filter(cover => not has_ended(pupil_day, cover, lesson))
-}
-
-// Notes and trips cover every minute of the lesson.
-pub spec fn is_away(pupil_day: PupilDay, lesson: Lesson) -> Bool {
-  allows_all(covers_in_force(pupil_day, lesson), lesson.time)
-}
-
-pub spec fn is_away_at_start(pupil_day: PupilDay, lesson: Lesson) -> Bool {
-  any cover in covers_in_force(pupil_day, lesson) { allows(cover, lesson.time.start) }
+  prove was_seen_before(registers, log, id, stated, start)
+    == (was_seen_earlier or was_seen_on(registers, log, id, date, stated, start))
+  prove was_seen_on(registers, log, id, date, stated, start)
+    == (teacher_saw(marks, stated, start)
+      or any entry in entries { office_saw(entry, stated, start) })
 }

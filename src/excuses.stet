@@ -6,10 +6,6 @@ import ./sheet { BadRow, Row }
 import ./span { ClockTime, Span, is_on, midnight }
 
 pub type Excuses { pub readonly by_pupil: Map<Text, List<Cover>> = Map() }
-  // A cut-off is for one pupil on one date, so none is kept here.
-  claim every _, covers in @by_pupil {
-    every cover in covers { cover.cut_off is none }
-  }
 
 pub fn Excuses.new() -> Excuses { Excuses {} }
 
@@ -69,9 +65,7 @@ spec fn is_stated_in(cover: Cover, row: Row, usual_travel: Travel) -> Bool {
   first_date = time.Date.parse(from.cut(' ').0) else return false
   given_travel = if row.optional("travel") is some(text) { text.to_int() } else { usual_travel }
   travel = given_travel else return false
-  starts_at(cover, from, travel)
-    and ends_at(cover, row.optional("until"), first_date, travel)
-    and cover.cut_off is none
+  starts_at(cover, from, travel) and ends_at(cover, row.optional("until"), first_date, travel)
 }
 
 fn parse_cover(row: Row, source: Source, reason: Str, usual_travel: Travel) -> Cover {
@@ -151,7 +145,7 @@ fn named_children(siblings: [Pupil], names: [Text]) -> List<Pupil> {
 }
 
 // One row of notes.csv or trips.csv, with the ids of the pupils whom it's about.
-data Excuse { cover: Cover, pupils: List<Text> } where cover.cut_off is none
+data Excuse { cover: Cover, pupils: List<Text> }
 
 fn parse_note(row: Row, roll: Roll, usual_travel: Travel) -> Excuse {
   claim if succeeds {

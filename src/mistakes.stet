@@ -1,7 +1,6 @@
 // Finds absence marks that are more likely a teacher's slip than a missing pupil.
 import ./attendance { Lesson, Mark }
-import ./endings { covers_for, is_away_at_start }
-import ./pupil_day { PupilDay, is_accounted_for, is_expected }
+import ./pupil_day { PupilDay, is_accounted_for, is_away_at_start, is_expected }
 import ./sightings { is_seen_since, seen_since }
 
 pub table Mistake | explanation: Str {
@@ -89,7 +88,7 @@ fn is_free_period(missed: Lesson, pupil_day: PupilDay) -> Bool {
 
 // The register is taken at the start of a lesson, so it can miss a pupil who's due back later.
 fn is_due_back_during(missed: Lesson, pupil_day: PupilDay) -> Bool {
-  covers_for(pupil_day, missed).any(cover => cover.includes(missed.time.start))
+  pupil_day.covers_for(missed).any(cover => cover.includes(missed.time.start))
 }
 
 fn is_seen_at(start: Int, marks: [Mark]) -> Bool {

@@ -9,13 +9,11 @@ import time
 import ./attendance { Mark }
 import ./calendar { SchoolDay }
 import ./cover { Cover, allows }
-import ./endings {
-  covers_in_force, has_missed_trip, is_away, is_ended_for, was_back, was_back_before,
-}
+import ./endings { counts_for, has_missed_trip, was_seen_before }
 import ./entry { Entry }
 import ./log_rules { comes_before, is_logged }
 import ./outcome { vanishes_at }
-import ./pupil_day { PupilDay }
+import ./pupil_day { PupilDay, is_away }
 import ./review { Call, is_rung_since, review_school }
 import ./school { School }
 import ./span { Span, is_on }
@@ -49,7 +47,7 @@ spec fn has_cover(school: School, id: Text, date: time.Date, lesson: Span, minut
     school.excuses.holds(id, cover)
       and allows(cover, minute)
       and not has_missed_trip(cover, school.registers.marks_of(id, date), minute)
-      and not was_back_before(school.registers, school.log, id, cover.stated, lesson.start)
+      and not was_seen_before(school.registers, school.log, id, cover.stated, lesson.start)
   }
 }
 
@@ -80,11 +78,11 @@ pub proof fn covers_count_until_a_sighting_ends_them(school: School, day: School
       every mark in own.marks {
         every minute in mark.lesson.time.start..mark.lesson.time.end {
           has_cover(school, own.pupil.id, day.date, mark.lesson.time, minute)
-            == any cover in covers_in_force(own, mark.lesson) { allows(cover, minute) }
+            == any cover in own.covers { counts_for(cover, mark.lesson, minute) }
         }
       }
     } by {
-      covers_in_force_are_not_ended(school, day, own, mark, minute)
+      own_covers_follow_the_sightings(school, day, own, mark, minute)
     }
 
     prove every own in pupil_days {
@@ -96,7 +94,7 @@ pub proof fn covers_count_until_a_sighting_ends_them(school: School, day: School
   }
 }
 
-proof fn covers_in_force_are_not_ended(
+proof fn own_covers_follow_the_sightings(
   school: School,
   day: SchoolDay,
   own: PupilDay,
@@ -110,33 +108,22 @@ proof fn covers_in_force_are_not_ended(
   require own.marks.has(mark) and lesson.start <= minute < lesson.end
 
   claim has_cover(school, id, day.date, lesson, minute)
-    == any cover in covers_in_force(own, mark.lesson) { allows(cover, minute) }
+    == any cover in own.covers { counts_for(cover, mark.lesson, minute) }
 
   spec marks = school.registers.marks_of(id, day.date)
   prove every other: Mark { own.marks.has(other) == marks.has(other) }
   prove is_on(day.date, minute) and is_on(day.date, lesson.start)
   prove every cover in own.covers {
-    was_back_before(school.registers, school.log, id, cover.stated, lesson.start)
-      == (own.ended_earlier.has(cover)
-        or was_back(school.registers, school.log, id, day.date, cover.stated, lesson.start))
+    Cover { stated, .. } = cover.planned
+    counts_for(cover, mark.lesson, minute)
+      == (allows(cover.planned, minute)
+        and not has_missed_trip(cover.planned, marks, minute)
+        and not was_seen_before(school.registers, school.log, id, stated, lesson.start))
   } by {
-    endings.back_earlier_or_that_day(
-      school.registers, school.log, school.calendar, id, cover.stated, day.date, lesson.start,
+    endings.counts_until_seen(
+      school.registers, school.log, school.calendar, id, day.date, own.marks, own.log, cover,
+      mark.lesson, minute,
     )
-  }
-
-  prove every cover in own.covers {
-    allows(cover, minute)
-      == (allows(cover.as_planned(), minute)
-        and not has_missed_trip(cover.as_planned(), marks, minute))
-  }
-
-  prove every cover in own.covers {
-    if allows(cover, minute) {
-      is_ended_for(own, cover, mark.lesson)
-        == (own.ended_earlier.has(cover)
-          or was_back(school.registers, school.log, id, day.date, cover.stated, lesson.start))
-    }
   }
 }
 
@@ -172,15 +159,7 @@ pub proof fn no_trip_hides_a_missing_pupil(school: School, day: SchoolDay, id: T
     prove any own in pupil_days { own.pupil.id == id }
     if pupil_days.first_where(own => own.pupil.id == id) is some(own) {
       prove every mark: Mark { own.marks.has(mark) == marks.has(mark) }
-      prove every cover in own.covers {
-        if allows(cover, start) { allows(cover.as_planned(), start) }
-      }
-
-      prove every cover in own.covers {
-        if allows(cover, start) { has_missed_trip(cover, marks, start) }
-      }
-
-      prove every cover in own.covers { not allows(cover, start) }
+      prove every cover in own.covers { not counts_for(cover, missed.lesson, start) }
       prove vanishes_at(own, missed)
     }
   }
@@ -232,8 +211,8 @@ pub proof fn a_pupil_who_signs_in_and_vanishes_is_listed(
       prove every mark: Mark { own.marks.has(mark) == marks.has(mark) }
       prove own.log.has(sign_in)
       prove not is_logged(own, missed.lesson)
-      prove every cover in covers_in_force(own, missed.lesson) {
-        cover.stated.start > sign_in.time and school.excuses.holds(id, cover.as_planned())
+      prove every cover in own.covers {
+        if not cover.is_ended_for(missed.lesson) { cover.planned.stated.start > sign_in.time }
       }
 
       prove not is_away(own, missed.lesson)

@@ -1,6 +1,7 @@
 // Builds one pupil's day, without any files, for the tests of the rules.
 import ./attendance { Attendance, Lesson, Mark }
 import ./cover { Cover, Source }
+import ./endings
 import ./entry { Entry, Event }
 import ./pupil_day { PupilDay }
 import ./roll { Pupil }
@@ -19,7 +20,12 @@ pub fn marked(attendances: [Attendance], covers: [Cover] = []) -> PupilDay {
   })
 
   pupil = Pupil { id: "P1", name: "Ada", family: "Okafor", phone: none }
-  PupilDay { pupil, timetable: marks.map(mark => mark.lesson), marks, covers }
+  PupilDay {
+    pupil,
+    timetable: marks.map(mark => mark.lesson),
+    marks,
+    covers: covers.map(cover => endings.follow(cover, marks, [])),
+  }
 }
 
 pub fn away(source: Source, start: Minute, end: Minute) -> Cover {
@@ -29,5 +35,6 @@ pub fn away(source: Source, start: Minute, end: Minute) -> Cover {
 // The day with these times and events as its rows of office.csv.
 pub fn with_entries(pupil_day: PupilDay, rows: [(Minute, Event)]) -> PupilDay {
   log = List.filled_by(rows.size, at => Entry { time: rows[at].0, event: rows[at].1, line: at + 2 })
-  PupilDay { ..pupil_day, log }
+  covers = pupil_day.covers.map(cover => endings.follow(cover.planned, pupil_day.marks, log))
+  PupilDay { ..pupil_day, covers, log }
 }

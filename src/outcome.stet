@@ -1,14 +1,14 @@
 // Decides what each mark means, and whether a pupil's day needs a call home.
 import ./attendance { Lesson, Mark }
-import ./cover { allows, is_covered }
-import ./endings { covers_for, covers_in_force, is_away, is_away_at_start }
+import ./cover { is_covered }
+import ./endings { counts_for }
 import ./entry { Entry }
 import ./log_rules {
   entry_for_absence, entry_for_lateness, is_latest_to_log, is_latest_to_stand, is_logged,
   stands_at_start,
 }
 import ./mistakes { Mistake, has_grounds }
-import ./pupil_day { PupilDay, is_accounted_for }
+import ./pupil_day { PupilDay, is_accounted_for, is_away, is_away_at_start }
 import ./sightings { is_seen_since, last_sighting, seen_since, seen_that_day }
 
 pub type Outcome =
@@ -39,8 +39,8 @@ pub spec fn is_absence_outcome(outcome: Outcome) -> Bool {
 // Every minute of the lesson is in the stated period or travel allowance of a note that's in force.
 pub spec fn notes_allow(pupil_day: PupilDay, mark: Mark) -> Bool {
   every minute in mark.lesson.time.start..mark.lesson.time.end {
-    any cover in covers_in_force(pupil_day, mark.lesson) {
-      cover.source is :note and allows(cover, minute)
+    any cover in pupil_day.covers {
+      cover.planned.source is :note and counts_for(cover, mark.lesson, minute)
     }
   }
 }
@@ -62,7 +62,7 @@ fn outcome_of(mark: Mark, pupil_day: PupilDay, doubted: Set<Lesson>) -> Outcome 
   claim if result is :mistake(_) { seen_since(pupil_day, mark.lesson) }
 
   time = mark.lesson.time
-  covers = covers_for(pupil_day, mark.lesson)
+  covers = pupil_day.covers_for(mark.lesson)
   match mark.attendance {
     :present => :present
     :late if covers.any(cover => cover.includes(time.start)) => :late_excused

@@ -3,7 +3,6 @@ import unicode
 import ./attendance { Lesson }
 import ./calendar { SchoolDay }
 import ./checks
-import ./endings { has_ended }
 import ./outcome { Finding, Outcome }
 import ./pupil_day { PupilDay }
 import ./review { Call, Case, Review, Shortlist, review_school }
@@ -126,21 +125,22 @@ fn missed_text(finding: Finding, pupil_day: PupilDay, review: Review) -> Text {
 // The family may think that the pupil is on a trip, so the caller should know why it doesn't count.
 fn trip_hints(missed: [Finding], pupil_day: PupilDay) -> List<Text> {
   pupil_day.covers
-    .filter(cover => cover.cut_off is not none)
-    .filter(trip => missed.any(finding => trip.as_planned().touches(finding.mark.lesson.time)))
-    .map(trip => "On the list for {trip.reason}, but marked in at school during it")
+    .filter(cover => cover.missed_at is not none)
+    .filter(trip => missed.any(finding => trip.planned.touches(finding.mark.lesson.time)))
+    .map(trip => "On the list for {trip.planned.reason}, but marked in at school during it")
 }
 
 // A parent often names one child and takes both, so the caller should know of a sibling's note.
 fn sibling_hints(missed: [Finding], pupil_day: PupilDay, family: [PupilDay]) -> List<Text> {
   family.flat_map(sibling => {
     sibling.covers
-      .filter(cover => cover.source is :note and not pupil_day.covers.has(cover))
-      .filter(cover => missed.any(finding => {
-        cover.touches(finding.mark.lesson.time)
-          and not has_ended(sibling, cover, finding.mark.lesson)
+      .filter(cover => cover.planned.source is :note)
+      .filter(note => not pupil_day.covers.any(own => own.planned == note.planned))
+      .filter(note => missed.any(finding => {
+        note.planned.touches(finding.mark.lesson.time)
+          and not note.is_ended_for(finding.mark.lesson)
       }))
-      .map(cover => "Sibling {sibling.pupil.name} has a note for this time: {cover.reason}")
+      .map(note => "Sibling {sibling.pupil.name} has a note for this time: {note.planned.reason}")
   })
 }
 
@@ -148,9 +148,11 @@ fn sibling_hints(missed: [Finding], pupil_day: PupilDay, family: [PupilDay]) -> 
 fn ended_hints(missed: [Finding], pupil_day: PupilDay) -> List<Text> {
   pupil_day.covers
     .filter(cover => missed.any(finding => {
-      cover.touches(finding.mark.lesson.time) and has_ended(pupil_day, cover, finding.mark.lesson)
+      cover.is_ended_for(finding.mark.lesson)
+        and cover.unmissed_part() is some(part)
+        and part.touches(finding.mark.lesson.time)
     }))
-    .map(cover => "Back in school, despite {cover.source.name}: {cover.reason}")
+    .map(cover => "Back in school, despite {cover.planned.source.name}: {cover.planned.reason}")
 }
 
 // Mistakes are listed by register, since one teacher can settle all of those at once.

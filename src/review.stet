@@ -1,10 +1,9 @@
 // Assesses a whole school's day, and lists the calls to make.
 import ./attendance { Lesson, Mark }
-import ./endings { is_away_at_start }
 import ./log_rules { is_logged }
 import ./mistakes
 import ./outcome { Assessment, Concern, vanishes_at }
-import ./pupil_day { PupilDay }
+import ./pupil_day { PupilDay, is_away_at_start }
 import ./span { Minute }
 
 pub data Case { pupil_day: PupilDay, assessment: Assessment }

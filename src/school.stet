@@ -2,7 +2,7 @@
 import time
 import ./calendar { Calendar, SchoolDay }
 import ./cover { Cover, Travel, allows }
-import ./endings { Endings, cut_off_if_seen, has_missed_trip, was_back_before }
+import ./endings { Endings, was_seen_before }
 import ./entry { Entry }
 import ./excuses { Excuses }
 import ./office { OfficeLog }
@@ -97,7 +97,7 @@ pub fn School.pupil_days(self, day: SchoolDay) -> List<PupilDay> {
 
   // At each minute of the date, they're covered by just their own notes and trips.
   claim every own in result {
-    every cover in own.covers { @excuses.holds(own.pupil.id, cover.as_planned()) }
+    every cover in own.covers { @excuses.holds(own.pupil.id, cover.planned) }
   }
 
   claim every own in result {
@@ -106,44 +106,31 @@ pub fn School.pupil_days(self, day: SchoolDay) -> List<PupilDay> {
         if @excuses.holds(own.pupil.id, cover)
             and is_on(day.date, minute)
             and allows(cover, minute) {
-          any kept in own.covers { kept.as_planned() == cover }
+          any kept in own.covers { kept.planned == cover }
         }
       }
     }
   }
 
-  // A note or a trip covers all of its period and travel, until the pupil has missed the trip.
+  // Those are missed and ended just as the marks and the log say.
   claim every own in result {
     every cover in own.covers {
-      every minute: Int {
-        allows(cover, minute)
-          == (cover.stated.start - cover.travel_before
-              <= minute
-              < cover.stated.end + cover.travel_after
-            and not has_missed_trip(cover, own.marks, minute))
-      }
-    }
-  }
-
-  // Those that are already over are the ones that the pupil was back from before this date.
-  claim every own in result {
-    every cover in own.covers {
-      own.ended_earlier.has(cover)
-        == was_back_before(@registers, @log, own.pupil.id, cover.stated, midnight(day.date))
+      was_seen_earlier =
+        was_seen_before(@registers, @log, own.pupil.id, cover.planned.stated, midnight(day.date))
+      cover.fits(day.date, own.marks, own.log, was_seen_earlier)
     }
   }
 
   @roll.pupils.map((id, pupil) => {
-    marks = @registers.on(id, day.date)
-    covers = @excuses.on(id, day.date).map(cover => cut_off_if_seen(cover, marks))
+    (marks, log) = (@registers.on(id, day.date), @log.on(id, day.date))
+    covers = @excuses.on(id, day.date).map(cover => @endings.on(id, day.date, cover, marks, log))
     PupilDay {
       pupil,
       timetable: @timetable.lessons(id, day),
       marks,
-      ended_earlier: covers.filter(cover => @endings.is_before(id, cover.as_planned(), day.date)),
       covers,
       blanks: @registers.blanks_on(id, day.date),
-      log: @log.on(id, day.date),
+      log,
     }
   })
 }

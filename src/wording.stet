@@ -3,7 +3,6 @@ import printf
 import ./attendance { Lesson }
 import ./calendar { SchoolDay }
 import ./cover { Cover }
-import ./endings { covers_for }
 import ./entry { Entry, event_word }
 import ./outcome { Finding, Outcome }
 import ./pupil_day { PupilDay }
@@ -68,7 +67,7 @@ fn followed_by(reason: Str, covers: Str) -> Text {
 }
 
 pub fn detail(finding: Finding, pupil_day: PupilDay) -> Text {
-  covers = covers_text(finding.mark.lesson.time, covers_for(pupil_day, finding.mark.lesson))
+  covers = covers_text(finding.mark.lesson.time, pupil_day.covers_for(finding.mark.lesson))
   match finding.outcome {
     :present => ""
     :logged(entry) | :late_logged(entry) => followed_by(entry_text(entry), covers)
