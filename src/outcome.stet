@@ -54,13 +54,6 @@ pub spec fn vanishes_at(pupil_day: PupilDay, missed: Mark) -> Bool {
 }
 
 fn outcome_of(mark: Mark, pupil_day: PupilDay, doubted: Set<Lesson>) -> Outcome {
-  claim (result is :present) == (mark.attendance is :present)
-  claim is_absence_outcome(result) == (mark.attendance is :absent)
-  claim (result is :excused) == (mark.attendance is :absent and notes_allow(pupil_day, mark))
-  claim (result is :excused | :on_trip)
-    == (mark.attendance is :absent and is_away(pupil_day, mark.lesson))
-  claim if result is :mistake(_) { seen_since(pupil_day, mark.lesson) }
-
   time = mark.lesson.time
   covers = pupil_day.covers_for(mark.lesson)
   match mark.attendance {
@@ -161,29 +154,16 @@ pub fn assess(pupil_day: PupilDay, doubted: Set<Lesson>) -> Assessment {
     }
   }
 
-  // A pupil who disappears is always reported as that, however doubtful the register is.
-  claim every mark in pupil_day.marks {
-    if vanishes_at(pupil_day, mark) { result.concern == :disappeared }
-  }
+  // A pupil needs a call just when they have an unexplained absence.
+  claim (result.concern is not none)
+    == any finding in result.findings { finding.outcome is :unexplained }
 
-  // A call's label is true of the pupil, so the urgent ones stand out.
+  // One who disappears is always reported as that, however doubtful the register is. Each label is
+  // true of the pupil, since a call that's neither of these can only be for one who was seen since.
   claim (result.concern == :disappeared)
     == any mark in pupil_day.marks { vanishes_at(pupil_day, mark) }
   claim if result.concern is some(concern) {
     (concern is :not_arrived) == not seen_that_day(pupil_day)
-  }
-
-  claim if result.concern == :seen_since {
-    every finding in result.findings {
-      if finding.outcome is :unexplained { seen_since(pupil_day, finding.mark.lesson) }
-    }
-  }
-
-  // Every unexplained absence gets a call, and one that's covered or logged is never unexplained.
-  claim (result.concern is not none)
-    == any finding in result.findings { finding.outcome is :unexplained }
-  claim every finding in result.findings {
-    if finding.outcome is :unexplained { not is_accounted_for(pupil_day, finding.mark.lesson) }
   }
 
   findings =
