@@ -1,18 +1,17 @@
 # absences
 
-Matches parents' absence notes to teachers' lesson-by-lesson marks, through a rotating timetable and
-each day's bells. It tells the school office which lessons are excused, which marks are probably
-mistakes, and who really needs a call home. The office can add its own log of who signed in or out.
+This command tells a school office who really needs a call home. It matches parents' absence notes
+to teachers' lesson-by-lesson marks, through a rotating timetable and each day's bells, and allows
+for siblings, travel time and school trips. It also lists the lessons that are excused, and the
+marks that are probably a teacher's mistake. It reads a folder of CSV files, and never changes them.
 
-Build it with `stet build -o tmp/absences`, and try it on the school in sample/:
+## Running it
+Build it, and run the report on the small school in sample/:
 
-    tmp/absences report sample     # calls home, likely mistakes, excused lessons and lateness
-    tmp/absences marks sample      # every mark and its outcome, as CSV
-    tmp/absences covered sample    # the lessons that notes and trips cover, even on days to come
-    tmp/absences report sample --date 2027-01-11 --travel 20
-    tmp/absences report sample --uncalled   # without the families who've been rung
+    stet build -o tmp/absences
+    tmp/absences report sample
 
-The report begins:
+It prints:
 
     Monday 2027-01-11, timetable day A
       8 absence marks: 3 unexplained, 3 likely mistakes, 1 excused, 1 on a trip
@@ -27,56 +26,86 @@ The report begins:
           period 1, 09:00-10:00, Y9 History
           Sibling Ada Okafor has a note for this time: dentist
 
-It only reads files. It exits with 1 if a file has bad rows, which it lists by line, and with 2 for
-a wrong command line or a file that can't be read.
+    Likely register mistakes
+      period 2, 10:20-11:20, Y9 French: the whole class is marked absent, but attended either side
+        Ben Okafor (P2)
+        Dina Haddad (P4)
+        Eli Novak (P5)
 
-## The files
-The folder holds these UTF-8 CSV files, each with a header row. Columns in brackets may be left out.
+    Excused
+      Ada Okafor (P1)  period 1  note: dentist
+      Fay Novak (P6)   period 4  trip: Chess tournament
 
-| File | Columns | |
+    Late
+      Ada Okafor (P1)  period 2  note: dentist, due back 11:15
+
+The calls are listed by family, with the most urgent first. A pupil who has `DISAPPEARED` was in
+school that day, and hasn't been seen since an unexplained absence. After those come the pupils who
+were `not seen all day`, and then those who `missed lessons, but seen since`.
+
+The report may also have a section called Registers to check. It lists registers that weren't taken,
+pupils who were left without a mark, and pupils who are marked in when a note or a trip has them
+away.
+
+There are two other commands, and three options.
+
+| Write | To |
+|-|-|
+| `marks sample` | print every mark and its outcome, as CSV. |
+| `covered sample` | list the lessons that notes and trips cover, even on days to come. It shows what was planned, whatever the registers and the office's log say. |
+| `--date 2027-01-11` | show only that date. |
+| `--travel 20` | allow 20 minutes of travel, and not 15, for a note that gives none. |
+| `--uncalled` | leave the families who've already been rung out of the report. |
+
+The command exits with 1 if a file has bad rows, which it lists by line. It exits with 2 if the
+command line is wrong, or a file can't be read.
+
+## Everyday use
+### Setting up the folder
+Copy sample/, and put your own school in its files. Each is UTF-8 CSV with a header row. The columns
+in brackets may be left out, and so may the last two files.
+
+| File | Columns | What they hold |
 |-|-|-|
 | pupils.csv | pupil, name, family, [phone] | `pupil` is an id. Siblings share a `family`, which no other household may use. |
 | bells.csv | bells, period, start, end | `bells` names a schedule, such as `normal`. |
-| calendar.csv | date, day, bells | Each school date, its day of the rotation, and its schedule. |
+| calendar.csv | date, day, bells | Each school date has a day of the rotation and a schedule. |
 | timetable.csv | pupil, day, period, class, [from], [until] | The dates are for a pupil who joins, leaves or changes class. |
-| registers.csv | date, period, class, pupil, mark | `present`, `late` or `absent`, or `P`, `L` or `A`. Blank is no mark. |
-| notes.csv | family, children, from, until, travel, reason | `children` is `all`, or first names, full names or ids, as in `Ada; Ben`. |
-| trips.csv | trip, pupils, from, until, [travel] | `pupils` lists the ids of those who went. This file is optional. |
-| office.csv | date, time, pupil, event, [until], [reason] | The office's log, described below. This file is optional. |
+| registers.csv | date, period, class, pupil, mark | A mark is `present`, `late` or `absent`, or `P`, `L` or `A`. A blank is no mark. |
+| notes.csv | family, children, from, until, travel, reason | Each row is a parent's note. |
+| trips.csv | trip, pupils, from, until, [travel] | Each row is a school trip. |
+| office.csv | date, time, pupil, event, [until], [reason] | Each row is an entry in the office's log. |
 
-**Don't use ditto marks** (`"`), since two of them would join their rows into one. In any file, a
-quoted cell that runs on to a later line makes a bad row if there's nothing but spaces between its
-opening quote and the next separator or line end. Other cells may have several lines.
+### Writing a note
+In these notes, Ada is at the dentist until eleven, all of the Novaks leave at noon, and Cy is ill
+for three days:
 
-In a note or a trip, `from` is `2027-01-11` or `2027-01-11 14:00`. `until` is the same, or just a
-time, or blank for the rest of that day. A date alone takes in the whole day. `travel` is the minutes
-allowed before and after a stated time. If it's blank, a note gets `--travel` (15) and a trip none.
+    family,children,from,until,travel,reason
+    Okafor,Ada,2027-01-11,11:00,,dentist
+    Novak,all,2027-01-12 12:00,,10,family wedding
+    Lee,Cy,2027-01-13,2027-01-15,,flu
 
-Times are on the 24-hour clock. In any file, a time whose hour is a single digit from 1 to 6 makes a
-bad row, since `1:30` could be the night or the afternoon. Write `01:30` or `13:30`. Others, such as
-`7:30` and `0:30`, are read as they're written.
+- `children` is `all`, or a list of first names, full names or ids, such as `Ada; Ben`.
+- `from` is a date, or a date and a time on the 24-hour clock. A date alone takes in the whole day.
+- `until` is written the same way. It may also be just a time, or blank for the rest of that day.
+- `travel` is the minutes that are allowed before and after a stated time.
 
-A present or late mark, for a lesson that's wholly within a note's stated period, **ends** that note
-for that pupil. The note still counts for that lesson. For any that starts later, it doesn't count,
-raise a query or get mentioned in a sibling's call, and a call that it would have reached says
-`Back in school, despite note: flu`.
+A note ends once the pupil is seen in school during it. So **give a note a time if the pupil comes
+to school first,** or they'll be listed as DISAPPEARED when they leave. A pupil who comes back and
+then falls ill again needs a new note, which starts after they were seen.
 
-**A pupil who leaves partway through a day needs a note with a time.** A note that gives only the
-date is ended by their first mark that morning, so they'd be listed as DISAPPEARED when they leave.
+### Adding a trip
+A trip lists the ids of those who went. Its times are written as a note's are, but it has no travel
+unless its row gives some.
 
-A pupil who's marked present or late for a lesson that's wholly within a trip's stated period is
-taken to have missed that trip. From the start of the earliest such lesson to the end of that date,
-the trip and its travel cover nothing for them, and a call about a lesson that it would have reached
-says so. So a trip whose pupils are registered before they leave needs a `from` that's after that
-lesson's start, such as 09:01 for a lesson at 09:00.
+    trip,pupils,from,until
+    Zoo,P1;P3,2027-01-12 09:01,15:00
 
-Once a pupil has missed a trip, or a mark or the log has ended their note or trip, it's ended for
-them on all later dates, as though they'd signed in before their first lesson. That holds with
-`--date` too. So a pupil who comes back and then falls ill again needs a new note, which starts
-after they were seen. `covered` shows what was planned, whatever the registers say.
+If the pupils are registered before they leave, **start the trip after that lesson starts,** such as
+at 09:01 for a lesson at 09:00. Otherwise they're taken to have missed it.
 
-## The office's log
-office.csv records what happened, and never plans. Its rows may come in any order.
+### Keeping the office's log
+The log records what happened, and never plans. Its rows may come in any order.
 
     date,time,pupil,event,until,reason
     2027-01-11,09:20,P2,in,,
@@ -84,140 +113,133 @@ office.csv records what happened, and never plans. Its rows may come in any orde
 
 | Event | Meaning | `until` |
 |-|-|-|
-| in | signed in | none |
-| out | signed out | when they're due back |
-| home | signed out for the rest of that date | none |
-| elsewhere | in school with staff | when that ends |
-| called | the office rang the family | none |
+| in | The pupil signed in. | Leave it blank. |
+| out | The pupil signed out. | Give when they're due back. |
+| home | The pupil signed out for the rest of that date. | Leave it blank. |
+| elsewhere | The pupil is in school with staff. | Give when that ends. |
+| called | The office rang the family. | Leave it blank. |
 
-A row is bad if its `until` is missing, unwanted or not a later time, if its pupil or event is
-unknown, or if its date isn't in the calendar. This file is checked last.
+An absence that the log accounts for needs no call, and is listed under "Logged by the office". If a
+pupil does need a call, it ends with all of their entries for the date, such as
+`office: called 10:15, no answer`.
 
-- Each entry except `called` is a **sighting** at its time. A present or late mark is one at its
-  lesson's start. On a tie, marks come first, and then entries in row order. An entry's sighting
-  counts for "seen since" and for a call's label, but isn't attendance at a lesson.
-- An `out`, `home` or `elsewhere` **stands** for its period, but not for a lesson that starts after
-  the pupil's next sighting. A late mark is excused if an entry stands as its lesson starts.
-- An `in` or an `elsewhere` **ends** the pupil's notes and trips whose stated period has begun by
-  then. They don't count, or raise a query, for any lesson that starts later, on any date. If one
-  would have reached a lesson in a call, the call says `Back in school, despite note: flu`.
+### Working through the calls
+Log each call as `called`, against any of the family's pupils, and run the report with `--uncalled`.
+It leaves a family out if it was rung at or after the start of each listed pupil's first unexplained
+lesson of that date. So a call at 08:30 doesn't hide a child who then never arrives. A line such as
+`Left out: 2 families already rung` says how many went, and nothing else changes.
 
-So a pupil who signs in before an appointment needs a note with a time. A note for the whole day has
-already begun, and signing in ends it.
+A family always stays if one of its pupils has DISAPPEARED, so look for an `office: called` line
+before ringing again. There's none for a call that was logged against a sibling who isn't listed.
 
-Failing to sign back in doesn't by itself lead to a call. Only an unexplained absence does. So a
-pupil who's `out` from 13:35 to 13:50, in the last lesson, and never returns isn't listed.
+## Limits that an office needs to know
+**Some slips in the files go unnoticed.**
+- A misnamed office.csv or trips.csv is ignored without a warning, as is a broken link by that name.
+  So is a misspelled optional heading, such as `travel (min)`.
+- A trip's list and a note's dates are taken on trust. A pupil on the list who never arrives is on
+  the trip, and a slip in a note's date can excuse months.
+- A gap in a pupil's timetable is taken for a free period. So if a row is missing, or its day or
+  period doesn't match, a pupil who skips that lesson and comes back gets no call.
 
-A call ends with all of the pupil's entries for the date, such as `office: called 10:15, no answer`.
-A `called` entry does nothing else without `--uncalled`, and `covered` ignores all entries.
+**A missing pupil can go without a call.**
+- Only an absence mark leads to a call. A pupil who has no mark is at most under Registers to check.
+- One minute in the log can account for a whole lesson. A pupil who signs in at 13:31, or is `out`
+  from 13:35 to 13:50 and never returns, gets no call about the lesson at 13:30.
+- Signing out doesn't end a note or a trip, and nor does signing in just before its stated time.
+- Truants can pass for a register mistake. Two pupils who skip a lesson and attend the next get no
+  call if they're the whole class, or if the rest of it has notes or is on a trip.
+- `--uncalled` counts a call that's logged as `no answer`. It also leaves out a pupil who's rung
+  about, and then skips a later lesson and comes back. Run the report without it to see them.
 
-## Leaving out the families who've been rung
-With `--uncalled`, `report` leaves a family out of Calls home if it was rung at or after the start
-of each listed pupil's first unexplained lesson of that date. The `called` entry may be against any
-of its pupils, and have any reason. Otherwise the family keeps all of its lines, so a call at 08:30
-doesn't hide a child who then never arrives.
+**A family can get a needless call.**
+- One mistaken present mark ends a long note for all of its remaining dates. The pupil is listed
+  each day that they're absent, until the mark is corrected or a new note is added.
+- A mark from another class explains an absence only if both lessons start and end together. So a
+  pupil who's marked in for a long exam is listed if they're marked absent from lessons within it.
 
-If any were left out, the section ends with a line such as `Left out: 2 families already rung`. The
-rest of the report is the same, and `marks` and `covered` ignore the option.
+**Some files are refused.**
+- A link that leads out of the folder is refused, even if the file that it leads to can be read.
+- A time whose hour is a single digit from 1 to 6 is refused, since `1:30` could be the night or the
+  afternoon. Write `01:30` or `13:30`. Others, such as `7:30` and `0:30`, are read as they're
+  written.
+- Ditto marks (`"`) are refused, since two of them would join their rows into one. A quoted cell may
+  still have several lines, unless only spaces come between its opening quote and the next separator
+  or line end.
 
-**A call that's logged as `no answer` counts as rung.** Run the report without the option to see who
-still needs another try.
+## The finer rules
+NOTES.md has the smallest details, and the rules that must always hold.
 
-A pupil who has DISAPPEARED is always listed, so their whole family stays, even if it's been rung.
-Look for an `office: called` line before ringing again. There's none for a call that was logged
-against a sibling who isn't listed.
+### What an absence mark can become
+Its outcome is the first of these that fits.
 
-## What an absence mark can become
-The first that fits is its outcome.
-
-1. **excused:** notes and their travel cover the whole lesson.
-2. **on_trip:** a trip covers it, alone or along with notes.
-3. **logged:** the office's log has
+1. It's **excused** if notes and their travel cover the whole lesson.
+2. It's **on_trip** if a trip covers the lesson, alone or along with notes.
+3. It's **logged** if the office's log has
    - a sighting in the lesson, counting its start but not its end, or
    - an `elsewhere` that stands as the lesson starts, or
    - an `out` or a `home` that stands for the whole lesson.
-4. **likely_mistake:** the pupil has been seen since, in that period, in a later one or by the
-   office, and
+4. It's a **likely_mistake** if the pupil has been seen since, and
    - another class marked them in at the same time, or
    - the whole class is marked absent, but most of it attended either side, or
    - they have a free period then, or
    - a note or a trip had them due back during the lesson, and they attended the next.
-5. **unexplained:** the pupil is listed for a call.
+5. Otherwise it's **unexplained**, and the pupil is listed for a call.
 
-A logged absence is listed under "Logged by the office", with the latest entry that fits. A lesson
-that would be logged needs no mark, and counts as covered in the head counts for a whole class.
+A late mark is excused if a note or a trip covers the lesson's start, or an entry stands then.
 
-The report also lists registers that weren't taken, pupils left without a mark, and pupils who
-are marked in when a note or a trip has them away. NOTES.md has the finer rules.
+### Sightings and entries
+A present or late mark is a **sighting** at its lesson's start, and each entry except `called` is
+one at its own time. On a tie, marks come first, and then entries in row order.
 
-## What's proved, and what's tested
-The proofs start at the cells of a CSV row, and stop at the findings and lists that get printed. In
-the rules below, a note or a trip that's been ended no longer counts.
+An `out`, a `home` or an `elsewhere` **stands** for its period, but not for a lesson that starts
+after the pupil's next sighting. If several entries account for a mark, the latest is shown.
 
-**Notes and trips.** It's proved that:
-- A note covers just the children of its own family whom it names, or all of them if it says `all`.
-  A name that fits no sibling, or two, is refused. A trip covers just those on its list.
-- A note or a trip has the period and travel that its row gives. A note that gives only a date
-  covers just that date.
-- In a note or a trip, a time such as `1:30` is never taken for the night.
-- On each date, a pupil has only their own notes and trips, and all of those that reach into it.
-- A trip covers a pupil for all of its period and travel, unless they're marked in for a lesson
-  that's wholly within its stated period. It then covers nothing from that lesson's start, on that
-  date or any later one.
-- A note or a trip never excuses a pupil from a lesson that starts after a mark or the log ended it,
-  on any date. Until then it does, so nobody is called about a lesson that it covers.
-- An absence is excused exactly when every minute of its lesson is in a note's stated period or
-  travel allowance. Lateness is excused exactly when a note or a trip covers the lesson's start, or
-  an entry stands then.
+### How a note or a trip ends
+A pupil is **seen during** a note or a trip if they're marked present or late for a lesson that's
+wholly within its stated period, or if they have an `in` or an `elsewhere` once that period has
+begun.
 
-**The office's log.** It's proved that:
-- If office.csv is accepted, each row's time, event and `until` reach its own pupil and date, and no
-  entry comes from anywhere else. No row is accepted with a bad `until`, pupil, event or date.
-- An `in` or an `elsewhere` ends each of the pupil's notes and trips whose stated period has begun,
-  for the lessons that start later. No other entry ends one.
-- An absence that notes and trips don't cover is logged exactly on the grounds listed above.
-- A logged absence, or lateness that only the log excuses, is put down to the latest entry that
-  fits.
-- An absence is logged only by that pupil's own entry for that date, and never by one that a
-  sighting overtook before the lesson began.
+That **ends** it for that pupil. It doesn't count, raise a query or get mentioned in a sibling's
+call for any lesson that starts later, on any date, even with `--date`. A call that it would have
+reached says so, as in `Back in school, despite note: flu`.
 
-**Marks.** It's proved that:
-- If registers.csv is accepted, each row's mark reaches its own pupil, date and lesson, once, and
-  no mark comes from anywhere else.
-- Every absence mark gets exactly one of the five outcomes, and a present mark stays present.
-- An absence that isn't covered or logged is a likely mistake exactly when there are the grounds
-  listed above, with the head counts in NOTES.md for a whole class.
+A trip differs on the date when a teacher sees the pupil during it, which shows that they **missed**
+it. The trip and its travel then cover nothing from that very lesson's start, but it doesn't end
+until the date is over, so each of their marks within it is queried. A call that it would have
+reached says `On the list for Zoo, but marked in at school during it`.
 
-**Calls.** Only an absence mark leads to a call, so these rules say nothing of a lesson in which a
-pupil has no mark. Of the full list, without `--uncalled`, it's proved that:
-- The call list has just the pupils with an unexplained absence, and an absence that's covered or
-  logged is never unexplained.
-- A pupil is listed as having disappeared exactly when they were seen that day, are marked absent
-  from a lesson that isn't covered or logged, and haven't been seen since.
-- The labels `not seen all day` and `missed lessons, but seen since` are true of those who get them.
-- A pupil who was last seen signing in, and is absent from a lesson that starts later, is listed as
-  having disappeared, unless notes or trips that begin after the sign-in cover it.
-- A pupil who's marked in for a lesson that's wholly within a trip's stated period, and absent from
-  one that starts after they were last seen, is listed as having disappeared, unless a note, another
-  trip or an entry covers the missed lesson's start.
+## What's proved, and what's only tested
+The proofs start at the cells of a CSV row, and stop at the outcomes and lists that get printed.
+What they say holds for every school, and not just for the examples that were tried.
+
+**These are proved.**
+- Each mark and each entry in an accepted file reaches its own pupil and date, and none comes from
+  anywhere else. No entry is accepted with a bad `until`, pupil, event or date.
+- A note covers just the children of its own family whom it names, and a name that fits no sibling,
+  or two, is refused. A trip covers just those on its list.
+- A note or a trip has the period and travel that its row gives, and in those rows a time such as
+  `1:30` is never taken for the night.
+- Every absence mark gets exactly one outcome, and a present mark stays present.
+- Each absence or late mark gets the outcome that the finer rules give it, with the head counts in
+  NOTES.md for a whole class. So a note or a trip excuses a pupil only within its period and travel,
+  and only until it's ended or missed. An absence is logged only by the pupil's own entry for that
+  date, and never by one that a sighting overtook before the lesson began.
+- The full list of calls has just the pupils with an unexplained absence. Each label is true of its
+  pupil, siblings are together, and the most urgent family comes first.
+- A pupil is listed as DISAPPEARED exactly when they were seen that day, are marked absent from a
+  lesson that no note, trip or entry accounts for, and haven't been seen since.
 - A pupil who's marked absent from a timetabled lesson gets a call if anyone is marked in on that
   register, unless a note or a trip covers its start, it's logged, or another class marked them in
   at that time.
-- Siblings are listed together, and the most urgent family comes first.
-
-**`--uncalled`.** It's proved that:
-- A listed family is left out exactly when one of its own pupils has a `called` entry for that date,
-  at or after the start of each listed pupil's first unexplained lesson, and none of them has
-  disappeared. So a pupil who has disappeared is still listed.
-- The other families keep all of their calls, in the same order.
-
-**Registers to check.** These lead to no call. On each date that's reported, it's proved that:
+- `--uncalled` leaves out exactly the families that are described above. The others keep all of
+  their calls, in the same order.
 - A pupil who's expected in a lesson, and has no mark, note, trip or entry for that time, is listed
-  if its register was taken. If it wasn't, the register is listed once it's due (see NOTES.md).
+  under Registers to check if its register was taken. If it wasn't, the register is listed once it's
+  due.
 - A present mark is queried exactly when its whole lesson is in the stated period of a note or a
-  trip. The same goes for a late mark, but only with a trip.
+  trip that hasn't ended. The same goes for a late mark, but only with a trip.
 
-**Only tested:**
+**These are only tested.**
 - Splitting a file into cells and a cell into names, finding ditto marks, comparing names in any
   case, which other spellings of a date or a time are accepted, what a refusal says, and that a
   valid file is accepted.
@@ -229,8 +251,7 @@ pupil has no mark. Of the full list, without `--uncalled`, it's proved that:
 - Printing, including the summary, the remarks and the entries on calls, the `Left out` line, the
   name below an untaken register, and all of `covered`.
 
-Tests run all three commands on generated days, and compare them with a minute-by-minute model.
-Those days have two dates, two classes, an overlapping period, and notes and entries in every form.
-Another test writes each hour, with one digit and with two, in each cell that can hold a time. A
-script runs a year of a 2,000-pupil school (2.3 million marks), which takes about 5 seconds and
-500 MB for a command, or 570 MB with an entry for every pupil on every day.
+The tests run all three commands on examples and on generated days, and compare the generated days
+with a minute-by-minute model. A script runs a year of a 2,000-pupil school (2.3 million marks), for
+which a command takes up to about 5 seconds and 500 MB, or 570 MB with a daily entry for every
+pupil.
