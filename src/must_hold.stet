@@ -5,6 +5,8 @@
 // - Rule 4, that a present mark stays present: outcome.assess.
 // - Rule 5, that a pupil who disappears is listed: review.review_school.
 // - Rule 8, that 1:30 isn't taken for the night: span.parse_clock.
+//
+// Of rule 10, what the `--uncalled` option itself switches on is only tested.
 import time
 import ./attendance { Mark }
 import ./calendar { SchoolDay }
